@@ -1,4 +1,5 @@
 // What the lab has, what its researchers ask for, and whether the one suits the other.
+import json { Json }
 import unicode
 import ./clock { Minute, Minutes, WorkingHours }
 
@@ -9,6 +10,14 @@ pub type Length = Amount where it > 0
 
 // Both ends are included.
 pub data Range { low: Amount, high: Amount } where low <= high
+
+pub Range is StandIn {
+  rejection = "must be [low, high], with the lower number first"
+  fn stand_in(self) -> [Amount; 2] { [@low, @high] }
+  fn from_stand_in(take ends: [Amount; 2]) -> Range? {
+    if ends[0] <= ends[1] { Range { low: ends[0], high: ends[1] } } else { none }
+  }
+}
 
 pub fn Range.has(self, amount: Amount) -> Bool { @low <= amount <= @high }
 
@@ -37,7 +46,14 @@ pub Tag is FromText {
 
 pub data Dimensions { width: Length, length: Length, height: Length }
 
-pub data Mount { name: Name, size_mm: Dimensions, features: List<Tag> = [] }
+pub Dimensions is StandIn {
+  fn stand_in(self) -> [Length; 3] { [@width, @length, @height] }
+  fn from_stand_in(take sides: [Length; 3]) -> Dimensions? {
+    Dimensions { width: sides[0], length: sides[1], height: sides[2] }
+  }
+}
+
+pub data Mount is Json { name: Name, size_mm: Dimensions, features: List<Tag> = [] }
 
 // A rating that's none is unknown, and so meets no need that asks about it.
 pub data Line {
@@ -53,7 +69,7 @@ pub type LineCount = Int where it >= 1
 pub type PositiveMinutes = Int where it >= 1
 
 // A request for `count` lines that are alike. `port` says where they go on the sample.
-pub data Need {
+pub data Need is Json {
   kind: Tag,
   count: LineCount = 1,
   port: Name? = none,

@@ -1,0 +1,64 @@
+import ./fixtures { range, tag }
+
+const lab_file: Str = embed "../example/lab.json"
+
+fn at(text: Str) -> Minute { clock.parse(text, 0) else panic("the test's time is valid") }
+
+test "the example lab is read" {
+  read = read_lab(lab_file)
+  expect read.start == at("2027-01-11 09:00") and read.max_trapped == 3 * day
+  expect read.cooldown_cost == 7 * day
+  expect read.working_hours == WorkingHours {
+    weekdays: [true, true, true, true, true, false, false],
+    from: 540,
+    until: 1080,
+    holidays: Set.of([at("2027-01-18") / day]),
+  }
+
+  expect read.instruments.map(it => it.free_from)
+    == [read.start, read.start, at("2027-01-15"), read.start]
+
+  [aurora, boreas] = read.fridges else panic("there are two")
+  expect [aurora.open_time, aurora.cool_time, aurora.warm_time, aurora.settle_time]
+    == [240, 2160, 1440, 180]
+  expect aurora.field_mt == range(0, 0) and boreas.field_mt == range(-6000, 6000)
+  expect boreas.free_from == at("2027-01-12") and boreas.temperature_mk == range(25, 1500)
+  expect aurora.mounts[1].size_mm == lab.Dimensions { width: 60, length: 90, height: 40 }
+  expect aurora.lines[3]
+    == Line { name: "D4", kind: tag("drive"), band_ghz: range(0.1, 8), attenuation_db: 70 }
+  expect aurora.lines[4].features == [tag("twpa")] and boreas.lines[10].max_current_ma == 20
+}
+
+// Returns the complaint about the example lab after one edit.
+fn lab_error(before: Str, after: Str) -> Text {
+  _ = read_lab(lab_file.replace(before, after)) catch e { return e.message }
+  "accepted"
+}
+
+test "a lab that makes no sense is refused, with the reason" {
+  expect lab_error(`"Boreas"`, `"aurora"`) == "two refrigerators are both named aurora"
+  expect lab_error(`"AWG-2"`, `"AWG-1"`) == "two instruments are both named AWG-1"
+  expect lab_error(`"Plate-B"`, `"Can"`) == "Aurora: two mounts are both named Can"
+  expect lab_error(`"R3"`, `"D1"`) == "Aurora: two lines are both named D1"
+  expect lab_error(`"36h"`, `"0h"`) == "Aurora: cool_time must be at least a minute"
+  expect lab_error(`"4h"`, `"9h 1m"`) == "Aurora: open_time is longer than a working day"
+  expect lab_error(`"4h"`, `"9h"`) == "accepted"
+  expect lab_error("[10, 800]", "[0, 800]") == "Aurora: temperature_mk must be above 0"
+  expect lab_error("-6000", "1") == "Boreas: field_mt must include 0"
+  expect lab_error(`"18:00"`, `"09:00"`) == "working_hours: from must be before until"
+  expect lab_error(`"mon", "tue", "wed", "thu", "fri"`, "")
+    == "working_hours: days must not be empty"
+  expect lab_error("2027-01-12", "Tuesday")
+    == "Boreas: free_from must be a time such as 2027-01-11 or 2027-01-11 09:30"
+  expect lab_error(`"3d"`, `"3"`)
+    == "max_trapped must be a length in whole minutes, such as 90m or 2d 12h"
+}
+
+test "a mistake in the JSON is reported with its line" {
+  expect lab_error("[10, 800]", "[800, 10]")
+    == `line 18: "fridges[0].temperature_mk": must be [low, high], with the lower number first`
+  expect lab_error("[30, 50, 40]", "[30, 50, 0]")
+    == `line 22: "fridges[0].mounts[2].size_mm[2]": must be more than 0`
+  expect lab_error("max_current_ma", "max_ma").contains("line 29")
+  expect lab_error(`"Can",`, `"Can"`).contains("line 20")
+}

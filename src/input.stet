@@ -4,7 +4,10 @@ import scan
 import time
 import unicode
 import ./clock { Minute, Minutes, Weekday, WorkingHours, day }
-import ./lab { Amount, Fridge, Instrument, Lab, Line, Magnitude, Mount, Name, Range, Tag }
+import ./lab {
+  Amount, Dimensions, Fridge, Instrument, Lab, Line, Magnitude, Mount, Name, Need, Range, Sample,
+  Tag,
+}
 
 pub data Invalid { message: Text }
 
@@ -51,6 +54,22 @@ data LinesEntry is Json {
 }
 
 data InstrumentEntry is Json { name: Name, kind: Tag, free_from: Text? }
+
+data SampleEntry is Json {
+  name: Name,
+  owner: Name?,
+  size_mm: Dimensions,
+  mount_features: List<Tag> = [],
+  lines: List<Need>,
+  instruments: List<Tag> = [],
+  temperature_mk: Range,
+  field_mt: Range?,
+  measures_alone: Bool = false,
+  measuring_time: Text,
+  ready: Text?,
+  deadline: Text,
+  max_trapped: Text?,
+}
 
 fn decode<T: Json + Owned>(source: [u8]) -> T {
   text = source.utf8() else fail Invalid { message: "the file isn't UTF-8" }
@@ -180,4 +199,40 @@ pub fn read_lab(source: [u8]) -> Lab {
       free_from: read_time_from(start, instrument.free_from, "{instrument.name}: free_from"),
     }),
   }
+}
+
+fn read_sample(entry: SampleEntry, start: Minute, max_trapped: Minutes) -> Sample {
+  name = entry.name
+  if entry.temperature_mk.low < 0 {
+    fail Invalid { message: "{name}: temperature_mk must not be negative" }
+  }
+
+  Sample {
+    name,
+    owner: entry.owner,
+    size_mm: entry.size_mm,
+    mount_features: entry.mount_features,
+    lines: entry.lines,
+    instruments: entry.instruments,
+    temperature_mk: entry.temperature_mk,
+    field_mt: entry.field_mt else no_field,
+    measures_alone: entry.measures_alone,
+    measuring_time: read_positive_length(entry.measuring_time, "{name}: measuring_time"),
+    ready: read_time_from(start, entry.ready, "{name}: ready"),
+    deadline: read_time(entry.deadline, "{name}: deadline", default_time: day - 1),
+    max_trapped: if entry.max_trapped is some(limit) {
+      read_length(limit, "{name}: max_trapped")
+    } else {
+      max_trapped
+    },
+  }
+}
+
+// Adds one file's samples to those that were read before it.
+pub fn add_samples(edit samples: List<Sample>, source: [u8], home: Lab) {
+  for entry in decode<List<SampleEntry>>(source) {
+    samples.push(read_sample(entry, home.start, home.max_trapped))
+  }
+
+  check_distinct(samples.map(sample => sample.name), "two samples")
 }

@@ -1,6 +1,7 @@
 import ./fixtures { range, tag }
 
 const lab_file: Str = embed "../example/lab.json"
+const samples_file: Str = embed "../example/samples.json"
 
 fn at(text: Str) -> Minute { clock.parse(text, 0) else panic("the test's time is valid") }
 
@@ -61,4 +62,42 @@ test "a mistake in the JSON is reported with its line" {
     == `line 22: "fridges[0].mounts[2].size_mm[2]": must be more than 0`
   expect lab_error("max_current_ma", "max_ma").contains("line 29")
   expect lab_error(`"Can",`, `"Can"`).contains("line 20")
+}
+
+fn read_samples(source: Str) -> List<Sample> {
+  var samples = List<Sample>()
+  add_samples(edit samples, source, read_lab(lab_file))
+  samples
+}
+
+test "the example samples are read, with their defaults" {
+  samples = read_samples(samples_file)
+  transmon = samples[0]
+  expect transmon.ready == at("2027-01-11 09:00") and transmon.deadline == at("2027-01-22 23:59")
+  expect transmon.max_trapped == 3 * day and transmon.field_mt == range(0, 0)
+  expect transmon.measuring_time == 3 * day and transmon.mount_features == [tag("shield")]
+  expect transmon.lines[0].attenuation_db == range(60, 80) and transmon.lines[0].count == 1
+  expect samples[2].ready == at("2027-01-19") and samples[2].instruments.size == 3
+  expect samples[3].max_trapped == 2 * day and samples[4].measures_alone
+}
+
+fn samples_error(before: Str, after: Str) -> Text {
+  _ = read_samples(samples_file.replace(before, after)) catch e { return e.message }
+  "accepted"
+}
+
+test "a sample that makes no sense is refused, with the reason" {
+  expect samples_error(`"3d"`, `"0m"`) == "transmon-7: measuring_time must be at least a minute"
+  expect samples_error("[0, 20]", "[-1, 20]") == "transmon-7: temperature_mk must not be negative"
+  expect samples_error("2027-01-22", "2027-02-30")
+    == "transmon-7: deadline must be a time such as 2027-01-11 or 2027-01-11 09:30"
+  expect samples_error(`"count": 4`, `"count": 0`).contains("lines[0].count")
+  expect samples_error("nb-resonators", "Transmon-7") == "two samples are both named Transmon-7"
+}
+
+test "a name can't be used again in a later file" {
+  var samples = read_samples(samples_file)
+  expect add_samples(edit samples, samples_file, read_lab(lab_file)) fails Invalid {
+    message: "two samples are both named transmon-7",
+  }
 }

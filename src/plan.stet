@@ -1,0 +1,37 @@
+// A plan. It names samples, refrigerators and the rest by their positions in the input's lists.
+import ./clock { Minute }
+import ./lab { Amount, Fridge }
+
+// What a refrigerator is held at.
+pub data Conditions { temperature_mk: Amount, field_mt: Amount }
+
+// A sample's measurement, from `start` up to `end`. `instruments` has one for each that the sample
+// asked for, in that order.
+pub data Turn {
+  sample: Size,
+  start: Minute,
+  end: Minute,
+  conditions: Conditions,
+  instruments: List<Size>,
+}
+
+// One of the refrigerator's lines, and which of the sample's needs it serves.
+pub data Wire { need: Size, line: Size }
+
+pub data Hookup { mount: Size, wires: List<Wire> }
+
+// One sample's part in a cooldown.
+pub data Stay { turn: Turn, hookup: Hookup }
+
+// The refrigerator is opened at `loaded_at`, and then closed and cooled. It begins to warm at
+// `warming_at`, and is opened again at `unloaded_at`. That opening may load the next cooldown too.
+pub data Cycle { fridge: Size, loaded_at: Minute, warming_at: Minute, unloaded_at: Minute }
+
+pub data Cooldown { cycle: Cycle, stays: List<Stay> }
+
+pub data Plan { cooldowns: List<Cooldown>, left_out: List<Size> }
+
+// A refrigerator arrives at these when it has cooled.
+pub fn base_conditions(fridge: Fridge) -> Conditions {
+  Conditions { temperature_mk: fridge.temperature_mk.low, field_mt: 0 }
+}

@@ -1,0 +1,141 @@
+// Each test breaks a good plan in one way, by as little as it can.
+import ./clock
+import ./fixtures { a_fridge, a_lab, a_sample, cube, hour, range, tag }
+import ./plan { Conditions, Stay, Wire }
+
+data Case { home: Lab, samples: List<Sample>, plan: Plan }
+
+fn stay_at(sample: Size, start: Int, place: Size, instruments: List<Size>) -> Stay {
+  conditions = Conditions { temperature_mk: 10, field_mt: 0 }
+  Stay {
+    turn: Turn { sample, start: start * hour, end: (start + 10) * hour, conditions, instruments },
+    hookup: Hookup { mount: place, wires: [Wire { need: 0, line: place }] },
+  }
+}
+
+fn cycle_at(fridge: Size, loaded: Int, warming: Int) -> Cycle {
+  Cycle {
+    fridge,
+    loaded_at: loaded * hour,
+    warming_at: warming * hour,
+    unloaded_at: (warming + 12) * hour,
+  }
+}
+
+// Samples 0 and 1 measure together in Ada, and then 2 goes in as they come out. Sample 3 is in Bo,
+// and has the instrument right after sample 0. Sample 4 is left out.
+fn good_case() -> Case {
+  var samples = List.filled_by(5, at => a_sample("s{at}", 10))
+  for at in [0, 3] { samples[at].instruments = [tag("vna")] }
+  cooldowns: List<Cooldown> = [
+    Cooldown { cycle: cycle_at(0, 0, 34), stays: [stay_at(0, 24, 0, [0]), stay_at(1, 24, 1, [])] },
+    Cooldown { cycle: cycle_at(0, 46, 80), stays: [stay_at(2, 70, 0, [])] },
+    Cooldown { cycle: cycle_at(1, 0, 44), stays: [stay_at(3, 34, 0, [0])] },
+  ]
+
+  home = Lab { ..a_lab(), fridges: [a_fridge("Ada"), a_fridge("Bo")] }
+  Case { home, samples, plan: Plan { cooldowns, left_out: [4] } }
+}
+
+fn passes(change: fn(edit Case)) -> Bool {
+  var case = good_case()
+  change(edit case)
+  hold(case.home, case.samples, case.plan)
+}
+
+fn Case.stay(self, cooldown: Size, at: Size) -> edit Stay { @plan.cooldowns[cooldown].stays[at] }
+
+fn Turn.shift(edit self, minutes: Int) {
+  @start += minutes
+  @end += minutes
+}
+
+test "a good plan passes" {
+  expect passes(_ => {})
+}
+
+test "rule 1: a shared mount or line is caught" {
+  expect not passes(c => c.stay(0, 1).hookup.mount = 0)
+  expect not passes(c => c.stay(0, 1).hookup.wires[0].line = 0)
+}
+
+test "rule 2: a small mount, a wrong line, a missing line and a line used twice are caught" {
+  expect not passes(c => c.samples[1].size_mm = cube(21))
+  expect not passes(c => c.stay(0, 1).hookup.wires[0].line = 2)
+  expect not passes(c => c.samples[1].lines[0].band_ghz = range(4, 9))
+  expect not passes(c => c.samples[2].lines[0].count = 2)
+  expect not passes(c => {
+    c.samples[2].lines[0].count = 2
+    c.stay(1, 0).hookup.wires.push(Wire { need: 0, line: 0 })
+  })
+}
+
+test "rule 3: opening too soon, or measuring while it isn't cold, is caught" {
+  expect not passes(c => c.plan.cooldowns[2].cycle.unloaded_at -= 1)
+  expect not passes(c => c.plan.cooldowns[1].cycle.loaded_at -= 1)
+  expect not passes(c => c.plan.cooldowns[0].cycle = Cycle {
+    ..cycle_at(0, 0, 34),
+    unloaded_at: 46 * hour + 1,
+  })
+
+  expect not passes(c => c.stay(1, 0).turn.shift(each(-1, 1)))
+  expect not passes(c => c.samples[2].ready = 46 * hour + 1)
+  expect not passes(c => c.home.fridges[1].free_from = 1)
+  expect not passes(c => {
+    c.home.working_hours = clock.WorkingHours {
+      weekdays: [true; 7],
+      from: 1,
+      until: clock.day,
+      holidays: Set(),
+    }
+  })
+}
+
+// Moves sample 1 to a field of its own, some minutes after sample 0 has finished.
+fn use_a_field(edit c: Case, gap: Int) {
+  c.plan.cooldowns[0].cycle = cycle_at(0, 0, 50)
+  c.plan.cooldowns.truncate(1)
+  c.plan.left_out = [2, 3, 4]
+  c.samples[1].field_mt = range(100, 100)
+  c.stay(0, 1).turn.conditions.field_mt = 100
+  c.stay(0, 1).turn.shift(10 * hour + gap)
+}
+
+test "rule 4: wrong conditions, or no time to settle, are caught" {
+  expect not passes(c => c.samples[1].temperature_mk = range(11, 20))
+  expect not passes(c => c.samples[1].field_mt = range(1, 2))
+  expect not passes(c => c.samples[each(0, 1)].measures_alone = true)
+  expect not passes(c => c.stay(1, 0).turn.conditions.temperature_mk = each(9, 11))
+  expect passes(c => use_a_field(edit c, hour))
+  expect not passes(c => use_a_field(edit c, each(hour - 1, -5 * hour)))
+}
+
+test "rule 5: a shared, missing or wrong instrument is caught" {
+  expect not passes(c => c.stay(2, 0).turn.shift(-1))
+  expect not passes(c => c.stay(2, 0).turn.instruments = [])
+  expect not passes(c => c.home.instruments[0].kind = tag("awg"))
+  expect not passes(c => c.home.instruments[0].free_from = 24 * hour + 1)
+  expect not passes(c => c.samples[2].measuring_time += 1)
+  expect not passes(c => {
+    c.samples[1].instruments = [tag("vna")]
+    c.stay(0, 1).turn.instruments = [0]
+  })
+
+  expect not passes(c => {
+    c.samples[3].instruments.push(tag("vna"))
+    c.stay(2, 0).turn.instruments.push(0)
+  })
+}
+
+test "rule 6: a late or trapped sample is caught" {
+  expect passes(c => c.samples[0].deadline = 34 * hour)
+  expect not passes(c => c.samples[0].deadline = 34 * hour - 1)
+  expect passes(c => c.samples[0].max_trapped = 12 * hour)
+  expect not passes(c => c.samples[0].max_trapped = 12 * hour - 1)
+}
+
+test "rule 7: a lost or repeated sample is caught" {
+  expect not passes(c => c.plan.left_out = [])
+  expect not passes(c => c.plan.left_out = [0])
+  expect not passes(c => c.plan.left_out = [4, 0])
+}

@@ -1,0 +1,59 @@
+// Matches the samples of one cooldown to mounts and lines.
+import ./lab { Fridge, LineCount, Sample }
+import ./matching
+import ./plan { Hookup, Wire }
+
+// The lines that would do for one need, and how many of them it takes.
+pub data LineChoice { lines: List<Size>, count: LineCount }
+
+// What one sample could use in one refrigerator.
+pub data Choices { mounts: List<Size>, needs: List<LineChoice> }
+
+fn positions_where<T>(items: [T], test: fn(T) -> Bool) -> List<Size> {
+  var positions = List<Size>()
+  for at, item in items {
+    if test(item) { positions.push(at) }
+  }
+
+  positions
+}
+
+pub fn choices_for(fridge: Fridge, sample: Sample) -> Choices {
+  Choices {
+    mounts: positions_where(fridge.mounts, mount => mount.holds(sample)),
+    needs: sample.lines.map(need => LineChoice {
+      lines: positions_where(fridge.lines, line => line.meets(need)),
+      count: need.count,
+    }),
+  }
+}
+
+// Returns a hookup for each of `members`, which are positions in `choices`, or none if the
+// refrigerator can't serve them all at once.
+pub fn connect(fridge: Fridge, choices: [Choices], members: [Size]) -> List<Hookup>? {
+  if members.size > fridge.mounts.size { return none }
+  mounts = try matching.assign(members.map(member => choices[member].mounts), fridge.mounts.size)
+
+  var requests = List<List<Size>>()
+  for member in members {
+    for need in choices[member].needs {
+      // This comes first, since a count from the input may be too large to make a list of.
+      if need.count > fridge.lines.size - requests.size { return none }
+      requests.grow_by(need.count, need.lines)
+    }
+  }
+
+  lines = try matching.assign(requests, fridge.lines.size)
+  var hookups = List<Hookup>(), next = 0
+  for at, member in members {
+    var wires = List<Wire>()
+    for need, choice in choices[member].needs {
+      for line in lines[next..next + choice.count].sorted() { wires.push(Wire { need, line }) }
+      next += choice.count
+    }
+
+    hookups.push(Hookup { mount: mounts[at], wires })
+  }
+
+  hookups
+}

@@ -1,0 +1,139 @@
+// Lays out the measurements of one cooldown: at what conditions, when, and on which instruments.
+import ./clock { Minute }
+import ./lab { Fridge, Lab, Range, Sample }
+import ./plan { Conditions, Turn }
+
+// Samples that can measure at the same time, and the ranges that suit them all.
+data Group { temperature_mk: Range, field_mt: Range, is_exclusive: Bool }
+
+fn Group.with_sample(self, sample: Sample) -> Group? {
+  Group {
+    temperature_mk: try @temperature_mk.intersection(sample.temperature_mk),
+    field_mt: try @field_mt.intersection(sample.field_mt),
+    is_exclusive: sample.measures_alone,
+  }
+}
+
+// The coldest temperature and the weakest field that will do.
+fn Group.conditions(self) -> Conditions {
+  Conditions {
+    temperature_mk: @temperature_mk.low,
+    field_mt: min(max(0, @field_mt.low), @field_mt.high),
+  }
+}
+
+// Puts the sample in the first group that can take it, and returns that group's position.
+fn join(edit groups: List<Group>, fridge: Fridge, sample: Sample) -> Size? {
+  for at in 0..groups.size {
+    if groups[at].is_exclusive or sample.measures_alone { continue }
+    groups[at] = groups[at].with_sample(sample) else continue
+    return at
+  }
+
+  whole = Group {
+    temperature_mk: fridge.temperature_mk,
+    field_mt: fridge.field_mt,
+    is_exclusive: false,
+  }
+
+  groups.push(try whole.with_sample(sample))
+  groups.size - 1
+}
+
+// Returns the conditions for each member, or none if the refrigerator can't reach what one needs.
+pub fn choose_conditions(fridge: Fridge, samples: [Sample], members: [Size]) -> List<Conditions>? {
+  var groups = List<Group>(), joined = List<Size>()
+  for member in members { joined.push(try join(edit groups, fridge, samples[member])) }
+  joined.map(group => groups[group].conditions())
+}
+
+// A time when an instrument is taken.
+pub data Booking { instrument: Size, start: Minute, end: Minute }
+
+pub fn book(edit bookings: List<Booking>, turn: Turn) {
+  for instrument in turn.instruments {
+    bookings.push(Booking { instrument, start: turn.start, end: turn.end })
+  }
+}
+
+// Returns `start` if the instrument is free from then until `end`. Otherwise it returns a later
+// time, before which no turn of that length could begin.
+fn free_at(home: Lab, bookings: [Booking], instrument: Size, start: Minute, end: Minute) -> Minute {
+  var free = max(start, home.instruments[instrument].free_from)
+  for booking in bookings {
+    if booking.instrument == instrument and booking.start < end and start < booking.end {
+      free = max(free, booking.end)
+    }
+  }
+
+  free
+}
+
+type Availability = available(List<Size>) | not_before(Minute) | too_few
+
+fn find_instruments(home: Lab, bookings: [Booking], sample: Sample, start: Minute) -> Availability {
+  var chosen = List<Size>()
+  for kind in sample.instruments {
+    var soonest: (Minute, Size)? = none
+    for at, instrument in home.instruments {
+      if instrument.kind != kind or chosen.has(at) { continue }
+      free = free_at(home, bookings, at, start, start + sample.measuring_time)
+      if soonest is some((best, _)) and best <= free { continue }
+      soonest = (free, at)
+    }
+
+    (free, at) = soonest else return :too_few
+    if free > start { return :not_before(free) }
+    chosen.push(at)
+  }
+
+  :available(chosen)
+}
+
+// A turn that has yet to be given a time.
+pub data Request { sample: Size, conditions: Conditions, earliest: Minute }
+
+// Returns the earliest turn that clashes with none of `neighbors`, which are in the same
+// refrigerator, and finds its instruments free. Returns none if it would miss its deadline.
+pub fn earliest_turn(
+  home: Lab,
+  samples: [Sample],
+  fridge: Fridge,
+  neighbors: [Turn],
+  bookings: [Booking],
+  request: Request,
+) -> Turn? {
+  sample = samples[request.sample]
+  var start = request.earliest
+  while start + sample.measuring_time <= sample.deadline {
+    end = start + sample.measuring_time
+    clash = neighbors.first_where(other => {
+      (other.conditions != request.conditions
+          or sample.measures_alone
+          or samples[other.sample].measures_alone)
+        and other.start < end + fridge.settle_time
+        and start < other.end + fridge.settle_time
+    })
+
+    if clash is some(other) {
+      start = other.end + fridge.settle_time
+      continue
+    }
+
+    match find_instruments(home, bookings, sample, start) {
+      :available(instruments) => {
+        return Turn {
+          sample: request.sample,
+          start,
+          end,
+          conditions: request.conditions,
+          instruments,
+        }
+      }
+      :not_before(later) => start = later
+      :too_few => return none
+    }
+  }
+
+  none
+}

@@ -1,0 +1,111 @@
+// Gives times to a batch of samples, after the cooldowns that have been timed already.
+import ./clock { Minute, day }
+import ./lab { Fridge, Lab, Sample }
+import ./plan { Conditions, Cycle, Turn }
+import ./turns { Booking, Request }
+
+// Samples that go into a refrigerator together. The earlier ones get first pick of the turns.
+pub data Batch { fridge: Size, members: List<Size> }
+
+// A batch with its times. By `quiet_from`, it and all before it have finished measuring.
+pub data Timed { cycle: Cycle, turns: List<Turn>, quiet_from: Minute }
+
+pub fn Timed.batch(self) -> Batch {
+  Batch { fridge: @cycle.fridge, members: @turns.map(turn => turn.sample) }
+}
+
+// Putting off one turn can push another back, and the opening with it, without end. So a batch of
+// several samples gets only this many tries.
+const max_tries = 4
+
+// Returns none if it finds no times that keep the deadlines and the limits on being trapped.
+pub fn time_batch(home: Lab, samples: [Sample], earlier: [Timed], batch: Batch) -> Timed? {
+  require not batch.members.is_empty()
+
+  fridge = home.fridges[batch.fridge]
+  if batch.members.any(member => samples[member].max_trapped < fridge.warm_time) { return none }
+  conditions = try turns.choose_conditions(fridge, samples, batch.members)
+  loaded_at = earliest_loading(home, samples, earlier, batch)
+  cold_at = loaded_at + fridge.open_time + fridge.cool_time
+  var bookings = bookings_after(earlier, cold_at)
+  others_bookings = bookings.size
+
+  // Each try aims at the opening that the last one reached, and puts off any turn that would end
+  // too long before it.
+  var unloaded_at = cold_at, tries = 0
+  while tries < max_tries or batch.members.size == 1 {
+    tries += 1
+    bookings.truncate(others_bookings)
+    var placed = List<Turn>(), warming_at = cold_at
+    for at, member in batch.members {
+      sample = samples[member]
+      earliest = max(
+        cold_at + settling_time(fridge, conditions[at]),
+        unloaded_at - sample.max_trapped - sample.measuring_time,
+      )
+
+      request = Request { sample: member, conditions: conditions[at], earliest }
+      turn = try turns.earliest_turn(home, samples, fridge, placed, bookings, request)
+      turns.book(edit bookings, turn)
+      warming_at = max(warming_at, turn.end)
+      placed.push(turn)
+    }
+
+    unloaded_at = home.next_opening(fridge, warming_at + fridge.warm_time)
+    if unloaded_at + fridge.open_time > clock.last_minute { return none }
+    if placed.all(turn => unloaded_at - turn.end <= samples[turn.sample].max_trapped) {
+      return Timed {
+        cycle: Cycle { fridge: batch.fridge, loaded_at, warming_at, unloaded_at },
+        turns: placed,
+        quiet_from: max(warming_at, earlier.last()?.quiet_from else warming_at),
+      }
+    }
+  }
+
+  none
+}
+
+fn settling_time(fridge: Fridge, conditions: Conditions) -> clock.Minutes {
+  if conditions == plan.base_conditions(fridge) { 0 } else { fridge.settle_time }
+}
+
+// If the samples are ready by then, they go in as the last ones come out.
+fn earliest_loading(home: Lab, samples: [Sample], earlier: [Timed], batch: Batch) -> Minute {
+  fridge = home.fridges[batch.fridge]
+  var ready = fridge.free_from
+  for member in batch.members { ready = max(ready, samples[member].ready) }
+  if earlier.last_where(timed => timed.cycle.fridge == batch.fridge) is some(previous) {
+    if ready <= previous.cycle.unloaded_at { return previous.cycle.unloaded_at }
+    ready = max(ready, previous.cycle.unloaded_at + fridge.open_time)
+  }
+
+  home.next_opening(fridge, ready)
+}
+
+fn bookings_after(earlier: [Timed], from: Minute) -> List<Booking> {
+  var bookings = List<Booking>()
+  for _, timed in reverse earlier {
+    if timed.quiet_from <= from { break }
+    for turn in timed.turns {
+      if turn.end > from { turns.book(edit bookings, turn) }
+    }
+  }
+
+  bookings
+}
+
+// Puts off the loading, a day at a time, while the refrigerator would only wait cold for its first
+// turn. No turn moves, so no other cooldown is affected.
+pub fn without_idle_days(home: Lab, timed: Timed) -> Cycle {
+  fridge = home.fridges[timed.cycle.fridge]
+  var cycle = timed.cycle
+  loop {
+    later = home.next_opening(fridge, cycle.loaded_at + max(day, fridge.open_time))
+    cold_at = later + fridge.open_time + fridge.cool_time
+    if timed.turns.any(turn => turn.start < cold_at + settling_time(fridge, turn.conditions)) {
+      return cycle
+    }
+
+    cycle.loaded_at = later
+  }
+}

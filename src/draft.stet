@@ -1,0 +1,147 @@
+// A plan in the making: a sequence of batches, each timed after those before it.
+import ./lab { Lab, Sample }
+import ./plan { Cooldown, Plan, Stay }
+import ./timing { Batch, Timed }
+import ./wiring { Choices }
+
+// The input, with what's worked out from it once.
+pub data Problem {
+  home: Lab,
+  samples: List<Sample>,
+  choices: List<List<Choices>>,   // by refrigerator, and then by sample
+  fridges_for: List<List<Size>>,  // by sample, the refrigerators that could take it by itself
+}
+
+pub fn Problem.new(home: Lab, samples: [Sample]) -> Problem {
+  choices = home.fridges.map(fridge => samples.map(sample => wiring.choices_for(fridge, sample)))
+  var fridges_for = List.filled(samples.size, List<Size>())
+  for at, fridge in home.fridges {
+    for sample in 0..samples.size {
+      alone = Batch { fridge: at, members: [sample] }
+      if wiring.connect(fridge, choices[at], alone.members) is none { continue }
+      if timing.time_batch(home, samples, [], alone) is not none { fridges_for[sample].push(at) }
+    }
+  }
+
+  Problem { home, samples, choices, fridges_for }
+}
+
+// The time until each sample is back, with the time that it's trapped counted twice, plus the
+// price of the cooldown itself.
+pub fn Problem.cost(self, timed: Timed) -> Int {
+  out = timed.cycle.unloaded_at
+  @home.cooldown_cost
+    + timed.turns.sum(turn => (out - @samples[turn.sample].ready) + (out - turn.end))
+}
+
+// `waiting` has the samples that aren't placed, but would fit in an empty lab.
+pub data Draft { sequence: List<Timed> = [], waiting: List<Size> = [] }
+
+// A change to the sequence: `batch` goes in at `at`, and replaces `replaced` batches there.
+data Move { at: Size, replaced: Size, batch: Batch }
+
+// Puts a sample where it adds the least cost, among the positions from `first` to `last` of the
+// sequence, or else among those that are waiting. Adds the number of turns that it timed to `work`.
+pub fn Draft.insert(
+  edit self,
+  problem: Problem,
+  sample: Size,
+  first: Size,
+  last: Size,
+  edit work: Int,
+) {
+  require first <= last <= @sequence.size
+
+  // The batches are put back one by one, so that the sequence is always what precedes a move.
+  rest = @sequence.split_off(first)
+  var best: (Int, Move)? = none
+  for at in first..=last {
+    after = rest[at - first..]
+    for move in moves_at(problem, sample, at, after.first()) {
+      added = @extend(problem, move.batch, after[move.replaced..], edit work)
+      @sequence.truncate(at)
+      cost = (added else continue) - after.sum(timed => problem.cost(timed))
+      if best is some((least, _)) and least <= cost { continue }
+      best = (cost, move)
+    }
+
+    if at < last { @sequence.push(after[0]) }
+  }
+
+  (_, move) = best else {
+    @sequence.extend(rest[last - first..])
+    @waiting.push(sample)
+    return
+  }
+
+  @sequence.truncate(move.at)
+  _ = @extend(problem, move.batch, rest[move.at - first + move.replaced..], edit work)
+    else panic("the same move worked a moment ago")
+}
+
+// The ways to put a sample just before `next`, or into it.
+fn moves_at(problem: Problem, sample: Size, at: Size, next: read Timed?) -> List<Move> {
+  fridges = problem.fridges_for[sample]
+  var moves =
+    fridges.map(fridge => Move { at, replaced: 0, batch: Batch { fridge, members: [sample] } })
+  host = (next else return moves).batch()
+  if not fridges.has(host.fridge) { return moves }
+  fridge = problem.home.fridges[host.fridge]
+  if wiring.connect(fridge, problem.choices[host.fridge], host.members + [sample]) is none {
+    return moves
+  }
+
+  // Long measurements usually have to go first, or they'd trap the short ones.
+  length = problem.samples[sample].measuring_time
+  by_length = host.members.find_where(other => problem.samples[other].measuring_time < length)
+  var places: List<Size> = [0, by_length else host.members.size, host.members.size]
+  places.dedup()
+  for place in places {
+    var batch = host
+    batch.members.insert(place, sample)
+    moves.push(Move { at, replaced: 1, batch })
+  }
+
+  moves
+}
+
+// Adds a batch, and then times `after` again behind it. Returns the cost of all that it added, or
+// none, having stopped partway, if one of them no longer fits.
+fn Draft.extend(edit self, problem: Problem, batch: Batch, after: [Timed], edit work: Int) -> Int? {
+  var cost = try @push(problem, batch, edit work)
+  for timed in after { cost += try @push(problem, timed.batch(), edit work) }
+  cost
+}
+
+// Adds a batch at the end, and returns its cost, or none if it doesn't fit.
+fn Draft.push(edit self, problem: Problem, batch: Batch, edit work: Int) -> Int? {
+  work += batch.members.size
+  timed = try timing.time_batch(problem.home, problem.samples, @sequence, batch)
+  cost = problem.cost(timed)
+  @sequence.push(timed)
+  cost
+}
+
+// Wires each batch, and lists the cooldowns in the order that they're loaded.
+pub fn Draft.to_plan(self, problem: Problem) -> Plan {
+  var cooldowns = List<Cooldown>()
+  for timed in @sequence {
+    batch = timed.batch()
+    fridge = problem.home.fridges[batch.fridge]
+    hookups = wiring.connect(fridge, problem.choices[batch.fridge], batch.members)
+      else panic("a sample only joins a batch that can be wired")
+    stays = List.filled_by(hookups.size, at => Stay { turn: timed.turns[at], hookup: hookups[at] })
+    cooldowns.push(Cooldown {
+      cycle: timing.without_idle_days(problem.home, timed),
+      stays: stays.sorted_by(stay => (stay.turn.start, stay.turn.sample)),
+    })
+  }
+
+  var left_out = @waiting
+  for sample, fridges in problem.fridges_for {
+    if fridges.is_empty() { left_out.push(sample) }
+  }
+
+  cooldowns.sort_by(cooldown => (cooldown.cycle.loaded_at, cooldown.cycle.fridge))
+  Plan { cooldowns, left_out: left_out.sorted() }
+}

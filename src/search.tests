@@ -1,0 +1,119 @@
+import ./clock { WorkingHours, day }
+import ./fixtures { a_fridge, a_lab, a_sample, cube, hour, range, tag }
+import ./lab { Fridge, Instrument, Mount, Need }
+
+// The samples of each cooldown.
+fn groups(home: Lab, samples: [Sample]) -> List<List<Size>> {
+  make_plan(home, samples).cooldowns.map(it => it.stays.map(stay => stay.turn.sample).sorted())
+}
+
+test "no samples need no cooldowns" {
+  expect make_plan(a_lab(), []) == Plan { cooldowns: [], left_out: [] }
+}
+
+test "samples that can share a cooldown do" {
+  expect groups(a_lab(), [a_sample("a", 10), a_sample("b", 20)]) == [[0, 1]]
+}
+
+test "samples that need the same line go in one after the other, the urgent one first" {
+  biased = Sample { ..a_sample("a", 10), lines: [Need { kind: tag("dc") }] }
+  expect groups(a_lab(), [biased, Sample { ..biased, deadline: 2 * day }]) == [[1], [0]]
+}
+
+test "an urgent sample isn't trapped behind a long one" {
+  urgent = Sample { ..a_sample("urgent", 2), deadline: 2 * day }
+  expect groups(a_lab(), [a_sample("long", 200), urgent]) == [[1], [0]]
+}
+
+test "the price of a cooldown decides whether a sample waits for company" {
+  samples = [a_sample("now", 10), Sample { ..a_sample("later", 10), ready: 5 * day }]
+  expect groups(Lab { ..a_lab(), cooldown_cost: 6 * day }, samples) == [[0, 1]]
+  expect groups(Lab { ..a_lab(), cooldown_cost: 4 * day }, samples) == [[0], [1]]
+}
+
+test "what can't be planned is left out, and the rest goes ahead" {
+  urgent = Sample { ..a_sample("urgent", 10), deadline: 2 * day }
+  huge = Sample { ..a_sample("huge", 10), size_mm: cube(51) }
+  expect make_plan(a_lab(), [huge, urgent, urgent, urgent]).left_out.size == 2
+}
+
+type Few = Int where 0 <= it <= 2
+type Hours = Int where 1 <= it <= 80
+
+// A sample, from few enough choices that two of them often want the same thing.
+data Sketch {
+  hours: Hours,
+  ready: Hours,
+  slack: Hours,
+  patience: Hours,
+  drives: Few,
+  analyzers: Few,
+  warmth: Few,
+  field: Few,
+  is_big: Bool,
+  is_biased: Bool,
+  measures_alone: Bool,
+}
+
+fn Sketch.sample(self) -> Sample {
+  var lines = List.filled(@drives, Need { kind: tag("drive") })
+  if @is_biased { lines.push(Need { kind: tag("dc") }) }
+  Sample {
+    ..a_sample("s", @hours),
+    size_mm: cube(if @is_big { 40 } else { 10 }),
+    lines,
+    instruments: List.filled(@analyzers, tag("vna")),
+    temperature_mk: [range(0, 20), range(15, 50), range(40, 60)][@warmth],
+    field_mt: [range(0, 0), range(-100, 100), range(100, 200)][@field],
+    measures_alone: @measures_alone,
+    ready: @ready * hour,
+    deadline: (@ready + @hours + 20 + 3 * @slack) * hour,
+    max_trapped: (10 + @patience) * hour,
+  }
+}
+
+// Two refrigerators that differ, and two analyzers of which one is busy at first.
+fn busy_lab(has_hours: Bool) -> Lab {
+  var bo = Fridge {
+    ..a_fridge("Bo"),
+    free_from: 30 * hour,
+    cool_time: 30 * hour,
+    field_mt: range(0, 0),
+  }
+
+  bo.mounts.push(Mount { name: "third", size_mm: cube(20) })
+  var home = Lab { ..a_lab(), fridges: [a_fridge("Ada"), bo] }
+  home.instruments.push(Instrument { name: "spare", kind: tag("vna"), free_from: 3 * day })
+  if has_hours {
+    weekdays = [true, true, true, true, true, false, false]
+    home.working_hours = WorkingHours {
+      weekdays,
+      from: 9 * hour,
+      until: 17 * hour,
+      holidays: Set(),
+    }
+  }
+
+  home
+}
+
+type Sketches = List<Sketch> where it.size <= 8
+
+test "every plan keeps the rules" (sketches: Sketches, has_hours: Bool) {
+  home = busy_lab(has_hours)
+  samples = sketches.map(sketch => sketch.sample())
+  expect rules.hold(home, samples, make_plan(home, samples))
+}
+
+test "with time enough, every sample that suits the lab is planned" (
+  sketches: Sketches,
+  has_hours: Bool,
+) {
+  samples = sketches.map(sketch => Sample {
+    ..sketch.sample(),
+    deadline: 999 * day,
+    max_trapped: (12 + sketch.patience) * hour,
+  })
+
+  expect make_plan(busy_lab(has_hours), samples).left_out == []
+}

@@ -6,6 +6,8 @@ import io
 import system
 import ./input
 import ./lab { Sample }
+import ./report
+import ./search
 
 // Groups samples into refrigerator cooldowns, and prints a calendar and a wiring checklist for
 // every opening. LAB and each of SAMPLES are JSON files, which README.md describes.
@@ -33,7 +35,8 @@ fn run(options: Options) {
     }
   }
 
-  io.with_stdout(add => add("{samples.size.with_noun("sample", "samples")}\n")) catch e {
+  plan = search.make_plan(home, samples)
+  io.with_stdout(add => add(report.render(home, samples, plan))) catch e {
     fail Failure.write_failed("the output is incomplete: {e.text()}")
   }
 }

@@ -9,9 +9,10 @@ fn with_example(scene: fn()) {
   scenarios.run(main, autostart: false, files: files.map(x => (x.0, x.1.bytes)), scene)
 }
 
-test "the example is read" with scenarios {
+test "the example is planned" with scenarios {
   with_example(() => {
-    expect run_command("lab.json samples.json") == CommandResult { stdout: "6 samples\n" }
+    outcome = run_command("lab.json samples.json")
+    expect outcome.exit_code == 0 and outcome.stdout.starts_with("Planned 6 of 6 samples")
   })
 }
 

@@ -4,7 +4,7 @@ set -eu
 example=$(dirname "$0")/../example
 
 "$PROGRAM" "$example/lab.json" "$example/samples.json" > out
-grep -q '6 samples' out
+grep -q 'Planned 6 of 6 samples' out
 
 code=0
 "$PROGRAM" "$example/lab.json" missing 2> err || code=$?

@@ -1,0 +1,80 @@
+// The calendar: all that happens in the lab, day by day.
+import ./clock { Minute }
+import ./lab { Lab, Sample }
+import ./openings { Opening }
+import ./plan { Conditions, Cooldown, Plan }
+import ./words
+
+// Events of the same minute are listed in this order, so that things are given up before they're
+// taken again.
+type Kind = finish | warm | open | cool | cold | adjust | start
+
+data Event { at: Minute, kind: Kind, fridge: Size, text: Text }
+
+pub fn render(home: Lab, samples: [Sample], plan: Plan) -> Text {
+  var events = List<Event>()
+  for at, opening in openings.list(plan) {
+    events.push(opening_event(samples, plan, opening, at + 1))
+  }
+
+  for cooldown in plan.cooldowns { events.append(cooldown_events(home, samples, cooldown)) }
+  events.sort_by(event => (event.at, Int(event.kind), event.fridge))
+
+  rows: List<List<Text>> =
+    events.map(event => [clock.time_text(event.at), home.fridges[event.fridge].name, event.text])
+  var out = "CALENDAR\n", today = ""
+  for at, line in words.columns(rows) {
+    date = clock.date_text(events[at].at)
+    if date != today { out.add("\n{date}\n") }
+    today = date
+    out.add("  {line}\n")
+  }
+
+  out
+}
+
+fn opening_event(samples: [Sample], plan: Plan, opening: Opening, number: Int) -> Event {
+  var jobs = List<Text>()
+  if opening.unloads is some(at) { jobs.push("take out {names(samples, plan.cooldowns[at])}") }
+  if opening.loads is some(at) { jobs.push("put in {names(samples, plan.cooldowns[at])}") }
+  text = "Opening {number}: {jobs.join("; ")}"
+  Event { at: opening.at, kind: :open, fridge: opening.fridge, text }
+}
+
+fn names(samples: [Sample], cooldown: Cooldown) -> Text {
+  cooldown.stays.map(stay => samples[stay.turn.sample].name[..]).join(", ")
+}
+
+fn cooldown_events(home: Lab, samples: [Sample], cooldown: Cooldown) -> List<Event> {
+  cycle = cooldown.cycle
+  fridge = home.fridges[cycle.fridge]
+  closed_at = cycle.loaded_at + fridge.open_time
+  var held = plan.base_conditions(fridge), may_have_moved = false
+  var steps: List<(Minute, Kind, Text)> = [
+    (closed_at, :cool, "Start cooling"),
+    (closed_at + fridge.cool_time, :cold, "Cold at {words.amount(held.temperature_mk, "mK")}"),
+  ]
+
+  for turn in cooldown.stays.map(stay => stay.turn).sorted_by(turn => turn.start) {
+    sample = samples[turn.sample]
+    if turn.conditions != held or may_have_moved {
+      steps.push(
+        (turn.start - fridge.settle_time, :adjust, "Go to {words.conditions(turn.conditions)}")
+      )
+    }
+
+    // A sample that measures alone may sweep the temperature or the field.
+    held = turn.conditions
+    may_have_moved = sample.measures_alone
+    instruments = turn.instruments.map(at => home.instruments[at].name[..]).join(", ")
+    using = if instruments.is_empty() { "" } else { ", on {instruments}" }
+    steps.push((turn.start, :start, "Start {sample.name} at {words.conditions(held)}{using}"))
+    steps.push((turn.end, :finish, "Finish {sample.name}"))
+  }
+
+  has_magnet = fridge.field_mt.low < fridge.field_mt.high
+  may_have_field = has_magnet and (held.field_mt != 0 or may_have_moved)
+  warming = if may_have_field { "Go to 0 mT, then start warming" } else { "Start warming" }
+  steps.push((cycle.warming_at, :warm, warming))
+  steps.map(((at, kind, text)) => Event { at, kind, fridge: cycle.fridge, text })
+}

@@ -1,0 +1,43 @@
+// Puts the printed plan together.
+import ./calendar
+import ./clock
+import ./lab { Lab, Sample }
+import ./plan { Cooldown, Plan }
+import ./rules
+import ./words
+
+pub fn render(home: Lab, samples: [Sample], plan: Plan) -> Text {
+  proved require rules.hold(home, samples, plan)
+
+  planned = samples.size - plan.left_out.size
+  total = samples.size.with_noun("sample", "samples")
+  cooldowns = plan.cooldowns.size.with_noun("cooldown", "cooldowns")
+  var sections: List<Text> = ["Planned {planned} of {total}, in {cooldowns}.\n"]
+  if not plan.cooldowns.is_empty() {
+    sections.push("COOLDOWNS\n")
+    for cooldown in plan.cooldowns { sections.push(summary(home, samples, cooldown)) }
+    sections.push(calendar.render(home, samples, plan))
+  }
+
+  sections.join("\n")
+}
+
+fn summary(home: Lab, samples: [Sample], cooldown: Cooldown) -> Text {
+  cycle = cooldown.cycle
+  var rows: List<List<Text>> = [["Sample", "Finishes", "Deadline", "Trapped"]]
+  for stay in cooldown.stays {
+    sample = samples[stay.turn.sample]
+    trapped = clock.length_text(cycle.unloaded_at - stay.turn.end)
+    rows.push([
+      words.name_and_owner(sample),
+      clock.text(stay.turn.end),
+      clock.text(sample.deadline),
+      "{trapped} (limit {clock.length_text(sample.max_trapped)})",
+    ])
+  }
+
+  name = home.fridges[cycle.fridge].name
+  var out = "{name}, {clock.text(cycle.loaded_at)} to {clock.text(cycle.unloaded_at)}\n"
+  for line in words.columns(rows) { out.add("  {line}\n") }
+  out
+}

@@ -1,0 +1,24 @@
+// How the printed plan words quantities and lays out tables.
+import unicode
+import ./lab { Amount, Range, Sample }
+import ./plan { Conditions }
+
+pub fn amount(value: Amount, unit: Str) -> Text { "{value.text().without_trailing_zeros()} {unit}" }
+
+pub fn range(values: Range, unit: Str) -> Text {
+  if values.low == values.high { return amount(values.low, unit) }
+  "{values.low.text().without_trailing_zeros()} to {amount(values.high, unit)}"
+}
+
+pub fn conditions(held: Conditions) -> Text {
+  "{amount(held.temperature_mk, "mK")} and {amount(held.field_mt, "mT")}"
+}
+
+pub fn name_and_owner(sample: Sample) -> Text {
+  if sample.owner is some(owner) { "{sample.name} ({owner})" } else { sample.name }
+}
+
+// Returns a line for each row, with the columns aligned.
+pub fn columns(rows: [List<Text>]) -> List<Text> {
+  unicode.format_table(rows, []).lines().map(line => copy line.trim_end())
+}

@@ -1,5 +1,6 @@
 // Puts the printed plan together.
 import ./calendar
+import ./checklists
 import ./clock
 import ./lab { Lab, Sample }
 import ./plan { Cooldown, Plan }
@@ -17,6 +18,7 @@ pub fn render(home: Lab, samples: [Sample], plan: Plan) -> Text {
     sections.push("COOLDOWNS\n")
     for cooldown in plan.cooldowns { sections.push(summary(home, samples, cooldown)) }
     sections.push(calendar.render(home, samples, plan))
+    sections.push(checklists.render(home, samples, plan))
   }
 
   sections.join("\n")

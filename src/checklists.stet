@@ -1,0 +1,84 @@
+// What to unplug, take out, put in and plug in at each opening.
+import ./clock
+import ./lab { Fridge, Lab, Line, Sample }
+import ./openings { Opening }
+import ./plan { Hookup, Plan, Stay }
+import ./words
+
+pub fn render(home: Lab, samples: [Sample], plan: Plan) -> Text {
+  var out = "CHECKLISTS\n"
+  for at, opening in openings.list(plan) {
+    out.add("\n{checklist(home, samples, plan, opening, at + 1)}")
+  }
+
+  out
+}
+
+fn checklist(home: Lab, samples: [Sample], plan: Plan, opening: Opening, number: Int) -> Text {
+  fridge = home.fridges[opening.fridge]
+  closed_at = opening.at + fridge.open_time
+  var out = "Opening {number}: {fridge.name}, {clock.text(opening.at)}\n"
+  out.add("  [ ] Check that {fridge.name} is warm, and open it\n")
+
+  // Everything comes out first, since the new samples may need the same mounts and lines.
+  if opening.unloads is some(at) {
+    for stay in plan.cooldowns[at].stays { out.add(unloading(fridge, samples, stay)) }
+  }
+
+  if opening.loads is some(at) {
+    for stay in plan.cooldowns[at].stays { out.add(loading(fridge, samples, stay)) }
+    out.add("  [ ] Close {fridge.name}, and start cooling at {clock.text(closed_at)}\n")
+  } else {
+    out.add("  [ ] Close {fridge.name}, and leave it warm\n")
+  }
+
+  out
+}
+
+fn unloading(fridge: Fridge, samples: [Sample], stay: Stay) -> Text {
+  sample = samples[stay.turn.sample]
+  var out = "  Take out {words.name_and_owner(sample)}\n"
+  for at, wire in stay.hookup.wires {
+    port = port_name(sample, stay.hookup, at)
+    out.add("    [ ] Disconnect {fridge.lines[wire.line].name} from {port}\n")
+  }
+
+  out.add("    [ ] Remove from {fridge.mounts[stay.hookup.mount].name}\n")
+  out
+}
+
+fn loading(fridge: Fridge, samples: [Sample], stay: Stay) -> Text {
+  sample = samples[stay.turn.sample]
+  var rows = List<List<Text>>()
+  for at, wire in stay.hookup.wires {
+    line = fridge.lines[wire.line]
+    rows.push(["Connect {line.name} to {port_name(sample, stay.hookup, at)}", "({ratings(line)})"])
+  }
+
+  var out = "  Put in {words.name_and_owner(sample)}\n"
+  out.add("    [ ] Mount on {fridge.mounts[stay.hookup.mount].name}\n")
+  for row in words.columns(rows) { out.add("    [ ] {row}\n") }
+  out
+}
+
+// Names the place on the sample where a wire goes. Places with the same name are numbered, in the
+// order that the sample's file lists them.
+fn port_name(sample: Sample, hookup: Hookup, wire: Size) -> Text {
+  names = hookup.wires.map(other => {
+    need = sample.lines[other.need]
+    if need.port is some(port) { port[..] } else { need.kind.key[..] }
+  })
+
+  name = names[wire]
+  if names.count(other => other == name) == 1 { return name }
+  "{name} {names[..=wire].count(other => other == name)}"
+}
+
+fn ratings(line: Line) -> Text {
+  var parts: List<Text> = [line.kind.key]
+  if line.band_ghz is some(band) { parts.push(words.range(band, "GHz")) }
+  if line.attenuation_db is some(loss) { parts.push(words.amount(loss, "dB")) }
+  if line.max_current_ma is some(most) { parts.push("up to {words.amount(most, "mA")}") }
+  for feature in line.features { parts.push(feature.key) }
+  parts.join(", ")
+}

@@ -1,0 +1,58 @@
+import ./fixtures { a_lab, a_sample, cube, tag }
+import ./lab { Need }
+import ./search
+
+test "each opening has a checklist, which takes samples out before it puts others in" {
+  var home = a_lab()
+  home.fridges[0].lines[2].max_current_ma = 2.5
+  home.fridges[0].lines[1].attenuation_db = 60
+  home.fridges[0].lines[1].features = [tag("ir filter")]
+  lines: List<Need> = [
+    Need { kind: tag("drive") },
+    Need { kind: tag("dc"), port: "gate" },
+    Need { kind: tag("drive") },
+  ]
+  samples: List<Sample> = [
+    Sample { ..a_sample("qubit", 10), owner: "Amara", lines, deadline: 34 * 60 },
+    Sample { ..a_sample("cavity", 10), size_mm: cube(40), lines: [Need { kind: tag("dc") }] },
+  ]
+
+  expect render(home, samples, search.make_plan(home, samples)) == """
+    CHECKLISTS
+
+    Opening 1: Ada, Thu 1970-01-01 00:00
+      [ ] Check that Ada is warm, and open it
+      Put in qubit (Amara)
+        [ ] Mount on big
+        [ ] Connect wide to drive 1    (drive, 1 to 18 GHz)
+        [ ] Connect bias to gate       (dc, up to 2.5 mA)
+        [ ] Connect narrow to drive 2  (drive, 4 to 8 GHz, 60 dB, ir filter)
+      [ ] Close Ada, and start cooling at Thu 1970-01-01 04:00
+
+    Opening 2: Ada, Fri 1970-01-02 22:00
+      [ ] Check that Ada is warm, and open it
+      Take out qubit (Amara)
+        [ ] Disconnect wide from drive 1
+        [ ] Disconnect bias from gate
+        [ ] Disconnect narrow from drive 2
+        [ ] Remove from big
+      Put in cavity
+        [ ] Mount on big
+        [ ] Connect bias to dc  (dc, up to 2.5 mA)
+      [ ] Close Ada, and start cooling at Sat 1970-01-03 02:00
+
+    Opening 3: Ada, Sun 1970-01-04 20:00
+      [ ] Check that Ada is warm, and open it
+      Take out cavity
+        [ ] Disconnect bias from dc
+        [ ] Remove from big
+      [ ] Close Ada, and leave it warm
+
+    """
+}
+
+test "a sample that needs no lines is only mounted" {
+  samples = [Sample { ..a_sample("witness", 1), lines: [] }]
+  expect render(a_lab(), samples, search.make_plan(a_lab(), samples))
+    .contains("Put in witness\n    [ ] Mount on big\n  [ ] Close")
+}

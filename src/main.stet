@@ -10,7 +10,8 @@ import ./report
 import ./search
 
 // Groups samples into refrigerator cooldowns, and prints a calendar and a wiring checklist for
-// every opening. LAB and each of SAMPLES are JSON files, which README.md describes.
+// every opening. LAB and each of SAMPLES are JSON files, which README.md describes. It exits
+// with 1 if a sample had to be left out.
 data Options { lab_file: cli.File, sample_files: Files }
 
 type Files = List<cli.File> where it.size > 0
@@ -23,7 +24,8 @@ fn read_file(file: cli.File) -> List<u8> {
   io.read(file.path()) catch e { fail Failure.bad_input(e.unquoted()) }
 }
 
-fn run(options: Options) {
+// Returns whether every sample was planned.
+fn run(options: Options) -> Bool {
   home = input.read_lab(read_file(options.lab_file)) catch input.Invalid(e) {
     fail Failure.bad_input("{options.lab_file.text()}: {e.message}")
   }
@@ -39,6 +41,8 @@ fn run(options: Options) {
   io.with_stdout(add => add(report.render(home, samples, plan))) catch e {
     fail Failure.write_failed("the output is incomplete: {e.text()}")
   }
+
+  plan.left_out.is_empty()
 }
 
 fn report_error(exit_code: u8, message: Str) -> u8 {
@@ -47,12 +51,12 @@ fn report_error(exit_code: u8, message: Str) -> u8 {
 
 fn main() -> u8 {
   options = cli.read<Options>("cooldowns") catch e { return cli.report(e) }
-  run(options) catch failure {
+  is_complete = run(options) catch failure {
     return match failure {
       :bad_input(message) => report_error(2, message)
       :write_failed(message) => report_error(3, message)
     }
   }
 
-  0
+  if is_complete { 0 } else { 1 }
 }

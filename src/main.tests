@@ -16,6 +16,37 @@ test "the example is planned" with scenarios {
   })
 }
 
+test "a sample that's left out is named first, and the exit code is 1" with scenarios {
+  with_example(() => {
+    write_file(
+      "late.json",
+      `[{"name": "rush", "owner": "Eli", "size_mm": [5, 5, 5], "lines": [],`
+        + ` "measuring_time": "1h", "deadline": "2027-01-12", "temperature_mk": [0, 20]}]`,
+    )
+    outcome = run_command("lab.json samples.json late.json")
+    expect outcome.exit_code == 1 and outcome.stderr == ""
+    expect outcome.stdout.starts_with("""
+      Planned 6 of 7 samples, in 4 cooldowns.
+
+      LEFT OUT
+
+      rush (Eli), due Tue 2027-01-12 23:59
+        Aurora couldn't finish it until Wed 2027-01-13 02:00, even with the lab to itself
+        Boreas can't hold 0 to 20 mK
+
+      COOLDOWNS
+      """)
+  })
+}
+
+test "no samples make an empty plan" with scenarios {
+  with_example(() => {
+    write_file("none.json", "[]")
+    expect run_command("lab.json none.json")
+      == CommandResult { stdout: "Planned 0 of 0 samples, in 0 cooldowns.\n" }
+  })
+}
+
 fn refusal(message: Str) -> CommandResult {
   CommandResult { exit_code: 2, stderr: "cooldowns: {message}\n" }
 }

@@ -4,6 +4,7 @@ import ./checklists
 import ./clock
 import ./lab { Lab, Sample }
 import ./plan { Cooldown, Plan }
+import ./reasons
 import ./rules
 import ./words
 
@@ -14,6 +15,11 @@ pub fn render(home: Lab, samples: [Sample], plan: Plan) -> Text {
   total = samples.size.with_noun("sample", "samples")
   cooldowns = plan.cooldowns.size.with_noun("cooldown", "cooldowns")
   var sections: List<Text> = ["Planned {planned} of {total}, in {cooldowns}.\n"]
+  if not plan.left_out.is_empty() {
+    sections.push("LEFT OUT\n")
+    for at in plan.left_out { sections.push(refusal(home, samples[at])) }
+  }
+
   if not plan.cooldowns.is_empty() {
     sections.push("COOLDOWNS\n")
     for cooldown in plan.cooldowns { sections.push(summary(home, samples, cooldown)) }
@@ -22,6 +28,12 @@ pub fn render(home: Lab, samples: [Sample], plan: Plan) -> Text {
   }
 
   sections.join("\n")
+}
+
+fn refusal(home: Lab, sample: Sample) -> Text {
+  var out = "{words.name_and_owner(sample)}, due {clock.text(sample.deadline)}\n"
+  for reason in reasons.explain(home, sample) { out.add("  {reason}\n") }
+  out
 }
 
 fn summary(home: Lab, samples: [Sample], cooldown: Cooldown) -> Text {

@@ -37,6 +37,28 @@ pub fn Problem.cost(self, timed: Timed) -> Int {
 // `waiting` has the samples that aren't placed, but would fit in an empty lab.
 pub data Draft { sequence: List<Timed> = [], waiting: List<Size> = [] }
 
+// Less is better: first the samples that are left out, and then the cost.
+pub fn Draft.score(self, problem: Problem) -> (Int, Int) {
+  (@waiting.size, @sequence.sum(timed => problem.cost(timed)))
+}
+
+// Takes samples out of their batches, and returns them. Taking one out can shift a later batch so
+// that it no longer fits, and then that batch's samples are returned too.
+pub fn Draft.remove(edit self, problem: Problem, samples: [Size], edit work: Int) -> List<Size> {
+  var removed = List<Size>()
+  first = @sequence.find_where(timed => timed.turns.any(turn => samples.has(turn.sample)))
+    else return removed
+  for timed in @sequence.split_off(first) {
+    var batch = timed.batch()
+    removed.append(batch.members.filter(member => samples.has(member)))
+    batch.members.retain(member => not samples.has(member))
+    if batch.members.is_empty() { continue }
+    if @push(problem, batch, edit work) is none { removed.extend(batch.members) }
+  }
+
+  removed
+}
+
 // A change to the sequence: `batch` goes in at `at`, and replaces `replaced` batches there.
 data Move { at: Size, replaced: Size, batch: Batch }
 

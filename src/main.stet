@@ -1,4 +1,4 @@
-// cooldowns LAB SAMPLES...
+// cooldowns [--effort N] LAB SAMPLES...
 //
 // This is the only module that reads or prints.
 import cli
@@ -12,7 +12,11 @@ import ./search
 // Groups samples into refrigerator cooldowns, and prints a calendar and a wiring checklist for
 // every opening. LAB and each of SAMPLES are JSON files, which README.md describes. It exits
 // with 1 if a sample had to be left out.
-data Options { lab_file: cli.File, sample_files: Files }
+data Options {
+  lab_file: cli.File,
+  sample_files: Files,
+  effort: search.Effort = search.default_effort,  // how long to look for a better plan
+}
 
 type Files = List<cli.File> where it.size > 0
 
@@ -37,7 +41,7 @@ fn run(options: Options) -> Bool {
     }
   }
 
-  plan = search.make_plan(home, samples)
+  plan = search.make_plan(home, samples, options.effort)
   io.with_stdout(add => add(report.render(home, samples, plan))) catch e {
     fail Failure.write_failed("the output is incomplete: {e.text()}")
   }

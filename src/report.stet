@@ -14,7 +14,7 @@ pub fn render(home: Lab, samples: [Sample], plan: Plan) -> Text {
   planned = samples.size - plan.left_out.size
   total = samples.size.with_noun("sample", "samples")
   cooldowns = plan.cooldowns.size.with_noun("cooldown", "cooldowns")
-  var sections: List<Text> = ["Planned {planned} of {total}, in {cooldowns}.\n"]
+  var sections: List<Text> = ["Planned {planned.with_commas()} of {total}, in {cooldowns}.\n"]
   if not plan.left_out.is_empty() {
     sections.push("LEFT OUT\n")
     for at in plan.left_out { sections.push(refusal(home, samples[at])) }

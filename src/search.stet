@@ -1,18 +1,27 @@
 // Looks for the plan that takes the most samples, at the least cost.
+import random
 import ./draft { Draft, Problem }
 import ./lab { Lab, Sample }
 import ./plan { Plan }
 import ./rules
+import ./timing { Timed }
 
 // How many neighboring positions in the sequence are tried for a sample at one time.
 const window = 12
 
-pub fn make_plan(home: Lab, samples: [Sample]) -> Plan {
+// For each unit of effort, the search stops after this many rounds for each sample, or after timing
+// this many turns. It counts work and not seconds, so that the same input gives the same plan.
+const rounds_per_sample = 15
+const turns_timed = 1_000_000
+
+pub type Effort = u32
+pub const default_effort: Effort = 10
+
+pub fn make_plan(home: Lab, samples: [Sample], effort: Effort = default_effort) -> Plan {
   claim rules.hold(home, samples, result)
 
   problem = Problem(home, samples)
-  var best = first_draft(problem)
-  place_waiting(edit best, problem)
+  best = improve(first_draft(problem), problem, effort)
   plan = best.to_plan(problem)
   if not rules.hold(home, samples, plan) { panic("the planner made a plan that breaks a rule") }
   plan
@@ -30,7 +39,79 @@ fn first_draft(problem: Problem) -> Draft {
     current.insert(problem, sample, max(end - window, 0), end, edit work)
   }
 
+  place_waiting(edit current, problem)
   current
+}
+
+// Takes a few samples out and puts them back, over and over. Early on it accepts a slightly higher
+// cost, to get past drafts that no one such change improves.
+fn improve(take start: Draft, problem: Problem, effort: Effort) -> Draft {
+  if start.sequence.is_empty() { return start }
+  max_rounds = Int(effort) * rounds_per_sample * problem.samples.size
+  max_work = Int(effort) * turns_timed
+  var current = start, best = start, best_score = start.score(problem)
+  var rng = random.new(1), work = 0
+
+  // At first, a change may add half of what an average sample costs.
+  first_allowance = F64(best_score.1) / F64(2 * start.sequence.sum(timed => timed.turns.size))
+  for round in 0..max_rounds {
+    if work >= max_work { break }
+    progress = max(F64(round) / F64(max_rounds), F64(work) / F64(max_work))
+    allowance = first_allowance * (1.0 - progress) * rng.float()
+    changed = shake(current, problem, edit rng, edit work)
+    (waiting_before, cost_before) = current.score(problem)
+    (waiting, cost) = changed.score(problem)
+    if (waiting, cost) < best_score {
+      best = changed
+      best_score = (waiting, cost)
+    }
+
+    is_as_good = waiting == waiting_before and F64(cost - cost_before) <= allowance
+    if waiting < waiting_before or is_as_good { current = changed }
+  }
+
+  if best != start { place_waiting(edit best, problem) }
+  best
+}
+
+// Takes out some samples, and puts them and a few waiting ones into one stretch of the sequence,
+// in a random order.
+fn shake(take changed: Draft, problem: Problem, edit rng: random.Rng, edit work: Int) -> Draft {
+  size = changed.sequence.size
+  first = rng.below(max(size - window, 0) + 1)
+  stretch = changed.sequence[first..min(first + window, size)]
+  hopefuls = rng.sample(waiting_during(problem, changed.waiting, stretch), 2)
+  var chosen = List<Size>()
+  for _ in 0..rng.between(1, 3) {
+    at = if rng.chance(0.1) { rng.below(size) } else { first + rng.below(stretch.size) }
+    members = changed.sequence[at].batch().members
+    if rng.chance(0.4) {
+      chosen.extend(members)
+    } else {
+      chosen.push(members[rng.below(members.size)])
+    }
+  }
+
+  var loose = changed.remove(problem, chosen, edit work)
+  changed.waiting.retain(sample => not hopefuls.has(sample))
+  loose.extend(hopefuls)
+  rng.shuffle(edit loose)
+  for sample in loose {
+    end = changed.sequence.size
+    changed.insert(problem, sample, min(first, end), min(first + window, end), edit work)
+  }
+
+  changed
+}
+
+// The waiting samples that are ready before a stretch of the sequence ends, and due after it
+// begins.
+fn waiting_during(problem: Problem, waiting: [Size], stretch: [Timed]) -> List<Size> {
+  waiting.filter(at => {
+    sample = problem.samples[at]
+    stretch.any(timed => sample.ready <= timed.cycle.unloaded_at)
+      and stretch.any(timed => timed.cycle.loaded_at <= sample.deadline)
+  })
 }
 
 // Before a sample is left out, it's tried at every position.

@@ -1,6 +1,8 @@
 import ./clock { WorkingHours, day }
 import ./fixtures { a_fridge, a_lab, a_sample, cube, hour, range, tag }
 import ./lab { Fridge, Instrument, Mount, Need }
+import ./timing { Batch }
+import ./wiring
 
 // The samples of each cooldown.
 fn groups(home: Lab, samples: [Sample]) -> List<List<Size>> {
@@ -116,4 +118,76 @@ test "with time enough, every sample that suits the lab is planned" (
   })
 
   expect make_plan(busy_lab(has_hours), samples).left_out == []
+}
+
+test "one long sample gives way to two short ones" {
+  long = Sample { ..a_sample("long", 40), lines: [Need { kind: tag("dc") }], deadline: 64 * hour }
+  short = Sample { ..long, measuring_time: 2 * hour, deadline: 65 * hour }
+  expect make_plan(a_lab(), [long, short, short], effort: 0).left_out == [1, 2]
+  expect make_plan(a_lab(), [long, short, short]).left_out == [0]
+}
+
+test "the search never ends worse than its first draft" (sketches: Sketches) {
+  problem = Problem(busy_lab(true), sketches.map(sketch => sketch.sample()))
+  start = first_draft(problem)
+  expect improve(start, problem, 1).score(problem) <= start.score(problem)
+}
+
+// Tries every way to go on from `done` and an unfinished batch, and returns the most samples of
+// `left` that one of them places.
+fn most_placed(problem: Problem, done: [Timed], batch: Batch, left: [Size]) -> Int {
+  var most = 0
+  for sample in left {
+    grown = Batch { ..batch, members: batch.members + [sample] }
+    fridge = problem.home.fridges[batch.fridge]
+    if wiring.connect(fridge, problem.choices[batch.fridge], grown.members) is none { continue }
+    rest = left.filter(other => other != sample)
+    most = max(most, most_placed(problem, done, grown, rest))
+    timed = timing.time_batch(problem.home, problem.samples, done, grown) else continue
+    most = max(most, grown.members.size + most_placed_after(problem, done + [timed], rest))
+  }
+
+  most
+}
+
+fn most_placed_after(problem: Problem, done: [Timed], left: [Size]) -> Int {
+  var most = 0
+  for fridge in 0..problem.home.fridges.size {
+    most = max(most, most_placed(problem, done, Batch { fridge, members: [] }, left))
+  }
+
+  most
+}
+
+fn random_sketch(edit rng: random.Rng) -> Sketch {
+  Sketch {
+    hours: rng.between(1, 80),
+    ready: rng.between(1, 80),
+    slack: rng.between(10, 50),
+    patience: rng.between(10, 80),
+    drives: rng.below(2),
+    analyzers: rng.below(3),
+    warmth: rng.below(3),
+    field: rng.below(3),
+    is_big: rng.chance(0.3),
+    is_biased: rng.chance(0.3),
+    measures_alone: rng.chance(0.1),
+  }
+}
+
+// The search promises no best plan, so this measures it on fixed labs and not on generated ones.
+test "on a hundred crowded labs, it plans as many samples as trying every sequence does" {
+  set_time_limit(120s)
+  var rng = random.new(7), crowded = 0
+  for round in 0..100 {
+    var samples = List<Sample>()
+    for _ in 0..6 { samples.push(random_sketch(edit rng).sample()) }
+    home = busy_lab(round % 2 == 0)
+    problem = Problem(home, samples)
+    most = most_placed_after(problem, [], [0, 1, 2, 3, 4, 5])
+    expect 6 - make_plan(home, samples).left_out.size == most
+    if most < problem.fridges_for.count(fridges => not fridges.is_empty()) { crowded += 1 }
+  }
+
+  expect crowded >= 50
 }

@@ -78,3 +78,14 @@ test "a reader that goes away ends the tool with 141" with scenarios {
     expect process.wait_for_exit(1m) == 141
   })
 }
+
+test "dates and lengths at the far end of the calendar are planned or explained" with scenarios {
+  with_example(() => {
+    write_file("samples.json", samples_file.replace("2027-0", "9999-0"))
+    expect run_command("--effort 0 lab.json samples.json").exit_code == 0
+
+    write_file("lab.json", lab_file.replace("36h", "9000y"))
+    expect run_command("--effort 0 lab.json samples.json").stdout
+      .contains("Aurora couldn't finish it before the year 10000")
+  })
+}

@@ -23,3 +23,22 @@
 5. I have the instruments that I asked for to myself, for my whole measuring time.
 6. My measurement ends by my deadline, and I get my sample back within the limit on being trapped.
 7. My sample is in the plan exactly once, or I'm told why it isn't.
+
+## Other rules
+- Times are the lab's wall clock, and every day has 24 hours. A change to or from daylight saving
+  time isn't allowed for, so leave an hour's margin in cool_time and warm_time around one.
+- A date alone means the end of that day for a deadline, and its start for anything else.
+- Each run plans afresh. For a cooldown that's under way, set free_from on its refrigerator and its
+  instruments, and leave its samples out of the files.
+- An opening has to fit within one working day. Measurements, changes of conditions and the start of
+  a warm-up can happen at any hour.
+- One opening can take out one cooldown's samples and put in the next. Samples count as leaving at
+  the start of an opening, and have to be ready by its start to go in.
+- Any line can reach any mount in its refrigerator. A line with no stated rating meets no need that
+  asks about that rating.
+- Samples that measure together get the same temperature and field: the coldest and the weakest that
+  suit them all. A sample's ranges apply only while it measures.
+- warm_time has to include the time to bring the field back to 0.
+- Loading is put off by whole days if the refrigerator would only wait cold for its first turn.
+- Names have to differ by more than case, and kinds and features ignore case. An unknown field is
+  refused, so that a misspelled need isn't dropped.

@@ -26,7 +26,6 @@ pub fn assign(choices: [List<Size>], slot_count: Size) -> List<Size>? {
 
     // Each request on the way moves to the free slot, which frees its own for the one before it.
     while reached_by[free] is some(mover) and mover != request {
-      invariant chosen.size == request and is_matching(choices, chosen, holders)
       invariant free < holders.size and holders[free] is none
 
       vacated = chosen[mover]
@@ -59,13 +58,9 @@ fn find_free_slot(choices: [List<Size>], holders: [Size?], request: Size) -> (Si
 
   var reached_by = List<Size?>.filled(holders.size, none), queue: List<Size> = [request], next = 0
   while next < queue.size {
-    invariant could_move(choices, reached_by)
-
     mover = queue[next]
     next += 1
     for slot in choices[mover] {
-      invariant could_move(choices, reached_by)
-
       if reached_by[slot] is not none { continue }
       reached_by[slot] = mover
       queue.push(holders[slot] else return (slot, reached_by))

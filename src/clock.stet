@@ -85,9 +85,15 @@ pub fn WorkingHours.cover(self, start: Minute, length: Minutes) -> Bool {
 pub fn WorkingHours.next_start(self, earliest: Minute, length: Minutes) -> Minute {
   require 0 < length <= @until - @from
   claim result >= earliest and @cover(result, length)
+  claim every sooner in earliest..result { not @cover(sooner, length) }
 
   var day_number = earliest.floor_div(day)
   loop {
+    invariant day_number >= earliest.floor_div(day)
+    invariant every sooner in earliest..Int.max_value() {
+      if sooner < day_number * day { not @cover(sooner, length) }
+    }
+
     start = max(earliest, day_number * day + @from)
     if @cover(start, length) { return start }
     day_number += 1

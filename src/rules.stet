@@ -1,7 +1,7 @@
 // The rules that a plan has to keep, numbered as in NOTES.md. They're written apart from the code
 // that makes plans, and don't call it, so that one slip can't change both.
-import ./clock { Minute }
-import ./lab { Fridge, Lab, Line, Mount, Need, Sample }
+import ./clock { Minute, WorkingHours, day }
+import ./lab { Fridge, Lab, Line, Mount, Need, PositiveMinutes, Sample }
 import ./plan { Cooldown, Cycle, Hookup, Plan, Turn }
 
 pub fn hold(home: Lab, samples: [Sample], plan: Plan) -> Bool {
@@ -113,7 +113,18 @@ fn opens_only_when_warm(home: Lab, fridge: Fridge, cycle: Cycle) -> Bool {
 
 fn is_staffed(home: Lab, fridge: Fridge, opening: Minute) -> Bool {
   hours = home.working_hours else return true
-  hours.cover(opening, fridge.open_time)
+  is_in_one_shift(hours, opening, fridge.open_time)
+}
+
+const first_monday = 4 * day  // 5 January 1970
+
+fn is_in_one_shift(hours: WorkingHours, start: Minute, length: PositiveMinutes) -> Bool {
+  midnight = start - start.floor_mod(day)
+  since_monday = (midnight - first_monday).floor_mod(7 * day)
+  hours.weekdays[since_monday / day]
+    and not hours.holidays.has(midnight / day)
+    and midnight + hours.from <= start
+    and start + length <= midnight + hours.until
 }
 
 // Two cooldowns share an opening, or else the second is loaded after that opening is over.
@@ -175,7 +186,11 @@ fn accounts_for_each(samples: [Sample], plan: Plan) -> Bool {
   (planned + plan.left_out).sorted() == List.filled_by(samples.size, at => at)
 }
 
-// The planner's tests of a mount and a line agree with the rules, so it overlooks none that would
-// do.
+// The planner's tests of a mount, a line and a time to open agree with the rules, so it overlooks
+// none that would do.
 claim every mount: Mount, sample: Sample { mount.holds(sample) == is_roomy_enough(mount, sample) }
 claim every line: Line, need: Need { line.meets(need) == is_good_enough(line, need) }
+
+claim every hours: WorkingHours, start: Minute, length: PositiveMinutes {
+  hours.cover(start, length) == is_in_one_shift(hours, start, length)
+}

@@ -91,6 +91,25 @@ test "rule 3: opening too soon, or measuring while it isn't cold, is caught" {
   })
 }
 
+// The good plan's openings are on Thursday at 00:00, Friday at 22:00, Saturday at 08:00 and Sunday
+// at 20:00. Here they take two hours each.
+fn passes_with_hours(change: fn(edit WorkingHours)) -> Bool {
+  var hours = WorkingHours { weekdays: [true; 7], from: 0, until: day, holidays: Set() }
+  change(edit hours)
+  passes(c => {
+    c.home.working_hours = hours
+    for edit fridge in c.home.fridges { fridge.open_time = 2 * hour }
+  })
+}
+
+test "rule 3: an opening on a day off, or one that runs past closing time, is caught" {
+  expect passes_with_hours(hours => hours.weekdays[each(0..3)] = false)
+  expect not passes_with_hours(hours => hours.weekdays[each(3..7)] = false)
+  expect passes_with_hours(hours => hours.holidays = Set.of([-1, 4]))
+  expect not passes_with_hours(hours => hours.holidays = Set.of([each(0..4)]))
+  expect not passes_with_hours(hours => hours.until = day - 1)
+}
+
 // Moves sample 1 to a field of its own, some minutes after sample 0 has finished.
 fn use_a_field(edit c: Case, gap: Int) {
   c.plan.cooldowns[0].cycle = cycle_at(0, 0, 50)

@@ -1,7 +1,7 @@
 // What must never happen to a researcher, minute by minute, and the proofs that a plan which
 // passes the rules never lets it.
-import ./clock { Minute }
-import ./lab { Fridge, Lab, Range, Sample }
+import ./clock { Minute, WorkingHours, day }
+import ./lab { Amount, Fridge, Lab, Line, Mount, Need, Range, Sample }
 import ./plan { Cycle, Plan, Turn }
 import ./rules
 
@@ -17,9 +17,45 @@ spec fn is_chilled(fridge: Fridge, cycle: Cycle, at: Minute) -> Bool {
   cycle.loaded_at + fridge.open_time <= at < cycle.warming_at + fridge.warm_time
 }
 
+// From when cooling has had all its time until the warm-up begins.
+spec fn is_cold(fridge: Fridge, cycle: Cycle, at: Minute) -> Bool {
+  cycle.loaded_at + fridge.open_time + fridge.cool_time <= at < cycle.warming_at
+}
+
 spec fn is_occupied(cycle: Cycle, at: Minute) -> Bool { cycle.loaded_at <= at < cycle.unloaded_at }
 
 spec fn overlap(a: Range, b: Range) -> Bool { a.low <= b.high and b.low <= a.high }
+
+spec fn is_within(amount: Amount, range: Range) -> Bool { range.low <= amount <= range.high }
+
+// Day 0 was a Thursday, and `weekdays` begins with Monday.
+spec fn is_somebody_there(hours: WorkingHours, at: Minute) -> Bool {
+  hours.weekdays[(at.floor_div(day) + 3).floor_mod(7)]
+    and (every holiday in hours.holidays { holiday != at.floor_div(day) })
+    and hours.from <= at.floor_mod(day) < hours.until
+}
+
+spec fn is_wrong_mount(mount: Mount, sample: Sample) -> Bool {
+  room = mount.size_mm
+  size = sample.size_mm
+  size.height > room.height
+    or ((size.width > room.width or size.length > room.length)
+      and (size.width > room.length or size.length > room.width))
+    or any feature in sample.mount_features { not mount.features.has(feature) }
+}
+
+spec fn is_wrong_line(line: Line, need: Need) -> Bool {
+  line.kind != need.kind
+    or (need.band_ghz is some(wanted)
+      and not (line.band_ghz is some(band)
+        and is_within(wanted.low, band)
+        and is_within(wanted.high, band)))
+    or (need.attenuation_db is some(allowed)
+      and not (line.attenuation_db is some(loss) and is_within(loss, allowed)))
+    or (need.current_ma is some(current)
+      and not (line.max_current_ma is some(most) and current <= most))
+    or any feature in need.features { not line.features.has(feature) }
+}
 
 pub proof fn never_opened_while_cold(
   home: Lab,
@@ -38,6 +74,90 @@ pub proof fn never_opened_while_cold(
   }
 }
 
+pub proof fn never_open_unattended(home: Lab, samples: [Sample], plan: Plan, i: Size, at: Minute) {
+  require rules.hold(home, samples, plan), i < plan.cooldowns.size
+
+  spec cycle = plan.cooldowns[i].cycle
+  spec fridge = home.fridges[cycle.fridge]
+  claim if is_open(fridge, cycle, at) { home.start <= at and fridge.free_from <= at }
+  claim if is_open(fridge, cycle, at) and home.working_hours is some(hours) {
+    is_somebody_there(hours, at)
+  }
+
+  spec opening = if at < cycle.unloaded_at { cycle.loaded_at } else { cycle.unloaded_at }
+  prove if is_open(fridge, cycle, at) and home.working_hours is not none {
+    at.floor_div(day) == opening.floor_div(day)
+  }
+}
+
+// This and the next are about any one sample of a plan: stay m of cooldown i.
+pub proof fn never_badly_equipped(home: Lab, samples: [Sample], plan: Plan, i: Size, m: Size) {
+  require rules.hold(home, samples, plan)
+  require i < plan.cooldowns.size and m < plan.cooldowns[i].stays.size
+
+  spec fridge = home.fridges[plan.cooldowns[i].cycle.fridge]
+  spec mine = plan.cooldowns[i].stays[m]
+  spec sample = samples[mine.turn.sample]
+  spec wires = mine.hookup.wires
+  spec instruments = mine.turn.instruments
+
+  claim not is_wrong_mount(fridge.mounts[mine.hookup.mount], sample)
+
+  // Each of my needs gets its count of lines. None is counted twice, and none falls short.
+  claim every at, need in sample.lines { wires.count(wire => wire.need == at) == need.count }
+  claim wires.all_distinct(wire => wire.line)
+  claim every wire in wires {
+    not is_wrong_line(fridge.lines[wire.line], sample.lines[wire.need])
+  }
+
+  // The same goes for my instruments.
+  claim instruments.size == sample.instruments.size
+  claim instruments.all_distinct(instrument => instrument)
+  claim every at, kind in sample.instruments { home.instruments[instruments[at]].kind == kind }
+}
+
+pub proof fn never_badly_timed(
+  home: Lab,
+  samples: [Sample],
+  plan: Plan,
+  i: Size,
+  m: Size,
+  at: Minute,
+) {
+  require rules.hold(home, samples, plan)
+  require i < plan.cooldowns.size and m < plan.cooldowns[i].stays.size
+
+  spec cycle = plan.cooldowns[i].cycle
+  spec fridge = home.fridges[cycle.fridge]
+  spec turn = plan.cooldowns[i].stays[m].turn
+  spec sample = samples[turn.sample]
+  spec held = turn.conditions
+
+  // I get my whole measuring time, in a cold refrigerator, and none of it is past my deadline.
+  claim is_measuring(turn, at) == (turn.start <= at < turn.start + sample.measuring_time)
+  claim if is_measuring(turn, at) { is_occupied(cycle, at) and is_cold(fridge, cycle, at) }
+  claim if is_measuring(turn, at) { at < sample.deadline }
+
+  // I measure at conditions that I asked for, and that the refrigerator can hold.
+  claim is_within(held.temperature_mk, sample.temperature_mk)
+    and is_within(held.field_mt, sample.field_mt)
+  claim is_within(held.temperature_mk, fridge.temperature_mk)
+    and is_within(held.field_mt, fridge.field_mt)
+
+  // If it has only just got cold, it's had no time to go to any others.
+  claim if is_measuring(turn, at) and not is_cold(fridge, cycle, at - fridge.settle_time) {
+    held.temperature_mk == fridge.temperature_mk.low and held.field_mt == 0
+  }
+
+  // No instrument of mine is still busy from before the plan.
+  claim if is_measuring(turn, at) {
+    every instrument in turn.instruments { home.instruments[instrument].free_from <= at }
+  }
+
+  // My sample isn't inside before it's ready, or once it's been trapped for as long as it may be.
+  claim if is_occupied(cycle, at) { sample.ready <= at < turn.end + sample.max_trapped }
+}
+
 // This is about any two samples of a plan: stay m of cooldown i, and stay n of cooldown j.
 pub proof fn samples_never_collide(
   home: Lab,
@@ -53,6 +173,7 @@ pub proof fn samples_never_collide(
   require i < plan.cooldowns.size and m < plan.cooldowns[i].stays.size
   require j < plan.cooldowns.size and n < plan.cooldowns[j].stays.size
 
+  spec fridge = home.fridges[plan.cooldowns[i].cycle.fridge]
   spec mine = plan.cooldowns[i].stays[m]
   spec yours = plan.cooldowns[j].stays[n]
   spec are_inside_together = plan.cooldowns[i].cycle.fridge == plan.cooldowns[j].cycle.fridge
@@ -75,8 +196,28 @@ pub proof fn samples_never_collide(
       and not samples[mine.turn.sample].measures_alone
   }
 
+  // Nor do I measure while the refrigerator is still settling from someone else's, or from a sweep.
+  claim if are_inside_together
+      and is_measuring(mine.turn, at)
+      and yours.turn.start <= at < yours.turn.end + fridge.settle_time {
+    mine.turn.conditions == yours.turn.conditions and not samples[yours.turn.sample].measures_alone
+  }
+
   // Nobody in the whole lab is using my instruments.
   claim if both_measure {
     every instrument in mine.turn.instruments { not yours.turn.instruments.has(instrument) }
   }
+}
+
+// My sample is measured once or named as left out once, and never both or neither.
+pub proof fn never_lost(home: Lab, samples: [Sample], plan: Plan, sample: Size) {
+  require rules.hold(home, samples, plan), sample < samples.size
+
+  spec measured = plan.cooldowns.flat_map(cooldown => cooldown.stays.map(stay => stay.turn.sample))
+  claim measured.count_of(sample) + plan.left_out.count_of(sample) == 1
+
+  spec named = (measured + plan.left_out).sorted()
+  prove named.size == samples.size and every at, other in named { other == at }
+  prove named[sample] == sample and named.all_distinct(other => other)
+  prove named.count_of(sample) == 1
 }

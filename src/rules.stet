@@ -104,7 +104,8 @@ pub fn is_good_enough(line: Line, need: Need) -> Bool {
 
 // Rule 3.
 fn opens_only_when_warm(home: Lab, fridge: Fridge, cycle: Cycle) -> Bool {
-  fridge.free_from <= cycle.loaded_at
+  home.start <= cycle.loaded_at
+    and fridge.free_from <= cycle.loaded_at
     and cycle.loaded_at + fridge.open_time + fridge.cool_time <= cycle.warming_at
     and cycle.warming_at + fridge.warm_time <= cycle.unloaded_at
     and is_staffed(home, fridge, cycle.loaded_at)

@@ -81,6 +81,7 @@ test "rule 3: opening too soon, or measuring while it isn't cold, is caught" {
   expect not passes(c => c.stay(1, 0).turn.shift(each(-1, 1)))
   expect not passes(c => c.samples[2].ready = 46 * hour + 1)
   expect not passes(c => c.home.fridges[1].free_from = 1)
+  expect not passes(c => c.home.start = 1)
   expect not passes(c => {
     c.home.working_hours = clock.WorkingHours {
       weekdays: [true; 7],

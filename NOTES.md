@@ -36,6 +36,8 @@
   the start of an opening, and have to be ready by its start to go in.
 - Any line can reach any mount in its refrigerator. A line with no stated rating meets no need that
   asks about that rating.
+- A sample's ports that have the same name are numbered in the order of its file. A number is
+  skipped if it would give another port's name, so two "gate"s beside a "gate 1" are 2 and 3.
 - Samples that measure together get the same temperature and field: the coldest and the weakest that
   suit them all. A sample's ranges apply only while it measures.
 - warm_time has to include the time to bring the field back to 0.

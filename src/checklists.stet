@@ -38,9 +38,9 @@ fn checklist(home: Lab, samples: [Sample], plan: Plan, opening: Opening, number:
 fn unloading(fridge: Fridge, samples: [Sample], stay: Stay) -> Text {
   sample = samples[stay.turn.sample]
   var out = "  Take out {words.name_and_owner(sample)}\n"
+  ports = port_names(sample, stay.hookup)
   for at, wire in stay.hookup.wires {
-    port = port_name(sample, stay.hookup, at)
-    out.add("    [ ] Disconnect {fridge.lines[wire.line].name} from {port}\n")
+    out.add("    [ ] Disconnect {fridge.lines[wire.line].name} from {ports[at]}\n")
   }
 
   out.add("    [ ] Remove from {fridge.mounts[stay.hookup.mount].name}\n")
@@ -49,10 +49,11 @@ fn unloading(fridge: Fridge, samples: [Sample], stay: Stay) -> Text {
 
 fn loading(fridge: Fridge, samples: [Sample], stay: Stay) -> Text {
   sample = samples[stay.turn.sample]
+  ports = port_names(sample, stay.hookup)
   var rows = List<List<Text>>()
   for at, wire in stay.hookup.wires {
     line = fridge.lines[wire.line]
-    rows.push(["Connect {line.name} to {port_name(sample, stay.hookup, at)}", "({ratings(line)})"])
+    rows.push(["Connect {line.name} to {ports[at]}", "({ratings(line)})"])
   }
 
   var out = "  Put in {words.name_and_owner(sample)}\n"
@@ -61,17 +62,29 @@ fn loading(fridge: Fridge, samples: [Sample], stay: Stay) -> Text {
   out
 }
 
-// Names the place on the sample where a wire goes. Places with the same name are numbered, in the
-// order that the sample's file lists them.
-fn port_name(sample: Sample, hookup: Hookup, wire: Size) -> Text {
-  names = hookup.wires.map(other => {
-    need = sample.lines[other.need]
+// Names the place on the sample where each wire goes. Places with the same name are numbered, in
+// the order that the sample's file lists them, skipping any number that would give another place's
+// name.
+fn port_names(sample: Sample, hookup: Hookup) -> List<Text> {
+  names = hookup.wires.map(wire => {
+    need = sample.lines[wire.need]
     if need.port is some(port) { port[..] } else { need.kind.key[..] }
   })
 
-  name = names[wire]
-  if names.count(other => other == name) == 1 { return name }
-  "{name} {names[..=wire].count(other => other == name)}"
+  var ports = List<Text>(), last_numbers = Map<Text, Int>()
+  for name in names {
+    if names.count(other => other == name) == 1 {
+      ports.push(name)
+      continue
+    }
+
+    edit number = last_numbers.get_or_insert(name, 0)
+    number += 1
+    while names.has("{name} {number}") { number += 1 }
+    ports.push("{name} {number}")
+  }
+
+  ports
 }
 
 fn ratings(line: Line) -> Text {

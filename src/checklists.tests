@@ -56,3 +56,14 @@ test "a sample that needs no lines is only mounted" {
   expect render(a_lab(), samples, search.make_plan(a_lab(), samples))
     .contains("Put in witness\n    [ ] Mount on big\n  [ ] Close")
 }
+
+test "a numbered port never takes the name of another, so no line can go to the wrong one" {
+  lines: List<Need> = [
+    Need { kind: tag("drive"), port: "gate", count: 2 },
+    Need { kind: tag("dc"), port: "gate 1" },
+  ]
+
+  samples = [Sample { ..a_sample("dot", 1), lines }]
+  printed = render(a_lab(), samples, search.make_plan(a_lab(), samples))
+  expect printed.contains(each("wide to gate 2", "narrow to gate 3", "bias to gate 1"))
+}

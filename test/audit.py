@@ -4,6 +4,7 @@ step by step, as a technician would, checking each step against the input files.
 
 With the arguments SEED COUNT DAYS, it only writes a large lab's files.
 """
+import itertools
 import json
 import os
 import re
@@ -17,6 +18,19 @@ import made_up
 from files import can_open, holds, meets, moment, read_lab, read_samples, stamp, within
 
 CROWDED_OUT = "no room was found"
+
+
+def ports(sample):
+    """Returns the need of each place on the sample where a line goes, by the place's name."""
+    places = [(need.port or need.kind, need) for need in sample.lines for _ in range(need.count)]
+    names = [name for name, _ in places]
+    needs = {}
+    for name, need in places:
+        if names.count(name) > 1:
+            numbered = (f"{name} {number}" for number in itertools.count(1))
+            name = next(each for each in numbered if each not in names and each not in needs)
+        needs[name] = need
+    return needs
 
 
 class Fridge:
@@ -41,8 +55,8 @@ class Fridge:
             if found := re.match(r"  (?:Take out|Put in) (\S+)", step):
                 name = found[1]
                 sample = self.audit.samples[name]
-            elif found := re.search(r"Disconnect (\S+)", step):
-                assert self.wired.pop(found[1])[0] == name
+            elif found := re.search(r"Disconnect (\S+) from (.+)", step):
+                assert self.wired.pop(found[1]) == (name, found[2])
             elif found := re.search(r"Remove from (\S+)", step):
                 assert self.mounted.pop(found[1]) == name
                 assert all(owner != name for owner, _ in self.wired.values())
@@ -52,17 +66,17 @@ class Fridge:
                 assert found[1] not in self.mounted and sample.ready <= now
                 assert holds(self.entry.mounts[found[1]], sample)
                 self.mounted[found[1]] = name
-            elif found := re.search(r"Connect (\S+) to (\S+)", step):
-                assert found[1] not in self.wired
+            elif found := re.search(r"Connect (\S+) to (.+?)  ", step):
+                assert found[1] not in self.wired and (name, found[2]) not in self.wired.values()
                 self.wired[found[1]] = (name, found[2])
         assert not staying
 
     def check_wiring(self, name, sample):
         assert name in self.mounted.values()
-        for need in sample.lines:
-            lines = [self.entry.lines[line] for line, to in self.wired.items()
-                     if to == (name, need.kind)]
-            assert len(lines) == need.count and all(meets(line, need) for line in lines)
+        lines = {port: line for line, (owner, port) in self.wired.items() if owner == name}
+        needs = ports(sample)
+        assert lines.keys() == needs.keys()
+        assert all(meets(self.entry.lines[lines[port]], need) for port, need in needs.items())
 
     def go_to(self, now, temperature, field):
         assert self.state == "cold" and not self.measuring
@@ -125,11 +139,12 @@ class Audit:
 
     def follow(self, printed):
         """Returns how many samples were left out."""
-        top, calendar, checklists = re.split(r"\n(?:CALENDAR|CHECKLISTS)\n\n", printed)
-        self.checklists = checklists.split("\n\n")
+        _, *parts = re.split(r"\n\n([A-Z ]+)\n\n", printed.removesuffix("\n"))
+        sections = {title: text.split("\n\n") for title, text in zip(parts[::2], parts[1::2])}
+        self.checklists = sections.get("CHECKLISTS", [])
         fridges = {name: Fridge(entry, self) for name, entry in self.lab.fridges.items()}
         latest = self.lab.start
-        for day in calendar.split("\n\n"):
+        for day in sections.get("CALENDAR", []):
             date, *rows = day.splitlines()
             for row in rows:
                 time, fridge, event = row.split(maxsplit=2)
@@ -139,7 +154,8 @@ class Audit:
                 fridges[fridge].follow_event(now, event)
         assert not self.checklists
         assert all(fridge.state == "warm" and not fridge.mounted for fridge in fridges.values())
-        left_out = re.findall(r"^(\S+), due .*\n  \S", top, re.MULTILINE)
+        left_out = [re.match(r"([^ ,]+).*, due .*\n  \S", text)[1]
+                    for text in sections.get("LEFT OUT", [])]
         assert sorted(left_out + list(self.finished)) == sorted(self.samples)
         return len(left_out)
 
@@ -170,6 +186,8 @@ def main():
     if len(sys.argv) > 1:
         write_input(*made_up.large_lab(*map(int, sys.argv[1:])))
         return
+    for seed in range(300):
+        plan_and_audit(made_up.varied_lab, seed)
     for seed in range(10):
         plan_and_audit(made_up.large_lab, seed, count=40, days=20)
     assert CROWDED_OUT in plan_and_audit(made_up.large_lab, 10, count=200, days=20)

@@ -51,3 +51,102 @@ def large_lab(seed, count, days):
         "fridges": [make_fridge(rng, number) for number in range(4)],
     }
     return lab, [[make_sample(rng, number, days) for number in range(count)]]
+
+
+class Maker:
+    """Makes the parts of a small lab, with every field and every way of writing one."""
+
+    def __init__(self, seed):
+        self.rng = random.Random(seed)
+        self.start = self.one_of(START, datetime(2028, 2, 25), datetime(1969, 12, 24, 13, 7))
+
+    def one_of(self, *choices):
+        return self.rng.choice(choices)
+
+    def maybe(self, chance, **fields):
+        return {name: value for name, value in fields.items() if self.rng.random() < chance}
+
+    def several(self, make, fewest, most):
+        return [make(number) for number in range(self.rng.randint(fewest, most))]
+
+    def tag(self, *words):
+        return self.one_of(str.lower, str.upper, str.title)(self.one_of(*words))
+
+    def features(self, most):
+        return self.several(lambda _: self.tag("shield", "ir filter"), 1, most)
+
+    def time(self, first_day, last_day):
+        at = self.start + timedelta(minutes=self.rng.randint(first_day * 1440, last_day * 1440))
+        return self.one_of(stamp(at), stamp(at), f"{at:%Y-%m-%d}", f"{at:%Y-%m-%d} 24:00")
+
+    def length(self, fewest_hours, most_hours):
+        hours, minutes = self.rng.randint(fewest_hours, most_hours), self.rng.randrange(60)
+        return self.one_of(f"{hours}h", f"{hours}.5h", f"{hours * 60 + minutes}m",
+                           f"{hours // 24}d {hours % 24}h {minutes}m")
+
+    def working_hours(self):
+        opens, closes = self.one_of(("09:00", "17:00"), ("07:45", "13:10"), ("00:00", "24:00"))
+        return {"days": self.rng.sample(WEEKDAYS, self.rng.randint(2, 7)),
+                "from": opens, "until": closes,
+                **self.maybe(0.7, holidays=self.several(lambda _: self.time(0, 20)[:10], 1, 6))}
+
+    def instrument(self, number):
+        return {"name": f"Rack-{number}", "kind": self.tag("vna", "awg"),
+                **self.maybe(0.4, free_from=self.time(-2, 8))}
+
+    def mount(self, number):
+        return {"name": f"M{number}",
+                "size_mm": [self.one_of(20.5, 60), self.one_of(20.5, 40), self.one_of(10.25, 30)],
+                **self.maybe(0.5, features=self.features(3))}
+
+    def line_group(self, number):
+        return {"names": self.several(lambda at: f"L{number}-{at}", 1, 4),
+                "kind": self.tag(["drive", "dc"][number % 2]),
+                **self.maybe(0.8, band_ghz=[self.one_of(0.1, 4), self.one_of(8.125, 18)],
+                             attenuation_db=self.one_of(-20, 40.5, 60),
+                             max_current_ma=self.one_of(0.25, 20), features=self.features(3))}
+
+    def fridge(self, number):
+        return {"name": f"Kühl-{number}", "open_time": self.length(1, 4),
+                "cool_time": self.length(12, 48), "warm_time": self.length(6, 30),
+                "settle_time": self.one_of("0m", self.length(0, 5), self.length(0, 5)),
+                "temperature_mk": [self.one_of(7.5, 10, 20.001), self.one_of(80.25, 1000)],
+                "mounts": self.several(self.mount, 2, 5),
+                "lines": self.several(self.line_group, 3, 7),
+                **self.maybe(0.7, field_mt=[self.one_of(-900, 0), self.one_of(40.5, 900)]),
+                **self.maybe(0.5, free_from=self.time(-2, 6))}
+
+    def need(self, _):
+        return {"kind": self.tag("drive", "dc"),
+                **self.maybe(0.5, count=self.one_of(1, 2, 2, 3),
+                             port=self.one_of("XY", "gate", "gate 1", "dc")),
+                **self.maybe(0.15, band_ghz=[self.one_of(3.999, 4), self.one_of(8.125, 8.126)],
+                             attenuation_db=self.one_of([-20, 40.5], [40.5, 60], [40.501, 70]),
+                             current_ma=self.one_of(0, 0.25, 0.251), features=self.features(2))}
+
+    def sample(self, name):
+        ready = self.rng.randint(-2, 12)
+        return {"name": name, "lines": self.several(self.need, 0, 3),
+                "size_mm": [self.one_of(5, 20.5, 20.501), self.one_of(5, 20.5, 60),
+                            self.one_of(5, 10.25, 10.251)],
+                "temperature_mk": self.one_of([0, 20], [0, 100], [15.5, 50], [80.25, 300]),
+                "measuring_time": self.length(1, self.one_of(12, 100)),
+                "deadline": self.time(ready + 2, ready + 14),
+                **self.maybe(0.7, owner=self.one_of("Amara", "Zoë van Dijk"),
+                             ready=self.time(ready, ready + 1),
+                             instruments=self.several(lambda _: self.tag("vna", "awg"), 1, 2)),
+                **self.maybe(0.3, max_trapped=self.length(15, 120),
+                             field_mt=self.one_of([-50, 50], [40.5, 500], [-900, -0.125])),
+                **self.maybe(0.2, mount_features=self.features(2),
+                             measures_alone=self.one_of(True, True, False))}
+
+
+def varied_lab(seed):
+    """A small lab, whose samples often only just fit, or only just don't."""
+    make = Maker(seed)
+    lab = {"start": make.time(0, 0), "max_trapped": make.length(24, 100),
+           "fridges": make.several(make.fridge, 1, 3),
+           **make.maybe(0.9, instruments=make.several(make.instrument, 2, 5)),
+           **make.maybe(0.7, working_hours=make.working_hours(), cooldown_cost=make.length(0, 300))}
+    return lab, make.several(
+        lambda file: make.several(lambda at: make.sample(f"chip-{file}.{at}"), 0, 8), 1, 3)

@@ -1,6 +1,7 @@
 #!/usr/bin/env python3
 """Plans made-up labs with the built program, and then follows the printed calendar and checklists
-step by step, as a technician would, checking each step against the input files.
+step by step, as a technician would, checking each step against the input files. The summary has to
+say what happened on the way.
 
 With the arguments SEED COUNT DAYS, it only writes a large lab's files.
 """
@@ -11,11 +12,13 @@ import re
 import subprocess
 import sys
 from decimal import Decimal
+from types import SimpleNamespace
 
 sys.dont_write_bytecode = True
 
 import made_up
-from files import can_open, holds, meets, moment, read_lab, read_samples, stamp, within
+from files import can_open, holds, meets, moment, read_lab, read_samples, within
+from wording import counted, how_long, name_and_owner, ratings, when
 
 CROWDED_OUT = "no room was found"
 
@@ -41,35 +44,68 @@ class Fridge:
         self.mounted, self.wired, self.measuring = {}, {}, {}
         self.state, self.state_from = "warm", entry.free_from
         self.conditions, self.steady_from = None, None
+        self.cooldown = None
 
     def change_state(self, now, before, after, delay=None):
         assert self.state == before and self.state_from <= now
         self.state = after
         self.state_from = now + delay if delay else now
 
-    def follow_checklist(self, now, steps):
-        self.change_state(now, "warm", "warm", self.entry.open_time)
+    def take_out(self, now, sample, steps):
+        *unplugging, removal = steps
+        for step in unplugging:
+            line, port = re.fullmatch(r"Disconnect (\S+) from (.+)", step).groups()
+            assert self.wired.pop(line) == (sample.name, port)
+        assert self.mounted.pop(re.fullmatch(r"Remove from (\S+)", removal)[1]) == sample.name
+        assert all(owner != sample.name for owner, _ in self.wired.values())
+        assert now - self.audit.finished[sample.name] <= sample.max_trapped
+
+    def put_in(self, now, sample, steps):
+        mount = re.fullmatch(r"Mount on (\S+)", steps[0])[1]
+        assert mount not in self.mounted and sample.ready <= now
+        assert holds(self.entry.mounts[mount], sample)
+        self.mounted[mount] = sample.name
+        for step in steps[1:]:
+            line, port, rated = re.fullmatch(r"Connect (\S+) to (.+?)  +\((.+)\)", step).groups()
+            assert line not in self.wired and (sample.name, port) not in self.wired.values()
+            assert rated == ratings(self.entry.lines[line])
+            self.wired[line] = (sample.name, port)
+
+    def follow_jobs(self, now, jobs, verb, follow):
+        """Follows the jobs at the front that have this verb, and returns their samples' names."""
+        names = []
+        while jobs and jobs[0].startswith(verb):
+            title, *steps = jobs.pop(0).split("\n    [ ] ")
+            sample = self.audit.samples[title.split()[2]]
+            assert title == f"{verb} {name_and_owner(sample)}"
+            follow(now, sample, steps)
+            names.append(sample.name)
+        return names
+
+    def follow_opening(self, now, event):
+        number, checklist = self.audit.checklists.pop(0)
+        heading, opening, *jobs, closing = re.split(r"\n  (?! )", checklist)
+        name = self.entry.name
+        assert heading == f"Opening {number}: {name}, {when(now)}"
+        assert opening == f"[ ] Check that {name} is warm, and open it"
         assert can_open(self.audit.lab, self.entry, now)
-        staying = set(self.mounted.values())
-        for step in steps:
-            if found := re.match(r"  (?:Take out|Put in) (\S+)", step):
-                name = found[1]
-                sample = self.audit.samples[name]
-            elif found := re.search(r"Disconnect (\S+) from (.+)", step):
-                assert self.wired.pop(found[1]) == (name, found[2])
-            elif found := re.search(r"Remove from (\S+)", step):
-                assert self.mounted.pop(found[1]) == name
-                assert all(owner != name for owner, _ in self.wired.values())
-                assert now - self.audit.finished[name] <= sample.max_trapped
-                staying.remove(name)
-            elif found := re.search(r"Mount on (\S+)", step):
-                assert found[1] not in self.mounted and sample.ready <= now
-                assert holds(self.entry.mounts[found[1]], sample)
-                self.mounted[found[1]] = name
-            elif found := re.search(r"Connect (\S+) to (.+?)  ", step):
-                assert found[1] not in self.wired and (name, found[2]) not in self.wired.values()
-                self.wired[found[1]] = (name, found[2])
-        assert not staying
+        self.change_state(now, "warm", "warm", self.entry.open_time)
+
+        leaving = self.follow_jobs(now, jobs, "Take out", self.take_out)
+        assert not self.mounted
+        entering = self.follow_jobs(now, jobs, "Put in", self.put_in)
+        assert not jobs
+        done = [f"{verb} {', '.join(names)}"
+                for verb, names in [("take out", leaving), ("put in", entering)] if names]
+        assert done and event == f"Opening {number}: {'; '.join(done)}"
+        then = f"start cooling at {when(self.state_from)}" if entering else "leave it warm"
+        assert closing == f"[ ] Close {name}, and {then}"
+
+        if leaving:
+            self.cooldown.unloaded_at = now
+        if entering:
+            self.cooldown = SimpleNamespace(fridge=name, loaded_at=now, samples=entering)
+            self.audit.cooldowns.append(self.cooldown)
 
     def check_wiring(self, name, sample):
         assert name in self.mounted.values()
@@ -108,13 +144,14 @@ class Fridge:
         assert now <= sample.deadline and name not in self.audit.finished
         self.audit.in_use -= set(instruments)
         self.audit.finished[name] = now
+        if sample.measures_alone:  # A sweep may have left the refrigerator anywhere.
+            self.conditions = (None, 0 if self.entry.field_mt == [0, 0] else None)
 
     def follow_event(self, now, event):
-        if found := re.match(r"Opening (\d+)", event):
-            heading, *steps = self.audit.checklists.pop(0).splitlines()
-            assert heading == f"Opening {found[1]}: {self.entry.name}, {now:%a} {stamp(now)}"
-            self.follow_checklist(now, steps)
+        if event.startswith("Opening"):
+            self.follow_opening(now, event)
         elif event == "Start cooling":
+            assert self.mounted and now == self.state_from
             self.change_state(now, "warm", "cooling", self.entry.cool_time)
         elif found := re.fullmatch(r"Cold at (\S+) mK", event):
             assert Decimal(found[1]) == self.entry.temperature_mk[0]
@@ -129,31 +166,49 @@ class Fridge:
             instruments = found[4].split(", ") if found[4] else []
             self.start(now, found[1], (Decimal(found[2]), Decimal(found[3])), instruments)
         else:
-            self.finish(now, event.removeprefix("Finish "))
+            self.finish(now, re.fullmatch(r"Finish (\S+)", event)[1])
 
 
 class Audit:
     def __init__(self, lab, samples):
         self.lab, self.samples = lab, samples
-        self.in_use, self.finished, self.checklists = set(), {}, []
+        self.in_use, self.finished, self.checklists, self.cooldowns = set(), {}, [], []
 
-    def follow(self, printed):
-        """Returns how many samples were left out."""
-        _, *parts = re.split(r"\n\n([A-Z ]+)\n\n", printed.removesuffix("\n"))
-        sections = {title: text.split("\n\n") for title, text in zip(parts[::2], parts[1::2])}
-        self.checklists = sections.get("CHECKLISTS", [])
+    def follow_calendar(self, days, checklists):
+        self.checklists = list(enumerate(checklists, start=1))
         fridges = {name: Fridge(entry, self) for name, entry in self.lab.fridges.items()}
         latest = self.lab.start
-        for day in sections.get("CALENDAR", []):
+        for day in days:
             date, *rows = day.splitlines()
             for row in rows:
                 time, fridge, event = row.split(maxsplit=2)
                 now = moment(f"{date[4:]} {time}")
-                assert now >= latest
+                assert now >= latest and when(now) == f"{date} {time}"
                 latest = now
                 fridges[fridge].follow_event(now, event)
         assert not self.checklists
         assert all(fridge.state == "warm" and not fridge.mounted for fridge in fridges.values())
+
+    def check_summary(self, text, cooldown):
+        out = cooldown.unloaded_at
+        rows = [[f"{cooldown.fridge}, {when(cooldown.loaded_at)} to {when(out)}"],
+                ["Sample", "Finishes", "Deadline", "Trapped"]]
+        for name in cooldown.samples:
+            sample, end = self.samples[name], self.finished[name]
+            rows.append([name_and_owner(sample), when(end), when(sample.deadline),
+                         f"{how_long(out - end)} (limit {how_long(sample.max_trapped)})"])
+        assert [re.split("  +", row.strip()) for row in text.splitlines()] == rows, text
+
+    def follow(self, printed):
+        """Returns how many samples were left out."""
+        headline, *parts = re.split(r"\n\n([A-Z ]+)\n\n", printed.removesuffix("\n"))
+        sections = {title: text.split("\n\n") for title, text in zip(parts[::2], parts[1::2])}
+        self.follow_calendar(sections.get("CALENDAR", []), sections.get("CHECKLISTS", []))
+        assert headline == (f"Planned {len(self.finished):,} "
+                            f"of {counted(len(self.samples), 'sample')}, "
+                            f"in {counted(len(self.cooldowns), 'cooldown')}.")
+        for text, cooldown in zip(sections.get("COOLDOWNS", []), self.cooldowns, strict=True):
+            self.check_summary(text, cooldown)
         left_out = [re.match(r"([^ ,]+).*, due .*\n  \S", text)[1]
                     for text in sections.get("LEFT OUT", [])]
         assert sorted(left_out + list(self.finished)) == sorted(self.samples)

@@ -1,7 +1,7 @@
 #!/usr/bin/env python3
 """Plans made-up labs with the built program, and then follows the printed calendar and checklists
 step by step, as a technician would, checking each step against the input files. The summary has to
-say what happened on the way.
+say what happened on the way, and each reason for leaving a sample out has to be true.
 
 With the arguments SEED COUNT DAYS, it only writes a large lab's files.
 """
@@ -18,9 +18,15 @@ sys.dont_write_bytecode = True
 
 import made_up
 from files import can_open, holds, meets, moment, read_lab, read_samples, within
+from left_out import CROWDED_OUT, idle_room, true_reasons
 from wording import counted, how_long, name_and_owner, ratings, when
 
-CROWDED_OUT = "no room was found"
+# If the made-up labs stopped reaching one of these, a part of the audit would check nothing.
+MUST_COME_UP = [
+    "and the lab has", "large enough\n", "large enough and has", "to meet this need", "at once",
+    "can't hold 0 to 20 mK", "can't hold -900 to -0.125 mT", "to warm, and", "the lab to itself",
+    CROWDED_OUT, "in 0 cooldowns", "; put in", "then start warming", "to gate 1 2",
+]
 
 
 def ports(sample):
@@ -143,6 +149,7 @@ class Fridge:
         assert now - began == sample.measuring_time
         assert now <= sample.deadline and name not in self.audit.finished
         self.audit.in_use -= set(instruments)
+        self.audit.bookings += [(instrument, began, now) for instrument in instruments]
         self.audit.finished[name] = now
         if sample.measures_alone:  # A sweep may have left the refrigerator anywhere.
             self.conditions = (None, 0 if self.entry.field_mt == [0, 0] else None)
@@ -172,7 +179,8 @@ class Fridge:
 class Audit:
     def __init__(self, lab, samples):
         self.lab, self.samples = lab, samples
-        self.in_use, self.finished, self.checklists, self.cooldowns = set(), {}, [], []
+        self.in_use, self.finished, self.checklists = set(), {}, []
+        self.cooldowns, self.bookings = [], []
 
     def follow_calendar(self, days, checklists):
         self.checklists = list(enumerate(checklists, start=1))
@@ -199,6 +207,16 @@ class Audit:
                          f"{how_long(out - end)} (limit {how_long(sample.max_trapped)})"])
         assert [re.split("  +", row.strip()) for row in text.splitlines()] == rows, text
 
+    def check_refusal(self, text):
+        """Returns the name of the sample that was left out."""
+        heading, *reasons = text.split("\n  ")
+        sample = self.samples[re.match("[^ ,]+", heading)[0]]
+        assert heading == f"{name_and_owner(sample)}, due {when(sample.deadline)}"
+        assert reasons and reasons == true_reasons(self.lab, sample), text
+        room = idle_room(self.lab, sample, self.cooldowns, self.bookings)
+        assert not room, room
+        return sample.name
+
     def follow(self, printed):
         """Returns how many samples were left out."""
         headline, *parts = re.split(r"\n\n([A-Z ]+)\n\n", printed.removesuffix("\n"))
@@ -209,8 +227,7 @@ class Audit:
                             f"in {counted(len(self.cooldowns), 'cooldown')}.")
         for text, cooldown in zip(sections.get("COOLDOWNS", []), self.cooldowns, strict=True):
             self.check_summary(text, cooldown)
-        left_out = [re.match(r"([^ ,]+).*, due .*\n  \S", text)[1]
-                    for text in sections.get("LEFT OUT", [])]
+        left_out = [self.check_refusal(text) for text in sections.get("LEFT OUT", [])]
         assert sorted(left_out + list(self.finished)) == sorted(self.samples)
         return len(left_out)
 
@@ -241,8 +258,9 @@ def main():
     if len(sys.argv) > 1:
         write_input(*made_up.large_lab(*map(int, sys.argv[1:])))
         return
-    for seed in range(300):
-        plan_and_audit(made_up.varied_lab, seed)
+    plans = [plan_and_audit(made_up.varied_lab, seed) for seed in range(300)]
+    for phrase in MUST_COME_UP:
+        assert any(phrase in plan for plan in plans), phrase
     for seed in range(10):
         plan_and_audit(made_up.large_lab, seed, count=40, days=20)
     assert CROWDED_OUT in plan_and_audit(made_up.large_lab, 10, count=200, days=20)

@@ -119,7 +119,7 @@ fn is_staffed(home: Lab, fridge: Fridge, opening: Minute) -> Bool {
 
 const first_monday = 4 * day  // 5 January 1970
 
-fn is_in_one_shift(hours: WorkingHours, start: Minute, length: PositiveMinutes) -> Bool {
+pub fn is_in_one_shift(hours: WorkingHours, start: Minute, length: PositiveMinutes) -> Bool {
   midnight = start - start.floor_mod(day)
   since_monday = (midnight - first_monday).floor_mod(7 * day)
   hours.weekdays[since_monday / day]

@@ -1,6 +1,7 @@
-import ./clock { WorkingHours, day }
-import ./fixtures { a_fridge, a_lab, a_sample, cube, hour, range, tag }
-import ./lab { Fridge, Instrument, Mount, Need }
+import ./clock { day }
+import ./fixtures { a_lab, a_sample, cube, hour, tag }
+import ./lab { Need }
+import ./made_up { Sketch, busy_lab, random_samples }
 import ./timing { Batch }
 import ./wiring
 
@@ -37,66 +38,6 @@ test "what can't be planned is left out, and the rest goes ahead" {
   urgent = Sample { ..a_sample("urgent", 10), deadline: 2 * day }
   huge = Sample { ..a_sample("huge", 10), size_mm: cube(51) }
   expect make_plan(a_lab(), [huge, urgent, urgent, urgent]).left_out.size == 2
-}
-
-type Few = Int where 0 <= it <= 2
-type Hours = Int where 1 <= it <= 80
-
-// A sample, from few enough choices that two of them often want the same thing.
-data Sketch {
-  hours: Hours,
-  ready: Hours,
-  slack: Hours,
-  patience: Hours,
-  drives: Few,
-  analyzers: Few,
-  warmth: Few,
-  field: Few,
-  is_big: Bool,
-  is_biased: Bool,
-  measures_alone: Bool,
-}
-
-fn Sketch.sample(self) -> Sample {
-  var lines = List.filled(@drives, Need { kind: tag("drive") })
-  if @is_biased { lines.push(Need { kind: tag("dc") }) }
-  Sample {
-    ..a_sample("s", @hours),
-    size_mm: cube(if @is_big { 40 } else { 10 }),
-    lines,
-    instruments: List.filled(@analyzers, tag("vna")),
-    temperature_mk: [range(0, 20), range(15, 50), range(40, 60)][@warmth],
-    field_mt: [range(0, 0), range(-100, 100), range(100, 200)][@field],
-    measures_alone: @measures_alone,
-    ready: @ready * hour,
-    deadline: (@ready + @hours + 20 + 3 * @slack) * hour,
-    max_trapped: (10 + @patience) * hour,
-  }
-}
-
-// Two refrigerators that differ, and two analyzers of which one is busy at first.
-fn busy_lab(has_hours: Bool) -> Lab {
-  var bo = Fridge {
-    ..a_fridge("Bo"),
-    free_from: 30 * hour,
-    cool_time: 30 * hour,
-    field_mt: range(0, 0),
-  }
-
-  bo.mounts.push(Mount { name: "third", size_mm: cube(20) })
-  var home = Lab { ..a_lab(), fridges: [a_fridge("Ada"), bo] }
-  home.instruments.push(Instrument { name: "spare", kind: tag("vna"), free_from: 3 * day })
-  if has_hours {
-    weekdays = [true, true, true, true, true, false, false]
-    home.working_hours = WorkingHours {
-      weekdays,
-      from: 9 * hour,
-      until: 17 * hour,
-      holidays: Set(),
-    }
-  }
-
-  home
 }
 
 type Sketches = List<Sketch> where it.size <= 8
@@ -159,29 +100,12 @@ fn most_placed_after(problem: Problem, done: [Timed], left: [Size]) -> Int {
   most
 }
 
-fn random_sketch(edit rng: random.Rng) -> Sketch {
-  Sketch {
-    hours: rng.between(1, 80),
-    ready: rng.between(1, 80),
-    slack: rng.between(10, 50),
-    patience: rng.between(10, 80),
-    drives: rng.below(2),
-    analyzers: rng.below(3),
-    warmth: rng.below(3),
-    field: rng.below(3),
-    is_big: rng.chance(0.3),
-    is_biased: rng.chance(0.3),
-    measures_alone: rng.chance(0.1),
-  }
-}
-
 // The search promises no best plan, so this measures it on fixed labs and not on generated ones.
 test "on a hundred crowded labs, it plans as many samples as trying every sequence does" {
   set_time_limit(120s)
   var rng = random.new(7), crowded = 0
   for round in 0..100 {
-    var samples = List<Sample>()
-    for _ in 0..6 { samples.push(random_sketch(edit rng).sample()) }
+    samples = random_samples(edit rng, 6)
     home = busy_lab(round % 2 == 0)
     problem = Problem(home, samples)
     most = most_placed_after(problem, [], [0, 1, 2, 3, 4, 5])

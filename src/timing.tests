@@ -1,5 +1,8 @@
+import random
 import ./clock { WorkingHours }
 import ./fixtures { a_fridge, a_lab, a_sample, hour, range, tag }
+import ./made_up { Sketch, busy_lab, random_samples }
+import ./model
 
 // Times each batch in turn, and describes the last in hours: when it's loaded, when each turn
 // starts, and when it's unloaded.
@@ -77,4 +80,49 @@ test "nothing is planned past the end of the calendar" {
   }
 
   expect hours_of(a_lab(), [late], [in_ada([0])]) is none
+}
+
+test "a sample by itself finishes as soon as is possible at all" (sketch: Sketch, has_hours: Bool) {
+  home = busy_lab(has_hours)
+  samples = [sketch.sample()]
+  alone = Batch { fridge: each(0, 1), members: [0] }
+  expect time_batch(home, samples, [], alone).map(timed => timed.turns[0].end)
+    == model.schedules(home, samples, [alone]).map(schedule => schedule.slots[0].end).min()
+}
+
+fn fits_in_some_order(home: Lab, samples: [Sample], so_far: List<Size> = []) -> Bool {
+  if so_far.size == samples.size {
+    return time_batch(home, samples, [], in_ada(so_far)) is not none
+  }
+
+  for next in 0..samples.size {
+    if not so_far.has(next) and fits_in_some_order(home, samples, so_far + [next]) { return true }
+  }
+
+  false
+}
+
+// Makes up 2,000 batches, and returns how many are possible, and how many of those are refused.
+fn refusals(size: Size) -> (Int, Int) {
+  var rng = random.new(3), possible = 0, refused = 0
+  for round in 0..2000 {
+    home = busy_lab(round % 2 == 0)
+    samples = random_samples(edit rng, size)
+    fits = fits_in_some_order(home, samples)
+    if model.schedules(home, samples, [in_ada(List.filled_by(size, at => at))]).is_empty() {
+      expect not fits
+    } else {
+      possible += 1
+      if not fits { refused += 1 }
+    }
+  }
+
+  (possible, refused)
+}
+
+// The timing is greedy: a sample that could share conditions with either of two others takes the
+// first. So this measures it on fixed batches. A number of refusals may only go down.
+test "few cooldowns that are possible are refused" {
+  set_time_limit(120s)
+  expect [refusals(1), refusals(2), refusals(3)] == [(1872, 0), (961, 0), (339, 12)]
 }

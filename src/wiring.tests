@@ -1,5 +1,7 @@
+import random
 import ./fixtures { a_fridge, a_sample, cube, range, tag }
-import ./lab { Need }
+import ./lab { Amount, Line, Mount, Need }
+import ./model
 
 fn connect_all(samples: [Sample]) -> List<Hookup>? {
   fridge = a_fridge("Ada")
@@ -37,4 +39,48 @@ test "samples that want the same last mount or line can't go in together" {
 
 test "an absurd count of lines is just too many" {
   expect connect_all([needing([Need { kind: tag("dc"), count: Int.max_value() }])]) is none
+}
+
+fn random_rating(edit rng: random.Rng) -> Amount {
+  ratings: [Amount; 3] = [1, 2, 3]
+  ratings[rng.below(3)]
+}
+
+fn random_fridge(edit rng: random.Rng) -> Fridge {
+  var fridge = Fridge { ..a_fridge("Ada"), mounts: [], lines: [] }
+  for _ in 0..rng.between(2, 4) {
+    fridge.mounts.push(Mount { name: "m", size_mm: cube(random_rating(edit rng) + 1) })
+  }
+
+  for _ in 0..rng.between(2, 7) {
+    fridge.lines.push(Line { name: "l", kind: tag("dc"), attenuation_db: random_rating(edit rng) })
+  }
+
+  fridge
+}
+
+fn random_sample(edit rng: random.Rng) -> Sample {
+  var sample = Sample { ..needing([]), size_mm: cube(random_rating(edit rng)) }
+  for _ in 0..rng.below(3) {
+    least = random_rating(edit rng)
+    count = rng.between(1, 2)
+    sample.lines.push(Need { kind: tag("dc"), count, attenuation_db: range(least, least + 1) })
+  }
+
+  sample
+}
+
+test "samples are wired whenever trying every mount and line finds a way" {
+  var rng = random.new(5), wired = 0
+  for _ in 0..3000 {
+    fridge = random_fridge(edit rng)
+    var samples = List<Sample>()
+    for _ in 0..4 { samples.push(random_sample(edit rng)) }
+    members = rng.sample<Size>([0, 1, 2, 3], rng.between(1, 4))
+    hookups = connect(fridge, samples.map(sample => choices_for(fridge, sample)), members)
+    expect (hookups is not none) == model.can_wire(fridge, members.map(member => samples[member]))
+    if hookups is not none { wired += 1 }
+  }
+
+  expect 1000 <= wired <= 2000
 }

@@ -1,3 +1,4 @@
+import ./best_plans { best_score, score_plan }
 import ./clock { day }
 import ./fixtures { a_lab, a_sample, cube, hour, tag }
 import ./lab { Need }
@@ -114,4 +115,38 @@ test "on a hundred crowded labs, it plans as many samples as trying every sequen
   }
 
   expect crowded >= 50
+}
+
+test "on the same labs, no valid plan takes more samples, and few cost less" {
+  set_time_limit(120s)
+  var rng = random.new(7), percent_dearer = List<Int>()
+  for round in 0..100 {
+    samples = random_samples(edit rng, 6)
+    home = busy_lab(round % 2 == 0)
+    (left_out, cost) = score_plan(home, samples, make_plan(home, samples))
+    (fewest, least) = best_score(home, samples)
+    expect left_out == fewest
+    if cost > least { percent_dearer.push((100 * (cost - least)).ceil_div(least)) }
+  }
+
+  expect percent_dearer == [1, 3]  // These may only shrink or go.
+}
+
+test "a plan is empty only if no sample could be planned" (sketches: Sketches, has_hours: Bool) {
+  home = busy_lab(has_hours)
+  samples = sketches.map(sketch => sketch.sample())
+  expect make_plan(home, samples, each(0, 1)).cooldowns.is_empty()
+    == samples.all(sample => best_score(home, [sample]).0 == 1)
+}
+
+test "the search goes by the cost that README.md describes" (sketches: Sketches, price: u16) {
+  home = Lab { ..busy_lab(true), cooldown_cost: price }
+  samples = sketches.map(sketch => sketch.sample())
+  problem = Problem(home, samples)
+  found = improve(first_draft(problem), problem, 1)
+  (left_out, cost) = score_plan(home, samples, found.to_plan(problem))
+
+  // It doesn't count the samples that every plan leaves out.
+  hopeless = problem.fridges_for.count(fridges => fridges.is_empty())
+  expect found.score(problem) == (left_out - hopeless, cost)
 }

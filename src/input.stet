@@ -171,6 +171,8 @@ fn read_fridge(entry: FridgeEntry, start: Minute, working_hours: WorkingHours?) 
 }
 
 pub fn read_lab(source: [u8]) -> Lab {
+  claim if succeeds { not result.fridges.is_empty() }
+
   entry = decode<LabEntry>(source)
   start = read_time(entry.start, "start")
   working_hours: WorkingHours? = if entry.working_hours is some(hours) {

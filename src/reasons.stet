@@ -7,6 +7,8 @@ import ./words
 
 // Returns at least one line for each refrigerator, unless the lab lacks the instruments.
 pub fn explain(home: Lab, sample: Sample) -> List<Text> {
+  claim home.fridges.is_empty() or not result.is_empty()
+
   var reasons = missing_instruments(home, sample)
   has_instruments = reasons.is_empty()
   for at, fridge in home.fridges {

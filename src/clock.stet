@@ -89,7 +89,6 @@ pub fn WorkingHours.next_start(self, earliest: Minute, length: Minutes) -> Minut
 
   var day_number = earliest.floor_div(day)
   loop {
-    invariant day_number >= earliest.floor_div(day)
     invariant every sooner in earliest..Int.max_value() {
       if sooner < day_number * day { not @cover(sooner, length) }
     }

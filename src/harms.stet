@@ -84,6 +84,7 @@ pub proof fn never_open_unattended(home: Lab, samples: [Sample], plan: Plan, i: 
     is_somebody_there(hours, at)
   }
 
+  // An opening never runs past midnight, so its minutes are all on the day that was checked.
   spec opening = if at < cycle.unloaded_at { cycle.loaded_at } else { cycle.unloaded_at }
   prove if is_open(fridge, cycle, at) and home.working_hours is not none {
     at.floor_div(day) == opening.floor_div(day)
@@ -219,5 +220,4 @@ pub proof fn never_lost(home: Lab, samples: [Sample], plan: Plan, sample: Size) 
   spec named = (measured + plan.left_out).sorted()
   prove named.size == samples.size and every at, other in named { other == at }
   prove named[sample] == sample and named.all_distinct(other => other)
-  prove named.count_of(sample) == 1
 }

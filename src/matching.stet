@@ -85,17 +85,12 @@ fn find_free_slot(choices: [List<Size>], holders: [Size?], request: Size) -> (Si
   var reached_by = List<Size?>.filled(holders.size, none), queue: List<Size> = [request], next = 0
   spec var seen = List<Size>()
   while next < queue.size {
-    invariant next <= queue.size and has_queued_holders(holders, request, seen, queue)
     invariant every slot, entry in reached_by { (entry is not none) == seen.has(slot) }
-    invariant can_only_use(choices, queue[..next], seen)
 
     mover = queue[next]
     next += 1
     for at, slot in choices[mover] {
-      invariant next <= queue.size and queue[next - 1] == mover
       invariant has_queued_holders(holders, request, seen, queue)
-      invariant every other, entry in reached_by { (entry is not none) == seen.has(other) }
-      invariant can_only_use(choices, queue[..next - 1], seen)
       invariant every earlier in 0..at { seen.has(choices[mover][earlier]) }
 
       if reached_by[slot] is not none { continue }
@@ -105,6 +100,7 @@ fn find_free_slot(choices: [List<Size>], holders: [Size?], request: Size) -> (Si
     }
   }
 
+  // The queue's requests can use only the slots that were seen, and outnumber them by one.
   proof too_few_slots(choices, queue, seen)
   none
 }

@@ -101,3 +101,17 @@ test "a name can't be used again in a later file" {
     message: "two samples are both named transmon-7",
   }
 }
+
+test "a need that's misspelled, repeated or too precise is refused, and never dropped or rounded" {
+  expect samples_error("current_ma", "current_mA").contains("current_mA isn't allowed here")
+  expect samples_error("mount_features", "features").contains("Did you mean mount_features?")
+  expect samples_error(`"current_ma": 2`, `"current_ma": 9, "current_ma": 2`)
+    == `line 9: "[0].lines[2].current_ma": appears twice`
+  expect samples_error(`"current_ma": 2`, `"current_ma": 5.0004`)
+    == `line 9: "[0].lines[2].current_ma": must have at most 3 digits after the point`
+}
+
+test "a lab can set the price of a cooldown" {
+  priced = lab_file.replace(`"max_trapped"`, `"cooldown_cost": "90m", "max_trapped"`)
+  expect read_lab(priced).cooldown_cost == 90
+}

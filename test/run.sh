@@ -10,3 +10,14 @@ code=0
 "$PROGRAM" "$example/lab.json" missing 2> err || code=$?
 [ "$code" = 2 ]
 grep -q 'no such file or folder' err
+
+# The same input gives the same plan.
+"$PROGRAM" "$example/lab.json" "$example/samples.json" | cmp - out
+
+# A plan that couldn't be written doesn't pass for one that was.
+if [ -w /dev/full ]; then
+  code=0
+  "$PROGRAM" "$example/lab.json" "$example/samples.json" > /dev/full 2> err || code=$?
+  [ "$code" = 3 ]
+  grep -q 'the output is incomplete' err
+fi

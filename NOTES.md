@@ -41,6 +41,7 @@
 - Samples that measure together get the same temperature and field: the coldest and the weakest that
   suit them all. A sample's ranges apply only while it measures.
 - warm_time has to include the time to bring the field back to 0.
+- A sample isn't left out if it could have a cooldown of its own with nothing else in the plan moved.
 - Loading is put off by whole days if the refrigerator would only wait cold for its first turn.
 - Names have to differ by more than case, and kinds and features ignore case. An unknown field is
   refused, so that a misspelled need isn't dropped.

@@ -1,7 +1,7 @@
 // A plan in the making: a sequence of batches, each timed after those before it.
-import ./lab { Lab, Sample }
+import ./lab { Fridge, Lab, Sample }
 import ./plan { Cooldown, Plan, Stay }
-import ./timing { Batch, Timed }
+import ./timing { Batch, Gap, Timed }
 import ./wiring { Choices }
 
 // The input, with what's worked out from it once.
@@ -144,6 +144,51 @@ fn Draft.push(edit self, problem: Problem, batch: Batch, edit work: Int) -> Int?
   cost
 }
 
+// Puts off the loadings that are too early, and then gives each waiting sample a cooldown of its
+// own if one fits with nothing else moved. `insert` can miss those, since it times the later
+// batches again. This has to be the last change, as a refrigerator's batches are then no longer in
+// order.
+pub fn Draft.finish(edit self, problem: Problem) {
+  for edit timed in @sequence { timed.cycle = timing.without_idle_days(problem.home, timed) }
+  for sample in replace(edit @waiting, []) {
+    if @time_alone(problem, sample) is some(timed) {
+      @sequence.push(Timed { ..timed, cycle: timing.without_idle_days(problem.home, timed) })
+    } else {
+      @waiting.push(sample)
+    }
+  }
+}
+
+fn Draft.time_alone(self, problem: Problem, sample: Size) -> Timed? {
+  for fridge in problem.fridges_for[sample] {
+    alone = Batch { fridge, members: [sample] }
+    for gap in @gaps(fridge) {
+      if not is_long_enough(gap, problem.home.fridges[fridge], problem.samples[sample]) { continue }
+      return timing.time_in_gap(problem.home, problem.samples, @sequence, alone, gap) else continue
+    }
+  }
+
+  none
+}
+
+fn Draft.gaps(self, fridge: Size) -> List<Gap> {
+  cycles = @sequence.map(timed => timed.cycle).filter(cycle => cycle.fridge == fridge)
+  var gaps: List<Gap> = [Gap {}]
+  for cycle in cycles.sorted_by(cycle => cycle.loaded_at) {
+    gaps[gaps.size - 1].refilled_at = cycle.loaded_at
+    gaps.push(Gap { emptied_at: cycle.unloaded_at })
+  }
+
+  gaps
+}
+
+// A quick test, which saves timing most gaps.
+fn is_long_enough(gap: Gap, fridge: Fridge, sample: Sample) -> Bool {
+  from = max(sample.ready, gap.emptied_at else sample.ready)
+  until = min(sample.deadline, gap.refilled_at else sample.deadline)
+  from + fridge.cool_time + sample.measuring_time <= until
+}
+
 // Wires each batch, and lists the cooldowns in the order that they're loaded.
 pub fn Draft.to_plan(self, problem: Problem) -> Plan {
   var cooldowns = List<Cooldown>()
@@ -154,7 +199,7 @@ pub fn Draft.to_plan(self, problem: Problem) -> Plan {
       else panic("a sample only joins a batch that can be wired")
     stays = List.filled_by(hookups.size, at => Stay { turn: timed.turns[at], hookup: hookups[at] })
     cooldowns.push(Cooldown {
-      cycle: timing.without_idle_days(problem.home, timed),
+      cycle: timed.cycle,
       stays: stays.sorted_by(stay => (stay.turn.start, stay.turn.sample)),
     })
   }

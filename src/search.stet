@@ -21,7 +21,8 @@ pub fn make_plan(home: Lab, samples: [Sample], effort: Effort = default_effort) 
   claim rules.hold(home, samples, result)
 
   problem = Problem(home, samples)
-  best = improve(first_draft(problem), problem, effort)
+  var best = improve(first_draft(problem), problem, effort)
+  best.finish(problem)
   plan = best.to_plan(problem)
   if not rules.hold(home, samples, plan) { panic("the planner made a plan that breaks a rule") }
   plan

@@ -20,12 +20,27 @@ const max_tries = 4
 
 // Returns none if it finds no times that keep the deadlines and the limits on being trapped.
 pub fn time_batch(home: Lab, samples: [Sample], earlier: [Timed], batch: Batch) -> Timed? {
+  previous = earlier.last_where(timed => timed.cycle.fridge == batch.fridge)
+  time_in_gap(home, samples, earlier, batch, Gap { emptied_at: previous?.cycle.unloaded_at })
+}
+
+// A time when a refrigerator stands empty, between two openings. Either may be missing.
+pub data Gap { emptied_at: Minute? = none, refilled_at: Minute? = none }
+
+// Times a batch within a gap, on the instruments that `earlier` leaves free.
+pub fn time_in_gap(
+  home: Lab,
+  samples: [Sample],
+  earlier: [Timed],
+  batch: Batch,
+  gap: Gap,
+) -> Timed? {
   require not batch.members.is_empty()
 
   fridge = home.fridges[batch.fridge]
   if batch.members.any(member => samples[member].max_trapped < fridge.warm_time) { return none }
   conditions = try turns.choose_conditions(fridge, samples, batch.members)
-  loaded_at = earliest_loading(home, samples, earlier, batch)
+  loaded_at = earliest_loading(home, samples, batch, gap)
   cold_at = loaded_at + fridge.open_time + fridge.cool_time
   var bookings = bookings_after(earlier, cold_at)
   others_bookings = bookings.size
@@ -52,6 +67,11 @@ pub fn time_batch(home: Lab, samples: [Sample], earlier: [Timed], batch: Batch) 
     }
 
     unloaded_at = home.next_opening(fridge, warming_at + fridge.warm_time)
+    if gap.refilled_at is some(refilled_at) and unloaded_at + fridge.open_time > refilled_at {
+      if unloaded_at > refilled_at { return none }
+      unloaded_at = refilled_at  // There's no time for two openings, so they share one.
+    }
+
     if unloaded_at + fridge.open_time > clock.last_minute { return none }
     if placed.all(turn => unloaded_at - turn.end <= samples[turn.sample].max_trapped) {
       return Timed {
@@ -70,13 +90,13 @@ fn settling_time(fridge: Fridge, conditions: Conditions) -> clock.Minutes {
 }
 
 // If the samples are ready by then, they go in as the last ones come out.
-fn earliest_loading(home: Lab, samples: [Sample], earlier: [Timed], batch: Batch) -> Minute {
+fn earliest_loading(home: Lab, samples: [Sample], batch: Batch, gap: Gap) -> Minute {
   fridge = home.fridges[batch.fridge]
   var ready = fridge.free_from
   for member in batch.members { ready = max(ready, samples[member].ready) }
-  if earlier.last_where(timed => timed.cycle.fridge == batch.fridge) is some(previous) {
-    if ready <= previous.cycle.unloaded_at { return previous.cycle.unloaded_at }
-    ready = max(ready, previous.cycle.unloaded_at + fridge.open_time)
+  if gap.emptied_at is some(emptied_at) {
+    if ready <= emptied_at { return emptied_at }
+    ready = max(ready, emptied_at + fridge.open_time)
   }
 
   home.next_opening(fridge, ready)

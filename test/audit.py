@@ -266,6 +266,9 @@ def main():
     assert CROWDED_OUT in plan_and_audit(made_up.large_lab, 10, count=200, days=20)
     assert CROWDED_OUT not in plan_and_audit(made_up.large_lab, 11, count=2000, days=3650)
 
+    # The search alone leaves a sample out of this one, though a refrigerator is idle for 13 days.
+    plan_and_audit(made_up.large_lab, 23, count=600, days=300)
+
 
 if __name__ == "__main__":
     main()

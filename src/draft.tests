@@ -1,0 +1,51 @@
+import ./fixtures { a_lab, a_sample, hour }
+import ./made_up { Sketch, busy_lab }
+import ./rules
+
+// Sample 1 is waiting, and would be out again at hour 46. Sample 0 is loaded at `booked_at`, too
+// late for sample 1 to follow it. Returns when sample 1 comes out.
+fn unloaded_before(booked_at: Int, max_trapped: Int = 48 * hour) -> Int? {
+  samples = [
+    Sample { ..a_sample("booked", 10), ready: booked_at },
+    Sample { ..a_sample("waiting", 10), deadline: 34 * hour, max_trapped },
+  ]
+
+  problem = Problem(a_lab(), samples)
+  var current = Draft { waiting: [1] }, work = 0
+  current.insert(problem, 0, 0, 0, edit work)
+  current.finish(problem)
+  expect rules.hold(problem.home, samples, current.to_plan(problem))
+  current.sequence.get(1)?.cycle.unloaded_at
+}
+
+test "a waiting sample fills a gap, and shares the next opening if there's no time for two" {
+  expect unloaded_before(50 * hour) == 46 * hour
+  expect unloaded_before(50 * hour - 1) == 50 * hour - 1
+  expect unloaded_before(46 * hour) == 46 * hour
+  expect unloaded_before(46 * hour - 1) is none
+  expect unloaded_before(47 * hour, max_trapped: 13 * hour - 1) is none
+}
+
+type Arrivals = List<(Sketch, Bool)> where it.size <= 12
+
+test "filling the gaps breaks no rule" (arrivals: Arrivals, has_hours: Bool) {
+  // Spreading the samples over some weeks leaves gaps between them.
+  samples = arrivals.map(((sketch, _)) => {
+    sample = sketch.sample()
+    Sample { ..sample, ready: 6 * sample.ready, deadline: sample.deadline + 5 * sample.ready }
+  })
+
+  problem = Problem(busy_lab(has_hours), samples)
+  var current = Draft {}, work = 0
+  for at, (_, waits) in arrivals {
+    if problem.fridges_for[at].is_empty() { continue }
+    if waits {
+      current.waiting.push(at)
+    } else {
+      current.insert(problem, at, 0, current.sequence.size, edit work)
+    }
+  }
+
+  current.finish(problem)
+  expect rules.hold(problem.home, samples, current.to_plan(problem))
+}

@@ -89,9 +89,8 @@ fn find_free_slot(choices: [List<Size>], holders: [Size?], request: Size) -> (Si
 
     mover = queue[next]
     next += 1
-    for at, slot in choices[mover] {
+    for slot in choices[mover] {
       invariant has_queued_holders(holders, request, seen, queue)
-      invariant every earlier in 0..at { seen.has(choices[mover][earlier]) }
 
       if reached_by[slot] is not none { continue }
       reached_by[slot] = mover

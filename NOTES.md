@@ -5,7 +5,8 @@
   refrigerator is opened, so it includes the warm-up. The limit is hard: a sample is left out
   sooner than kept in too long.
 - **May a measurement be put off so that it isn't trapped?** Here it may, within its deadline.
-  That lets a short experiment share a cooldown with a long one, but its results come later.
+  That lets a short experiment share a cooldown with a long one, but its results come later. It's
+  put off only to keep the limit, and not to make its time trapped as short as it could be.
 - **What has to happen by a deadline?** Here the measurement has to end. The sample may come out
   later.
 - **What if not everything fits?** Here no deadline is ever missed. The plan takes as many samples
@@ -27,7 +28,7 @@
 ## Other rules
 - Times are the lab's wall clock, and every day has 24 hours. A change to or from daylight saving
   time isn't allowed for, so leave an hour's margin in cool_time and warm_time around one.
-- A date alone means the end of that day for a deadline, and its start for anything else.
+- A date alone means 23:59 on that day for a deadline, and 00:00 for anything else.
 - Each run plans afresh. For a cooldown that's under way, set free_from on its refrigerator and its
   instruments, and leave its samples out of the files.
 - An opening has to fit within one working day. Measurements, changes of conditions and the start of
@@ -39,9 +40,10 @@
 - A sample's ports that have the same name are numbered in the order of its file. A number is
   skipped if it would give another port's name, so two "gate"s beside a "gate 1" are 2 and 3.
 - Samples that measure together get the same temperature and field: the coldest and the weakest that
-  suit them all. A sample's ranges apply only while it measures.
+  suit them all. Those are chosen before the turns, so samples may share them and still measure one
+  after the other. A sample's ranges apply only while it measures.
 - warm_time has to include the time to bring the field back to 0.
-- A sample isn't left out if it could have a cooldown of its own with nothing else in the plan moved.
+- A sample isn't left out if it could have a cooldown of its own with nothing else moved.
 - Loading is put off by whole days if the refrigerator would only wait cold for its first turn.
 - Names have to differ by more than case, and kinds and features ignore case. An unknown field is
   refused, so that a misspelled need isn't dropped.

@@ -75,21 +75,43 @@ src/rules.stet, and it's proved that the report is only given a plan that passed
 isn't proved to keep the rules: if it broke one, the program would stop with a panic.
 
 **Proved,** for any plan that passes that check (src/harms.stet):
-- No refrigerator is open at any minute between the start of its cooling and the end of its warm-up.
+- No refrigerator is open at any minute between the start of its cooling and the end of its warm-up,
+  outside working hours, before it's free, or before the lab's start.
 - Two samples that are in a refrigerator together never have the same mount or line.
+- A sample fits its mount, and gets every line and instrument that it asked for. Each line meets its
+  need, and no line or instrument is counted twice.
+- A sample gets its whole measuring time while its refrigerator is cold, at a temperature and a
+  field that it asked for, which have had time to settle.
 - Two samples whose temperatures or fields conflict never measure in one refrigerator at the same
   minute, and nobody measures beside one that measures alone.
-- No instrument serves two samples at the same minute.
+- No instrument serves two samples at the same minute, or any before it's free.
+- No sample goes in before it's ready, measures past its deadline, or is trapped past its limit.
+- Each sample is either measured once or listed once as left out.
 
-It's also proved that the matcher gives each request a different one of the mounts or lines that were
-offered for it, and that the planner and the check agree on which mounts and lines suit a sample.
+Those proofs begin with the input as it was read, and end with the plan before it's printed. They
+don't say that a plan is good: one that left every sample out would pass.
 
-**Only tested:**
-- Reading the files, the arithmetic of dates and working hours, and the reasons for leaving a sample
-  out.
-- That the printed text says what the plan does. test/audit.py follows the calendars and checklists
-  of made-up labs step by step, with up to 2,000 samples.
-- That the check catches a breach of each rule.
-- That the matcher finds a wiring whenever there is one, and that the search finds good plans. On
-  small cases, the matcher is compared with trying every wiring, and the number of samples planned
-  with trying every grouping and order.
+**Also proved:**
+- The planner and the check agree on which mounts and lines suit a sample, and on which times are
+  within working hours. Looking for the next such time skips none.
+- The matcher gives each request a different one of the mounts or lines that were offered for it,
+  and gives up only if there's no way to. Making those requests from the samples is only tested.
+- At least one reason is found for a sample that's left out. That it's true is only tested.
+
+**Only tested, by test/audit.py.** It runs the built program on 300 small made-up labs that use
+every field, and on 13 larger ones with up to 2,000 samples, and reads their files for itself.
+- The files are read as described here, and the dates are right.
+- The printed calendar and checklists keep the rules when they're followed step by step, and the
+  summary agrees with them.
+- The reasons for leaving a sample out are true, word for word, and no such sample could have had a
+  cooldown of its own with nothing else moved.
+
+**Only tested, against an exact model** (src/model.tests), which has none of the planner's wiring or
+timing:
+- Samples are wired whenever they can be, and one by itself finishes as soon as is possible.
+- A plan is empty only if no sample could be planned, and the search goes by the cost given above.
+- The timing is greedy, and can refuse a cooldown that's possible, mostly where a sample could share
+  conditions with either of two others. It refuses none of 961 made-up pairs, and 12 of 339 triples.
+- On 100 labs of six samples, no valid plan takes more samples than the one that's found. On two of
+  them a plan is cheaper, by up to 3%. That doesn't count plans that put off a measurement just to
+  shorten its time trapped, which the search doesn't look for.

@@ -67,3 +67,18 @@ test "a numbered port never takes the name of another, so no line can go to the 
   printed = render(a_lab(), samples, search.make_plan(a_lab(), samples))
   expect printed.contains(each("wide to gate 2", "narrow to gate 3", "bias to gate 1"))
 }
+
+test "ports whose names differ only in case or in a stray space count as having the same name" {
+  drives = Need { kind: tag("drive"), count: 2 }
+  samples = [
+    Sample { ..a_sample("dot", 1), lines: [drives, Need { kind: tag("dc"), port: "Drive 1" }] },
+    Sample {
+      ..a_sample("wire", 1),
+      lines: [Need { kind: tag("drive"), port: "gate" }, Need { kind: tag("dc"), port: "gate " }],
+    },
+  ]
+
+  printed = render(a_lab(), samples, search.make_plan(a_lab(), samples))
+  expect printed.contains(each("wide to drive 2", "narrow to drive 3", "bias to Drive 1"))
+  expect printed.contains(each("wide to gate 1", "bias to gate 2"))
+}

@@ -1,3 +1,4 @@
+import unicode
 import ./fixtures { a_lab, a_sample, cube, tag }
 import ./lab { Need }
 import ./search
@@ -81,4 +82,43 @@ test "ports whose names differ only in case or in a stray space count as having 
   printed = render(a_lab(), samples, search.make_plan(a_lab(), samples))
   expect printed.contains(each("wide to drive 2", "narrow to drive 3", "bias to Drive 1"))
   expect printed.contains(each("wide to gate 1", "bias to gate 2"))
+}
+
+type Spelling = Int where 0 <= it <= 9
+type Ports = List<(Spelling, Bool)> where it.size <= 8
+
+// The spellings of each port, and how a person would read them.
+const spellings: [(Str, Str); 10] = [
+  ("dc", "dc"),
+  ("DC", "dc"),
+  (" dc ", "dc"),
+  ("dc\u{a0}", "dc"),
+  ("dc 1", "dc 1"),
+  ("DC 2", "dc 2"),
+  ("Dc 1 1", "dc 1 1"),
+  ("\u{e9}", "\u{e9}"),
+  ("e\u{301}", "\u{e9}"),
+  ("\u{c9} 1", "\u{e9} 1"),
+]
+
+test "no two lines go to places that read alike, and a port that's distinct keeps its name" (
+  ports: Ports,
+) {
+  lines = ports.map(((spelling, is_pair)) => Need {
+    kind: tag("dc"),
+    port: spellings[spelling].0,
+    count: if is_pair { 2 } else { 1 },
+  })
+
+  var wires = List<plan.Wire>()
+  for need, it in lines { wires.grow_by(it.count, plan.Wire { need, line: 0 }) }
+  printed = port_names(Sample { ..a_sample("s", 1), lines }, Hookup { mount: 0, wires })
+  expect Set.of(printed.map(name => unicode.name_key(name))).size == wires.size
+
+  meant = wires.map(wire => spellings[ports[wire.need].0].1)
+  for at, name in printed {
+    read = unicode.name_key(name)
+    is_distinct = meant.count(other => other == meant[at]) == 1
+    expect (if is_distinct { read } else { read.cut_last(' ').0 }) == meant[at]
+  }
 }

@@ -32,12 +32,13 @@ MUST_COME_UP = [
 def ports(sample):
     """Returns the need of each place on the sample where a line goes, by the place's name."""
     places = [(need.port or need.kind, need) for need in sample.lines for _ in range(need.count)]
-    names = [name for name, _ in places]
+    asked = [name.lower() for name, _ in places]
     needs = {}
     for name, need in places:
-        if names.count(name) > 1:
+        if asked.count(name.lower()) > 1:
+            taken = asked + [each.lower() for each in needs]
             numbered = (f"{name} {number}" for number in itertools.count(1))
-            name = next(each for each in numbered if each not in names and each not in needs)
+            name = next(each for each in numbered if each.lower() not in taken)
         needs[name] = need
     return needs
 

@@ -119,7 +119,7 @@ class Maker:
     def need(self, _):
         return {"kind": self.tag("drive", "dc"),
                 **self.maybe(0.5, count=self.one_of(1, 2, 2, 3),
-                             port=self.one_of("XY", "gate", "gate 1", "dc")),
+                             port=self.one_of("XY", "gate", "gate 1", "dc", "Gate", "DC 1")),
                 **self.maybe(0.15, band_ghz=[self.one_of(3.999, 4), self.one_of(8.125, 8.126)],
                              attenuation_db=self.one_of([-20, 40.5], [40.5, 60], [40.501, 70]),
                              current_ma=self.one_of(0, 0.25, 0.251), features=self.features(2))}

@@ -37,8 +37,9 @@
   the start of an opening, and have to be ready by its start to go in.
 - Any line can reach any mount in its refrigerator. A line with no stated rating meets no need that
   asks about that rating.
-- A sample's ports that have the same name are numbered in the order of its file. A number is
-  skipped if it would give another port's name, so two "gate"s beside a "gate 1" are 2 and 3.
+- A sample's ports that have the same name, apart from case and spaces at the ends, are numbered in
+  the order of its file. A number is skipped if it would give another port's name, so two "gate"s
+  beside a "Gate 1" are 2 and 3.
 - Samples that measure together get the same temperature and field: the coldest and the weakest that
   suit them all. Those are chosen before the turns, so samples may share them and still measure one
   after the other. A sample's ranges apply only while it measures.

@@ -1,4 +1,5 @@
 // What to unplug, take out, put in and plug in at each opening.
+import unicode
 import ./clock
 import ./lab { Fridge, Lab, Line, Sample }
 import ./openings { Opening }
@@ -62,25 +63,27 @@ fn loading(fridge: Fridge, samples: [Sample], stay: Stay) -> Text {
   out
 }
 
-// Names the place on the sample where each wire goes. Places with the same name are numbered, in
-// the order that the sample's file lists them, skipping any number that would give another place's
-// name.
+// Names the place on the sample where each wire goes. Places whose names read alike are numbered,
+// in the order that the sample's file lists them, skipping any number that would give another
+// place's name.
 fn port_names(sample: Sample, hookup: Hookup) -> List<Text> {
   names = hookup.wires.map(wire => {
     need = sample.lines[wire.need]
-    if need.port is some(port) { port[..] } else { need.kind.key[..] }
+    if need.port is some(port) { unicode.trim(port) } else { need.kind.key[..] }
   })
 
+  keys = names.map(name => unicode.name_key(name))
   var ports = List<Text>(), last_numbers = Map<Text, Int>()
-  for name in names {
-    if names.count(other => other == name) == 1 {
+  for at, name in names {
+    key = keys[at]
+    if keys.count(other => other == key) == 1 {
       ports.push(name)
       continue
     }
 
-    edit number = last_numbers.get_or_insert(name, 0)
+    edit number = last_numbers.get_or_insert(key, 0)
     number += 1
-    while names.has("{name} {number}") { number += 1 }
+    while keys.has("{key} {number}") { number += 1 }
     ports.push("{name} {number}")
   }
 

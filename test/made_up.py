@@ -1,4 +1,4 @@
-"""Makes up labs for audit.py. Each maker returns a lab and a list of files of samples."""
+"""Makes up labs for the scripts. Each maker returns a lab and a list of files of samples."""
 import random
 from datetime import datetime, timedelta
 
@@ -39,8 +39,9 @@ def make_sample(rng, number, days):
     }
 
 
-def large_lab(seed, count, days):
-    """Four well-equipped refrigerators, and `count` samples that arrive over `days` days."""
+def large_lab(seed, count, days, change=None):
+    """Four well-equipped refrigerators, and `count` samples that arrive over `days` days.
+    `change` is one of the functions below, which edit the lab and its samples."""
     rng = random.Random(seed)
     lab = {
         "start": stamp(START), "max_trapped": "96h",
@@ -50,7 +51,27 @@ def large_lab(seed, count, days):
                         for kind in ["vna", "awg"] for i in range(3)],
         "fridges": [make_fridge(rng, number) for number in range(4)],
     }
-    return lab, [[make_sample(rng, number, days) for number in range(count)]]
+    samples = [make_sample(rng, number, days) for number in range(count)]
+    if change:
+        change(lab, samples)
+    return lab, [samples]
+
+
+def with_one_deadline(_, samples):
+    """All are ready at once and due on the same day, which leaves time for about five in six."""
+    deadline = stamp(START + timedelta(hours=len(samples) * 8.6))
+    for sample in samples:
+        sample.update(ready=stamp(START), deadline=deadline)
+
+
+def with_many_lines(lab, samples):
+    """Each refrigerator has about a thousand lines, and a sample takes about 150."""
+    for fridge in lab["fridges"]:
+        for group in fridge["lines"]:
+            group["names"] = [f"{group['names'][0]}.{at}" for at in range(30)]
+    for sample in samples:
+        for need in sample["lines"]:
+            need["count"] *= 30
 
 
 class Maker:

@@ -64,6 +64,28 @@ def with_one_deadline(_, samples):
         sample.update(ready=stamp(START), deadline=deadline)
 
 
+def with_far_deadlines(_, samples):
+    for sample in samples:
+        sample["deadline"] = "9999-12-31"
+
+
+def with_many_mounts(lab, samples):
+    """Each refrigerator has 60 mounts, and the samples come all at once and need little."""
+    for fridge in lab["fridges"]:
+        fridge["mounts"] = [{"name": f"M{at}", "size_mm": [40, 60, 30]} for at in range(60)]
+    for sample in samples:
+        sample.update(ready=stamp(START), instruments=[], lines=[])
+
+
+def with_many_fridges(lab, samples):
+    """There are 32 refrigerators and 60 instruments, and the samples come all at once."""
+    for part, copies in [("fridges", 8), ("instruments", 10)]:
+        lab[part] = [{**each, "name": f"{each['name']}.{at}"}
+                     for each in lab[part] for at in range(copies)]
+    for sample in samples:
+        sample["ready"] = stamp(START)
+
+
 def with_many_lines(lab, samples):
     """Each refrigerator has about a thousand lines, and a sample takes about 150."""
     for fridge in lab["fridges"]:

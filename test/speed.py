@@ -27,12 +27,20 @@ def check_long_queue():
     assert planned >= 1650, planned
 
 
-def check_many_lines():
-    _, usual = plan(*made_up.large_lab(1, 100, 60))
-    _, seconds = plan(*made_up.large_lab(1, 100, 60, made_up.with_many_lines))
-    assert seconds <= 12 * usual, (seconds, usual)
+def check_shape(change, count):
+    """No kind of lab takes far longer than a usual one with as many samples."""
+    _, usual = plan(*made_up.large_lab(1, count, count))
+    _, seconds = plan(*made_up.large_lab(1, count, count, change))
+    print(f"{change.__name__}: {seconds:.1f} s, against {usual:.1f} s", flush=True)
+    return seconds <= 12 * usual
 
 
 if __name__ == "__main__":
-    check_many_lines()
+    assert all([
+        check_shape(made_up.with_one_deadline, 1200),
+        check_shape(made_up.with_far_deadlines, 600),
+        check_shape(made_up.with_many_lines, 100),
+        check_shape(made_up.with_many_mounts, 200),
+        check_shape(made_up.with_many_fridges, 200),
+    ])
     check_long_queue()

@@ -113,18 +113,21 @@ fn moves_at(problem: Problem, sample: Size, at: Size, next: read Timed?) -> List
     return moves
   }
 
-  // Long measurements usually have to go first, or they'd trap the short ones.
+  for batch in ways_to_join(problem, host, sample) { moves.push(Move { at, replaced: 1, batch }) }
+  moves
+}
+
+// Long measurements usually have to go first, or they'd trap the short ones.
+fn ways_to_join(problem: Problem, host: Batch, sample: Size) -> List<Batch> {
   length = problem.samples[sample].measuring_time
   by_length = host.members.find_where(other => problem.samples[other].measuring_time < length)
   var places: List<Size> = [0, by_length else host.members.size, host.members.size]
   places.dedup()
-  for place in places {
+  places.map(place => {
     var batch = host
     batch.members.insert(place, sample)
-    moves.push(Move { at, replaced: 1, batch })
-  }
-
-  moves
+    batch
+  })
 }
 
 // Adds a batch, and then times `after` again behind it. Returns the cost of all that it added, or
@@ -144,11 +147,11 @@ fn Draft.push(edit self, problem: Problem, batch: Batch, edit work: Int) -> Int?
   cost
 }
 
-// Puts off the loadings that are too early, and then gives each waiting sample a cooldown of its
-// own if one fits with nothing else moved. `insert` can miss those, since it times the later
-// batches again. This has to be the last change, as a refrigerator's batches are then no longer in
-// order.
+// Fits the waiting samples in with no other cooldown moved: first into the cooldowns that there
+// are, and then into ones of their own. `insert` can miss those, since it times the later batches
+// again. This has to be the last change, as a refrigerator's batches are then no longer in order.
 pub fn Draft.finish(edit self, problem: Problem) {
+  for at in 0..@sequence.size { @fill_cooldown(problem, at) }
   for edit timed in @sequence { timed.cycle = timing.without_idle_days(problem.home, timed) }
   for sample in replace(edit @waiting, []) {
     if @time_alone(problem, sample) is some(timed) {
@@ -156,6 +159,52 @@ pub fn Draft.finish(edit self, problem: Problem) {
     } else {
       @waiting.push(sample)
     }
+  }
+}
+
+// Lets each waiting sample join a cooldown, if there's room for it between the two openings.
+fn Draft.fill_cooldown(edit self, problem: Problem, at: Size) {
+  if @waiting.is_empty() { return }
+  cycle = @sequence[at].cycle
+  alongside = @sequence.filter(other => {
+    other.cycle.fridge != cycle.fridge
+      and other.cycle.loaded_at < cycle.unloaded_at
+      and cycle.loaded_at < other.cycle.unloaded_at
+  })
+
+  for sample in replace(edit @waiting, []) {
+    if time_joined(problem, alongside, @sequence[at], sample) is some(timed) {
+      @set_batch(at, timed)
+    } else {
+      @waiting.push(sample)
+    }
+  }
+}
+
+fn time_joined(problem: Problem, alongside: [Timed], host: Timed, sample: Size) -> Timed? {
+  cycle = host.cycle
+  fridge = problem.home.fridges[cycle.fridge]
+  gap = Gap { emptied_at: cycle.loaded_at, refilled_at: cycle.unloaded_at }
+  if host.turns.size == fridge.mounts.size
+      or not problem.fridges_for[sample].has(cycle.fridge)
+      or not is_long_enough(gap, fridge, problem.samples[sample]) {
+    return none
+  }
+
+  for batch in ways_to_join(problem, host.batch(), sample) {
+    timed = timing.time_in_gap(problem.home, problem.samples, alongside, batch, gap) else continue
+    _ = try wiring.connect(fridge, problem.choices[cycle.fridge], batch.members)
+    return timed
+  }
+
+  none
+}
+
+// Replaces one batch, and keeps `quiet_from` true of it and those after it.
+fn Draft.set_batch(edit self, at: Size, timed: Timed) {
+  @sequence[at] = Timed { ..timed, quiet_from: @sequence[at].quiet_from }
+  for edit later in @sequence[at..] {
+    later.quiet_from = max(later.quiet_from, timed.cycle.warming_at)
   }
 }
 

@@ -1,4 +1,5 @@
-import ./fixtures { a_lab, a_sample, hour }
+import ./fixtures { a_lab, a_sample, hour, tag }
+import ./lab { Need }
 import ./made_up { Sketch, busy_lab }
 import ./rules
 
@@ -24,6 +25,26 @@ test "a waiting sample fills a gap, and shares the next opening if there's no ti
   expect unloaded_before(46 * hour) == 46 * hour
   expect unloaded_before(46 * hour - 1) is none
   expect unloaded_before(47 * hour, max_trapped: 13 * hour - 1) is none
+}
+
+// Sample 0 is measured from hour 24 to hour 34. Returns whether sample 1 gets in beside it.
+fn is_taken_along(waiting: Sample) -> Bool {
+  samples = [a_sample("booked", 10), waiting]
+  problem = Problem(a_lab(), samples)
+  var current = Draft { waiting: [1] }, work = 0
+  current.insert(problem, 0, 0, 0, edit work)
+  current.finish(problem)
+  expect rules.hold(problem.home, samples, current.to_plan(problem))
+  current.sequence[0].turns.size == 2
+}
+
+test "a waiting sample joins a cooldown that has the time and the lines for it" {
+  expect is_taken_along(a_sample("waiting", 10))
+  expect not is_taken_along(a_sample("longer", 11))
+  expect not is_taken_along(Sample { ..a_sample("late", 10), ready: 1 })
+
+  both_drives = Need { kind: tag("drive"), count: 2 }
+  expect not is_taken_along(Sample { ..a_sample("greedy", 10), lines: [both_drives] })
 }
 
 type Arrivals = List<(Sketch, Bool)> where it.size <= 12

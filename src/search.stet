@@ -17,11 +17,13 @@ const turns_timed = 1_000_000
 pub type Effort = u32
 pub const default_effort: Effort = 10
 
+fn work_limit(effort: Effort) -> Int { Int(effort) * turns_timed }
+
 pub fn make_plan(home: Lab, samples: [Sample], effort: Effort = default_effort) -> Plan {
   claim rules.hold(home, samples, result)
 
   problem = Problem(home, samples)
-  var best = improve(first_draft(problem), problem, effort)
+  var best = improve(first_draft(problem, effort), problem, effort)
   best.finish(problem)
   plan = best.to_plan(problem)
   if not rules.hold(home, samples, plan) { panic("the planner made a plan that breaks a rule") }
@@ -29,7 +31,7 @@ pub fn make_plan(home: Lab, samples: [Sample], effort: Effort = default_effort) 
 }
 
 // Takes the samples by their deadlines, and puts each near the end of the sequence.
-fn first_draft(problem: Problem) -> Draft {
+fn first_draft(problem: Problem, effort: Effort) -> Draft {
   var order = List<Size>.filled_by(problem.samples.size, at => at)
   order.retain(sample => not problem.fridges_for[sample].is_empty())
   order.sort_by(sample => (problem.samples[sample].deadline, problem.samples[sample].ready))
@@ -40,7 +42,7 @@ fn first_draft(problem: Problem) -> Draft {
     current.insert(problem, sample, max(end - window, 0), end, edit work)
   }
 
-  place_waiting(edit current, problem)
+  place_waiting(edit current, problem, effort)
   current
 }
 
@@ -49,7 +51,7 @@ fn first_draft(problem: Problem) -> Draft {
 fn improve(take start: Draft, problem: Problem, effort: Effort) -> Draft {
   if start.sequence.is_empty() { return start }
   max_rounds = Int(effort) * rounds_per_sample * problem.samples.size
-  max_work = Int(effort) * turns_timed
+  max_work = work_limit(effort)
   var current = start, best = start, best_score = start.score(problem)
   var rng = random.new(1), work = 0
 
@@ -71,7 +73,7 @@ fn improve(take start: Draft, problem: Problem, effort: Effort) -> Draft {
     if waiting < waiting_before or is_as_good { current = changed }
   }
 
-  if best != start { place_waiting(edit best, problem) }
+  if best != start { place_waiting(edit best, problem, effort) }
   best
 }
 
@@ -115,10 +117,20 @@ fn waiting_during(problem: Problem, waiting: [Size], stretch: [Timed]) -> List<S
   })
 }
 
-// Before a sample is left out, it's tried at every position.
-fn place_waiting(edit current: Draft, problem: Problem) {
+// Before a sample is left out, it's tried at every position from when it's ready until it's due.
+// In a full lab each try times all the later batches again, so this has a limit on its work too.
+fn place_waiting(edit current: Draft, problem: Problem, effort: Effort) {
   var work = 0
-  for sample in replace(edit current.waiting, []) {
-    current.insert(problem, sample, 0, current.sequence.size, edit work)
+  for at in replace(edit current.waiting, []) {
+    if work >= work_limit(effort) {
+      current.waiting.push(at)
+      continue
+    }
+
+    sample = problem.samples[at]
+    end = current.sequence.size
+    first = current.sequence.find_where(timed => sample.ready <= timed.cycle.unloaded_at) else end
+    last = current.sequence.find_last_where(timed => timed.cycle.loaded_at <= sample.deadline)
+    current.insert(problem, at, first, max(first, (last else -1) + 1), edit work)
   }
 }

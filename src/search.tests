@@ -71,7 +71,7 @@ test "one long sample gives way to two short ones" {
 
 test "the search never ends worse than its first draft" (sketches: Sketches) {
   problem = Problem(busy_lab(true), sketches.map(sketch => sketch.sample()))
-  start = first_draft(problem)
+  start = first_draft(problem, 1)
   expect improve(start, problem, 1).score(problem) <= start.score(problem)
 }
 
@@ -143,7 +143,7 @@ test "the search goes by the cost that README.md describes" (sketches: Sketches,
   home = Lab { ..busy_lab(true), cooldown_cost: price }
   samples = sketches.map(sketch => sketch.sample())
   problem = Problem(home, samples)
-  found = improve(first_draft(problem), problem, 1)
+  found = improve(first_draft(problem, 1), problem, 1)
   (left_out, cost) = score_plan(home, samples, found.to_plan(problem))
 
   // It doesn't count the samples that every plan leaves out.

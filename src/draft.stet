@@ -63,7 +63,7 @@ pub fn Draft.remove(edit self, problem: Problem, samples: [Size], edit work: Int
 data Move { at: Size, replaced: Size, batch: Batch }
 
 // Puts a sample where it adds the least cost, among the positions from `first` to `last` of the
-// sequence, or else among those that are waiting. Adds the number of turns that it timed to `work`.
+// sequence, or else among those that are waiting. Adds to `work`, which is counted in turns timed.
 pub fn Draft.insert(
   edit self,
   problem: Problem,
@@ -79,7 +79,7 @@ pub fn Draft.insert(
   var best: (Int, Move)? = none
   for at in first..=last {
     after = rest[at - first..]
-    for move in moves_at(problem, sample, at, after.first()) {
+    for move in moves_at(problem, sample, at, after.first(), edit work) {
       added = @extend(problem, move.batch, after[move.replaced..], edit work)
       @sequence.truncate(at)
       cost = (added else continue) - after.sum(timed => problem.cost(timed))
@@ -101,17 +101,27 @@ pub fn Draft.insert(
     else panic("the same move worked a moment ago")
 }
 
+// Matching this many pairs of a request and a line takes about as long as timing one turn.
+const pairs_per_turn = 200
+
 // The ways to put a sample just before `next`, or into it.
-fn moves_at(problem: Problem, sample: Size, at: Size, next: read Timed?) -> List<Move> {
+fn moves_at(
+  problem: Problem,
+  sample: Size,
+  at: Size,
+  next: read Timed?,
+  edit work: Int,
+) -> List<Move> {
   fridges = problem.fridges_for[sample]
   var moves =
     fridges.map(fridge => Move { at, replaced: 0, batch: Batch { fridge, members: [sample] } })
   host = (next else return moves).batch()
   if not fridges.has(host.fridge) { return moves }
   fridge = problem.home.fridges[host.fridge]
-  if wiring.connect(fridge, problem.choices[host.fridge], host.members + [sample]) is none {
-    return moves
-  }
+  choices = problem.choices[host.fridge]
+  members = host.members + [sample]
+  work += members.sum(member => choices[member].pairs()) / pairs_per_turn
+  if wiring.connect(fridge, choices, members) is none { return moves }
 
   for batch in ways_to_join(problem, host, sample) { moves.push(Move { at, replaced: 1, batch }) }
   moves

@@ -9,6 +9,11 @@ pub data LineChoice { lines: List<Size>, count: LineCount }
 // What one sample could use in one refrigerator.
 pub data Choices { mounts: List<Size>, needs: List<LineChoice> }
 
+// How many pairs of a request and a mount or a line the matcher may have to look at.
+pub fn Choices.pairs(self) -> Int {
+  @mounts.size + @needs.sum(need => need.count * need.lines.size)
+}
+
 fn positions_where<T>(items: [T], test: fn(T) -> Bool) -> List<Size> {
   var positions = List<Size>()
   for at, item in items {

@@ -56,30 +56,30 @@ pub fn book(edit bookings: List<Booking>, turn: Turn) {
   }
 }
 
-// Returns `start` if the instrument is free from then until `end`. Otherwise it returns a later
-// time, before which no turn of that length could begin.
-fn free_at(home: Lab, bookings: [Booking], instrument: Size, start: Minute, end: Minute) -> Minute {
-  var free = max(start, home.instruments[instrument].free_from)
+// For each instrument, returns `start` if it's free from then until `end`. Otherwise it returns a
+// later time, before which no turn of that length could begin.
+fn free_times(home: Lab, bookings: [Booking], start: Minute, end: Minute) -> List<Minute> {
+  var times = home.instruments.map(instrument => max(start, instrument.free_from))
   for booking in bookings {
-    if booking.instrument == instrument and booking.start < end and start < booking.end {
-      free = max(free, booking.end)
+    if booking.start < end and start < booking.end {
+      times[booking.instrument] = max(times[booking.instrument], booking.end)
     }
   }
 
-  free
+  times
 }
 
 type Availability = available(List<Size>) | not_before(Minute) | too_few
 
 fn find_instruments(home: Lab, bookings: [Booking], sample: Sample, start: Minute) -> Availability {
+  if sample.instruments.is_empty() { return :available([]) }
+  times = free_times(home, bookings, start, start + sample.measuring_time)
   var chosen = List<Size>()
   for kind in sample.instruments {
     var soonest: (Minute, Size)? = none
-    for at, instrument in home.instruments {
-      if instrument.kind != kind or chosen.has(at) { continue }
-      free = free_at(home, bookings, at, start, start + sample.measuring_time)
+    for at, free in times {
       if soonest is some((best, _)) and best <= free { continue }
-      soonest = (free, at)
+      if home.instruments[at].kind == kind and not chosen.has(at) { soonest = (free, at) }
     }
 
     (free, at) = soonest else return :too_few

@@ -41,6 +41,19 @@ test "what can't be planned is left out, and the rest goes ahead" {
   expect make_plan(a_lab(), [huge, urgent, urgent, urgent]).left_out.size == 2
 }
 
+test "a sample that's in no hurry isn't left until last while the refrigerator stands idle" {
+  set_time_limit(120s)
+  var samples = List.filled_by(300, week => Sample {
+    ..a_sample("weekly", 10),
+    ready: (week + 1) * 7 * day,
+    deadline: (week + 2) * 7 * day,
+  })
+
+  samples.push(Sample { ..a_sample("patient", 10), deadline: 9999 * day })
+  first = make_plan(a_lab(), samples, 1).cooldowns[0]
+  expect first.cycle.loaded_at <= 14 * day and first.stays.any(stay => stay.turn.sample == 300)
+}
+
 type Sketches = List<Sketch> where it.size <= 8
 
 test "every plan keeps the rules" (sketches: Sketches, has_hours: Bool) {

@@ -1,7 +1,8 @@
 #!/usr/bin/env python3
 """Plans made-up labs with the built program, and then follows the printed calendar and checklists
 step by step, as a technician would, checking each step against the input files. The summary has to
-say what happened on the way, and each reason for leaving a sample out has to be true.
+say what happened on the way, each reason for leaving a sample out has to be true, and no sample may
+wait while a refrigerator stands idle for it.
 
 With the arguments SEED COUNT DAYS, it only writes a large lab's files.
 """
@@ -11,6 +12,7 @@ import os
 import re
 import subprocess
 import sys
+from datetime import timedelta
 from decimal import Decimal
 from types import SimpleNamespace
 
@@ -181,7 +183,7 @@ class Audit:
     def __init__(self, lab, samples):
         self.lab, self.samples = lab, samples
         self.in_use, self.finished, self.checklists = set(), {}, []
-        self.cooldowns, self.bookings = [], []
+        self.cooldowns, self.bookings, self.cost = [], [], timedelta()
 
     def follow_calendar(self, days, checklists):
         self.checklists = list(enumerate(checklists, start=1))
@@ -218,6 +220,22 @@ class Audit:
         assert not room, room
         return sample.name
 
+    def check_wait(self, sample, cooldown):
+        """Adds up the sample's cost, which a cooldown of its own in idle time mustn't lower."""
+        def cost(end, out):
+            return (out - sample.ready) + (out - end)
+
+        price = self.lab.cooldown_cost
+        paid = cost(self.finished[sample.name], cooldown.unloaded_at)
+        self.cost += paid
+        if len(cooldown.samples) == 1:
+            paid += price
+        if paid > price:
+            for fridge, end, out in idle_room(self.lab, sample, self.cooldowns, self.bookings,
+                                              before=cooldown.unloaded_at):
+                saving = paid - price - cost(end, out)
+                assert saving <= timedelta(), f"{sample.name} would save {saving} in {fridge}"
+
     def follow(self, printed):
         """Returns how many samples were left out."""
         headline, *parts = re.split(r"\n\n([A-Z ]+)\n\n", printed.removesuffix("\n"))
@@ -228,6 +246,9 @@ class Audit:
                             f"in {counted(len(self.cooldowns), 'cooldown')}.")
         for text, cooldown in zip(sections.get("COOLDOWNS", []), self.cooldowns, strict=True):
             self.check_summary(text, cooldown)
+            self.cost += self.lab.cooldown_cost
+            for name in cooldown.samples:
+                self.check_wait(self.samples[name], cooldown)
         left_out = [self.check_refusal(text) for text in sections.get("LEFT OUT", [])]
         assert sorted(left_out + list(self.finished)) == sorted(self.samples)
         return len(left_out)
@@ -244,15 +265,17 @@ def write_input(lab, sample_files):
 
 
 def plan_and_audit(maker, seed, **size):
+    """Returns the plan's text and its cost."""
     print(f"{maker.__name__}, seed {seed}", flush=True)
     paths = write_input(*maker(seed, **size))
     command = [os.environ["PROGRAM"], "--effort=1", *paths]
     run = subprocess.run(command, capture_output=True, encoding="utf-8", check=False)
     assert run.stderr == "", run.stderr
     lab = read_lab(paths[0])
-    left_out = Audit(lab, read_samples(paths[1:], lab)).follow(run.stdout)
+    audit = Audit(lab, read_samples(paths[1:], lab))
+    left_out = audit.follow(run.stdout)
     assert run.returncode == (1 if left_out else 0)
-    return run.stdout
+    return SimpleNamespace(text=run.stdout, cost=audit.cost)
 
 
 def main():
@@ -261,14 +284,22 @@ def main():
         return
     plans = [plan_and_audit(made_up.varied_lab, seed) for seed in range(300)]
     for phrase in MUST_COME_UP:
-        assert any(phrase in plan for plan in plans), phrase
+        assert any(phrase in plan.text for plan in plans), phrase
     for seed in range(10):
         plan_and_audit(made_up.large_lab, seed, count=40, days=20)
-    assert CROWDED_OUT in plan_and_audit(made_up.large_lab, 10, count=200, days=20)
-    assert CROWDED_OUT not in plan_and_audit(made_up.large_lab, 11, count=2000, days=3650)
+    assert CROWDED_OUT in plan_and_audit(made_up.large_lab, 10, count=200, days=20).text
+    assert CROWDED_OUT not in plan_and_audit(made_up.large_lab, 11, count=2000, days=3650).text
 
     # The search alone leaves a sample out of this one, though a refrigerator is idle for 13 days.
     plan_and_audit(made_up.large_lab, 23, count=600, days=300)
+
+    # Later deadlines leave the same plan possible, so where there's room they should cost little.
+    for seed in range(3):
+        usual = plan_and_audit(made_up.large_lab, seed, count=300, days=400)
+        for change in [made_up.with_some_far_deadlines, made_up.with_more_time]:
+            relaxed = plan_and_audit(made_up.large_lab, seed, count=300, days=400, change=change)
+            assert relaxed.cost <= 1.1 * usual.cost, relaxed.cost / usual.cost
+    plan_and_audit(made_up.large_lab, 3, count=300, days=150, change=made_up.with_more_time)
 
 
 if __name__ == "__main__":

@@ -63,7 +63,7 @@ def read_fridge(entry, start):
 
 
 def read_lab(path):
-    lab = record(load(path), working_hours=None, instruments=[])
+    lab = record(load(path), working_hours=None, instruments=[], cooldown_cost=timedelta(days=7))
     lab.fridges = by_name(read_fridge(entry, lab.start) for entry in lab.fridges)
     lab.instruments = by_name(record(entry, free_from=lab.start) for entry in lab.instruments)
     return lab

@@ -1,5 +1,5 @@
 """Works out from the input what should be said of a sample that's left out, and whether the printed
-plan had room for it after all."""
+plan had room for it after all, or room to get a planned sample back sooner."""
 from collections import Counter
 from datetime import datetime, timedelta
 from itertools import combinations
@@ -58,9 +58,10 @@ def next_opening(lab, fridge, at):
     return at
 
 
-def finish_alone(lab, fridge, sample, bookings=(), last_out=None, next_in=datetime.max):
-    """Returns the soonest that a sample could finish in a cooldown of its own, or None if there's
-    no room for one between the openings `last_out` and `next_in`. The refrigerator has to suit it.
+def time_alone(lab, fridge, sample, bookings=(), last_out=None, next_in=datetime.max):
+    """Returns the soonest that a sample could finish in a cooldown of its own, and when it would
+    come out, or None if there's no room for one between the openings `last_out` and `next_in`.
+    The refrigerator has to suit it.
     """
     if last_out and sample.ready <= last_out:
         loaded_at = last_out
@@ -84,7 +85,7 @@ def finish_alone(lab, fridge, sample, bookings=(), last_out=None, next_in=dateti
         free = [each.kind for each in lab.instruments.values()
                 if each.free_from <= start and each.name not in busy]
         if Counter(sample.instruments) <= Counter(free):
-            return end
+            return end, out
     return None
 
 
@@ -94,23 +95,29 @@ def true_reasons(lab, sample):
     for fridge in lab.fridges.values():
         found = shortcomings(fridge, sample)
         if not found and not missing:
-            end = finish_alone(lab, fridge, sample)
+            end, _ = time_alone(lab, fridge, sample)
             found = [CROWDED_OUT if end <= sample.deadline
                      else f"couldn't finish it until {when(end)}, even with the lab to itself"]
         reasons += [f"{fridge.name} {reason}" for reason in found]
     return missing + reasons
 
 
-def idle_room(lab, sample, cooldowns, bookings):
-    """Lists where the sample could have had a cooldown of its own, with nothing else moved."""
+def idle_room(lab, sample, cooldowns, bookings, before=datetime.max):
+    """Lists where the sample could have had a cooldown of its own, with nothing else moved, as
+    the refrigerator, when it would finish and when it would come out. Only gaps that begin by
+    `before` are tried."""
     places = []
+    bookings = [booking for booking in bookings if booking[2] > sample.ready]
     for fridge in lab.fridges.values():
         if missing_instruments(lab, sample) or shortcomings(fridge, sample):
             continue
         own = [cooldown for cooldown in cooldowns if cooldown.fridge == fridge.name]
         for last_out, next_in in zip([None] + [cooldown.unloaded_at for cooldown in own],
                                      [cooldown.loaded_at for cooldown in own] + [datetime.max]):
-            end = finish_alone(lab, fridge, sample, bookings, last_out, next_in)
-            if end and end <= sample.deadline:
-                places.append(f"{fridge.name} could finish {sample.name} at {when(end)}")
+            if next_in < sample.ready or (last_out and last_out > before):
+                continue
+            during = [booking for booking in bookings if booking[1] < next_in]
+            times = time_alone(lab, fridge, sample, during, last_out, next_in)
+            if times and times[0] <= sample.deadline:
+                places.append((fridge.name, *times))
     return places

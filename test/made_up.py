@@ -2,7 +2,7 @@
 import random
 from datetime import datetime, timedelta
 
-from files import WEEKDAYS, stamp
+from files import WEEKDAYS, moment, stamp
 
 START = datetime(2027, 1, 11, 9)
 
@@ -67,6 +67,16 @@ def with_one_deadline(_, samples):
 def with_far_deadlines(_, samples):
     for sample in samples:
         sample["deadline"] = "9999-12-31"
+
+
+def with_some_far_deadlines(lab, samples):
+    with_far_deadlines(lab, samples[::10])
+
+
+def with_more_time(_, samples):
+    """Each deadline is up to a year later."""
+    for at, sample in enumerate(samples):
+        sample["deadline"] = stamp(moment(sample["deadline"]) + timedelta(days=at * 97 % 365))
 
 
 def with_many_mounts(lab, samples):

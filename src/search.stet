@@ -30,19 +30,40 @@ pub fn make_plan(home: Lab, samples: [Sample], effort: Effort = default_effort) 
   plan
 }
 
-// Takes the samples by their deadlines, and puts each near the end of the sequence.
+// Which sample a first draft takes next. Going by deadline alone keeps room for the urgent samples,
+// but puts a patient one last, however long the lab stands idle after it's ready.
+type Priority = by_deadline | by_deadline_once_ready
+
 fn first_draft(problem: Problem, effort: Effort) -> Draft {
-  var order = List<Size>.filled_by(problem.samples.size, at => at)
-  order.retain(sample => not problem.fridges_for[sample].is_empty())
-  order.sort_by(sample => (problem.samples[sample].deadline, problem.samples[sample].ready))
+  drafts = Priority.all.map(priority => draft_by(priority, problem))
+  var best = drafts.min_by(each_one => each_one.score(problem)) else panic("there are two")
+  place_waiting(edit best, problem, effort)
+  best
+}
+
+// Takes the samples one by one, and puts each near the end of the sequence.
+fn draft_by(priority: Priority, problem: Problem) -> Draft {
+  samples = problem.samples
+  var left = List<Size>.filled_by(samples.size, at => at)
+  left.retain(sample => not problem.fridges_for[sample].is_empty())
+  left.sort_by(sample => (samples[sample].deadline, samples[sample].ready))
 
   var current = Draft {}, work = 0
-  for sample in order {
+  while not left.is_empty() {
     end = current.sequence.size
-    current.insert(problem, sample, max(end - window, 0), end, edit work)
+    first = max(end - window, 0)
+    next = match priority {
+      :by_deadline => 0
+      :by_deadline_once_ready => {
+        loadings = current.sequence[first..].map(timed => timed.cycle.loaded_at)
+        now = loadings.max() else problem.home.start
+        left.find_min_by(sample => max(samples[sample].ready, now)) else panic("some are left")
+      }
+    }
+
+    current.insert(problem, left.remove(next), first, end, edit work)
   }
 
-  place_waiting(edit current, problem, effort)
   current
 }
 

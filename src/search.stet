@@ -35,14 +35,17 @@ pub fn make_plan(home: Lab, samples: [Sample], effort: Effort = default_effort) 
 type Priority = by_deadline | by_deadline_once_ready
 
 fn first_draft(problem: Problem, effort: Effort) -> Draft {
-  drafts = Priority.all.map(priority => draft_by(priority, problem))
-  var best = drafts.min_by(each_one => each_one.score(problem)) else panic("there are two")
-  place_waiting(edit best, problem, effort)
-  best
+  urgent_first = draft_by(:by_deadline, problem, effort)
+  if problem.samples.all(sample => sample.ready == problem.samples[0].ready) {
+    return urgent_first  // Both priorities give the same order.
+  }
+
+  ready_first = draft_by(:by_deadline_once_ready, problem, effort)
+  if ready_first.score(problem) < urgent_first.score(problem) { ready_first } else { urgent_first }
 }
 
 // Takes the samples one by one, and puts each near the end of the sequence.
-fn draft_by(priority: Priority, problem: Problem) -> Draft {
+fn draft_by(priority: Priority, problem: Problem, effort: Effort) -> Draft {
   samples = problem.samples
   var left = List<Size>.filled_by(samples.size, at => at)
   left.retain(sample => not problem.fridges_for[sample].is_empty())
@@ -64,6 +67,7 @@ fn draft_by(priority: Priority, problem: Problem) -> Draft {
     current.insert(problem, left.remove(next), first, end, edit work)
   }
 
+  place_waiting(edit current, problem, effort)
   current
 }
 

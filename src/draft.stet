@@ -1,4 +1,5 @@
 // A plan in the making: a sequence of batches, each timed after those before it.
+import ./clock { Minute }
 import ./lab { Fridge, Lab, Sample }
 import ./plan { Cooldown, Plan, Stay }
 import ./timing { Batch, Gap, Timed }
@@ -157,18 +158,30 @@ fn Draft.push(edit self, problem: Problem, batch: Batch, edit work: Int) -> Int?
   cost
 }
 
-// Fits the waiting samples in with no other cooldown moved: first into the cooldowns that there
-// are, and then into ones of their own. `insert` can miss those, since it times the later batches
-// again. This has to be the last change, as a refrigerator's batches are then no longer in order.
+// Uses the room that's left, with no other cooldown moved. A waiting sample joins a cooldown or
+// gets one of its own, and a planned sample moves to one of its own if that lowers the cost.
+// `insert` can miss those, since it times the later batches again. This has to be the last change,
+// as a refrigerator's batches are then no longer in order.
 pub fn Draft.finish(edit self, problem: Problem) {
   for at in 0..@sequence.size { @fill_cooldown(problem, at) }
   for edit timed in @sequence { timed.cycle = timing.without_idle_days(problem.home, timed) }
-  for sample in replace(edit @waiting, []) {
-    if @time_alone(problem, sample) is some(timed) {
-      @sequence.push(Timed { ..timed, cycle: timing.without_idle_days(problem.home, timed) })
-    } else {
-      @waiting.push(sample)
+
+  // A sample that moves may leave room for another. Each move lowers the cost, so this ends.
+  loop {
+    for sample in replace(edit @waiting, []) {
+      if @time_alone(problem, sample) is some(timed) {
+        @sequence.push(timed)
+      } else {
+        @waiting.push(sample)
+      }
     }
+
+    var has_moved = false
+    for sample in @sequence.flat_map(timed => timed.batch().members) {
+      if @move_if_cheaper(problem, sample) { has_moved = true }
+    }
+
+    if not has_moved { return }
   }
 }
 
@@ -197,7 +210,7 @@ fn time_joined(problem: Problem, alongside: [Timed], host: Timed, sample: Size) 
   gap = Gap { emptied_at: cycle.loaded_at, refilled_at: cycle.unloaded_at }
   if host.turns.size == fridge.mounts.size
       or not problem.fridges_for[sample].has(cycle.fridge)
-      or not is_long_enough(gap, fridge, problem.samples[sample]) {
+      or soonest_out(gap, fridge, problem.samples[sample]) is none {
     return none
   }
 
@@ -218,16 +231,39 @@ fn Draft.set_batch(edit self, at: Size, timed: Timed) {
   }
 }
 
-fn Draft.time_alone(self, problem: Problem, sample: Size) -> Timed? {
+// Moves a sample to a cooldown of its own if that lowers the cost, and returns whether it did.
+fn Draft.move_if_cheaper(edit self, problem: Problem, sample: Size) -> Bool {
+  at = @sequence.find_where(timed => timed.turns.any(turn => turn.sample == sample))
+    else panic("the sample is in the sequence")
+  others = timing.without_sample(problem.home, @sequence[at], sample)
+  saving = problem.cost(@sequence[at]) - (others.map(timed => problem.cost(timed)) else 0)
+  alone = @time_alone(problem, sample, cost_below: saving) else return false
+  @sequence.push(alone)
+  if others is some(timed) { @set_batch(at, timed) } else { _ = @sequence.remove(at) }
+  true
+}
+
+// Returns the cheapest cooldown that a sample could have to itself.
+fn Draft.time_alone(
+  self,
+  problem: Problem,
+  sample: Size,
+  cost_below: Int = Int.max_value(),
+) -> Timed? {
+  var best: Timed? = none, least = cost_below
   for fridge in problem.fridges_for[sample] {
     alone = Batch { fridge, members: [sample] }
     for gap in @gaps(fridge) {
-      if not is_long_enough(gap, problem.home.fridges[fridge], problem.samples[sample]) { continue }
-      return timing.time_in_gap(problem.home, problem.samples, @sequence, alone, gap) else continue
+      out = soonest_out(gap, problem.home.fridges[fridge], problem.samples[sample]) else continue
+      if problem.home.cooldown_cost + out - problem.samples[sample].ready >= least { break }
+      timed = timing.time_in_gap(problem.home, problem.samples, @sequence, alone, gap) else continue
+      if problem.cost(timed) >= least { continue }
+      least = problem.cost(timed)
+      best = Timed { ..timed, cycle: timing.without_idle_days(problem.home, timed) }
     }
   }
 
-  none
+  best
 }
 
 fn Draft.gaps(self, fridge: Size) -> List<Gap> {
@@ -241,11 +277,13 @@ fn Draft.gaps(self, fridge: Size) -> List<Gap> {
   gaps
 }
 
-// A quick test, which saves timing most gaps.
-fn is_long_enough(gap: Gap, fridge: Fridge, sample: Sample) -> Bool {
+// A quick test, which saves timing most gaps. Returns a time before which a sample that used the
+// gap couldn't be out again, or none if the gap is too short or too late for it.
+fn soonest_out(gap: Gap, fridge: Fridge, sample: Sample) -> Minute? {
   from = max(sample.ready, gap.emptied_at else sample.ready)
-  until = min(sample.deadline, gap.refilled_at else sample.deadline)
-  from + fridge.cool_time + sample.measuring_time <= until
+  end = from + fridge.open_time + fridge.cool_time + sample.measuring_time
+  out = end + fridge.warm_time
+  if end <= sample.deadline and out <= (gap.refilled_at else out) { out } else { none }
 }
 
 // Wires each batch, and lists the cooldowns in the order that they're loaded.

@@ -47,9 +47,31 @@ test "a waiting sample joins a cooldown that has the time and the lines for it" 
   expect not is_taken_along(Sample { ..a_sample("greedy", 10), lines: [both_drives] })
 }
 
+// Sample 0 is ready at once, but begins in a cooldown with sample 1, which is ready at hour 100.
+// Returns each cooldown's two openings, in hours.
+fn hours_after_finishing(cooldown_cost: Int) -> List<(Int, Int)> {
+  samples = [a_sample("long", 30), Sample { ..a_sample("short", 10), ready: 100 * hour }]
+  problem = Problem(Lab { ..a_lab(), cooldown_cost }, samples)
+  var current = Draft {}, work = 0
+  _ = current.push(problem, Batch { fridge: 0, members: [0, 1] }, edit work)
+  current.finish(problem)
+  plan = current.to_plan(problem)
+  expect rules.hold(problem.home, samples, plan)
+  plan.cooldowns.map(it => (it.cycle.loaded_at / hour, it.cycle.unloaded_at / hour))
+}
+
+test "a sample moves to idle time if that saves more than a cooldown's price" {
+  // It's out 100 hours sooner, and the other is out 20 hours sooner and trapped 20 hours less.
+  expect hours_after_finishing(140 * hour - 1) == [(0, 66), (100, 146)]
+  expect hours_after_finishing(140 * hour) == [(100, 166)]
+}
+
 type Arrivals = List<(Sketch, Bool)> where it.size <= 12
 
-test "filling the gaps breaks no rule" (arrivals: Arrivals, has_hours: Bool) {
+test "filling the gaps breaks no rule, and never makes a plan worse" (
+  arrivals: Arrivals,
+  has_hours: Bool,
+) {
   // Spreading the samples over some weeks leaves gaps between them.
   samples = arrivals.map(((sketch, _)) => {
     sample = sketch.sample()
@@ -67,6 +89,8 @@ test "filling the gaps breaks no rule" (arrivals: Arrivals, has_hours: Bool) {
     }
   }
 
+  before = current.score(problem)
   current.finish(problem)
   expect rules.hold(problem.home, samples, current.to_plan(problem))
+  expect current.score(problem) <= before
 }

@@ -42,7 +42,7 @@ pub fn time_in_gap(
   conditions = try turns.choose_conditions(fridge, samples, batch.members)
   loaded_at = earliest_loading(home, samples, batch, gap)
   cold_at = loaded_at + fridge.open_time + fridge.cool_time
-  var bookings = bookings_after(earlier, cold_at)
+  var bookings = bookings_between(earlier, cold_at, gap.refilled_at else clock.last_minute)
   others_bookings = bookings.size
 
   // Each try aims at the opening that the last one reached, and puts off any turn that would end
@@ -102,10 +102,11 @@ fn earliest_loading(home: Lab, samples: [Sample], batch: Batch, gap: Gap) -> Min
   home.next_opening(fridge, ready)
 }
 
-fn bookings_after(earlier: [Timed], from: Minute) -> List<Booking> {
+fn bookings_between(earlier: [Timed], from: Minute, until: Minute) -> List<Booking> {
   var bookings = List<Booking>()
   for _, timed in reverse earlier {
     if timed.quiet_from <= from { break }
+    if timed.cycle.loaded_at >= until { continue }
     for turn in timed.turns {
       if turn.end > from { turns.book(edit bookings, turn) }
     }
@@ -128,4 +129,18 @@ pub fn without_idle_days(home: Lab, timed: Timed) -> Cycle {
 
     cycle.loaded_at = later
   }
+}
+
+// Takes a sample out of a cooldown, and shortens that to suit the others, whose turns don't move.
+// Returns none if there are no others.
+pub fn without_sample(home: Lab, timed: Timed, sample: Size) -> Timed? {
+  fridge = home.fridges[timed.cycle.fridge]
+  var rest = Timed { ..timed, turns: timed.turns.filter(turn => turn.sample != sample) }
+  rest.cycle.warming_at = try rest.turns.map(turn => turn.end).max()
+
+  // The old opening may load the next cooldown, so a new one has to be over by then.
+  sooner = home.next_opening(fridge, rest.cycle.warming_at + fridge.warm_time)
+  if sooner + fridge.open_time <= timed.cycle.unloaded_at { rest.cycle.unloaded_at = sooner }
+  rest.cycle = without_idle_days(home, rest)
+  rest
 }

@@ -294,11 +294,12 @@ def main():
     plan_and_audit(made_up.large_lab, 23, count=600, days=300)
 
     # Later deadlines leave the same plan possible, so where there's room they should cost little.
+    # A few very late ones can cost more, where taking them last lets one more sample in.
     for seed in range(3):
         usual = plan_and_audit(made_up.large_lab, seed, count=300, days=400)
-        for change in [made_up.with_some_far_deadlines, made_up.with_more_time]:
+        for change, most in [(made_up.with_more_time, 1.1), (made_up.with_some_far_deadlines, 1.2)]:
             relaxed = plan_and_audit(made_up.large_lab, seed, count=300, days=400, change=change)
-            assert relaxed.cost <= 1.1 * usual.cost, relaxed.cost / usual.cost
+            assert relaxed.cost <= most * usual.cost, relaxed.cost / usual.cost
     plan_and_audit(made_up.large_lab, 3, count=300, days=150, change=made_up.with_more_time)
 
 

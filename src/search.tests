@@ -88,6 +88,27 @@ test "the search never ends worse than its first draft" (sketches: Sketches) {
   expect improve(start, problem, 1).score(problem) <= start.score(problem)
 }
 
+// The search's changes can open up a place that it doesn't try itself. It happens in few labs, so
+// these are fixed ones.
+test "the search doesn't end with a place open for a waiting sample" {
+  set_time_limit(120s)
+  var rng = random.new(5)
+  for _ in 0..12 {
+    var samples = random_samples(edit rng, 200)
+    for edit sample in samples {
+      delay = rng.below(60 * day)
+      sample.ready += delay
+      sample.deadline += delay
+    }
+
+    problem = Problem(busy_lab(true), samples)
+    var found = improve(first_draft(problem, 1), problem, 1)
+    waiting = found.waiting
+    place_waiting(edit found, problem, 1)
+    expect found.waiting == waiting
+  }
+}
+
 // Tries every way to go on from `done` and an unfinished batch, and returns the most samples of
 // `left` that one of them places.
 fn most_placed(problem: Problem, done: [Timed], batch: Batch, left: [Size]) -> Int {

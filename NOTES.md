@@ -1,6 +1,23 @@
 # Notes
 
 ## Open questions about the spec
+- **Can a sample be harmed by someone else's field or heat?** Here its ranges apply only while it
+  measures. So a qubit that needs 0 mT may sit through a neighbor's 5,000 mT, and be measured
+  afterward, with no warning. The alternative is a limit that holds for its whole stay.
+- **Should a sweep be able to ask for a whole range?** Here a range means that any one value will
+  do. So a sweep that's written as [-5000, 5000] is planned at 0 mT, even in a refrigerator with no
+  magnet. README.md says to give its far end, but then nothing checks the other end. The alternative
+  is a field for a range that the refrigerator has to cover.
+- **Does daylight saving time have to be allowed for?** Here every day has 24 hours. So a warm-up
+  across the spring change is really an hour short when the checklist says to open, unless warm_time
+  has that margin. The alternative is for the lab's file to name its time zone.
+- **Is one more sample worth any amount of waiting?** Here it is. In a crowded lab, a plan that
+  takes one more sample wins even if others with far deadlines then wait months longer. The
+  alternative is a price for leaving a sample out.
+- **May a sample be left out that could have fit?** Here it may, since the search isn't exact. It
+  can happen with only two: if one takes 0 to 100 mK and has no time to spare, and the other takes
+  80 to 300, they're only tried together at 80, and never one after the other at their own. The
+  alternative is a slower search.
 - **What counts as trapped?** Here it runs from the end of a sample's measurement until its
   refrigerator is opened, so it includes the warm-up. The limit is hard: a sample is left out
   sooner than kept in too long.
@@ -10,7 +27,7 @@
 - **What has to happen by a deadline?** Here the measurement has to end. The sample may come out
   later.
 - **What if not everything fits?** Here no deadline is ever missed. The plan takes as many samples
-  as it can, and names the rest. No researcher has priority over another.
+  as it can find room for, and names the rest. No researcher has priority over another.
 - **Can a measurement be split?** Here it's one unbroken turn, which holds its instruments
   throughout.
 
@@ -26,8 +43,8 @@
 7. My sample is in the plan exactly once, or I'm told why it isn't.
 
 ## Other rules
-- Times are the lab's wall clock, and every day has 24 hours. A change to or from daylight saving
-  time isn't allowed for, so leave an hour's margin in cool_time and warm_time around one.
+- Times are the lab's wall clock. Around a change to or from daylight saving time, leave an hour's
+  margin in cool_time and warm_time.
 - A date alone means 23:59 on that day for a deadline, and 00:00 for anything else.
 - Each run plans afresh. For a cooldown that's under way, set free_from on its refrigerator and its
   instruments, and leave its samples out of the files.
@@ -42,9 +59,10 @@
   beside a "Gate 1" are 2 and 3.
 - Samples that measure together get the same temperature and field: the coldest and the weakest that
   suit them all. Those are chosen before the turns, so samples may share them and still measure one
-  after the other. A sample's ranges apply only while it measures.
+  after the other.
 - warm_time has to include the time to bring the field back to 0.
-- A sample isn't left out if it could have a cooldown of its own with nothing else moved.
+- A sample isn't left out if it could have a cooldown of its own with nothing else moved. Nor is it
+  kept waiting if such a cooldown would lower the cost.
 - Loading is put off by whole days if the refrigerator would only wait cold for its first turn.
 - Names have to differ by more than case, and kinds and features ignore case. An unknown field is
   refused, so that a misspelled need isn't dropped.

@@ -67,7 +67,8 @@ It plans as many samples as it can. Among such plans it looks for the least cost
 sample's time from being ready to coming out, its time trapped once more, and cooldown_cost for each
 cooldown. The search may miss the best plan, and so may leave out a sample that could have fit.
 `--effort 50` searches five times as long as the default. At the default, 100 samples in four
-refrigerators take about 3 seconds, and 5,000 take about 13. The same input gives the same plan.
+refrigerators take about 3 seconds, and 5,000 take 10 to 40, or longer with hundreds of lines or
+dozens of refrigerators. The same input gives the same plan.
 
 ## What's proved, checked and tested
 **Checked on every run.** The seven rules in NOTES.md are checked on the finished plan, by
@@ -99,19 +100,25 @@ don't say that a plan is good: one that left every sample out would pass.
 - At least one reason is found for a sample that's left out. That it's true is only tested.
 
 **Only tested, by test/audit.py.** It runs the built program on 300 small made-up labs that use
-every field, and on 13 larger ones with up to 2,000 samples, and reads their files for itself.
+every field, and on 23 larger ones with up to 2,000 samples, and reads their files for itself.
 - The files are read as described here, and the dates are right.
 - The printed calendar and checklists keep the rules when they're followed step by step, and the
   summary agrees with them.
 - The reasons for leaving a sample out are true, word for word, and no such sample could have had a
   cooldown of its own with nothing else moved.
+- No planned sample could lower the cost by moving to a cooldown of its own in idle time. In three
+  labs with room to spare, giving the samples later deadlines adds at most a fifth to the cost.
+
+**Only tested, by test/speed.py.** A long queue, far deadlines, or many lines, mounts or
+refrigerators make a run at most 12 times as long as a usual one with as many samples.
 
 **Only tested, against an exact model** (src/model.tests), which has none of the planner's wiring or
 timing:
 - Samples are wired whenever they can be, and one by itself finishes as soon as is possible.
 - A plan is empty only if no sample could be planned, and the search goes by the cost given above.
 - The timing is greedy, and can refuse a cooldown that's possible, mostly where a sample could share
-  conditions with either of two others. It refuses none of 961 made-up pairs, and 12 of 339 triples.
+  conditions with either of two others. It refuses 12 of 339 made-up triples. It refuses none of 961
+  pairs, but NOTES.md gives a pair that it does.
 - On 100 labs of six samples, no valid plan takes more samples than the one that's found. On two of
   them a plan is cheaper, by up to 3%. That doesn't count plans that put off a measurement just to
   shorten its time trapped, which the search doesn't look for.

@@ -9,8 +9,9 @@ import ./timing { Timed }
 // How many neighboring positions in the sequence are tried for a sample at one time.
 const window = 12
 
-// For each unit of effort, the search stops after this many rounds for each sample, or after timing
-// this many turns. It counts work and not seconds, so that the same input gives the same plan.
+// For each unit of effort, the search stops after this many rounds for each sample, or after as
+// much work as timing this many turns. It counts work and not seconds, so that the same input gives
+// the same plan.
 const rounds_per_sample = 15
 const turns_timed = 1_000_000
 

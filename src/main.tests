@@ -89,3 +89,106 @@ test "dates and lengths at the far end of the calendar are planned or explained"
       .contains("Aurora couldn't finish it before the year 10000")
   })
 }
+
+// In these small labs, a refrigerator is cold 11 hours after it's opened, and has mounts A and B.
+fn fridge_json(name: Str, fields: Str) -> Text {
+  """
+    \{"name": "{name}", "open_time": "1h", "cool_time": "10h", "warm_time": "5h",
+      "settle_time": "2h", "lines": [], {fields},
+      "mounts": [\{"name": "A", "size_mm": [20, 20, 20], "features": ["a"]},
+                 \{"name": "B", "size_mm": [20, 20, 20], "features": ["b"]}]}
+    """
+}
+
+const boreas = fridge_json("Boreas", `"temperature_mk": [10, 1000], "field_mt": [-6000, 6000]`)
+
+fn sample_json(
+  name: Str,
+  mount: Str,
+  fields: Str = "",
+  temperature_mk: Str = "[0, 100]",
+  deadline: Str = "2027-02-20",
+) -> Text {
+  comma = if fields.is_empty() { "" } else { "," }
+  """
+    \{"name": "{name}", "size_mm": [10, 10, 5], "mount_features": ["{mount}"], "lines": [],
+      "temperature_mk": {temperature_mk}, "measuring_time": "6h", "deadline": "{deadline}"{comma}
+      {fields}}
+    """
+}
+
+fn expect_outcome(fridges: [Text], samples: [Text], expected: CommandResult) {
+  home = """
+    \{"start": "2027-02-01 09:00", "max_trapped": "3d", "fridges": [{fridges.join(",")}]}
+    """
+  scenarios.run(main, autostart: false, () => {
+    write_file("lab.json", home)
+    write_file("samples.json", "[{samples.join(",")}]")
+    expect run_command("lab.json samples.json") == expected
+  })
+}
+
+test "a qubit doesn't sit through a neighbor's field that's beyond its limit" with scenarios {
+  qubit = sample_json("qubit", "a", `"max_field_mt": 0`)
+  spin = sample_json("spin", "b", `"field_mt": [5000, 5000]`, deadline: "2027-02-02 04:00")
+  stdout = """
+    Planned 2 of 2 samples, in 2 cooldowns.
+
+    COOLDOWNS
+
+    Boreas, Mon 2027-02-01 09:00 to Tue 2027-02-02 09:00
+      Sample  Finishes              Deadline              Trapped
+      spin    Tue 2027-02-02 04:00  Tue 2027-02-02 04:00  5h (limit 3d)
+
+    Boreas, Tue 2027-02-02 09:00 to Wed 2027-02-03 07:00
+      Sample  Finishes              Deadline              Trapped
+      qubit   Wed 2027-02-03 02:00  Sat 2027-02-20 23:59  5h (limit 3d)
+
+    CALENDAR
+
+    Mon 2027-02-01
+      09:00  Boreas  Opening 1: put in spin
+      10:00  Boreas  Start cooling
+      20:00  Boreas  Cold at 10 mK
+      20:00  Boreas  Go to 10 mK and 5000 mT
+      22:00  Boreas  Start spin at 10 mK and 5000 mT
+
+    Tue 2027-02-02
+      04:00  Boreas  Finish spin
+      04:00  Boreas  Go to 0 mT, then start warming
+      09:00  Boreas  Opening 2: take out spin; put in qubit
+      10:00  Boreas  Start cooling
+      20:00  Boreas  Cold at 10 mK
+      20:00  Boreas  Start qubit at 10 mK and 0 mT
+
+    Wed 2027-02-03
+      02:00  Boreas  Finish qubit
+      02:00  Boreas  Start warming
+      07:00  Boreas  Opening 3: take out qubit
+
+    CHECKLISTS
+
+    Opening 1: Boreas, Mon 2027-02-01 09:00
+      [ ] Check that Boreas is warm, and open it
+      Put in spin
+        [ ] Mount on B
+      [ ] Close Boreas, and start cooling at Mon 2027-02-01 10:00
+
+    Opening 2: Boreas, Tue 2027-02-02 09:00
+      [ ] Check that Boreas is warm, and open it
+      Take out spin
+        [ ] Remove from B
+      Put in qubit
+        [ ] Mount on A
+      [ ] Close Boreas, and start cooling at Tue 2027-02-02 10:00
+
+    Opening 3: Boreas, Wed 2027-02-03 07:00
+      [ ] Check that Boreas is warm, and open it
+      Take out qubit
+        [ ] Remove from A
+      [ ] Close Boreas, and leave it warm
+
+    """
+
+  expect_outcome([boreas], [qubit, spin], CommandResult { stdout })
+}

@@ -210,6 +210,33 @@ pub proof fn samples_never_collide(
   }
 }
 
+// My sample is stay m of cooldown i. Stay n of cooldown j is anyone's, and may be mine.
+pub proof fn never_exposed(
+  home: Lab,
+  samples: [Sample],
+  plan: Plan,
+  i: Size,
+  m: Size,
+  j: Size,
+  n: Size,
+  at: Minute,
+) {
+  require rules.hold(home, samples, plan)
+  require i < plan.cooldowns.size and m < plan.cooldowns[i].stays.size
+  require j < plan.cooldowns.size and n < plan.cooldowns[j].stays.size
+
+  spec mine = samples[plan.cooldowns[i].stays[m].turn.sample]
+  spec turn = plan.cooldowns[j].stays[n].turn
+  spec sits_through_it = plan.cooldowns[i].cycle.fridge == plan.cooldowns[j].cycle.fridge
+    and is_occupied(plan.cooldowns[i].cycle, at)
+    and is_measuring(turn, at)
+
+  // While my sample is inside, nobody takes the field beyond my limit.
+  claim if sits_through_it and mine.max_field_mt is some(limit) {
+    -limit <= turn.conditions.field_mt <= limit
+  }
+}
+
 // My sample is measured once or named as left out once, and never both or neither.
 pub proof fn never_lost(home: Lab, samples: [Sample], plan: Plan, sample: Size) {
   require rules.hold(home, samples, plan), sample < samples.size

@@ -64,6 +64,7 @@ data SampleEntry is Json {
   instruments: List<Tag> = [],
   temperature_mk: Range,
   field_mt: Range?,
+  max_field_mt: Magnitude?,
   measures_alone: Bool = false,
   measuring_time: Text,
   ready: Text?,
@@ -209,7 +210,7 @@ fn read_sample(entry: SampleEntry, start: Minute, max_trapped: Minutes) -> Sampl
     fail Invalid { message: "{name}: temperature_mk must not be negative" }
   }
 
-  Sample {
+  sample = Sample {
     name,
     owner: entry.owner,
     size_mm: entry.size_mm,
@@ -218,6 +219,7 @@ fn read_sample(entry: SampleEntry, start: Minute, max_trapped: Minutes) -> Sampl
     instruments: entry.instruments,
     temperature_mk: entry.temperature_mk,
     field_mt: entry.field_mt else no_field,
+    max_field_mt: entry.max_field_mt,
     measures_alone: entry.measures_alone,
     measuring_time: read_positive_length(entry.measuring_time, "{name}: measuring_time"),
     ready: read_time_from(start, entry.ready, "{name}: ready"),
@@ -228,6 +230,12 @@ fn read_sample(entry: SampleEntry, start: Minute, max_trapped: Minutes) -> Sampl
       max_trapped
     },
   }
+
+  if not sample.tolerates(sample.field_mt) {
+    fail Invalid { message: "{name}: field_mt must not go beyond max_field_mt" }
+  }
+
+  sample
 }
 
 // Adds one file's samples to those that were read before it.

@@ -95,6 +95,18 @@ test "a sample that makes no sense is refused, with the reason" {
   expect samples_error("nb-resonators", "Transmon-7") == "two samples are both named Transmon-7"
 }
 
+fn limit_error(field_mt: Str, limit: Str) -> Text {
+  samples_error("[900, 1100]", "{field_mt}, \"max_field_mt\": {limit}")
+}
+
+test "a limit on the field can't be negative, or less than the sample's own field" {
+  expect limit_error(each("[900, 1100]", "[-1100, -900]"), "1100") == "accepted"
+  expect limit_error(each("[900, 1100]", "[-1100, -900]"), "1099.999")
+    == "spin-dot: field_mt must not go beyond max_field_mt"
+  expect limit_error("[0, 0]", "0") == "accepted"
+  expect limit_error("[0, 0]", "-0.001") == `line 31: "[3].max_field_mt": must be at least 0`
+}
+
 test "a name can't be used again in a later file" {
   var samples = read_samples(samples_file)
   expect add_samples(edit samples, samples_file, read_lab(lab_file)) fails Invalid {

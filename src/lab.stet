@@ -113,11 +113,18 @@ pub data Sample {
   instruments: List<Tag>,
   temperature_mk: Range,
   field_mt: Range,
+  max_field_mt: Magnitude?,  // in either direction, for as long as it's inside
   measures_alone: Bool,
   measuring_time: PositiveMinutes,
   ready: Minute,
   deadline: Minute,
   max_trapped: Minutes,
+}
+
+// Whether it can be inside while the field goes through all of a range.
+pub fn Sample.tolerates(self, field_mt: Range) -> Bool {
+  limit = @max_field_mt else return true
+  -limit <= field_mt.low and field_mt.high <= limit
 }
 
 // A sample can be given a quarter turn on its mount, but can't be tipped over.

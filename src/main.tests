@@ -192,3 +192,9 @@ test "a qubit doesn't sit through a neighbor's field that's beyond its limit" wi
 
   expect_outcome([boreas], [qubit, spin], CommandResult { stdout })
 }
+
+test "a sample whose own field is beyond its limit is bad input" with scenarios {
+  spin = sample_json("spin", "a", `"field_mt": [-1100, -900], "max_field_mt": 1000`)
+  message = "samples.json: spin: field_mt must not go beyond max_field_mt"
+  expect_outcome([boreas], [spin], refusal(message))
+}

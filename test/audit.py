@@ -123,10 +123,17 @@ class Fridge:
         assert lines.keys() == needs.keys()
         assert all(meets(self.entry.lines[lines[port]], need) for port, need in needs.items())
 
-    def go_to(self, now, temperature, field):
-        assert self.state == "cold" and not self.measuring
+    def check_reach(self, temperature, field):
+        """The refrigerator can get there, and that harms no sample that's inside."""
         assert within(temperature, self.entry.temperature_mk)
         assert within(field, self.entry.field_mt)
+        for name in self.mounted.values():
+            limit = self.audit.samples[name].max_field_mt
+            assert limit is None or abs(field) <= limit, f"{name} sits through {field} mT"
+
+    def go_to(self, now, temperature, field):
+        assert self.state == "cold" and not self.measuring
+        self.check_reach(temperature, field)
         self.conditions = (temperature, field)
         self.steady_from = now + self.entry.settle_time
 

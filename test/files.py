@@ -71,7 +71,8 @@ def read_lab(path):
 
 def read_sample(entry, lab):
     sample = record(entry, owner=None, mount_features=[], instruments=[], field_mt=[0, 0],
-                    measures_alone=False, ready=lab.start, max_trapped=lab.max_trapped)
+                    max_field_mt=None, measures_alone=False, ready=lab.start,
+                    max_trapped=lab.max_trapped)
     sample.instruments = [kind.lower() for kind in sample.instruments]
     sample.lines = [record(need, count=1, port=None, band_ghz=None, attenuation_db=None,
                            current_ma=None, features=[]) for need in sample.lines]

@@ -193,6 +193,11 @@ class Maker:
                 **self.maybe(0.2, mount_features=self.features(2),
                              measures_alone=self.one_of(True, True, False))}
 
+    def field_limit(self, sample):
+        own = max(abs(end) for end in sample.get("field_mt", [0]))
+        limit = self.one_of(0, 0.124, 0.125, 40.499, 40.5, 500)
+        return self.maybe(0.3, max_field_mt=max(own, limit))
+
 
 def varied_lab(seed):
     """A small lab, whose samples often only just fit, or only just don't."""
@@ -201,5 +206,9 @@ def varied_lab(seed):
            "fridges": make.several(make.fridge, 1, 3),
            **make.maybe(0.9, instruments=make.several(make.instrument, 2, 5)),
            **make.maybe(0.7, working_hours=make.working_hours(), cooldown_cost=make.length(0, 300))}
-    return lab, make.several(
+    files = make.several(
         lambda file: make.several(lambda at: make.sample(f"chip-{file}.{at}"), 0, 8), 1, 3)
+    for samples in files:
+        for sample in samples:
+            sample.update(make.field_limit(sample))
+    return lab, files

@@ -1,9 +1,6 @@
 # Notes
 
 ## Open questions about the spec
-- **Can a sample be harmed by someone else's field or heat?** Here its ranges apply only while it
-  measures. So a qubit that needs 0 mT may sit through a neighbor's 5,000 mT, and be measured
-  afterward, with no warning. The alternative is a limit that holds for its whole stay.
 - **Should a sweep be able to ask for a whole range?** Here a range means that any one value will
   do. So a sweep that's written as [-5000, 5000] is planned at 0 mT, even in a refrigerator with no
   magnet. README.md says to give its far end, but then nothing checks the other end. The alternative
@@ -41,8 +38,11 @@
 5. I have the instruments that I asked for to myself, for my whole measuring time.
 6. My measurement ends by my deadline, and I get my sample back within the limit on being trapped.
 7. My sample is in the plan exactly once, or I'm told why it isn't.
+8. While my sample is inside, the field never goes beyond the limit that I gave, whoever is
+   measuring.
 
 ## Other rules
+- There's no limit on a neighbor's heat.
 - Times are the lab's wall clock. Around a change to or from daylight saving time, leave an hour's
   margin in cool_time and warm_time.
 - A date alone means 23:59 on that day for a deadline, and 00:00 for anything else.

@@ -58,6 +58,7 @@ in *italics* may be left out.
 | lines | Its needs. Each has a kind, *count*, *port* (a label for the checklist), *band_ghz* that the line must cover, a range of *attenuation_db*, *current_ma* and *features*. |
 | *instruments* | A list of kinds. Repeat a kind to get two. |
 | temperature_mk, *field_mt* | Any steady value in these ranges will do. By default the field has to be 0. |
+| *max_field_mt* | For its whole stay, the field may reach this in either direction, but not go beyond it. A neighbor's turn counts at its printed field. Its own field_mt has to be within it. By default there's no limit. |
 | *measures_alone* | If true, nobody else measures in its refrigerator meanwhile. Use it for a sweep, and give the far end of the sweep as the range. |
 | measuring_time, deadline | One unbroken turn, which ends by the deadline. |
 | *ready*, *max_trapped* | When it can go in, and a limit in place of the lab's. |
@@ -71,7 +72,7 @@ refrigerators take about 3 seconds, and 5,000 take 10 to 40, or longer with hund
 dozens of refrigerators. The same input gives the same plan.
 
 ## What's proved, checked and tested
-**Checked on every run.** The seven rules in NOTES.md are checked on the finished plan, by
+**Checked on every run.** The numbered rules in NOTES.md are checked on the finished plan, by
 src/rules.stet, and it's proved that the report is only given a plan that passed. The search itself
 isn't proved to keep the rules: if it broke one, the program would stop with a panic.
 
@@ -85,6 +86,7 @@ isn't proved to keep the rules: if it broke one, the program would stop with a p
   field that it asked for, which have had time to settle.
 - Two samples whose temperatures or fields conflict never measure in one refrigerator at the same
   minute, and nobody measures beside one that measures alone.
+- While a sample is inside, no turn in its refrigerator has a field beyond its max_field_mt.
 - No instrument serves two samples at the same minute, or any before it's free.
 - No sample goes in before it's ready, measures past its deadline, or is trapped past its limit.
 - Each sample is either measured once or listed once as left out.

@@ -2,7 +2,7 @@
 import random
 import ./clock { WorkingHours, day }
 import ./fixtures { a_fridge, a_lab, a_sample, cube, hour, range, tag }
-import ./lab { Fridge, Instrument, Lab, Mount, Need, Sample }
+import ./lab { Fridge, Instrument, Lab, Magnitude, Mount, Need, Sample }
 
 pub type Few = Int where 0 <= it <= 2
 pub type Hours = Int where 1 <= it <= 80
@@ -20,7 +20,11 @@ pub data Sketch {
   is_big: Bool,
   is_biased: Bool,
   measures_alone: Bool,
+  field_limit: Few? = none,
 }
+
+// Each is the least that a sample with that choice of field may give.
+const field_limits: List<Magnitude> = [0, 100, 200]
 
 pub fn Sketch.sample(self) -> Sample {
   var lines = List.filled(@drives, Need { kind: tag("drive") })
@@ -33,6 +37,7 @@ pub fn Sketch.sample(self) -> Sample {
     temperature_mk: [range(0, 20), range(15, 50), range(40, 60)][@warmth],
     field_mt: [range(0, 0), range(-100, 100), range(100, 200)][@field],
     measures_alone: @measures_alone,
+    max_field_mt: @field_limit.map(limit => field_limits[max(limit, @field)]),
     ready: @ready * hour,
     deadline: (@ready + @hours + 20 + 3 * @slack) * hour,
     max_trapped: (10 + @patience) * hour,

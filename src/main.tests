@@ -193,6 +193,59 @@ test "a qubit doesn't sit through a neighbor's field that's beyond its limit" wi
   expect_outcome([boreas], [qubit, spin], CommandResult { stdout })
 }
 
+test "a neighbor's field may be exactly the limit, and counts as it's printed" with scenarios {
+  qubit = sample_json("qubit", "a", `"max_field_mt": 900`)
+  spin = sample_json("spin", "b", `"field_mt": [-1100, -900]`, deadline: "2027-02-02 04:00")
+  stdout = """
+    Planned 2 of 2 samples, in 1 cooldown.
+
+    COOLDOWNS
+
+    Boreas, Mon 2027-02-01 09:00 to Tue 2027-02-02 17:00
+      Sample  Finishes              Deadline              Trapped
+      spin    Tue 2027-02-02 04:00  Tue 2027-02-02 04:00  13h (limit 3d)
+      qubit   Tue 2027-02-02 12:00  Sat 2027-02-20 23:59  5h (limit 3d)
+
+    CALENDAR
+
+    Mon 2027-02-01
+      09:00  Boreas  Opening 1: put in spin, qubit
+      10:00  Boreas  Start cooling
+      20:00  Boreas  Cold at 10 mK
+      20:00  Boreas  Go to 10 mK and -900 mT
+      22:00  Boreas  Start spin at 10 mK and -900 mT
+
+    Tue 2027-02-02
+      04:00  Boreas  Finish spin
+      04:00  Boreas  Go to 10 mK and 0 mT
+      06:00  Boreas  Start qubit at 10 mK and 0 mT
+      12:00  Boreas  Finish qubit
+      12:00  Boreas  Start warming
+      17:00  Boreas  Opening 2: take out spin, qubit
+
+    CHECKLISTS
+
+    Opening 1: Boreas, Mon 2027-02-01 09:00
+      [ ] Check that Boreas is warm, and open it
+      Put in spin
+        [ ] Mount on B
+      Put in qubit
+        [ ] Mount on A
+      [ ] Close Boreas, and start cooling at Mon 2027-02-01 10:00
+
+    Opening 2: Boreas, Tue 2027-02-02 17:00
+      [ ] Check that Boreas is warm, and open it
+      Take out spin
+        [ ] Remove from B
+      Take out qubit
+        [ ] Remove from A
+      [ ] Close Boreas, and leave it warm
+
+    """
+
+  expect_outcome([boreas], [qubit, spin], CommandResult { stdout })
+}
+
 test "a sample whose own field is beyond its limit is bad input" with scenarios {
   spin = sample_json("spin", "a", `"field_mt": [-1100, -900], "max_field_mt": 1000`)
   message = "samples.json: spin: field_mt must not go beyond max_field_mt"

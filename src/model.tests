@@ -40,6 +40,7 @@ type Delay = loading(Size, Minute) | unloading(Size, Minute) | turn(Size, Minute
 // with everything at the lab's start. Where that breaks a rule, it tries each delay that could mend
 // it, and so on. So any valid schedule is one of those that it returns, or later than one of them.
 pub fn schedules(home: Lab, samples: [Sample], batches: [Batch]) -> List<Schedule> {
+  if batches.any(batch => spoils_one(batch.members.map(member => samples[member]))) { return [] }
   var pending: List<Schedule> = [all_at_once(home, samples, batches)]
   var seen = Set<Schedule>(), valid = List<Schedule>()
   while pending.pop() is some(schedule) {
@@ -57,6 +58,14 @@ pub fn schedules(home: Lab, samples: [Sample], batches: [Batch]) -> List<Schedul
   }
 
   valid
+}
+
+// Whether one of them needs a field beyond another's limit, which no timing can mend.
+fn spoils_one(together: [Sample]) -> Bool {
+  together.any(mine => {
+    limit = mine.max_field_mt else return false
+    together.any(yours => yours.field_mt.low > limit or yours.field_mt.high < -limit)
+  })
 }
 
 fn all_at_once(home: Lab, samples: [Sample], batches: [Batch]) -> Schedule {

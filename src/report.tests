@@ -1,4 +1,4 @@
-import ./fixtures { a_lab, a_sample }
+import ./fixtures { a_lab, a_sample, hour, range }
 import ./search
 
 test "the summary gives each sample's finish, deadline and time trapped" {
@@ -16,4 +16,17 @@ test "the summary gives each sample's finish, deadline and time trapped" {
       film           Fri 1970-01-02 02:00  Fri 1971-01-01 00:00  1d 16h (limit 2d)
 
     """
+}
+
+test "a sample that's crowded out by a limit on the field is told that no room was found" {
+  home = a_lab()
+  samples = [
+    Sample { ..a_sample("qubit", 9), max_field_mt: 0, deadline: 40 * hour },
+    Sample { ..a_sample("spin", 2), field_mt: range(500, 500), deadline: 40 * hour },
+  ]
+
+  expect render(home, samples, search.make_plan(home, samples)).contains("""
+    qubit, due Fri 1970-01-02 16:00
+      Ada could take it, but no room was found among the other samples before its deadline
+    """)
 }

@@ -25,6 +25,7 @@ pub fn hold_within(home: Lab, samples: [Sample], cooldown: Cooldown) -> Bool {
         and has_its_conditions(fridge, sample, stay.turn)
         and has_its_instruments(home, sample, stay.turn)
         and is_on_time(sample, cycle, stay.turn)
+        and stays.all(other => keeps_field_limit(sample, other.turn))
     }))
     and (every i in 0..stays.size {
       every j in 0..stays.size {
@@ -185,6 +186,12 @@ fn is_on_time(sample: Sample, cycle: Cycle, turn: Turn) -> Bool {
 fn accounts_for_each(samples: [Sample], plan: Plan) -> Bool {
   planned = plan.cooldowns.flat_map(cooldown => cooldown.stays.map(stay => stay.turn.sample))
   (planned + plan.left_out).sorted() == List.filled_by(samples.size, at => at)
+}
+
+// Rule 8. `turn` is any in the sample's cooldown.
+fn keeps_field_limit(sample: Sample, turn: Turn) -> Bool {
+  limit = sample.max_field_mt else return true
+  -limit <= turn.conditions.field_mt <= limit
 }
 
 // The planner's tests of a mount, a line and a time to open agree with the rules, so it overlooks

@@ -1,6 +1,7 @@
 // Each test breaks a good plan in one way, by as little as it can.
 import ./clock
 import ./fixtures { a_fridge, a_lab, a_sample, cube, hour, range, tag }
+import ./lab { Magnitude }
 import ./plan { Conditions, Stay, Wire }
 
 data Case { home: Lab, samples: List<Sample>, plan: Plan }
@@ -158,4 +159,24 @@ test "rule 7: a lost or repeated sample is caught" {
   expect not passes(c => c.plan.left_out = [])
   expect not passes(c => c.plan.left_out = [0])
   expect not passes(c => c.plan.left_out = [4, 0])
+}
+
+// Sample 0 has a limit, and is still inside when sample 1 measures at 100 mT.
+fn passes_with_limit(limit: Magnitude, change: fn(edit Case)) -> Bool {
+  passes(c => {
+    use_a_field(edit c, hour)
+    c.samples[0].max_field_mt = limit
+    change(edit c)
+  })
+}
+
+fn reverse_the_field(edit c: Case) {
+  c.samples[1].field_mt = range(-200, -100)
+  c.stay(0, 1).turn.conditions.field_mt = -100
+}
+
+test "rule 8: a neighbor's field that's beyond a limit is caught, in either direction" {
+  expect passes_with_limit(100, _ => {}) and not passes_with_limit(99.999, _ => {})
+  expect passes_with_limit(100, reverse_the_field)
+  expect not passes_with_limit(99.999, reverse_the_field)
 }

@@ -1,6 +1,6 @@
 // Lays out the measurements of one cooldown: at what conditions, when, and on which instruments.
 import ./clock { Minute }
-import ./lab { Fridge, Lab, Range, Sample }
+import ./lab { Amount, Fridge, Lab, Range, Sample }
 import ./plan { Conditions, Turn }
 
 // Samples that can measure at the same time, and the ranges that suit them all.
@@ -40,11 +40,25 @@ fn join(edit groups: List<Group>, fridge: Fridge, sample: Sample) -> Size? {
   groups.size - 1
 }
 
-// Returns the conditions for each member, or none if the refrigerator can't reach what one needs.
+// Returns the conditions for each member, or none if the refrigerator can't reach what one needs,
+// or that would take the field beyond another's limit.
 pub fn choose_conditions(fridge: Fridge, samples: [Sample], members: [Size]) -> List<Conditions>? {
   var groups = List<Group>(), joined = List<Size>()
   for member in members { joined.push(try join(edit groups, fridge, samples[member])) }
-  joined.map(group => groups[group].conditions())
+  chosen = joined.map(group => groups[group].conditions())
+  reached = fields_reached(chosen)
+  if members.all(member => samples[member].tolerates(reached)) { chosen } else { none }
+}
+
+// All that the field goes through in a cooldown, which begins and ends at 0.
+fn fields_reached(chosen: [Conditions]) -> Range {
+  var low: Amount = 0, high: Amount = 0
+  for conditions in chosen {
+    low = min(low, conditions.field_mt)
+    high = max(high, conditions.field_mt)
+  }
+
+  Range { low, high }
 }
 
 // A time when an instrument is taken.

@@ -1,5 +1,5 @@
 import ./fixtures { a_fridge, a_lab, a_sample, hour, range, tag }
-import ./lab { Amount, Instrument }
+import ./lab { Instrument }
 
 fn wanting(temperature_mk: Range, field_mt: Range) -> Sample {
   Sample { ..a_sample("s", 1), temperature_mk, field_mt }

@@ -100,6 +100,7 @@ fn fridge_json(name: Str, fields: Str) -> Text {
     """
 }
 
+const aurora = fridge_json("Aurora", `"temperature_mk": [10, 1000]`)
 const boreas = fridge_json("Boreas", `"temperature_mk": [10, 1000], "field_mt": [-6000, 6000]`)
 
 fn sample_json(
@@ -250,4 +251,53 @@ test "a sample whose own field is beyond its limit is bad input" with scenarios 
   spin = sample_json("spin", "a", `"field_mt": [-1100, -900], "max_field_mt": 1000`)
   message = "samples.json: spin: field_mt must not go beyond max_field_mt"
   expect_outcome([boreas], [spin], refusal(message))
+}
+
+test "a field sweep waits for a magnet that covers all of it" with scenarios {
+  one_way = fridge_json("Boreas", `"temperature_mk": [10, 1000], "field_mt": [0, 6000]`)
+  cirrus = fridge_json(
+    "Cirrus",
+    `"temperature_mk": [10, 1000], "field_mt": [-5000, 5000], "free_from": "2027-02-02 09:00"`,
+  )
+  hall = sample_json("hall", "a", `"field_mt": [-5000, 5000], "sweeps": ["field"]`)
+  stdout = """
+    Planned 1 of 1 sample, in 1 cooldown.
+
+    COOLDOWNS
+
+    Cirrus, Tue 2027-02-02 09:00 to Wed 2027-02-03 09:00
+      Sample  Finishes              Deadline              Trapped
+      hall    Wed 2027-02-03 04:00  Sat 2027-02-20 23:59  5h (limit 3d)
+
+    CALENDAR
+
+    Tue 2027-02-02
+      09:00  Cirrus  Opening 1: put in hall
+      10:00  Cirrus  Start cooling
+      20:00  Cirrus  Cold at 10 mK
+      20:00  Cirrus  Go to 10 mK and -5000 mT
+      22:00  Cirrus  Start hall at 10 mK and -5000 to 5000 mT
+
+    Wed 2027-02-03
+      04:00  Cirrus  Finish hall
+      04:00  Cirrus  Go to 0 mT, then start warming
+      09:00  Cirrus  Opening 2: take out hall
+
+    CHECKLISTS
+
+    Opening 1: Cirrus, Tue 2027-02-02 09:00
+      [ ] Check that Cirrus is warm, and open it
+      Put in hall
+        [ ] Mount on A
+      [ ] Close Cirrus, and start cooling at Tue 2027-02-02 10:00
+
+    Opening 2: Cirrus, Wed 2027-02-03 09:00
+      [ ] Check that Cirrus is warm, and open it
+      Take out hall
+        [ ] Remove from A
+      [ ] Close Cirrus, and leave it warm
+
+    """
+
+  expect_outcome([aurora, one_way, cirrus], [hall], CommandResult { stdout })
 }

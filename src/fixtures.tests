@@ -54,6 +54,7 @@ pub fn a_sample(name: Str, hours: Int) -> Sample {
     temperature_mk: range(0, 20),
     field_mt: range(0, 0),
     max_field_mt: none,
+    sweeps: [],
     measures_alone: false,
     measuring_time: hours * hour,
     ready: 0,

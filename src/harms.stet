@@ -145,6 +145,19 @@ pub proof fn never_badly_timed(
   claim is_within(held.temperature_mk, fridge.temperature_mk)
     and is_within(held.field_mt, fridge.field_mt)
 
+  // The refrigerator can hold both ends of each sweep of mine, and I begin at the low one.
+  claim if sample.sweeps.has(:temperature) {
+    held.temperature_mk == sample.temperature_mk.low
+      and is_within(sample.temperature_mk.low, fridge.temperature_mk)
+      and is_within(sample.temperature_mk.high, fridge.temperature_mk)
+  }
+
+  claim if sample.sweeps.has(:field) {
+    held.field_mt == sample.field_mt.low
+      and is_within(sample.field_mt.low, fridge.field_mt)
+      and is_within(sample.field_mt.high, fridge.field_mt)
+  }
+
   // If it has only just got cold, it's had no time to go to any others.
   claim if is_measuring(turn, at) and not is_cold(fridge, cycle, at - fridge.settle_time) {
     held.temperature_mk == fridge.temperature_mk.low and held.field_mt == 0
@@ -195,13 +208,16 @@ pub proof fn samples_never_collide(
     overlap(samples[mine.turn.sample].temperature_mk, samples[yours.turn.sample].temperature_mk)
       and overlap(samples[mine.turn.sample].field_mt, samples[yours.turn.sample].field_mt)
       and not samples[mine.turn.sample].measures_alone
+      and samples[mine.turn.sample].sweeps.is_empty()
   }
 
   // Nor do I measure while the refrigerator is still settling from someone else's, or from a sweep.
   claim if are_inside_together
       and is_measuring(mine.turn, at)
       and yours.turn.start <= at < yours.turn.end + fridge.settle_time {
-    mine.turn.conditions == yours.turn.conditions and not samples[yours.turn.sample].measures_alone
+    mine.turn.conditions == yours.turn.conditions
+      and not samples[yours.turn.sample].measures_alone
+      and samples[yours.turn.sample].sweeps.is_empty()
   }
 
   // Nobody in the whole lab is using my instruments.
@@ -227,6 +243,7 @@ pub proof fn never_exposed(
 
   spec mine = samples[plan.cooldowns[i].stays[m].turn.sample]
   spec turn = plan.cooldowns[j].stays[n].turn
+  spec yours = samples[turn.sample]
   spec sits_through_it = plan.cooldowns[i].cycle.fridge == plan.cooldowns[j].cycle.fridge
     and is_occupied(plan.cooldowns[i].cycle, at)
     and is_measuring(turn, at)
@@ -234,6 +251,13 @@ pub proof fn never_exposed(
   // While my sample is inside, nobody takes the field beyond my limit.
   claim if sits_through_it and mine.max_field_mt is some(limit) {
     -limit <= turn.conditions.field_mt <= limit
+  }
+
+  // Nor does any part of a sweep.
+  claim if sits_through_it and yours.sweeps.has(:field) and mine.max_field_mt is some(limit) {
+    every field: Amount {
+      if is_within(field, yours.field_mt) { -limit <= field <= limit }
+    }
   }
 }
 

@@ -6,7 +6,7 @@ import unicode
 import ./clock { Minute, Minutes, Weekday, WorkingHours, day }
 import ./lab {
   Amount, Dimensions, Fridge, Instrument, Lab, Line, Magnitude, Mount, Name, Need, Range, Sample,
-  Tag,
+  Sweep, Tag,
 }
 
 pub data Invalid { message: Text }
@@ -65,6 +65,7 @@ data SampleEntry is Json {
   temperature_mk: Range,
   field_mt: Range?,
   max_field_mt: Magnitude?,
+  sweeps: List<Sweep> = [],
   measures_alone: Bool = false,
   measuring_time: Text,
   ready: Text?,
@@ -204,6 +205,19 @@ pub fn read_lab(source: [u8]) -> Lab {
   }
 }
 
+fn check_sweep(sample: Sample, sweep: Sweep, range: Range) {
+  count = sample.sweeps.count(other => other == sweep)
+  if count > 1 {
+    fail Invalid { message: "{sample.name}: sweeps must not repeat {sweep.name}" }
+  }
+
+  if count == 1 and range.low == range.high {
+    fail Invalid {
+      message: "{sample.name}: sweeps has {sweep.name}, whose range is just one value",
+    }
+  }
+}
+
 fn read_sample(entry: SampleEntry, start: Minute, max_trapped: Minutes) -> Sample {
   name = entry.name
   if entry.temperature_mk.low < 0 {
@@ -220,6 +234,7 @@ fn read_sample(entry: SampleEntry, start: Minute, max_trapped: Minutes) -> Sampl
     temperature_mk: entry.temperature_mk,
     field_mt: entry.field_mt else no_field,
     max_field_mt: entry.max_field_mt,
+    sweeps: entry.sweeps,
     measures_alone: entry.measures_alone,
     measuring_time: read_positive_length(entry.measuring_time, "{name}: measuring_time"),
     ready: read_time_from(start, entry.ready, "{name}: ready"),
@@ -235,6 +250,8 @@ fn read_sample(entry: SampleEntry, start: Minute, max_trapped: Minutes) -> Sampl
     fail Invalid { message: "{name}: field_mt must not go beyond max_field_mt" }
   }
 
+  check_sweep(sample, :temperature, sample.temperature_mk)
+  check_sweep(sample, :field, sample.field_mt)
   sample
 }
 

@@ -107,6 +107,24 @@ test "a limit on the field can't be negative, or less than the sample's own fiel
   expect limit_error("[0, 0]", "-0.001") == `line 31: "[3].max_field_mt": must be at least 0`
 }
 
+// Gives the film, which has no field_mt, this temperature and these sweeps.
+fn sweep_error(temperature_mk: Str, sweeps: Str) -> Text {
+  samples_error("[300, 400]", "{temperature_mk}, \"sweeps\": {sweeps}")
+}
+
+test "a sweep is of the temperature or the field, once each, and over more than one value" {
+  expect sweep_error("[300, 300.001]", `["temperature"]`) == "accepted"
+  expect sweep_error("[300, 300]", "[]") == "accepted"
+  expect sweep_error("[300, 300]", `["temperature"]`)
+    == "kinetic-film: sweeps has temperature, whose range is just one value"
+  expect sweep_error("[300, 400]", `["temperature", "field"]`)
+    == "kinetic-film: sweeps has field, whose range is just one value"
+  expect sweep_error("[300, 400]", `["temperature", "temperature"]`)
+    == "kinetic-film: sweeps must not repeat temperature"
+  expect sweep_error("[300, 400]", each(`["gate"]`, `["Temperature"]`, `"temperature"`, "[0]"))
+    .contains("[5].sweeps")
+}
+
 test "a name can't be used again in a later file" {
   var samples = read_samples(samples_file)
   expect add_samples(edit samples, samples_file, read_lab(lab_file)) fails Invalid {

@@ -103,7 +103,11 @@ pub data Lab {
   instruments: List<Instrument>,
 }
 
-// Any steady temperature and field within a sample's ranges will do for it.
+pub type Sweep = temperature | field
+
+pub Sweep is Json
+
+// A sample needs all of a range that it sweeps. Otherwise any steady value in it will do.
 pub data Sample {
   name: Name,
   owner: Name?,
@@ -114,6 +118,7 @@ pub data Sample {
   temperature_mk: Range,
   field_mt: Range,
   max_field_mt: Magnitude?,  // in either direction, for as long as it's inside
+  sweeps: List<Sweep>,
   measures_alone: Bool,
   measuring_time: PositiveMinutes,
   ready: Minute,

@@ -28,6 +28,8 @@ MUST_COME_UP = [
     "and the lab has", "large enough\n", "large enough and has", "to meet this need", "at once",
     "can't hold 0 to 20 mK", "can't hold -900 to -0.125 mT", "to warm, and", "the lab to itself",
     CROWDED_OUT, "in 0 cooldowns", "; put in", "then start warming", "to gate 1 2",
+    "can't sweep 80.25 to 300 mK", "can't sweep -50 to 50 mT", "at 15.5 to 50 mK and",
+    "and -900 to -0.125 mT",
 ]
 
 
@@ -137,10 +139,16 @@ class Fridge:
         self.conditions = (temperature, field)
         self.steady_from = now + self.entry.settle_time
 
-    def start(self, now, name, conditions, instruments):
+    def start(self, now, name, temperatures, fields, instruments):
+        """`temperatures` and `fields` each have one value, or the two ends of a sweep."""
         samples = self.audit.samples
         sample = samples[name]
         self.check_wiring(name, sample)
+        for sweep, printed, wanted in [("temperature", temperatures, sample.temperature_mk),
+                                       ("field", fields, sample.field_mt)]:
+            assert printed == (wanted if sweep in sample.sweeps else printed[:1]), (name, sweep)
+        self.check_reach(temperatures[-1], fields[-1])
+        conditions = (temperatures[0], fields[0])
         assert self.state == "cold" and self.steady_from <= now and self.conditions == conditions
         assert within(conditions[0], sample.temperature_mk)
         assert within(conditions[1], sample.field_mt)
@@ -179,9 +187,11 @@ class Fridge:
             self.change_state(now, "cold", "warm", self.entry.warm_time)
         elif found := re.fullmatch(r"Go to (\S+) mK and (\S+) mT", event):
             self.go_to(now, Decimal(found[1]), Decimal(found[2]))
-        elif found := re.fullmatch(r"Start (\S+) at (\S+) mK and (\S+) mT(?:, on (.*))?", event):
+        elif found := re.fullmatch(r"Start (\S+) at (.+) mK and (.+) mT(?:, on (.*))?", event):
             instruments = found[4].split(", ") if found[4] else []
-            self.start(now, found[1], (Decimal(found[2]), Decimal(found[3])), instruments)
+            temperatures, fields = ([Decimal(end) for end in text.split(" to ")]
+                                    for text in found.group(2, 3))
+            self.start(now, found[1], temperatures, fields, instruments)
         else:
             self.finish(now, re.fullmatch(r"Finish (\S+)", event)[1])
 

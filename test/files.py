@@ -71,8 +71,9 @@ def read_lab(path):
 
 def read_sample(entry, lab):
     sample = record(entry, owner=None, mount_features=[], instruments=[], field_mt=[0, 0],
-                    max_field_mt=None, measures_alone=False, ready=lab.start,
+                    max_field_mt=None, sweeps=[], measures_alone=False, ready=lab.start,
                     max_trapped=lab.max_trapped)
+    sample.measures_alone = sample.measures_alone or bool(sample.sweeps)
     sample.instruments = [kind.lower() for kind in sample.instruments]
     sample.lines = [record(need, count=1, port=None, band_ghz=None, attenuation_db=None,
                            current_ma=None, features=[]) for need in sample.lines]

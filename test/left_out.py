@@ -40,9 +40,13 @@ def shortcomings(fridge, sample):
             found.append(f"has {counted(there, 'line')} to meet this need: {asked}")
     if not found and not can_wire(fridge, sample.lines):
         found.append("has lines for each need, but not for all of them at once")
-    for wanted, possible, unit in [(sample.temperature_mk, fridge.temperature_mk, "mK"),
-                                   (sample.field_mt, fridge.field_mt, "mT")]:
-        if wanted[1] < possible[0] or possible[1] < wanted[0]:
+    for sweep, wanted, possible, unit in [
+            ("temperature", sample.temperature_mk, fridge.temperature_mk, "mK"),
+            ("field", sample.field_mt, fridge.field_mt, "mT")]:
+        if sweep in sample.sweeps:
+            if not all(within(end, possible) for end in wanted):
+                found.append(f"can't sweep {amount(wanted, unit)}")
+        elif wanted[1] < possible[0] or possible[1] < wanted[0]:
             found.append(f"can't hold {amount(wanted, unit)}")
     if sample.max_trapped < fridge.warm_time:
         found.append(f"takes {how_long(fridge.warm_time)} to warm, "

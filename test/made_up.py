@@ -198,6 +198,12 @@ class Maker:
         limit = self.one_of(0, 0.124, 0.125, 40.499, 40.5, 500)
         return self.maybe(0.3, max_field_mt=max(own, limit))
 
+    def sweeps(self, sample):
+        words = self.one_of([], ["temperature"], ["field"], ["field"], ["field", "temperature"])
+        if "field_mt" in sample:
+            return self.maybe(0.4, sweeps=words)
+        return self.maybe(0.1, sweeps=[word for word in words if word != "field"])
+
 
 def varied_lab(seed):
     """A small lab, whose samples often only just fit, or only just don't."""
@@ -210,5 +216,5 @@ def varied_lab(seed):
         lambda file: make.several(lambda at: make.sample(f"chip-{file}.{at}"), 0, 8), 1, 3)
     for samples in files:
         for sample in samples:
-            sample.update(make.field_limit(sample))
+            sample.update(**make.field_limit(sample), **make.sweeps(sample))
     return lab, files

@@ -1,10 +1,6 @@
 # Notes
 
 ## Open questions about the spec
-- **Should a sweep be able to ask for a whole range?** Here a range means that any one value will
-  do. So a sweep that's written as [-5000, 5000] is planned at 0 mT, even in a refrigerator with no
-  magnet. README.md says to give its far end, but then nothing checks the other end. The alternative
-  is a field for a range that the refrigerator has to cover.
 - **Does daylight saving time have to be allowed for?** Here every day has 24 hours. So a warm-up
   across the spring change is really an hour short when the checklist says to open, unless warm_time
   has that margin. The alternative is for the lab's file to name its time zone.
@@ -40,6 +36,8 @@
 7. My sample is in the plan exactly once, or I'm told why it isn't.
 8. While my sample is inside, the field never goes beyond the limit that I gave, whoever is
    measuring.
+9. My sweep is planned only in a refrigerator that covers all of it, and nobody else measures there
+   meanwhile.
 
 ## Other rules
 - There's no limit on a neighbor's heat.
@@ -60,6 +58,8 @@
 - Samples that measure together get the same temperature and field: the coldest and the weakest that
   suit them all. Those are chosen before the turns, so samples may share them and still measure one
   after the other.
+- After a sweep, or any sample that measures alone, the conditions are set again and given time to
+  settle before the next turn, and a magnet is brought to 0 before warming.
 - warm_time has to include the time to bring the field back to 0.
 - A sample isn't left out if it could have a cooldown of its own with nothing else moved. Nor is it
   kept waiting if such a cooldown would lower the cost.

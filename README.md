@@ -57,9 +57,10 @@ in *italics* may be left out.
 | size_mm, *mount_features* | It may be given a quarter turn on its mount, but not tipped over. |
 | lines | Its needs. Each has a kind, *count*, *port* (a label for the checklist), *band_ghz* that the line must cover, a range of *attenuation_db*, *current_ma* and *features*. |
 | *instruments* | A list of kinds. Repeat a kind to get two. |
-| temperature_mk, *field_mt* | Any steady value in these ranges will do. By default the field has to be 0. |
-| *max_field_mt* | For its whole stay, the field may reach this in either direction, but not go beyond it. A neighbor's turn counts at its printed field. Its own field_mt has to be within it. By default there's no limit. |
-| *measures_alone* | If true, nobody else measures in its refrigerator meanwhile. Use it for a sweep, and give the far end of the sweep as the range. |
+| temperature_mk, *field_mt* | Any steady value in these ranges will do, unless they're swept. By default the field has to be 0. |
+| *max_field_mt* | For its whole stay, the field may reach this in either direction, but not go beyond it. All of a neighbor's sweep counts, and any other turn counts at its printed field. Both ends of its own field_mt have to be within it. By default there's no limit. |
+| *measures_alone* | If true, nobody else measures in its refrigerator meanwhile. |
+| *sweeps* | A list of `"temperature"`, `"field"` or both. It needs all of each such range, so its refrigerator has to cover both ends, and none covers 0 mK. It begins at the low end, and always measures alone. A range of one value can't be swept. |
 | measuring_time, deadline | One unbroken turn, which ends by the deadline. |
 | *ready*, *max_trapped* | When it can go in, and a limit in place of the lab's. |
 
@@ -85,8 +86,10 @@ isn't proved to keep the rules: if it broke one, the program would stop with a p
 - A sample gets its whole measuring time while its refrigerator is cold, at a temperature and a
   field that it asked for, which have had time to settle.
 - Two samples whose temperatures or fields conflict never measure in one refrigerator at the same
-  minute, and nobody measures beside one that measures alone.
-- While a sample is inside, no turn in its refrigerator has a field beyond its max_field_mt.
+  minute, and nobody measures beside one that sweeps or measures alone.
+- While a sample is inside, no turn in its refrigerator has a field beyond its max_field_mt, and
+  no part of a sweep does.
+- A sweep is in a refrigerator that covers all of it, and begins at its low end.
 - No instrument serves two samples at the same minute, or any before it's free.
 - No sample goes in before it's ready, measures past its deadline, or is trapped past its limit.
 - Each sample is either measured once or listed once as left out.

@@ -33,8 +33,8 @@
   },
   {
     "name": "hall-bar", "owner": "Dana", "size_mm": [10, 10, 3], "mount_features": ["magnet bore"],
-    "measuring_time": "20h", "deadline": "2027-01-29", "measures_alone": true,
-    "temperature_mk": [0, 300], "field_mt": [5000, 5000], "instruments": ["lock-in"],
+    "measuring_time": "20h", "deadline": "2027-01-29", "sweeps": ["field"],
+    "temperature_mk": [0, 300], "field_mt": [-5000, 5000], "instruments": ["lock-in"],
     "lines": [
       {"kind": "dc", "port": "current", "count": 2, "current_ma": 10},
       {"kind": "dc", "port": "voltage", "count": 2}

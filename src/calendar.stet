@@ -65,10 +65,11 @@ fn cooldown_events(home: Lab, samples: [Sample], cooldown: Cooldown) -> List<Eve
 
     // A sample that measures alone may sweep the temperature or the field.
     held = turn.conditions
-    may_have_moved = sample.measures_alone
+    may_have_moved = sample.is_exclusive()
     instruments = turn.instruments.map(at => home.instruments[at].name[..]).join(", ")
     using = if instruments.is_empty() { "" } else { ", on {instruments}" }
-    steps.push((turn.start, :start, "Start {sample.name} at {words.conditions(held)}{using}"))
+    conditions = words.turn_conditions(sample, held)
+    steps.push((turn.start, :start, "Start {sample.name} at {conditions}{using}"))
     steps.push((turn.end, :finish, "Finish {sample.name}"))
   }
 

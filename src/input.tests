@@ -78,7 +78,11 @@ test "the example samples are read, with their defaults" {
   expect transmon.measuring_time == 3 * day and transmon.mount_features == [tag("shield")]
   expect transmon.lines[0].attenuation_db == range(60, 80) and transmon.lines[0].count == 1
   expect samples[2].ready == at("2027-01-19") and samples[2].instruments.size == 3
-  expect samples[3].max_trapped == 2 * day and samples[4].measures_alone
+  expect samples[3].max_trapped == 2 * day and samples[4].sweeps == [:field]
+  expect transmon.max_field_mt is none and transmon.sweeps == [] and not transmon.measures_alone
+
+  alone = samples_file.replace(`"sweeps": ["field"]`, `"measures_alone": true`)
+  expect read_samples(alone)[4].measures_alone
 }
 
 fn samples_error(before: Str, after: Str) -> Text {

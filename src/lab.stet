@@ -21,6 +21,8 @@ pub Range is StandIn {
 
 pub fn Range.has(self, amount: Amount) -> Bool { @low <= amount <= @high }
 
+pub fn Range.covers(self, other: Range) -> Bool { @has(other.low) and @has(other.high) }
+
 pub fn Range.intersection(self, other: Range) -> Range? {
   low = max(@low, other.low)
   high = min(@high, other.high)
@@ -126,6 +128,9 @@ pub data Sample {
   max_trapped: Minutes,
 }
 
+// Whether nobody else may measure in its refrigerator during its turn.
+pub fn Sample.is_exclusive(self) -> Bool { @measures_alone or not @sweeps.is_empty() }
+
 // Whether it can be inside while the field goes through all of a range.
 pub fn Sample.tolerates(self, field_mt: Range) -> Bool {
   limit = @max_field_mt else return true
@@ -146,7 +151,7 @@ pub fn Line.meets(self, need: Need) -> Bool {
   if @kind != need.kind { return false }
   if need.band_ghz is some(wanted) {
     band = @band_ghz else return false
-    if not (band.has(wanted.low) and band.has(wanted.high)) { return false }
+    if not band.covers(wanted) { return false }
   }
 
   if need.attenuation_db is some(wanted) {

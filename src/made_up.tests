@@ -2,7 +2,7 @@
 import random
 import ./clock { WorkingHours, day }
 import ./fixtures { a_fridge, a_lab, a_sample, cube, hour, range, tag }
-import ./lab { Fridge, Instrument, Lab, Magnitude, Mount, Need, Sample }
+import ./lab { Fridge, Instrument, Lab, Magnitude, Mount, Need, Sample, Sweep }
 
 pub type Few = Int where 0 <= it <= 2
 pub type Hours = Int where 1 <= it <= 80
@@ -21,6 +21,7 @@ pub data Sketch {
   is_biased: Bool,
   measures_alone: Bool,
   field_limit: Few? = none,
+  sweep: Sweep? = none,
 }
 
 // Each is the least that a sample with that choice of field may give.
@@ -29,6 +30,14 @@ const field_limits: List<Magnitude> = [0, 100, 200]
 pub fn Sketch.sample(self) -> Sample {
   var lines = List.filled(@drives, Need { kind: tag("drive") })
   if @is_biased { lines.push(Need { kind: tag("dc") }) }
+
+  // The first choices can't be swept: one begins at 0 mK, and the other is a single value.
+  sweeps: List<Sweep> = match @sweep {
+    some(:temperature) if @warmth > 0 => [:temperature]
+    some(:field) if @field > 0 => [:field]
+    else => []
+  }
+
   Sample {
     ..a_sample("s", @hours),
     size_mm: cube(if @is_big { 40 } else { 10 }),
@@ -38,6 +47,7 @@ pub fn Sketch.sample(self) -> Sample {
     field_mt: [range(0, 0), range(-100, 100), range(100, 200)][@field],
     measures_alone: @measures_alone,
     max_field_mt: @field_limit.map(limit => field_limits[max(limit, @field)]),
+    sweeps,
     ready: @ready * hour,
     deadline: (@ready + @hours + 20 + 3 * @slack) * hour,
     max_trapped: (10 + @patience) * hour,

@@ -301,3 +301,139 @@ test "a field sweep waits for a magnet that covers all of it" with scenarios {
 
   expect_outcome([aurora, one_way, cirrus], [hall], CommandResult { stdout })
 }
+
+test "all of a neighbor's sweep counts against a limit, even after the qubit's turn"
+    with scenarios {
+  qubit = sample_json("qubit", "a", `"max_field_mt": 899.999`, deadline: "2027-02-02 02:00")
+  hall = sample_json("hall", "b", `"field_mt": [0, 900], "sweeps": ["field"]`)
+  stdout = """
+    Planned 2 of 2 samples, in 2 cooldowns.
+
+    COOLDOWNS
+
+    Boreas, Mon 2027-02-01 09:00 to Tue 2027-02-02 07:00
+      Sample  Finishes              Deadline              Trapped
+      qubit   Tue 2027-02-02 02:00  Tue 2027-02-02 02:00  5h (limit 3d)
+
+    Boreas, Tue 2027-02-02 07:00 to Wed 2027-02-03 05:00
+      Sample  Finishes              Deadline              Trapped
+      hall    Wed 2027-02-03 00:00  Sat 2027-02-20 23:59  5h (limit 3d)
+
+    CALENDAR
+
+    Mon 2027-02-01
+      09:00  Boreas  Opening 1: put in qubit
+      10:00  Boreas  Start cooling
+      20:00  Boreas  Cold at 10 mK
+      20:00  Boreas  Start qubit at 10 mK and 0 mT
+
+    Tue 2027-02-02
+      02:00  Boreas  Finish qubit
+      02:00  Boreas  Start warming
+      07:00  Boreas  Opening 2: take out qubit; put in hall
+      08:00  Boreas  Start cooling
+      18:00  Boreas  Cold at 10 mK
+      18:00  Boreas  Start hall at 10 mK and 0 to 900 mT
+
+    Wed 2027-02-03
+      00:00  Boreas  Finish hall
+      00:00  Boreas  Go to 0 mT, then start warming
+      05:00  Boreas  Opening 3: take out hall
+
+    CHECKLISTS
+
+    Opening 1: Boreas, Mon 2027-02-01 09:00
+      [ ] Check that Boreas is warm, and open it
+      Put in qubit
+        [ ] Mount on A
+      [ ] Close Boreas, and start cooling at Mon 2027-02-01 10:00
+
+    Opening 2: Boreas, Tue 2027-02-02 07:00
+      [ ] Check that Boreas is warm, and open it
+      Take out qubit
+        [ ] Remove from A
+      Put in hall
+        [ ] Mount on B
+      [ ] Close Boreas, and start cooling at Tue 2027-02-02 08:00
+
+    Opening 3: Boreas, Wed 2027-02-03 05:00
+      [ ] Check that Boreas is warm, and open it
+      Take out hall
+        [ ] Remove from B
+      [ ] Close Boreas, and leave it warm
+
+    """
+
+  expect_outcome([boreas], [qubit, hall], CommandResult { stdout })
+}
+
+test "each range that a refrigerator can't sweep is named" with scenarios {
+  warmer = fridge_json("Boreas", `"temperature_mk": [25, 1500], "field_mt": [0, 6000]`)
+  fields = `"field_mt": [-5000, 5000], "sweeps": ["field", "temperature"]`
+  hall = sample_json("hall", "a", fields, temperature_mk: "[25, 1200]")
+  stdout = """
+    Planned 0 of 1 sample, in 0 cooldowns.
+
+    LEFT OUT
+
+    hall, due Sat 2027-02-20 23:59
+      Aurora can't sweep 25 to 1200 mK
+      Aurora can't sweep -5000 to 5000 mT
+      Boreas can't sweep -5000 to 5000 mT
+
+    """
+
+  expect_outcome([aurora, warmer], [hall], CommandResult { exit_code: 1, stdout })
+}
+
+test "a sweep measures alone, whatever measures_alone says" with scenarios {
+  fields = `"sweeps": ["temperature"], "measures_alone": false`
+  film = sample_json("film", "b", fields, temperature_mk: "[10, 500]", deadline: "2027-02-02 02:00")
+  stdout = """
+    Planned 2 of 2 samples, in 1 cooldown.
+
+    COOLDOWNS
+
+    Aurora, Mon 2027-02-01 09:00 to Tue 2027-02-02 15:00
+      Sample  Finishes              Deadline              Trapped
+      film    Tue 2027-02-02 02:00  Tue 2027-02-02 02:00  13h (limit 3d)
+      qubit   Tue 2027-02-02 10:00  Sat 2027-02-20 23:59  5h (limit 3d)
+
+    CALENDAR
+
+    Mon 2027-02-01
+      09:00  Aurora  Opening 1: put in film, qubit
+      10:00  Aurora  Start cooling
+      20:00  Aurora  Cold at 10 mK
+      20:00  Aurora  Start film at 10 to 500 mK and 0 mT
+
+    Tue 2027-02-02
+      02:00  Aurora  Finish film
+      02:00  Aurora  Go to 10 mK and 0 mT
+      04:00  Aurora  Start qubit at 10 mK and 0 mT
+      10:00  Aurora  Finish qubit
+      10:00  Aurora  Start warming
+      15:00  Aurora  Opening 2: take out film, qubit
+
+    CHECKLISTS
+
+    Opening 1: Aurora, Mon 2027-02-01 09:00
+      [ ] Check that Aurora is warm, and open it
+      Put in film
+        [ ] Mount on B
+      Put in qubit
+        [ ] Mount on A
+      [ ] Close Aurora, and start cooling at Mon 2027-02-01 10:00
+
+    Opening 2: Aurora, Tue 2027-02-02 15:00
+      [ ] Check that Aurora is warm, and open it
+      Take out film
+        [ ] Remove from B
+      Take out qubit
+        [ ] Remove from A
+      [ ] Close Aurora, and leave it warm
+
+    """
+
+  expect_outcome([aurora], [sample_json("qubit", "a"), film], CommandResult { stdout })
+}

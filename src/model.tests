@@ -40,7 +40,14 @@ type Delay = loading(Size, Minute) | unloading(Size, Minute) | turn(Size, Minute
 // with everything at the lab's start. Where that breaks a rule, it tries each delay that could mend
 // it, and so on. So any valid schedule is one of those that it returns, or later than one of them.
 pub fn schedules(home: Lab, samples: [Sample], batches: [Batch]) -> List<Schedule> {
-  if batches.any(batch => spoils_one(batch.members.map(member => samples[member]))) { return [] }
+  for batch in batches {
+    together = batch.members.map(member => samples[member])
+    if spoils_one(together)
+        or together.any(sample => sweeps_too_far(home.fridges[batch.fridge], sample)) {
+      return []
+    }
+  }
+
   var pending: List<Schedule> = [all_at_once(home, samples, batches)]
   var seen = Set<Schedule>(), valid = List<Schedule>()
   while pending.pop() is some(schedule) {
@@ -64,8 +71,22 @@ pub fn schedules(home: Lab, samples: [Sample], batches: [Batch]) -> List<Schedul
 fn spoils_one(together: [Sample]) -> Bool {
   together.any(mine => {
     limit = mine.max_field_mt else return false
-    together.any(yours => yours.field_mt.low > limit or yours.field_mt.high < -limit)
+    allowed = Range { low: -limit, high: limit }
+    together.any(yours => if yours.sweeps.has(:field) {
+      sticks_out(yours.field_mt, allowed)
+    } else {
+      not have_a_common_value([yours.field_mt, allowed])
+    })
   })
+}
+
+fn sweeps_too_far(fridge: Fridge, sample: Sample) -> Bool {
+  (sample.sweeps.has(:temperature) and sticks_out(sample.temperature_mk, fridge.temperature_mk))
+    or (sample.sweeps.has(:field) and sticks_out(sample.field_mt, fridge.field_mt))
+}
+
+fn sticks_out(inner: Range, outer: Range) -> Bool {
+  inner.low < outer.low or inner.high > outer.high
 }
 
 fn all_at_once(home: Lab, samples: [Sample], batches: [Batch]) -> Schedule {
@@ -186,13 +207,14 @@ fn Schedule.mend_conditions(self, home: Lab, samples: [Sample]) -> List<Delay>? 
     while linked.get(next) is some(current) {
       next += 1
       mine = @slots[current]
-      temperatures.push(samples[mine.sample].temperature_mk)
-      fields.push(samples[mine.sample].field_mt)
+      sample = samples[mine.sample]
+      temperatures.push(starting_range(sample.temperature_mk, sample.sweeps.has(:temperature)))
+      fields.push(starting_range(sample.field_mt, sample.sweeps.has(:field)))
       for at, yours in @slots {
         gap = max(yours.start - mine.end, mine.start - yours.end)
         if at == current or yours.batch != mine.batch or gap >= fridge.settle_time { continue }
         delays.push(:turn(at, mine.end + fridge.settle_time))
-        if samples[mine.sample].measures_alone {
+        if sample.measures_alone or not sample.sweeps.is_empty() {
           return [
             :turn(at, mine.end + fridge.settle_time),
             :turn(current, yours.end + fridge.settle_time),
@@ -207,6 +229,10 @@ fn Schedule.mend_conditions(self, home: Lab, samples: [Sample]) -> List<Delay>? 
   }
 
   none
+}
+
+fn starting_range(range: Range, is_swept: Bool) -> Range {
+  if is_swept { Range { ..range, high: range.low } } else { range }
 }
 
 fn have_a_common_value(ranges: [Range]) -> Bool {

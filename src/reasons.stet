@@ -1,6 +1,6 @@
 // Tells a researcher why a sample was left out, in terms of what they could change.
 import ./clock
-import ./lab { Fridge, Lab, Need, Sample }
+import ./lab { Fridge, Lab, Need, Sample, Sweep }
 import ./timing { Batch }
 import ./wiring
 import ./words
@@ -54,12 +54,17 @@ fn shortcomings(fridge: Fridge, sample: Sample) -> List<Text> {
     found.push("has lines for each need, but not for all of them at once")
   }
 
-  if fridge.temperature_mk.intersection(sample.temperature_mk) is none {
-    found.push("can't hold {words.range(sample.temperature_mk, "mK")}")
-  }
+  ranges = [
+    (Sweep.temperature, fridge.temperature_mk, sample.temperature_mk, "mK"),
+    (Sweep.field, fridge.field_mt, sample.field_mt, "mT"),
+  ]
 
-  if fridge.field_mt.intersection(sample.field_mt) is none {
-    found.push("can't hold {words.range(sample.field_mt, "mT")}")
+  for (sweep, possible, wanted, unit) in ranges {
+    if sample.sweeps.has(sweep) {
+      if not possible.covers(wanted) { found.push("can't sweep {words.range(wanted, unit)}") }
+    } else if possible.intersection(wanted) is none {
+      found.push("can't hold {words.range(wanted, unit)}")
+    }
   }
 
   if fridge.warm_time > sample.max_trapped {

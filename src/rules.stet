@@ -25,7 +25,8 @@ pub fn hold_within(home: Lab, samples: [Sample], cooldown: Cooldown) -> Bool {
         and has_its_conditions(fridge, sample, stay.turn)
         and has_its_instruments(home, sample, stay.turn)
         and is_on_time(sample, cycle, stay.turn)
-        and stays.all(other => keeps_field_limit(sample, other.turn))
+        and stays.all(other => keeps_field_limit(samples, sample, other.turn))
+        and has_its_sweeps(fridge, sample, stay.turn)
     }))
     and (every i in 0..stays.size {
       every j in 0..stays.size {
@@ -155,7 +156,9 @@ fn has_its_conditions(fridge: Fridge, sample: Sample, turn: Turn) -> Bool {
 }
 
 fn agree_on_conditions(fridge: Fridge, samples: [Sample], a: Turn, b: Turn) -> Bool {
-  (a.conditions == b.conditions and not samples[a.sample].measures_alone)
+  (a.conditions == b.conditions
+      and not samples[a.sample].measures_alone
+      and samples[a.sample].sweeps.is_empty())
     or a.end + fridge.settle_time <= b.start
     or b.end + fridge.settle_time <= a.start
 }
@@ -189,9 +192,24 @@ fn accounts_for_each(samples: [Sample], plan: Plan) -> Bool {
 }
 
 // Rule 8. `turn` is any in the sample's cooldown.
-fn keeps_field_limit(sample: Sample, turn: Turn) -> Bool {
+fn keeps_field_limit(samples: [Sample], sample: Sample, turn: Turn) -> Bool {
   limit = sample.max_field_mt else return true
-  -limit <= turn.conditions.field_mt <= limit
+  measured = samples.get(turn.sample) else return false
+  if measured.sweeps.has(:field) {
+    -limit <= measured.field_mt.low and measured.field_mt.high <= limit
+  } else {
+    -limit <= turn.conditions.field_mt <= limit
+  }
+}
+
+// Rule 9. Rule 4's checks see to the low end, and that nobody measures beside a sweep.
+fn has_its_sweeps(fridge: Fridge, sample: Sample, turn: Turn) -> Bool {
+  sample.sweeps.all(sweep => match sweep {
+    :temperature => turn.conditions.temperature_mk == sample.temperature_mk.low
+      and sample.temperature_mk.high <= fridge.temperature_mk.high
+    :field => turn.conditions.field_mt == sample.field_mt.low
+      and sample.field_mt.high <= fridge.field_mt.high
+  })
 }
 
 // The planner's tests of a mount, a line and a time to open agree with the rules, so it overlooks

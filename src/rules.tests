@@ -1,7 +1,7 @@
 // Each test breaks a good plan in one way, by as little as it can.
 import ./clock
 import ./fixtures { a_fridge, a_lab, a_sample, cube, hour, range, tag }
-import ./lab { Magnitude }
+import ./lab { Amount, Magnitude, Range, Sweep }
 import ./plan { Conditions, Stay, Wire }
 
 data Case { home: Lab, samples: List<Sample>, plan: Plan }
@@ -179,4 +179,31 @@ test "rule 8: a neighbor's field that's beyond a limit is caught, in either dire
   expect passes_with_limit(100, _ => {}) and not passes_with_limit(99.999, _ => {})
   expect passes_with_limit(100, reverse_the_field)
   expect not passes_with_limit(99.999, reverse_the_field)
+}
+
+fn sweep_the_field(edit c: Case, high: Amount) {
+  c.samples[1].sweeps = [:field]
+  c.samples[1].field_mt = range(100, high)
+}
+
+test "rule 8: all of a neighbor's sweep counts" {
+  expect passes_with_limit(300, c => sweep_the_field(edit c, 300))
+  expect not passes_with_limit(300, c => sweep_the_field(edit c, 300.001))
+}
+
+// Sample 2 has its cooldown to itself, and begins at 10 mK and 0 mT.
+fn passes_sweeping(sweep: Sweep, temperature_mk: Range, field_mt: Range) -> Bool {
+  passes(c => c.samples[2] = Sample { ..c.samples[2], sweeps: [sweep], temperature_mk, field_mt })
+}
+
+test "rule 9: a sweep that isn't covered, or has company, is caught" {
+  expect passes_sweeping(:temperature, range(10, 1000), range(0, 0))
+  expect not passes_sweeping(:temperature, each(range(9.999, 20), range(10, 1000.001)), range(0, 0))
+  expect passes_sweeping(:field, range(0, 20), range(0, 500))
+  expect not passes_sweeping(:field, range(0, 20), each(range(-0.001, 500), range(0, 500.001)))
+  expect not passes(c => {
+    edit sample = c.samples[each(0, 1)]
+    sample.sweeps = [:field]
+    sample.field_mt = range(0, 500)
+  })
 }

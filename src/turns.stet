@@ -8,10 +8,20 @@ data Group { temperature_mk: Range, field_mt: Range, is_exclusive: Bool }
 
 fn Group.with_sample(self, sample: Sample) -> Group? {
   Group {
-    temperature_mk: try @temperature_mk.intersection(sample.temperature_mk),
-    field_mt: try @field_mt.intersection(sample.field_mt),
-    is_exclusive: sample.measures_alone,
+    temperature_mk: try narrow(
+      @temperature_mk,
+      sample.temperature_mk,
+      sample.sweeps.has(:temperature),
+    ),
+    field_mt: try narrow(@field_mt, sample.field_mt, sample.sweeps.has(:field)),
+    is_exclusive: sample.is_exclusive(),
   }
+}
+
+// Returns the values at which a turn could begin. A sweep begins at its low end.
+fn narrow(possible: Range, wanted: Range, is_swept: Bool) -> Range? {
+  if not is_swept { return possible.intersection(wanted) }
+  if possible.covers(wanted) { Range { low: wanted.low, high: wanted.low } } else { none }
 }
 
 // The coldest temperature and the weakest field that will do.
@@ -25,7 +35,7 @@ fn Group.conditions(self) -> Conditions {
 // Puts the sample in the first group that can take it, and returns that group's position.
 fn join(edit groups: List<Group>, fridge: Fridge, sample: Sample) -> Size? {
   for at in 0..groups.size {
-    if groups[at].is_exclusive or sample.measures_alone { continue }
+    if groups[at].is_exclusive or sample.is_exclusive() { continue }
     groups[at] = groups[at].with_sample(sample) else continue
     return at
   }
@@ -46,16 +56,17 @@ pub fn choose_conditions(fridge: Fridge, samples: [Sample], members: [Size]) -> 
   var groups = List<Group>(), joined = List<Size>()
   for member in members { joined.push(try join(edit groups, fridge, samples[member])) }
   chosen = joined.map(group => groups[group].conditions())
-  reached = fields_reached(chosen)
+  reached = fields_reached(samples, members, chosen)
   if members.all(member => samples[member].tolerates(reached)) { chosen } else { none }
 }
 
 // All that the field goes through in a cooldown, which begins and ends at 0.
-fn fields_reached(chosen: [Conditions]) -> Range {
+fn fields_reached(samples: [Sample], members: [Size], chosen: [Conditions]) -> Range {
   var low: Amount = 0, high: Amount = 0
-  for conditions in chosen {
-    low = min(low, conditions.field_mt)
-    high = max(high, conditions.field_mt)
+  for at, member in members {
+    low = min(low, chosen[at].field_mt)
+    high = max(high, chosen[at].field_mt)
+    if samples[member].sweeps.has(:field) { high = max(high, samples[member].field_mt.high) }
   }
 
   Range { low, high }
@@ -123,8 +134,8 @@ pub fn earliest_turn(
     end = start + sample.measuring_time
     clash = neighbors.first_where(other => {
       (other.conditions != request.conditions
-          or sample.measures_alone
-          or samples[other.sample].measures_alone)
+          or sample.is_exclusive()
+          or samples[other.sample].is_exclusive())
         and other.start < end + fridge.settle_time
         and start < other.end + fridge.settle_time
     })

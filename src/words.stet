@@ -14,6 +14,14 @@ pub fn conditions(held: Conditions) -> Text {
   "{amount(held.temperature_mk, "mK")} and {amount(held.field_mt, "mT")}"
 }
 
+// What a sample measures at, with the whole of each range that it sweeps.
+pub fn turn_conditions(sample: Sample, held: Conditions) -> Text {
+  var temperature = amount(held.temperature_mk, "mK"), field = amount(held.field_mt, "mT")
+  if sample.sweeps.has(:temperature) { temperature = range(sample.temperature_mk, "mK") }
+  if sample.sweeps.has(:field) { field = range(sample.field_mt, "mT") }
+  "{temperature} and {field}"
+}
+
 pub fn name_and_owner(sample: Sample) -> Text {
   if sample.owner is some(owner) { "{sample.name} ({owner})" } else { sample.name }
 }

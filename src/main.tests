@@ -437,3 +437,55 @@ test "a sweep measures alone, whatever measures_alone says" with scenarios {
 
   expect_outcome([aurora], [sample_json("qubit", "a"), film], CommandResult { stdout })
 }
+
+test "samples whose ranges overlap may measure one after the other" with scenarios {
+  qubit = sample_json("qubit", "a", deadline: "2027-02-02 02:00")
+  film = sample_json("film", "b", temperature_mk: "[80, 300]", deadline: "2027-02-02 10:00")
+  stdout = """
+    Planned 2 of 2 samples, in 1 cooldown.
+
+    COOLDOWNS
+
+    Aurora, Mon 2027-02-01 09:00 to Tue 2027-02-02 15:00
+      Sample  Finishes              Deadline              Trapped
+      qubit   Tue 2027-02-02 02:00  Tue 2027-02-02 02:00  13h (limit 3d)
+      film    Tue 2027-02-02 10:00  Tue 2027-02-02 10:00  5h (limit 3d)
+
+    CALENDAR
+
+    Mon 2027-02-01
+      09:00  Aurora  Opening 1: put in qubit, film
+      10:00  Aurora  Start cooling
+      20:00  Aurora  Cold at 10 mK
+      20:00  Aurora  Start qubit at 10 mK and 0 mT
+
+    Tue 2027-02-02
+      02:00  Aurora  Finish qubit
+      02:00  Aurora  Go to 80 mK and 0 mT
+      04:00  Aurora  Start film at 80 mK and 0 mT
+      10:00  Aurora  Finish film
+      10:00  Aurora  Start warming
+      15:00  Aurora  Opening 2: take out qubit, film
+
+    CHECKLISTS
+
+    Opening 1: Aurora, Mon 2027-02-01 09:00
+      [ ] Check that Aurora is warm, and open it
+      Put in qubit
+        [ ] Mount on A
+      Put in film
+        [ ] Mount on B
+      [ ] Close Aurora, and start cooling at Mon 2027-02-01 10:00
+
+    Opening 2: Aurora, Tue 2027-02-02 15:00
+      [ ] Check that Aurora is warm, and open it
+      Take out qubit
+        [ ] Remove from A
+      Take out film
+        [ ] Remove from B
+      [ ] Close Aurora, and leave it warm
+
+    """
+
+  expect_outcome([aurora], [qubit, film], CommandResult { stdout })
+}

@@ -126,3 +126,21 @@ test "few cooldowns that are possible are refused" {
   set_time_limit(120s)
   expect [refusals(1), refusals(2), refusals(3)] == [(1872, 0), (961, 0), (339, 12)]
 }
+
+// Makes each sample due just as it finishes in a schedule, which leaves that schedule valid.
+fn with_no_time_to_spare(take samples: List<Sample>, schedule: model.Schedule) -> List<Sample> {
+  for slot in schedule.slots { samples[slot.sample].deadline = slot.end }
+  samples
+}
+
+test "a pair that's possible isn't refused, even with no time to spare" {
+  set_time_limit(120s)
+  var rng = random.new(4)
+  for round in 0..2000 {
+    home = busy_lab(round % 2 == 0)
+    pair = random_samples(edit rng, 2)
+    for schedule in model.schedules(home, pair, [in_ada([0, 1])]) {
+      expect fits_in_some_order(home, with_no_time_to_spare(pair, schedule))
+    }
+  }
+}

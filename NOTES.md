@@ -7,10 +7,6 @@
 - **Is one more sample worth any amount of waiting?** Here it is. In a crowded lab, a plan that
   takes one more sample wins even if others with far deadlines then wait months longer. The
   alternative is a price for leaving a sample out.
-- **May a sample be left out that could have fit?** Here it may, since the search isn't exact. It
-  can happen with only two: if one takes 0 to 100 mK and has no time to spare, and the other takes
-  80 to 300, they're only tried together at 80, and never one after the other at their own. The
-  alternative is a slower search.
 - **What counts as trapped?** Here it runs from the end of a sample's measurement until its
   refrigerator is opened, so it includes the warm-up. The limit is hard: a sample is left out
   sooner than kept in too long.
@@ -57,7 +53,8 @@
   beside a "Gate 1" are 2 and 3.
 - Samples that measure together get the same temperature and field: the coldest and the weakest that
   suit them all. Those are chosen before the turns, so samples may share them and still measure one
-  after the other.
+  after the other. Only if a cooldown doesn't fit that way does each of its samples get the coldest
+  and the weakest that suit it alone.
 - After a sweep, or any sample that measures alone, the conditions are set again and given time to
   settle before the next turn, and a magnet is brought to 0 before warming.
 - warm_time has to include the time to bring the field back to 0.

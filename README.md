@@ -68,6 +68,12 @@ in *italics* may be left out.
 It plans as many samples as it can. Among such plans it looks for the least cost, which adds up each
 sample's time from being ready to coming out, its time trapped once more, and cooldown_cost for each
 cooldown. The search may miss the best plan, and so may leave out a sample that could have fit.
+
+A cooldown is tried first with shared conditions for samples whose ranges overlap. If it doesn't fit,
+it's tried with each sample at the coldest temperature and weakest field that suit it, one after the
+other where those differ. A mix isn't tried. So the search can miss a plan in which two samples have
+to share conditions while a third, which overlaps them, has to keep its own.
+
 `--effort 50` searches five times as long as the default. At the default, 100 samples in four
 refrigerators take about 3 seconds, and 5,000 take 10 to 40, or longer with hundreds of lines or
 dozens of refrigerators. The same input gives the same plan.
@@ -122,8 +128,9 @@ timing:
 - Samples are wired whenever they can be, and one by itself finishes as soon as is possible.
 - A plan is empty only if no sample could be planned, and the search goes by the cost given above.
 - The timing is greedy, and can refuse a cooldown that's possible, mostly where a sample could share
-  conditions with either of two others. It refuses 12 of 339 made-up triples. It refuses none of 961
-  pairs, but NOTES.md gives a pair that it does.
+  conditions with either of two others. It refuses 9 of 339 made-up triples, and none of 961 pairs.
+  Nor does it refuse any of the pairs that are tested with no time to spare. But it can refuse a
+  rare pair whose turns have to be put off again and again to keep the limit on being trapped.
 - On 100 labs of six samples, no valid plan takes more samples than the one that's found. On two of
   them a plan is cheaper, by up to 3%. That doesn't count plans that put off a measurement just to
   shorten its time trapped, which the search doesn't look for.

@@ -39,7 +39,24 @@ pub fn time_in_gap(
 
   fridge = home.fridges[batch.fridge]
   if batch.members.any(member => samples[member].max_trapped < fridge.warm_time) { return none }
-  conditions = try turns.choose_conditions(fridge, samples, batch.members)
+  shared = try turns.choose_conditions(fridge, samples, batch.members, :shared)
+  if time_at(home, samples, earlier, batch, gap, shared) is some(timed) { return timed }
+
+  // Sharing can cost a sample time that it doesn't have, such as to settle for a neighbor's sake.
+  own = try turns.choose_conditions(fridge, samples, batch.members, :own)
+  if own == shared { none } else { time_at(home, samples, earlier, batch, gap, own) }
+}
+
+// `conditions` has those for each of the batch's members.
+fn time_at(
+  home: Lab,
+  samples: [Sample],
+  earlier: [Timed],
+  batch: Batch,
+  gap: Gap,
+  conditions: [Conditions],
+) -> Timed? {
+  fridge = home.fridges[batch.fridge]
   loaded_at = earliest_loading(home, samples, batch, gap)
   cold_at = loaded_at + fridge.open_time + fridge.cool_time
   var bookings = bookings_between(earlier, cold_at, gap.refilled_at else clock.last_minute)

@@ -124,7 +124,7 @@ fn refusals(size: Size) -> (Int, Int) {
 // first. So this measures it on fixed batches. A number of refusals may only go down.
 test "few cooldowns that are possible are refused" {
   set_time_limit(120s)
-  expect [refusals(1), refusals(2), refusals(3)] == [(1872, 0), (961, 0), (339, 12)]
+  expect [refusals(1), refusals(2), refusals(3)] == [(1872, 0), (961, 0), (339, 9)]
 }
 
 // Makes each sample due just as it finishes in a schedule, which leaves that schedule valid.

@@ -32,10 +32,13 @@ fn Group.conditions(self) -> Conditions {
   }
 }
 
+// Whether samples whose ranges overlap get conditions that suit them all, or each gets its own.
+pub type Sharing = shared | own
+
 // Puts the sample in the first group that can take it, and returns that group's position.
-fn join(edit groups: List<Group>, fridge: Fridge, sample: Sample) -> Size? {
+fn join(edit groups: List<Group>, fridge: Fridge, sample: Sample, sharing: Sharing) -> Size? {
   for at in 0..groups.size {
-    if groups[at].is_exclusive or sample.is_exclusive() { continue }
+    if sharing is :own or groups[at].is_exclusive or sample.is_exclusive() { continue }
     groups[at] = groups[at].with_sample(sample) else continue
     return at
   }
@@ -52,9 +55,17 @@ fn join(edit groups: List<Group>, fridge: Fridge, sample: Sample) -> Size? {
 
 // Returns the conditions for each member, or none if the refrigerator can't reach what one needs,
 // or that would take the field beyond another's limit.
-pub fn choose_conditions(fridge: Fridge, samples: [Sample], members: [Size]) -> List<Conditions>? {
+pub fn choose_conditions(
+  fridge: Fridge,
+  samples: [Sample],
+  members: [Size],
+  sharing: Sharing,
+) -> List<Conditions>? {
   var groups = List<Group>(), joined = List<Size>()
-  for member in members { joined.push(try join(edit groups, fridge, samples[member])) }
+  for member in members {
+    joined.push(try join(edit groups, fridge, samples[member], sharing))
+  }
+
   chosen = joined.map(group => groups[group].conditions())
   reached = fields_reached(samples, members, chosen)
   if members.all(member => samples[member].tolerates(reached)) { chosen } else { none }

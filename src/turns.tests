@@ -5,9 +5,9 @@ fn wanting(temperature_mk: Range, field_mt: Range) -> Sample {
   Sample { ..a_sample("s", 1), temperature_mk, field_mt }
 }
 
-fn conditions_of(samples: [Sample]) -> List<(Amount, Amount)>? {
+fn conditions_of(samples: [Sample], sharing: Sharing = :shared) -> List<(Amount, Amount)>? {
   members = List<Size>.filled_by(samples.size, at => at)
-  chosen = try choose_conditions(a_fridge("Ada"), samples, members)
+  chosen = try choose_conditions(a_fridge("Ada"), samples, members, sharing)
   chosen.map(each_one => (each_one.temperature_mk, each_one.field_mt))
 }
 
@@ -15,6 +15,11 @@ test "samples share the coldest temperature and the weakest field that suit them
   easy = wanting(range(0, 100), range(-300, 300))
   expect conditions_of([easy]) == [(10, 0)]
   expect conditions_of([easy, wanting(range(50, 200), range(-400, -20))]) == [(50, -20), (50, -20)]
+}
+
+test "on its own, each gets the coldest temperature and the weakest field that suit it" {
+  pair = [wanting(range(0, 100), range(-300, 300)), wanting(range(50, 200), range(-400, -20))]
+  expect conditions_of(pair, :own) == [(10, 0), (50, -20)]
 }
 
 test "a sample that overlaps two others shares conditions with only one" {

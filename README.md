@@ -110,8 +110,8 @@ don't say that a plan is good: one that left every sample out would pass.
   and gives up only if there's no way to. Making those requests from the samples is only tested.
 - At least one reason is found for a sample that's left out. That it's true is only tested.
 
-**Only tested, by test/audit.py.** It runs the built program on 300 small made-up labs that use
-every field, and on 23 larger ones with up to 2,000 samples, and reads their files for itself.
+**Only tested, by test/audit.py.** It runs the built program on 301 small made-up labs that use
+every field, and on 26 larger ones with up to 2,000 samples, and reads their files for itself.
 - The files are read as described here, and the dates are right.
 - The printed calendar and checklists keep the rules when they're followed step by step, and the
   summary agrees with them.
@@ -134,3 +134,4 @@ timing:
 - On 100 labs of six samples, no valid plan takes more samples than the one that's found. On two of
   them a plan is cheaper, by up to 3%. That doesn't count plans that put off a measurement just to
   shorten its time trapped, which the search doesn't look for.
+- On 100 labs of five samples with field limits and sweeps, no valid plan takes more samples either.

@@ -79,7 +79,7 @@ pub fn busy_lab(has_hours: Bool) -> Lab {
   home
 }
 
-fn random_sketch(edit rng: random.Rng) -> Sketch {
+pub fn random_sketch(edit rng: random.Rng) -> Sketch {
   Sketch {
     hours: rng.between(1, 80),
     ready: rng.between(1, 80),

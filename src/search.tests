@@ -166,6 +166,25 @@ test "on the same labs, no valid plan takes more samples, and few cost less" {
   expect percent_dearer == [1, 3]  // These may only shrink or go.
 }
 
+test "with limits on the field and sweeps too, no valid plan takes more samples" {
+  set_time_limit(120s)
+  var rng = random.new(8)
+  for round in 0..100 {
+    samples = List.filled_by(5, _ => {
+      var sketch = made_up.random_sketch(edit rng)
+      if rng.chance(0.6) { sketch.field_limit = rng.below(2) }
+      if rng.chance(0.4) {
+        sketch.sweep = if rng.chance(0.5) { :field } else { :temperature }
+      }
+
+      sketch.sample()
+    })
+
+    home = busy_lab(round % 2 == 0)
+    expect make_plan(home, samples).left_out.size == best_score(home, samples).0
+  }
+}
+
 test "a plan is empty only if no sample could be planned" (sketches: Sketches, has_hours: Bool) {
   home = busy_lab(has_hours)
   samples = sketches.map(sketch => sketch.sample())

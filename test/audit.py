@@ -307,6 +307,12 @@ def main():
     assert CROWDED_OUT in plan_and_audit(made_up.large_lab, 10, count=200, days=20).text
     assert CROWDED_OUT not in plan_and_audit(made_up.large_lab, 11, count=2000, days=3650).text
 
+    # In this one, a sample that's left out would have to settle for a sweep that goes through 0.
+    plan_and_audit(made_up.varied_lab, 620)
+    for seed, days in enumerate([20, 100, 300]):
+        plan_and_audit(made_up.large_lab, seed, count=200, days=days,
+                       change=made_up.with_limits_and_sweeps)
+
     # The search alone leaves a sample out of this one, though a refrigerator is idle for 13 days.
     plan_and_audit(made_up.large_lab, 23, count=600, days=300)
 

@@ -62,6 +62,11 @@ def next_opening(lab, fridge, at):
     return at
 
 
+def begins_at_base(fridge, sample):
+    at_zero = sample.field_mt[0] == 0 if "field" in sample.sweeps else within(0, sample.field_mt)
+    return at_zero and within(fridge.temperature_mk[0], sample.temperature_mk)
+
+
 def time_alone(lab, fridge, sample, bookings=(), last_out=None, next_in=datetime.max):
     """Returns the soonest that a sample could finish in a cooldown of its own, and when it would
     come out, or None if there's no room for one between the openings `last_out` and `next_in`.
@@ -73,7 +78,7 @@ def time_alone(lab, fridge, sample, bookings=(), last_out=None, next_in=datetime
         closed_at = last_out + fridge.open_time if last_out else lab.start
         loaded_at = next_opening(lab, fridge, max(sample.ready, closed_at))
     first = loaded_at + fridge.open_time + fridge.cool_time
-    if not (within(fridge.temperature_mk[0], sample.temperature_mk) and within(0, sample.field_mt)):
+    if not begins_at_base(fridge, sample):
         first += fridge.settle_time
 
     freed = [end for _, _, end in bookings] + [each.free_from for each in lab.instruments.values()]

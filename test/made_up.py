@@ -79,6 +79,16 @@ def with_more_time(_, samples):
         sample["deadline"] = stamp(moment(sample["deadline"]) + timedelta(days=at * 97 % 365))
 
 
+def with_limits_and_sweeps(_, samples):
+    """Every other sample allows no stronger field than its own, and every third sweeps."""
+    for sample in samples[::2]:
+        sample["max_field_mt"] = max(abs(end) for end in sample["field_mt"])
+    for sample in samples[::3]:
+        sample["sweeps"] = ["field"] if sample["field_mt"] != [0, 0] else []
+        if sample["temperature_mk"][0] > 0:
+            sample["sweeps"].append("temperature")
+
+
 def with_many_mounts(lab, samples):
     """Each refrigerator has 60 mounts, and the samples come all at once and need little."""
     for fridge in lab["fridges"]:

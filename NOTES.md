@@ -1,24 +1,12 @@
 # Notes
 
 ## Open questions about the spec
-- **Does daylight saving time have to be allowed for?** Here every day has 24 hours. So a warm-up
-  across the spring change is really an hour short when the checklist says to open, unless warm_time
-  has that margin. The alternative is for the lab's file to name its time zone.
-- **Is one more sample worth any amount of waiting?** Here it is. In a crowded lab, a plan that
-  takes one more sample wins even if others with far deadlines then wait months longer. The
-  alternative is a price for leaving a sample out.
-- **What counts as trapped?** Here it runs from the end of a sample's measurement until its
-  refrigerator is opened, so it includes the warm-up. The limit is hard: a sample is left out
-  sooner than kept in too long.
-- **May a measurement be put off so that it isn't trapped?** Here it may, within its deadline.
-  That lets a short experiment share a cooldown with a long one, but its results come later. It's
-  put off only to keep the limit, and not to make its time trapped as short as it could be.
-- **What has to happen by a deadline?** Here the measurement has to end. The sample may come out
-  later.
-- **What if not everything fits?** Here no deadline is ever missed. The plan takes as many samples
-  as it can find room for, and names the rest. No researcher has priority over another.
-- **Can a measurement be split?** Here it's one unbroken turn, which holds its instruments
-  throughout.
+- **Should a sweep that's written the old way get a warning?** Here it doesn't. With measures_alone
+  and field_mt [-5000, 5000], but no sweeps, a sample is still planned at 0 mT and counts as 0 mT. So
+  a qubit with a limit may be loaded beside it, and is spoiled if its owner sweeps anyway.
+- **Should samples take their own conditions just because it costs less?** Here they take them only
+  when a cooldown doesn't fit with shared ones. The alternative is to time it both ways every time,
+  which is slower and changes more of the plans for existing files.
 
 ## Rules that must always hold
 1. Nobody else is on my mount or on any of my lines during my cooldown.
@@ -37,8 +25,12 @@
 
 ## Other rules
 - There's no limit on a neighbor's heat.
-- Times are the lab's wall clock. Around a change to or from daylight saving time, leave an hour's
-  margin in cool_time and warm_time.
+- Times are the lab's wall clock, and every day has 24 hours.
+- One more sample is worth any waiting within the deadlines, and nobody has priority.
+- Trapped time includes the warm-up, and its limit is hard. A turn is put off only to keep that
+  limit, and not to make its time trapped as short as it could be.
+- The deadline is for the end of the measurement, which is one unbroken turn that holds its
+  instruments throughout. The sample may come out later.
 - A date alone means 23:59 on that day for a deadline, and 00:00 for anything else.
 - Each run plans afresh. For a cooldown that's under way, set free_from on its refrigerator and its
   instruments, and leave its samples out of the files.

@@ -33,6 +33,9 @@ is `"90m"`, `"36h"` or `"2d 12h"`. A range is `[low, high]`, and a size is `[wid
 Numbers have up to three decimal places. Kinds and features are any words that you choose. A field
 in *italics* may be left out.
 
+**Around a clock change, leave an hour's margin** in cool_time and warm_time. Every day counts as 24
+hours, so a warm-up across the spring change is really an hour short when the checklist says to open.
+
 | The lab | |
 |-|-|
 | start | Nothing is planned before this time. |

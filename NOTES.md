@@ -1,12 +1,13 @@
 # Notes
 
 ## Open questions about the spec
-- **Should a sweep that's written the old way get a warning?** Here it doesn't. With measures_alone
-  and field_mt [-5000, 5000], but no sweeps, a sample is still planned at 0 mT and counts as 0 mT. So
-  a qubit with a limit may be loaded beside it, and is spoiled if its owner sweeps anyway.
-- **Should samples take their own conditions just because it costs less?** Here they take them only
-  when a cooldown doesn't fit with shared ones. The alternative is to time it both ways every time,
-  which is slower and changes more of the plans for existing files.
+- **Should a harmless edit cost a sample its priority?** Here it does: any change to what its entry
+  says is an edit, even a new owner or a later deadline. If a neighbor that's earlier in the files
+  makes a clashing edit that same week, both were edited, and the later gives way, as the ticket
+  says. That's the one exception to rule 10. The alternative is to count only edits that cause the clash.
+- **What should a lab do when a cooldown that's under way goes wrong?** It can't be cut short,
+  extended or called off, and its samples count as done once its unloading time has passed. For now
+  the lab has to plan afresh, which gives up every promise and forgets which samples are done.
 
 ## Rules that must always hold
 1. Nobody else is on my mount or on any of my lines during my cooldown.
@@ -22,6 +23,10 @@
    measuring.
 9. My sweep is planned only in a refrigerator that covers all of it, and nobody else measures there
    meanwhile.
+10. Replanning never takes away or moves my place for somebody else's new or edited sample, and once
+    I'm inside, my mount and lines stay as they were loaded.
+
+Rules 1 to 9 hold across kept and new cooldowns together.
 
 ## Other rules
 - There's no limit on a neighbor's heat.
@@ -32,8 +37,6 @@
 - The deadline is for the end of the measurement, which is one unbroken turn that holds its
   instruments throughout. The sample may come out later.
 - A date alone means 23:59 on that day for a deadline, and 00:00 for anything else.
-- Each run plans afresh. For a cooldown that's under way, set free_from on its refrigerator and its
-  instruments, and leave its samples out of the files.
 - An opening has to fit within one working day. Measurements, changes of conditions and the start of
   a warm-up can happen at any hour.
 - One opening can take out one cooldown's samples and put in the next. Samples count as leaving at
@@ -47,11 +50,32 @@
   suit them all. Those are chosen before the turns, so samples may share them and still measure one
   after the other. Only if a cooldown doesn't fit that way does each of its samples get the coldest
   and the weakest that suit it alone.
+- A sweep that's written the old way, with measures_alone and a range but no sweeps, gets no warning.
+  It's planned at one steady value, and counts as that.
 - After a sweep, or any sample that measures alone, the conditions are set again and given time to
   settle before the next turn, and a magnet is brought to 0 before warming.
 - warm_time has to include the time to bring the field back to 0.
 - A sample isn't left out if it could have a cooldown of its own with nothing else moved. Nor is it
-  kept waiting if such a cooldown would lower the cost.
+  kept waiting if such a cooldown would lower the cost, unless its place is promised.
 - Loading is put off by whole days if the refrigerator would only wait cold for its first turn.
 - Names have to differ by more than case, and kinds and features ignore case. An unknown field is
   refused, so that a misspelled need isn't dropped.
+
+### Saving and keeping
+- The plan is saved before it's printed, so nothing is printed if saving fails. A plan that leaves
+  samples out is saved too. Saving over the lab's file or a sample file is bad input.
+- A saved plan that was changed in any way, even by hand, is damaged.
+- Names are matched apart from case. What begins exactly at start hasn't begun.
+- An entry was edited if it says anything different from when the plan was saved. Layout, "1d" for
+  "24h" and changes to the lab's file don't count.
+- For a cooldown that's under way, working hours still apply to its unloading, and an instrument's
+  free_from to a turn that hasn't begun. Its refrigerator's free_from only holds up later cooldowns.
+- A done cooldown's last opening takes today's open_time.
+- A sample's needs and instruments may be reordered, and its ports renamed. A line stays with its
+  port's name. A new measuring_time, even a shorter one, doesn't fit the old turn.
+- Mounts and lines are dealt again separately, each only if the free ones won't do.
+- A newcomer in a promised cooldown takes a neighbor's conditions if it fits that way, and otherwise
+  its own.
+- A sample that was left out is `new` once it's planned, and gets no line if it's deleted. One that
+  loses its place and gets the same times back has no line either, whatever its conditions.
+- The reasons for leaving a sample out come from today's files alone, as if the lab were empty.

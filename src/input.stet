@@ -224,7 +224,7 @@ fn read_sample(entry: SampleEntry, start: Minute, max_trapped: Minutes) -> Sampl
     fail Invalid { message: "{name}: temperature_mk must not be negative" }
   }
 
-  sample = Sample {
+  var sample = Sample {
     name,
     owner: entry.owner,
     size_mm: entry.size_mm,
@@ -246,6 +246,8 @@ fn read_sample(entry: SampleEntry, start: Minute, max_trapped: Minutes) -> Sampl
     },
   }
 
+  if entry.ready is some(ready) { sample.own_ready = read_time(ready, "{name}: ready") }
+  if entry.max_trapped is not none { sample.own_max_trapped = sample.max_trapped }
   if not sample.tolerates(sample.field_mt) {
     fail Invalid { message: "{name}: field_mt must not go beyond max_field_mt" }
   }

@@ -110,7 +110,7 @@ pub type Sweep = temperature | field
 pub Sweep is Json
 
 // A sample needs all of a range that it sweeps. Otherwise any steady value in it will do.
-pub data Sample {
+pub data Sample is Json {
   name: Name,
   owner: Name?,
   size_mm: Dimensions,
@@ -126,6 +126,10 @@ pub data Sample {
   ready: Minute,
   deadline: Minute,
   max_trapped: Minutes,
+
+  // These are as its entry gives them, before the lab's start and the lab's limit have their say.
+  own_ready: Minute? = none,
+  own_max_trapped: Minutes? = none,
 }
 
 // Whether nobody else may measure in its refrigerator during its turn.

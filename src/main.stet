@@ -1,12 +1,13 @@
-// cooldowns [--effort N] LAB SAMPLES...
+// cooldowns [--effort N] [--save FILE] LAB SAMPLES...
 //
-// This is the only module that reads or prints.
+// This is the only module that reads, writes or prints.
 import cli
 import io
 import system
 import ./input
 import ./lab { Sample }
 import ./report
+import ./saved
 import ./search
 
 // Groups samples into refrigerator cooldowns, and prints a calendar and a wiring checklist for
@@ -16,6 +17,7 @@ data Options {
   lab_file: cli.File,
   sample_files: Files,
   effort: search.Effort = search.default_effort,  // how long to look for a better plan
+  save: cli.File?,                                // also write the plan to this file
 }
 
 type Files = List<cli.File> where it.size > 0
@@ -26,6 +28,16 @@ type Failure = bad_input(Text) | write_failed(Text)
 
 fn read_file(file: cli.File) -> List<u8> {
   io.read(file.path()) catch e { fail Failure.bad_input(e.unquoted()) }
+}
+
+fn check_not_an_input(target: cli.File, options: Options) {
+  for file in options.sample_files + [options.lab_file] {
+    // A target that can't be looked at isn't one that was just read, and saving will say why.
+    is_same = io.is_same_file(target.path(), file.path()) catch _ { false }
+    if is_same {
+      fail Failure.bad_input("{file.text()}: --save would replace this input")
+    }
+  }
 }
 
 // Returns whether every sample was planned.
@@ -41,7 +53,16 @@ fn run(options: Options) -> Bool {
     }
   }
 
+  if options.save is some(file) { check_not_an_input(file, options) }
   plan = search.make_plan(home, samples, options.effort)
+
+  // This comes first, so that nobody is shown a place that the next run wouldn't know of.
+  if options.save is some(file) {
+    io.save(file.path(), saved.of(home, samples, plan).encode()) catch e {
+      fail Failure.write_failed("the plan couldn't be saved: {e.unquoted()}")
+    }
+  }
+
   io.with_stdout(add => add(report.render(home, samples, plan))) catch e {
     fail Failure.write_failed("the output is incomplete: {e.text()}")
   }

@@ -1,5 +1,7 @@
 // These tests run the real main on a simulated machine.
-import server/scenarios { CommandResult, run_command, start_command, write_file }
+import server/scenarios {
+  CommandResult, check_all_or_nothing, run_command, start_command, write_file,
+}
 
 const lab_file: Str = embed "../example/lab.json"
 const samples_file: Str = embed "../example/samples.json"
@@ -87,6 +89,38 @@ test "dates and lengths at the far end of the calendar are planned or explained"
     write_file("lab.json", lab_file.replace("36h", "9000y"))
     expect run_command("--effort 0 lab.json samples.json").stdout
       .contains("Aurora couldn't finish it before the year 10000")
+  })
+}
+
+test "saving a plan doesn't change what's printed" with scenarios {
+  with_example(() => {
+    expect run_command("--save plan lab.json samples.json") == run_command("lab.json samples.json")
+    expect saved.decode(scenarios.read_file("plan") else "")?.places.size == 6
+  })
+}
+
+test "a plan that can't be saved isn't printed, and the exit code is 3" with scenarios {
+  with_example(() => {
+    stderr = "cooldowns: the plan couldn't be saved: nowhere/plan: no such file or folder\n"
+    expect run_command("--save nowhere/plan lab.json samples.json")
+      == CommandResult { exit_code: 3, stderr }
+  })
+}
+
+test "bad input saves nothing, and no input is saved over" with scenarios {
+  with_example(() => {
+    expect run_command("--save plan lab.json x") == refusal("x: no such file or folder")
+    expect scenarios.read_file("plan") is none
+    file = each("lab.json", "samples.json")
+    expect run_command("--save ./{file} lab.json samples.json")
+      == refusal("{file}: --save would replace this input")
+  })
+}
+
+test "whatever fails, a saved plan is replaced whole or not at all" with scenarios {
+  with_example(() => {
+    write_file("plan", "last week's")
+    check_all_or_nothing("--effort 0 --save plan lab.json samples.json")
   })
 }
 

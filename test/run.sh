@@ -21,3 +21,11 @@ if [ -w /dev/full ]; then
   [ "$code" = 3 ]
   grep -q 'the output is incomplete' err
 fi
+
+# Nor does one that couldn't be saved.
+for target in nowhere/plan out/plan .; do
+  code=0
+  "$PROGRAM" --save "$target" "$example/lab.json" "$example/samples.json" 2> err || code=$?
+  [ "$code" = 3 ]
+  grep -q "the plan couldn't be saved" err
+done

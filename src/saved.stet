@@ -1,0 +1,86 @@
+// A plan as it's saved for a later run. It goes by names, since the files may change meanwhile.
+import json { Json }
+import xxh
+import ./clock { Minute }
+import ./lab { Lab, Name, Sample }
+import ./plan { Conditions, Cycle, Plan, Stay }
+
+// A line, and the label of the port that it goes to.
+pub data Connection { line: Name, port: Name? }
+
+// All that a plan gives one sample. Those with the same refrigerator and loading share a cooldown.
+pub data Place {
+  name: Name,
+  owner: Name?,
+  fingerprint: Text,
+  fridge: Name,
+  loaded_at: Minute,
+  unloaded_at: Minute,
+  start: Minute,
+  end: Minute,
+  conditions: Conditions,
+  instruments: List<Name>,
+  mount: Name,
+  connections: List<Connection>,
+}
+
+pub data Saved {
+  start: Minute,
+  places: List<Place> = [],  // in the order of the sample files
+}
+
+pub Saved is Json { is_saved = true }
+
+pub fn of(home: Lab, samples: [Sample], plan: Plan) -> Saved {
+  var places = List<Place?>.filled(samples.size, none)
+  for cooldown in plan.cooldowns {
+    for stay in cooldown.stays {
+      places[stay.turn.sample] = place_of(home, samples[stay.turn.sample], cooldown.cycle, stay)
+    }
+  }
+
+  Saved { start: home.start, places: places.filter_map(place => place) }
+}
+
+fn place_of(home: Lab, sample: Sample, cycle: Cycle, stay: Stay) -> Place {
+  fridge = home.fridges[cycle.fridge]
+  Place {
+    name: sample.name,
+    owner: sample.owner,
+    fingerprint: fingerprint(sample),
+    fridge: fridge.name,
+    loaded_at: cycle.loaded_at,
+    unloaded_at: cycle.unloaded_at,
+    start: stay.turn.start,
+    end: stay.turn.end,
+    conditions: stay.turn.conditions,
+    instruments: stay.turn.instruments.map(at => home.instruments[at].name),
+    mount: fridge.mounts[stay.hookup.mount].name,
+    connections: stay.hookup.wires.map(wire => Connection {
+      line: fridge.lines[wire.line].name,
+      port: sample.lines[wire.need].port,
+    }),
+  }
+}
+
+// This changes when a sample's entry is edited. It leaves out what the lab's file has a say in.
+pub fn fingerprint(sample: Sample) -> Text {
+  checksum(json.encode(Sample { ..sample, ready: 0, max_trapped: 0 }))
+}
+
+fn checksum(bytes: [u8]) -> Text { xxh.xxh64(bytes).hex(16) }
+
+fn heading_for(body: [u8]) -> Text { "cooldowns plan {checksum(body)}" }
+
+// The file has a line with a checksum, and then a line of JSON.
+pub fn Saved.encode(self) -> Text {
+  body = "{json.encode(self)}\n"
+  "{heading_for(body)}\n{body}"
+}
+
+// Returns none if the file is damaged.
+pub fn decode(source: [u8]) -> Saved? {
+  (heading, some(body)) = source.cut('\n') else return none
+  if heading != heading_for(body).bytes { return none }
+  json.decode_saved<Saved>(body) catch _ { return none }
+}

@@ -2,7 +2,7 @@
 // passes the rules never lets it.
 import ./clock { Minute, WorkingHours, day }
 import ./lab { Amount, Fridge, Lab, Line, Mount, Need, Range, Sample }
-import ./plan { Cycle, Plan, Turn }
+import ./plan { Cycle, Kept, Plan, Turn }
 import ./rules
 
 spec fn is_measuring(turn: Turn, at: Minute) -> Bool { turn.start <= at < turn.end }
@@ -61,11 +61,12 @@ pub proof fn never_opened_while_cold(
   home: Lab,
   samples: [Sample],
   plan: Plan,
+  kept: Kept,
   i: Size,
   j: Size,
   at: Minute,
 ) {
-  require rules.hold(home, samples, plan), i < plan.cooldowns.size, j < plan.cooldowns.size
+  require rules.hold(home, samples, plan, kept), i < plan.cooldowns.size, j < plan.cooldowns.size
 
   spec mine = plan.cooldowns[i].cycle
   spec yours = plan.cooldowns[j].cycle
@@ -74,26 +75,47 @@ pub proof fn never_opened_while_cold(
   }
 }
 
-pub proof fn never_open_unattended(home: Lab, samples: [Sample], plan: Plan, i: Size, at: Minute) {
-  require rules.hold(home, samples, plan), i < plan.cooldowns.size
+pub proof fn never_open_unattended(
+  home: Lab,
+  samples: [Sample],
+  plan: Plan,
+  kept: Kept,
+  i: Size,
+  at: Minute,
+) {
+  require rules.hold(home, samples, plan, kept), i < plan.cooldowns.size
 
   spec cycle = plan.cooldowns[i].cycle
   spec fridge = home.fridges[cycle.fridge]
-  claim if is_open(fridge, cycle, at) { home.start <= at and fridge.free_from <= at }
-  claim if is_open(fridge, cycle, at) and home.working_hours is some(hours) {
-    is_somebody_there(hours, at)
+  spec is_under_way = kept.under_way.has(plan.cooldowns[i])
+  claim if is_open(fridge, cycle, at) and not is_under_way {
+    home.start <= at and fridge.free_from <= at and every last in kept.done {
+      if last.fridge == cycle.fridge { last.at + fridge.open_time <= at }
+    }
   }
+
+  // The only opening that's let off is a loading that began before the lab's start.
+  spec needs_people =
+    is_open(fridge, cycle, at) and (home.start <= cycle.loaded_at or cycle.unloaded_at <= at)
+  claim if needs_people and home.working_hours is some(hours) { is_somebody_there(hours, at) }
 
   // An opening never runs past midnight, so its minutes are all on the day that was checked.
   spec opening = if at < cycle.unloaded_at { cycle.loaded_at } else { cycle.unloaded_at }
-  prove if is_open(fridge, cycle, at) and home.working_hours is not none {
+  prove if needs_people and home.working_hours is not none {
     at.floor_div(day) == opening.floor_div(day)
   }
 }
 
 // This and the next are about any one sample of a plan: stay m of cooldown i.
-pub proof fn never_badly_equipped(home: Lab, samples: [Sample], plan: Plan, i: Size, m: Size) {
-  require rules.hold(home, samples, plan)
+pub proof fn never_badly_equipped(
+  home: Lab,
+  samples: [Sample],
+  plan: Plan,
+  kept: Kept,
+  i: Size,
+  m: Size,
+) {
+  require rules.hold(home, samples, plan, kept)
   require i < plan.cooldowns.size and m < plan.cooldowns[i].stays.size
 
   spec fridge = home.fridges[plan.cooldowns[i].cycle.fridge]
@@ -121,11 +143,12 @@ pub proof fn never_badly_timed(
   home: Lab,
   samples: [Sample],
   plan: Plan,
+  kept: Kept,
   i: Size,
   m: Size,
   at: Minute,
 ) {
-  require rules.hold(home, samples, plan)
+  require rules.hold(home, samples, plan, kept)
   require i < plan.cooldowns.size and m < plan.cooldowns[i].stays.size
 
   spec cycle = plan.cooldowns[i].cycle
@@ -168,8 +191,10 @@ pub proof fn never_badly_timed(
     every instrument in turn.instruments { home.instruments[instrument].free_from <= at }
   }
 
-  // My sample isn't inside before it's ready, or once it's been trapped for as long as it may be.
-  claim if is_occupied(cycle, at) { sample.ready <= at < turn.end + sample.max_trapped }
+  // My sample isn't inside before it's ready, unless it was put in before the lab's start. Nor is
+  // it inside once it's been trapped for as long as it may be.
+  claim if is_occupied(cycle, at) and home.start <= cycle.loaded_at { sample.ready <= at }
+  claim if is_occupied(cycle, at) { at < turn.end + sample.max_trapped }
 }
 
 // This is about any two samples of a plan: stay m of cooldown i, and stay n of cooldown j.
@@ -177,13 +202,14 @@ pub proof fn samples_never_collide(
   home: Lab,
   samples: [Sample],
   plan: Plan,
+  kept: Kept,
   i: Size,
   m: Size,
   j: Size,
   n: Size,
   at: Minute,
 ) {
-  require rules.hold(home, samples, plan), i != j or m != n
+  require rules.hold(home, samples, plan, kept), i != j or m != n
   require i < plan.cooldowns.size and m < plan.cooldowns[i].stays.size
   require j < plan.cooldowns.size and n < plan.cooldowns[j].stays.size
 
@@ -231,13 +257,14 @@ pub proof fn never_exposed(
   home: Lab,
   samples: [Sample],
   plan: Plan,
+  kept: Kept,
   i: Size,
   m: Size,
   j: Size,
   n: Size,
   at: Minute,
 ) {
-  require rules.hold(home, samples, plan)
+  require rules.hold(home, samples, plan, kept)
   require i < plan.cooldowns.size and m < plan.cooldowns[i].stays.size
   require j < plan.cooldowns.size and n < plan.cooldowns[j].stays.size
 
@@ -262,8 +289,8 @@ pub proof fn never_exposed(
 }
 
 // My sample is measured once or named as left out once, and never both or neither.
-pub proof fn never_lost(home: Lab, samples: [Sample], plan: Plan, sample: Size) {
-  require rules.hold(home, samples, plan), sample < samples.size
+pub proof fn never_lost(home: Lab, samples: [Sample], plan: Plan, kept: Kept, sample: Size) {
+  require rules.hold(home, samples, plan, kept), sample < samples.size
 
   spec measured = plan.cooldowns.flat_map(cooldown => cooldown.stays.map(stay => stay.turn.sample))
   claim measured.count_of(sample) + plan.left_out.count_of(sample) == 1
@@ -271,4 +298,46 @@ pub proof fn never_lost(home: Lab, samples: [Sample], plan: Plan, sample: Size) 
   spec named = (measured + plan.left_out).sorted()
   prove named.size == samples.size and every at, other in named { other == at }
   prove named[sample] == sample and named.all_distinct(other => other)
+}
+
+// My sample is stay m of cooldown i of those that are under way.
+pub proof fn never_disturbed(
+  home: Lab,
+  samples: [Sample],
+  plan: Plan,
+  kept: Kept,
+  i: Size,
+  m: Size,
+  at: Minute,
+) {
+  require rules.hold(home, samples, plan, kept)
+  require i < kept.under_way.size and m < kept.under_way[i].stays.size
+
+  spec loaded = kept.under_way[i]
+
+  // I'm still in the plan, with my mount, my lines and my turn.
+  claim any cooldown in plan.cooldowns {
+    cooldown.cycle == loaded.cycle and cooldown.stays.has(loaded.stays[m])
+  }
+
+  // Until I'm out, the plan has nothing in my refrigerator but what was loaded.
+  claim every cooldown in plan.cooldowns {
+    if cooldown.cycle.fridge == loaded.cycle.fridge
+        and is_occupied(cooldown.cycle, at)
+        and is_occupied(loaded.cycle, at) {
+      cooldown.stays == loaded.stays
+    }
+  }
+}
+
+// My sample is stay m of cooldown i of those that are promised.
+pub proof fn never_bumped(home: Lab, samples: [Sample], plan: Plan, kept: Kept, i: Size, m: Size) {
+  require rules.hold(home, samples, plan, kept)
+  require i < kept.promised.size and m < kept.promised[i].stays.size
+
+  spec promised = kept.promised[i].cycle
+  claim any cooldown in plan.cooldowns {
+    cooldown.cycle == Cycle { ..promised, warming_at: cooldown.cycle.warming_at }
+      and any stay in cooldown.stays { stay.turn == kept.promised[i].stays[m].turn }
+  }
 }

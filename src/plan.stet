@@ -31,6 +31,16 @@ pub data Cooldown { cycle: Cycle, stays: List<Stay> }
 
 pub data Plan { cooldowns: List<Cooldown>, left_out: List<Size> }
 
+// What a new plan has to keep of an earlier one.
+pub data Kept {
+  done: List<Unloading> = [],
+  under_way: List<Cooldown> = [],
+  promised: List<Cooldown> = [],
+}
+
+// An opening that began before the lab's start, and may not be over yet.
+pub data Unloading { fridge: Size, at: Minute }
+
 // A refrigerator arrives at these when it has cooled.
 pub fn base_conditions(fridge: Fridge) -> Conditions {
   Conditions { temperature_mk: fridge.temperature_mk.low, field_mt: 0 }

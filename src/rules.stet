@@ -2,15 +2,19 @@
 // that makes plans, and don't call it, so that one slip can't change both.
 import ./clock { Minute, WorkingHours, day }
 import ./lab { Fridge, Lab, Line, Mount, Need, PositiveMinutes, Sample }
-import ./plan { Cooldown, Cycle, Hookup, Plan, Turn }
+import ./plan { Cooldown, Cycle, Hookup, Kept, Plan, Turn }
 
-pub fn hold(home: Lab, samples: [Sample], plan: Plan) -> Bool {
+pub fn hold(home: Lab, samples: [Sample], plan: Plan, kept: Kept = Kept {}) -> Bool {
   cooldowns = plan.cooldowns
   (cooldowns.all(cooldown => hold_within(home, samples, cooldown)))
     and (every i in 0..cooldowns.size {
       every j in 0..cooldowns.size { i == j or hold_between(home, cooldowns[i], cooldowns[j]) }
     })
     and accounts_for_each(samples, plan)
+    and cooldowns.all(
+      cooldown => kept.under_way.has(cooldown) or is_ahead(home, kept, cooldown.cycle)
+    )
+    and keeps_places(kept, plan)
 }
 
 pub fn hold_within(home: Lab, samples: [Sample], cooldown: Cooldown) -> Bool {
@@ -21,6 +25,7 @@ pub fn hold_within(home: Lab, samples: [Sample], cooldown: Cooldown) -> Bool {
     and (stays.all(stay => {
       samples.get(stay.turn.sample) is some(sample)
         and is_well_wired(fridge, sample, stay.hookup)
+        and (cycle.loaded_at < home.start or sample.ready <= cycle.loaded_at)
         and is_measured_cold(fridge, sample, cycle, stay.turn)
         and has_its_conditions(fridge, sample, stay.turn)
         and has_its_instruments(home, sample, stay.turn)
@@ -104,14 +109,22 @@ pub fn is_good_enough(line: Line, need: Need) -> Bool {
     and need.features.all(feature => line.features.has(feature))
 }
 
-// Rule 3.
+// Rule 3. A loading that began before the lab's start has happened, whatever the files say now.
 fn opens_only_when_warm(home: Lab, fridge: Fridge, cycle: Cycle) -> Bool {
-  home.start <= cycle.loaded_at
-    and fridge.free_from <= cycle.loaded_at
+  (cycle.loaded_at < home.start
+      or (fridge.free_from <= cycle.loaded_at and is_staffed(home, fridge, cycle.loaded_at)))
     and cycle.loaded_at + fridge.open_time + fridge.cool_time <= cycle.warming_at
     and cycle.warming_at + fridge.warm_time <= cycle.unloaded_at
-    and is_staffed(home, fridge, cycle.loaded_at)
     and is_staffed(home, fridge, cycle.unloaded_at)
+}
+
+// It isn't loaded in the past, or while a cooldown that's done is still being unloaded.
+pub fn is_ahead(home: Lab, kept: Kept, cycle: Cycle) -> Bool {
+  fridge = home.fridges.get(cycle.fridge) else return false
+  home.start <= cycle.loaded_at
+    and kept.done.all(
+      last => last.fridge != cycle.fridge or last.at + fridge.open_time <= cycle.loaded_at
+    )
 }
 
 fn is_staffed(home: Lab, fridge: Fridge, opening: Minute) -> Bool {
@@ -139,8 +152,7 @@ fn is_measured_cold(fridge: Fridge, sample: Sample, cycle: Cycle, turn: Turn) ->
   is_at_base =
     turn.conditions.temperature_mk == fridge.temperature_mk.low and turn.conditions.field_mt == 0
   settling = if is_at_base { 0 } else { fridge.settle_time }
-  sample.ready <= cycle.loaded_at
-    and cycle.loaded_at + fridge.open_time + fridge.cool_time + settling <= turn.start
+  cycle.loaded_at + fridge.open_time + fridge.cool_time + settling <= turn.start
     and turn.end == turn.start + sample.measuring_time
     and turn.end <= cycle.warming_at
 }
@@ -210,6 +222,19 @@ fn has_its_sweeps(fridge: Fridge, sample: Sample, turn: Turn) -> Bool {
     :field => turn.conditions.field_mt == sample.field_mt.low
       and sample.field_mt.high <= fridge.field_mt.high
   })
+}
+
+// Rule 10.
+fn keeps_places(kept: Kept, plan: Plan) -> Bool {
+  kept.under_way.all(cooldown => plan.cooldowns.has(cooldown))
+    and kept.promised.all(promise => plan.cooldowns.any(cooldown => honors(cooldown, promise)))
+}
+
+fn honors(cooldown: Cooldown, promise: Cooldown) -> Bool {
+  cooldown.cycle.fridge == promise.cycle.fridge
+    and cooldown.cycle.loaded_at == promise.cycle.loaded_at
+    and cooldown.cycle.unloaded_at == promise.cycle.unloaded_at
+    and promise.stays.all(promised => cooldown.stays.any(stay => stay.turn == promised.turn))
 }
 
 // The planner's tests of a mount, a line and a time to open agree with the rules, so it overlooks

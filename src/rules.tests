@@ -2,9 +2,9 @@
 import ./clock
 import ./fixtures { a_fridge, a_lab, a_sample, cube, hour, range, tag }
 import ./lab { Amount, Magnitude, Range, Sweep }
-import ./plan { Conditions, Stay, Wire }
+import ./plan { Conditions, Stay, Unloading, Wire }
 
-data Case { home: Lab, samples: List<Sample>, plan: Plan }
+data Case { home: Lab, samples: List<Sample>, plan: Plan, kept: Kept = Kept {} }
 
 fn stay_at(sample: Size, start: Int, place: Size, instruments: List<Size>) -> Stay {
   conditions = Conditions { temperature_mk: 10, field_mt: 0 }
@@ -41,7 +41,7 @@ fn good_case() -> Case {
 fn passes(change: fn(edit Case)) -> Bool {
   var case = good_case()
   change(edit case)
-  hold(case.home, case.samples, case.plan)
+  hold(case.home, case.samples, case.plan, case.kept)
 }
 
 fn Case.stay(self, cooldown: Size, at: Size) -> edit Stay { @plan.cooldowns[cooldown].stays[at] }
@@ -205,5 +205,71 @@ test "rule 9: a sweep that isn't covered, or has company, is caught" {
     edit sample = c.samples[each(0, 1)]
     sample.sweeps = [:field]
     sample.field_mt = range(0, 500)
+  })
+}
+
+// The first and the last cooldown were loaded an hour ago, and the other is promised.
+fn passes_replanned(change: fn(edit Case)) -> Bool {
+  passes(c => {
+    [first, second, third] = c.plan.cooldowns else panic("there are three")
+    c.kept = Kept { under_way: [first, third], promised: [second] }
+    c.home.start = hour
+    change(edit c)
+  })
+}
+
+test "only a cooldown that's under way may have been loaded before it could be now" {
+  expect passes_replanned(c => c.samples[0].ready = 99 * hour)
+  expect passes_replanned(c => c.home.fridges[1].free_from = 99 * hour)
+  expect not passes_replanned(c => c.samples[2].ready = 46 * hour + 1)
+  expect not passes_replanned(c => c.home.fridges[0].free_from = 46 * hour + 1)
+  expect not passes_replanned(c => c.kept.under_way.truncate(1))
+}
+
+test "working hours apply to the unloading of a cooldown that's under way, but not its loading" {
+  holiday = each(0, 2)
+  expect (holiday == 0) == passes_replanned(c => {
+    for edit fridge in c.home.fridges { fridge.open_time = 2 * hour }
+    c.home.working_hours = WorkingHours {
+      weekdays: [true; 7],
+      from: 0,
+      until: day,
+      holidays: Set.of([holiday]),
+    }
+  })
+}
+
+test "a loading while a done cooldown is still being unloaded is caught" {
+  expect passes(c => c.kept.done = [Unloading { fridge: 1, at: -4 * hour }])
+  expect not passes(c => c.kept.done = [Unloading { fridge: 1, at: 1 - 4 * hour }])
+}
+
+test "rule 10: any change to a cooldown that's under way is caught" {
+  expect not passes_replanned(c => c.stay(2, 0).hookup.mount = 1)
+  expect not passes_replanned(c => c.stay(2, 0).hookup.wires[0].line = 1)
+  expect not passes_replanned(c => {
+    c.plan.cooldowns[2].stays.push(stay_at(4, 34, 1, []))
+    c.plan.left_out = []
+  })
+
+  expect not passes_replanned(c => {
+    c.plan.cooldowns.truncate(2)
+    c.plan.left_out = [3, 4]
+  })
+}
+
+test "rule 10: a promised cooldown may be joined and wired again, but nothing in it may move" {
+  expect passes_replanned(c => {
+    c.plan.cooldowns[1].stays = [stay_at(4, 70, 0, []), stay_at(2, 70, 1, [])]
+    c.plan.left_out = []
+  })
+
+  expect not passes_replanned(c => c.plan.cooldowns[1].cycle.unloaded_at += 1)
+  expect not passes_replanned(c => c.kept.promised[0].cycle.loaded_at -= 1)
+  expect not passes_replanned(c => c.kept.promised[0].cycle.fridge = 1)
+  expect not passes_replanned(c => c.kept.promised[0].stays[0].turn.shift(1))
+  expect not passes_replanned(c => {
+    c.stay(1, 0).turn.sample = 4
+    c.plan.left_out = [2]
   })
 }

@@ -1,31 +1,39 @@
 // A plan in the making: a sequence of batches, each timed after those before it.
-import ./clock { Minute }
-import ./lab { Fridge, Lab, Sample }
-import ./plan { Cooldown, Plan, Stay }
-import ./timing { Batch, Gap, Timed }
+import ./lab { Gap, Lab, Sample }
+import ./plan { Cooldown, Kept, Plan, Stay }
+import ./room
+import ./timing { Batch, Timed }
 import ./wiring { Choices }
 
 // The input, with what's worked out from it once.
 pub data Problem {
-  home: Lab,
+  home: Lab,  // with just the room that the kept cooldowns leave
   samples: List<Sample>,
+  kept: Kept,
+  newcomers: List<Size>,          // the samples that have no place yet
   choices: List<List<Choices>>,   // by refrigerator, and then by sample
   fridges_for: List<List<Size>>,  // by sample, the refrigerators that could take it by itself
 }
 
-pub fn Problem.new(home: Lab, samples: [Sample]) -> Problem {
+pub fn Problem.new(whole_lab: Lab, samples: [Sample], kept: Kept = Kept {}) -> Problem {
+  home = room.left_by(kept, whole_lab)
+  placed = Set.of(kept.cooldowns().flat_map(cooldown => cooldown.members()))
+  newcomers = List<Size>.filled_by(samples.size, at => at).filter(sample => not placed.has(sample))
   choices = home.fridges.map(fridge => samples.map(sample => wiring.choices_for(fridge, sample)))
   var fridges_for = List.filled(samples.size, List<Size>())
   for at, fridge in home.fridges {
-    for sample in 0..samples.size {
+    for sample in newcomers {
       alone = Batch { fridge: at, members: [sample] }
       if wiring.connect(fridge, choices[at], alone.members) is none { continue }
       if timing.time_batch(home, samples, [], alone) is not none { fridges_for[sample].push(at) }
     }
   }
 
-  Problem { home, samples, choices, fridges_for }
+  Problem { home, samples, kept, newcomers, choices, fridges_for }
 }
+
+// Whether a newcomer would fit if it were the only one.
+pub fn Problem.has_room_for(self, sample: Size) -> Bool { not @fridges_for[sample].is_empty() }
 
 // The time until each sample is back, with the time that it's trapped counted twice, plus the
 // price of the cooldown itself.
@@ -35,7 +43,7 @@ pub fn Problem.cost(self, timed: Timed) -> Int {
     + timed.turns.sum(turn => (out - @samples[turn.sample].ready) + (out - turn.end))
 }
 
-// `waiting` has the samples that aren't placed, but would fit in an empty lab.
+// `waiting` has the newcomers that aren't placed, but would fit without the others.
 pub data Draft { sequence: List<Timed> = [], waiting: List<Size> = [] }
 
 // Less is better: first the samples that are left out, and then the cost.
@@ -210,7 +218,7 @@ fn time_joined(problem: Problem, alongside: [Timed], host: Timed, sample: Size) 
   gap = Gap { emptied_at: cycle.loaded_at, refilled_at: cycle.unloaded_at }
   if host.turns.size == fridge.mounts.size
       or not problem.fridges_for[sample].has(cycle.fridge)
-      or soonest_out(gap, fridge, problem.samples[sample]) is none {
+      or timing.soonest_out(gap, fridge, problem.samples[sample]) is none {
     return none
   }
 
@@ -253,8 +261,9 @@ fn Draft.time_alone(
   var best: Timed? = none, least = cost_below
   for fridge in problem.fridges_for[sample] {
     alone = Batch { fridge, members: [sample] }
-    for gap in @gaps(fridge) {
-      out = soonest_out(gap, problem.home.fridges[fridge], problem.samples[sample]) else continue
+    for gap in @gaps(problem, fridge) {
+      out = timing.soonest_out(gap, problem.home.fridges[fridge], problem.samples[sample])
+        else continue
       if problem.home.cooldown_cost + out - problem.samples[sample].ready >= least { break }
       timed = timing.time_in_gap(problem.home, problem.samples, @sequence, alone, gap) else continue
       if problem.cost(timed) >= least { continue }
@@ -266,45 +275,25 @@ fn Draft.time_alone(
   best
 }
 
-fn Draft.gaps(self, fridge: Size) -> List<Gap> {
+fn Draft.gaps(self, problem: Problem, fridge: Size) -> List<Gap> {
   cycles = @sequence.map(timed => timed.cycle).filter(cycle => cycle.fridge == fridge)
-  var gaps: List<Gap> = [Gap {}]
-  for cycle in cycles.sorted_by(cycle => cycle.loaded_at) {
-    gaps[gaps.size - 1].refilled_at = cycle.loaded_at
-    gaps.push(Gap { emptied_at: cycle.unloaded_at })
-  }
-
-  gaps
-}
-
-// A quick test, which saves timing most gaps. Returns a time before which a sample that used the
-// gap couldn't be out again, or none if the gap is too short or too late for it.
-fn soonest_out(gap: Gap, fridge: Fridge, sample: Sample) -> Minute? {
-  from = max(sample.ready, gap.emptied_at else sample.ready)
-  end = from + fridge.open_time + fridge.cool_time + sample.measuring_time
-  out = end + fridge.warm_time
-  if end <= sample.deadline and out <= (gap.refilled_at else out) { out } else { none }
+  room.split(problem.home.fridges[fridge].gaps, cycles)
 }
 
 // Wires each batch, and lists the cooldowns in the order that they're loaded.
 pub fn Draft.to_plan(self, problem: Problem) -> Plan {
-  var cooldowns = List<Cooldown>()
+  var cooldowns = problem.kept.cooldowns()
   for timed in @sequence {
     batch = timed.batch()
     fridge = problem.home.fridges[batch.fridge]
     hookups = wiring.connect(fridge, problem.choices[batch.fridge], batch.members)
       else panic("a sample only joins a batch that can be wired")
     stays = List.filled_by(hookups.size, at => Stay { turn: timed.turns[at], hookup: hookups[at] })
-    cooldowns.push(Cooldown {
-      cycle: timed.cycle,
-      stays: stays.sorted_by(stay => (stay.turn.start, stay.turn.sample)),
-    })
+    cooldowns.push(Cooldown { cycle: timed.cycle, stays })
   }
 
-  var left_out = @waiting
-  for sample, fridges in problem.fridges_for {
-    if fridges.is_empty() { left_out.push(sample) }
-  }
+  left_out = @waiting + problem.newcomers.filter(sample => not problem.has_room_for(sample))
+  for edit cooldown in cooldowns { cooldown.stays.sort_by(stay => stay.order()) }
 
   cooldowns.sort_by(cooldown => (cooldown.cycle.loaded_at, cooldown.cycle.fridge))
   Plan { cooldowns, left_out: left_out.sorted() }

@@ -23,11 +23,16 @@ pub data Hookup { mount: Size, wires: List<Wire> }
 // One sample's part in a cooldown.
 pub data Stay { turn: Turn, hookup: Hookup }
 
+// A cooldown's stays are sorted by this.
+pub fn Stay.order(self) -> (Minute, Size) { (@turn.start, @turn.sample) }
+
 // The refrigerator is opened at `loaded_at`, and then closed and cooled. It begins to warm at
 // `warming_at`, and is opened again at `unloaded_at`. That opening may load the next cooldown too.
 pub data Cycle { fridge: Size, loaded_at: Minute, warming_at: Minute, unloaded_at: Minute }
 
 pub data Cooldown { cycle: Cycle, stays: List<Stay> }
+
+pub fn Cooldown.members(self) -> List<Size> { @stays.map(stay => stay.turn.sample) }
 
 pub data Plan { cooldowns: List<Cooldown>, left_out: List<Size> }
 
@@ -37,6 +42,8 @@ pub data Kept {
   under_way: List<Cooldown> = [],
   promised: List<Cooldown> = [],
 }
+
+pub fn Kept.cooldowns(self) -> List<Cooldown> { @under_way + @promised }
 
 // An opening that began before the lab's start, and may not be over yet.
 pub data Unloading { fridge: Size, at: Minute }

@@ -2,7 +2,7 @@
 import random
 import ./draft { Draft, Problem }
 import ./lab { Lab, Sample }
-import ./plan { Plan }
+import ./plan { Kept, Plan }
 import ./rules
 import ./timing { Timed }
 
@@ -20,14 +20,22 @@ pub const default_effort: Effort = 10
 
 fn work_limit(effort: Effort) -> Int { Int(effort) * turns_timed }
 
-pub fn make_plan(home: Lab, samples: [Sample], effort: Effort = default_effort) -> Plan {
-  claim rules.hold(home, samples, result)
+pub fn make_plan(
+  home: Lab,
+  samples: [Sample],
+  effort: Effort = default_effort,
+  kept: Kept = Kept {},
+) -> Plan {
+  claim rules.hold(home, samples, result, kept)
 
-  problem = Problem(home, samples)
+  problem = Problem(home, samples, kept)
   var best = improve(first_draft(problem, effort), problem, effort)
   best.finish(problem)
   plan = best.to_plan(problem)
-  if not rules.hold(home, samples, plan) { panic("the planner made a plan that breaks a rule") }
+  if not rules.hold(home, samples, plan, kept) {
+    panic("the planner made a plan that breaks a rule")
+  }
+
   plan
 }
 
@@ -37,7 +45,8 @@ type Priority = by_deadline | by_deadline_once_ready
 
 fn first_draft(problem: Problem, effort: Effort) -> Draft {
   urgent_first = draft_by(:by_deadline, problem, effort)
-  if problem.samples.all(sample => sample.ready == problem.samples[0].ready) {
+  ready_times = problem.newcomers.map(sample => problem.samples[sample].ready)
+  if ready_times.min() == ready_times.max() {
     return urgent_first  // Both priorities give the same order.
   }
 
@@ -48,8 +57,7 @@ fn first_draft(problem: Problem, effort: Effort) -> Draft {
 // Takes the samples one by one, and puts each near the end of the sequence.
 fn draft_by(priority: Priority, problem: Problem, effort: Effort) -> Draft {
   samples = problem.samples
-  var left = List<Size>.filled_by(samples.size, at => at)
-  left.retain(sample => not problem.fridges_for[sample].is_empty())
+  var left = problem.newcomers.filter(sample => problem.has_room_for(sample))
   left.sort_by(sample => (samples[sample].deadline, samples[sample].ready))
 
   var current = Draft {}, work = 0
@@ -76,7 +84,7 @@ fn draft_by(priority: Priority, problem: Problem, effort: Effort) -> Draft {
 // cost, to get past drafts that no one such change improves.
 fn improve(take start: Draft, problem: Problem, effort: Effort) -> Draft {
   if start.sequence.is_empty() { return start }
-  max_rounds = Int(effort) * rounds_per_sample * problem.samples.size
+  max_rounds = Int(effort) * rounds_per_sample * problem.newcomers.size
   max_work = work_limit(effort)
   var current = start, best = start, best_score = start.score(problem)
   var rng = random.new(1), work = 0

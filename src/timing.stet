@@ -1,6 +1,6 @@
 // Gives times to a batch of samples, after the cooldowns that have been timed already.
 import ./clock { Minute, day }
-import ./lab { Fridge, Lab, Sample }
+import ./lab { Fridge, Gap, Lab, Sample }
 import ./plan { Conditions, Cycle, Turn }
 import ./turns { Booking, Request }
 
@@ -18,14 +18,40 @@ pub fn Timed.batch(self) -> Batch {
 // several samples gets only this many tries.
 const max_tries = 4
 
-// Returns none if it finds no times that keep the deadlines and the limits on being trapped.
+// Uses the first of the refrigerator's gaps that will do. Returns none if it finds no times that
+// keep the deadlines and the limits on being trapped.
 pub fn time_batch(home: Lab, samples: [Sample], earlier: [Timed], batch: Batch) -> Timed? {
   previous = earlier.last_where(timed => timed.cycle.fridge == batch.fridge)
-  time_in_gap(home, samples, earlier, batch, Gap { emptied_at: previous?.cycle.unloaded_at })
+  fridge = home.fridges[batch.fridge]
+  var from = previous?.cycle.unloaded_at else home.start, due = Int.max_value()
+  for member in batch.members {
+    from = max(from, samples[member].ready)
+    due = min(due, samples[member].deadline)
+  }
+
+  first = fridge.gaps.partition_point(gap => gap.refilled_at is some(at) and at <= from)
+  for whole in fridge.gaps[first..] {
+    if whole.emptied_at is some(at) and at >= due { break }
+    var gap = whole
+    if previous?.cycle.unloaded_at is some(at) {
+      gap.emptied_at = max(at, whole.emptied_at else at)
+    }
+
+    if batch.members.any(member => soonest_out(gap, fridge, samples[member]) is none) { continue }
+    if time_in_gap(home, samples, earlier, batch, gap) is some(timed) { return timed }
+  }
+
+  none
 }
 
-// A time when a refrigerator stands empty, between two openings. Either may be missing.
-pub data Gap { emptied_at: Minute? = none, refilled_at: Minute? = none }
+// A quick test, which saves timing most gaps. Returns a time before which a sample that used the
+// gap couldn't be out again, or none if the gap is too short or too late for it.
+pub fn soonest_out(gap: Gap, fridge: Fridge, sample: Sample) -> Minute? {
+  from = max(sample.ready, gap.emptied_at else sample.ready)
+  end = from + fridge.open_time + fridge.cool_time + sample.measuring_time
+  out = end + fridge.warm_time
+  if end <= sample.deadline and out <= (gap.refilled_at else out) { out } else { none }
+}
 
 // Times a batch within a gap, on the instruments that `earlier` leaves free.
 pub fn time_in_gap(
@@ -59,7 +85,8 @@ fn time_at(
   fridge = home.fridges[batch.fridge]
   loaded_at = earliest_loading(home, samples, batch, gap)
   cold_at = loaded_at + fridge.open_time + fridge.cool_time
-  var bookings = bookings_between(earlier, cold_at, gap.refilled_at else clock.last_minute)
+  end_by = gap.refilled_at else clock.last_minute
+  var bookings = bookings_between(earlier, cold_at, end_by)
   others_bookings = bookings.size
 
   // Each try aims at the opening that the last one reached, and puts off any turn that would end
@@ -76,7 +103,7 @@ fn time_at(
         unloaded_at - sample.max_trapped - sample.measuring_time,
       )
 
-      request = Request { sample: member, conditions: conditions[at], earliest }
+      request = Request { sample: member, conditions: conditions[at], earliest, end_by }
       turn = try turns.earliest_turn(home, samples, fridge, placed, bookings, request)
       turns.book(edit bookings, turn)
       warming_at = max(warming_at, turn.end)

@@ -95,7 +95,12 @@ pub fn book(edit bookings: List<Booking>, turn: Turn) {
 // For each instrument, returns `start` if it's free from then until `end`. Otherwise it returns a
 // later time, before which no turn of that length could begin.
 fn free_times(home: Lab, bookings: [Booking], start: Minute, end: Minute) -> List<Minute> {
-  var times = home.instruments.map(instrument => max(start, instrument.free_from))
+  var times = home.instruments.map(instrument => {
+    taken = instrument.taken
+    last = taken[..taken.partition_point(span => span.start < end)].last()
+    max(max(start, instrument.free_from), last?.end else start)
+  })
+
   for booking in bookings {
     if booking.start < end and start < booking.end {
       times[booking.instrument] = max(times[booking.instrument], booking.end)
@@ -127,10 +132,15 @@ fn find_instruments(home: Lab, bookings: [Booking], sample: Sample, start: Minut
 }
 
 // A turn that has yet to be given a time.
-pub data Request { sample: Size, conditions: Conditions, earliest: Minute }
+pub data Request {
+  sample: Size,
+  conditions: Conditions,
+  earliest: Minute,
+  end_by: Minute = clock.last_minute,
+}
 
 // Returns the earliest turn that clashes with none of `neighbors`, which are in the same
-// refrigerator, and finds its instruments free. Returns none if it would miss its deadline.
+// refrigerator, and finds its instruments free. Returns none if it would end too late.
 pub fn earliest_turn(
   home: Lab,
   samples: [Sample],
@@ -141,7 +151,7 @@ pub fn earliest_turn(
 ) -> Turn? {
   sample = samples[request.sample]
   var start = request.earliest
-  while start + sample.measuring_time <= sample.deadline {
+  while start + sample.measuring_time <= min(sample.deadline, request.end_by) {
     end = start + sample.measuring_time
     clash = neighbors.first_where(other => {
       (other.conditions != request.conditions

@@ -1,9 +1,10 @@
 // A plan in the making: a sequence of batches, each timed after those before it.
+import ./guests
 import ./lab { Gap, Lab, Sample }
-import ./plan { Cooldown, Kept, Plan, Stay }
+import ./plan { Cooldown, Kept, Plan, Turn }
 import ./room
 import ./timing { Batch, Timed }
-import ./wiring { Choices }
+import ./wiring { Choices, Held }
 
 // The input, with what's worked out from it once.
 pub data Problem {
@@ -13,6 +14,7 @@ pub data Problem {
   newcomers: List<Size>,          // the samples that have no place yet
   choices: List<List<Choices>>,   // by refrigerator, and then by sample
   fridges_for: List<List<Size>>,  // by sample, the refrigerators that could take it by itself
+  hosts_for: List<List<Size>>,    // likewise the promised cooldowns, in the order of unloading
 }
 
 pub fn Problem.new(whole_lab: Lab, samples: [Sample], kept: Kept = Kept {}) -> Problem {
@@ -29,18 +31,35 @@ pub fn Problem.new(whole_lab: Lab, samples: [Sample], kept: Kept = Kept {}) -> P
     }
   }
 
-  Problem { home, samples, kept, newcomers, choices, fridges_for }
+  var hosts_for = List.filled(samples.size, List<Size>())
+  hosts = List<Size>.filled_by(kept.promised.size, at => at)
+  for host in hosts.sorted_by(at => kept.promised[at].cycle.unloaded_at) {
+    fridge = kept.promised[host].cycle.fridge
+    members = kept.promised[host].members()
+    if members.size == home.fridges[fridge].mounts.size { continue }
+    for sample in newcomers {
+      if guests.time(home, samples, [], kept.promised, host, sample) is not none
+          and wiring.connect(home.fridges[fridge], choices[fridge], copy members + [sample])
+            is not none {
+        hosts_for[sample].push(host)
+      }
+    }
+  }
+
+  Problem { home, samples, kept, newcomers, choices, fridges_for, hosts_for }
 }
 
 // Whether a newcomer would fit if it were the only one.
-pub fn Problem.has_room_for(self, sample: Size) -> Bool { not @fridges_for[sample].is_empty() }
+pub fn Problem.has_room_for(self, sample: Size) -> Bool {
+  not @fridges_for[sample].is_empty() or not @hosts_for[sample].is_empty()
+}
 
 // The time until each sample is back, with the time that it's trapped counted twice, plus the
-// price of the cooldown itself.
+// price of the cooldown itself, unless that's promised already.
 pub fn Problem.cost(self, timed: Timed) -> Int {
   out = timed.cycle.unloaded_at
-  @home.cooldown_cost
-    + timed.turns.sum(turn => (out - @samples[turn.sample].ready) + (out - turn.end))
+  price = if timed.host is none { @home.cooldown_cost } else { 0 }
+  price + timed.turns.sum(turn => (out - @samples[turn.sample].ready) + (out - turn.end))
 }
 
 // `waiting` has the newcomers that aren't placed, but would fit without the others.
@@ -83,12 +102,16 @@ pub fn Draft.insert(
 ) {
   require first <= last <= @sequence.size
 
+  as_guest = @time_as_guest(problem, sample, edit work).map(timed => timed.batch())
+
   // The batches are put back one by one, so that the sequence is always what precedes a move.
   rest = @sequence.split_off(first)
   var best: (Int, Move)? = none
   for at in first..=last {
     after = rest[at - first..]
-    for move in moves_at(problem, sample, at, after.first(), edit work) {
+    var moves = moves_at(problem, sample, at, after.first(), edit work)
+    if as_guest is some(batch) { moves.push(Move { at, replaced: 0, batch }) }
+    for move in moves {
       added = @extend(problem, move.batch, after[move.replaced..], edit work)
       @sequence.truncate(at)
       cost = (added else continue) - after.sum(timed => problem.cost(timed))
@@ -113,6 +136,12 @@ pub fn Draft.insert(
 // Matching this many pairs of a request and a line takes about as long as timing one turn.
 const pairs_per_turn = 200
 
+fn can_wire(problem: Problem, fridge: Size, members: [Size], edit work: Int) -> Bool {
+  choices = problem.choices[fridge]
+  work += members.sum(member => choices[member].pairs()) / pairs_per_turn
+  wiring.connect(problem.home.fridges[fridge], choices, members) is not none
+}
+
 // The ways to put a sample just before `next`, or into it.
 fn moves_at(
   problem: Problem,
@@ -124,26 +153,22 @@ fn moves_at(
   fridges = problem.fridges_for[sample]
   var moves =
     fridges.map(fridge => Move { at, replaced: 0, batch: Batch { fridge, members: [sample] } })
-  host = (next else return moves).batch()
-  if not fridges.has(host.fridge) { return moves }
-  fridge = problem.home.fridges[host.fridge]
-  choices = problem.choices[host.fridge]
-  members = host.members + [sample]
-  work += members.sum(member => choices[member].pairs()) / pairs_per_turn
-  if wiring.connect(fridge, choices, members) is none { return moves }
+  joined = (next else return moves).batch()
+  if joined.host is not none or not fridges.has(joined.fridge) { return moves }
+  if not can_wire(problem, joined.fridge, joined.members + [sample], edit work) { return moves }
 
-  for batch in ways_to_join(problem, host, sample) { moves.push(Move { at, replaced: 1, batch }) }
+  for batch in ways_to_join(problem, joined, sample) { moves.push(Move { at, replaced: 1, batch }) }
   moves
 }
 
 // Long measurements usually have to go first, or they'd trap the short ones.
-fn ways_to_join(problem: Problem, host: Batch, sample: Size) -> List<Batch> {
+fn ways_to_join(problem: Problem, joined: Batch, sample: Size) -> List<Batch> {
   length = problem.samples[sample].measuring_time
-  by_length = host.members.find_where(other => problem.samples[other].measuring_time < length)
-  var places: List<Size> = [0, by_length else host.members.size, host.members.size]
+  by_length = joined.members.find_where(other => problem.samples[other].measuring_time < length)
+  var places: List<Size> = [0, by_length else joined.members.size, joined.members.size]
   places.dedup()
   places.map(place => {
-    var batch = host
+    var batch = joined
     batch.members.insert(place, sample)
     batch
   })
@@ -160,19 +185,57 @@ fn Draft.extend(edit self, problem: Problem, batch: Batch, after: [Timed], edit 
 // Adds a batch at the end, and returns its cost, or none if it doesn't fit.
 fn Draft.push(edit self, problem: Problem, batch: Batch, edit work: Int) -> Int? {
   work += batch.members.size
-  timed = try timing.time_batch(problem.home, problem.samples, @sequence, batch)
+  timed = if batch.host is some(host) {
+    promised = problem.kept.promised
+    work += promised[host].stays.size
+    try guests.time(problem.home, problem.samples, @sequence, promised, host, batch.members[0])
+  } else {
+    try timing.time_batch(problem.home, problem.samples, @sequence, batch)
+  }
+
   cost = problem.cost(timed)
   @sequence.push(timed)
   cost
 }
 
+// Returns the cheapest way for a sample to join a promised cooldown, with nothing else moved.
+fn Draft.time_as_guest(
+  self,
+  problem: Problem,
+  sample: Size,
+  edit work: Int,
+  cost_below: Int = Int.max_value(),
+) -> Timed? {
+  promised = problem.kept.promised
+  var best: Timed? = none, least = cost_below
+  for host in problem.hosts_for[sample] {
+    cycle = promised[host].cycle
+    if cycle.unloaded_at - problem.samples[sample].ready >= least { break }
+    fridge = problem.home.fridges[cycle.fridge]
+    others =
+      promised[host].members() + guests.turns_in(@sequence, promised, host).map(turn => turn.sample)
+    work += others.size
+    if others.size == fridge.mounts.size or others.has(sample) { continue }
+    timed =
+      guests.time(problem.home, problem.samples, @sequence, promised, host, sample) else continue
+    if problem.cost(timed) >= least { continue }
+    if not can_wire(problem, cycle.fridge, others + [sample], edit work) { continue }
+    least = problem.cost(timed)
+    best = timed
+  }
+
+  best
+}
+
 // Uses the room that's left, with no other cooldown moved. A waiting sample joins a cooldown or
-// gets one of its own, and a planned sample moves to one of its own if that lowers the cost.
-// `insert` can miss those, since it times the later batches again. This has to be the last change,
-// as a refrigerator's batches are then no longer in order.
+// gets one of its own, and a planned newcomer moves to a promised one or one of its own if that
+// lowers the cost. `insert` can miss those, since it times the later batches again. This has to be
+// the last change, as a refrigerator's batches are then no longer in order.
 pub fn Draft.finish(edit self, problem: Problem) {
   for at in 0..@sequence.size { @fill_cooldown(problem, at) }
-  for edit timed in @sequence { timed.cycle = timing.without_idle_days(problem.home, timed) }
+  for edit timed in @sequence {
+    if timed.host is none { timed.cycle = timing.without_idle_days(problem.home, timed) }
+  }
 
   // A sample that moves may leave room for another. Each move lowers the cost, so this ends.
   loop {
@@ -193,9 +256,9 @@ pub fn Draft.finish(edit self, problem: Problem) {
   }
 }
 
-// Lets each waiting sample join a cooldown, if there's room for it between the two openings.
+// Lets each waiting sample join a new cooldown, if there's room for it between the two openings.
 fn Draft.fill_cooldown(edit self, problem: Problem, at: Size) {
-  if @waiting.is_empty() { return }
+  if @waiting.is_empty() or @sequence[at].host is not none { return }
   cycle = @sequence[at].cycle
   alongside = @sequence.filter(other => {
     other.cycle.fridge != cycle.fridge
@@ -212,17 +275,17 @@ fn Draft.fill_cooldown(edit self, problem: Problem, at: Size) {
   }
 }
 
-fn time_joined(problem: Problem, alongside: [Timed], host: Timed, sample: Size) -> Timed? {
-  cycle = host.cycle
+fn time_joined(problem: Problem, alongside: [Timed], joined: Timed, sample: Size) -> Timed? {
+  cycle = joined.cycle
   fridge = problem.home.fridges[cycle.fridge]
   gap = Gap { emptied_at: cycle.loaded_at, refilled_at: cycle.unloaded_at }
-  if host.turns.size == fridge.mounts.size
+  if joined.turns.size == fridge.mounts.size
       or not problem.fridges_for[sample].has(cycle.fridge)
       or timing.soonest_out(gap, fridge, problem.samples[sample]) is none {
     return none
   }
 
-  for batch in ways_to_join(problem, host.batch(), sample) {
+  for batch in ways_to_join(problem, joined.batch(), sample) {
     timed = timing.time_in_gap(problem.home, problem.samples, alongside, batch, gap) else continue
     _ = try wiring.connect(fridge, problem.choices[cycle.fridge], batch.members)
     return timed
@@ -239,7 +302,7 @@ fn Draft.set_batch(edit self, at: Size, timed: Timed) {
   }
 }
 
-// Moves a sample to a cooldown of its own if that lowers the cost, and returns whether it did.
+// Moves a sample to a batch of its own if that lowers the cost, and returns whether it did.
 fn Draft.move_if_cheaper(edit self, problem: Problem, sample: Size) -> Bool {
   at = @sequence.find_where(timed => timed.turns.any(turn => turn.sample == sample))
     else panic("the sample is in the sequence")
@@ -251,14 +314,16 @@ fn Draft.move_if_cheaper(edit self, problem: Problem, sample: Size) -> Bool {
   true
 }
 
-// Returns the cheapest cooldown that a sample could have to itself.
+// Returns the cheapest batch that a sample could have to itself, as a guest or in a new cooldown.
 fn Draft.time_alone(
   self,
   problem: Problem,
   sample: Size,
   cost_below: Int = Int.max_value(),
 ) -> Timed? {
-  var best: Timed? = none, least = cost_below
+  var work = 0
+  var best = @time_as_guest(problem, sample, edit work, cost_below)
+  var least = best.map(timed => problem.cost(timed)) else cost_below
   for fridge in problem.fridges_for[sample] {
     alone = Batch { fridge, members: [sample] }
     for gap in @gaps(problem, fridge) {
@@ -276,25 +341,45 @@ fn Draft.time_alone(
 }
 
 fn Draft.gaps(self, problem: Problem, fridge: Size) -> List<Gap> {
-  cycles = @sequence.map(timed => timed.cycle).filter(cycle => cycle.fridge == fridge)
+  cycles = @sequence.filter_map(timed => if timed.cycle.fridge == fridge and timed.host is none {
+    timed.cycle
+  } else {
+    none
+  })
+
   room.split(problem.home.fridges[fridge].gaps, cycles)
+}
+
+fn with_guests(problem: Problem, promise: Cooldown, added: [Turn]) -> Cooldown {
+  fridge = promise.cycle.fridge
+  turns = promise.stays.map(stay => stay.turn) + added.sorted_by(turn => turn.sample)
+  var held = promise.stays.map(stay => Held { mount: stay.hookup.mount, wires: stay.hookup.wires })
+  held.grow_by(added.size, Held {})
+  choices = turns.map(turn => problem.choices[fridge][turn.sample])
+  hookups = wiring.reconnect(problem.home.fridges[fridge], choices, held)
+    else panic("a guest only joins a cooldown that can be wired")
+  Cooldown.of(promise.cycle, turns, hookups)
 }
 
 // Wires each batch, and lists the cooldowns in the order that they're loaded.
 pub fn Draft.to_plan(self, problem: Problem) -> Plan {
-  var cooldowns = problem.kept.cooldowns()
+  var cooldowns = problem.kept.under_way
+  for host, promise in problem.kept.promised {
+    cooldowns.push(
+      with_guests(problem, promise, guests.turns_in(@sequence, problem.kept.promised, host))
+    )
+  }
+
   for timed in @sequence {
+    if timed.host is not none { continue }
     batch = timed.batch()
     fridge = problem.home.fridges[batch.fridge]
     hookups = wiring.connect(fridge, problem.choices[batch.fridge], batch.members)
       else panic("a sample only joins a batch that can be wired")
-    stays = List.filled_by(hookups.size, at => Stay { turn: timed.turns[at], hookup: hookups[at] })
-    cooldowns.push(Cooldown { cycle: timed.cycle, stays })
+    cooldowns.push(Cooldown.of(timed.cycle, timed.turns, hookups))
   }
 
   left_out = @waiting + problem.newcomers.filter(sample => not problem.has_room_for(sample))
-  for edit cooldown in cooldowns { cooldown.stays.sort_by(stay => stay.order()) }
-
   cooldowns.sort_by(cooldown => (cooldown.cycle.loaded_at, cooldown.cycle.fridge))
   Plan { cooldowns, left_out: left_out.sorted() }
 }

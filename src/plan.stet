@@ -23,14 +23,21 @@ pub data Hookup { mount: Size, wires: List<Wire> }
 // One sample's part in a cooldown.
 pub data Stay { turn: Turn, hookup: Hookup }
 
-// A cooldown's stays are sorted by this.
-pub fn Stay.order(self) -> (Minute, Size) { (@turn.start, @turn.sample) }
-
 // The refrigerator is opened at `loaded_at`, and then closed and cooled. It begins to warm at
 // `warming_at`, and is opened again at `unloaded_at`. That opening may load the next cooldown too.
 pub data Cycle { fridge: Size, loaded_at: Minute, warming_at: Minute, unloaded_at: Minute }
 
 pub data Cooldown { cycle: Cycle, stays: List<Stay> }
+
+// `hookups` has one for each turn. Warming starts when the last turn ends.
+pub fn Cooldown.of(cycle: Cycle, turns: [Turn], hookups: [Hookup]) -> Cooldown {
+  warming_at = turns.map(turn => turn.end).max() else panic("a cooldown has a turn")
+  stays = List.filled_by(turns.size, at => Stay { turn: turns[at], hookup: hookups[at] })
+  Cooldown {
+    cycle: Cycle { ..cycle, warming_at },
+    stays: stays.sorted_by(stay => (stay.turn.start, stay.turn.sample)),
+  }
+}
 
 pub fn Cooldown.members(self) -> List<Size> { @stays.map(stay => stay.turn.sample) }
 

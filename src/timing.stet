@@ -5,13 +5,14 @@ import ./plan { Conditions, Cycle, Turn }
 import ./turns { Booking, Request }
 
 // Samples that go into a refrigerator together. The earlier ones get first pick of the turns.
-pub data Batch { fridge: Size, members: List<Size> }
+// A batch with a host is one sample that joins that promised cooldown, and guests.stet times it.
+pub data Batch { fridge: Size, members: List<Size>, host: Size? = none }
 
 // A batch with its times. By `quiet_from`, it and all before it have finished measuring.
-pub data Timed { cycle: Cycle, turns: List<Turn>, quiet_from: Minute }
+pub data Timed { cycle: Cycle, turns: List<Turn>, quiet_from: Minute, host: Size? = none }
 
 pub fn Timed.batch(self) -> Batch {
-  Batch { fridge: @cycle.fridge, members: @turns.map(turn => turn.sample) }
+  Batch { fridge: @cycle.fridge, members: @turns.map(turn => turn.sample), host: @host }
 }
 
 // Putting off one turn can push another back, and the opening with it, without end. So a batch of
@@ -21,7 +22,7 @@ const max_tries = 4
 // Uses the first of the refrigerator's gaps that will do. Returns none if it finds no times that
 // keep the deadlines and the limits on being trapped.
 pub fn time_batch(home: Lab, samples: [Sample], earlier: [Timed], batch: Batch) -> Timed? {
-  previous = earlier.last_where(timed => timed.cycle.fridge == batch.fridge)
+  previous = earlier.last_where(timed => timed.cycle.fridge == batch.fridge and timed.host is none)
   fridge = home.fridges[batch.fridge]
   var from = previous?.cycle.unloaded_at else home.start, due = Int.max_value()
   for member in batch.members {
@@ -129,7 +130,7 @@ fn time_at(
   none
 }
 
-fn settling_time(fridge: Fridge, conditions: Conditions) -> clock.Minutes {
+pub fn settling_time(fridge: Fridge, conditions: Conditions) -> clock.Minutes {
   if conditions == plan.base_conditions(fridge) { 0 } else { fridge.settle_time }
 }
 
@@ -146,7 +147,7 @@ fn earliest_loading(home: Lab, samples: [Sample], batch: Batch, gap: Gap) -> Min
   home.next_opening(fridge, ready)
 }
 
-fn bookings_between(earlier: [Timed], from: Minute, until: Minute) -> List<Booking> {
+pub fn bookings_between(earlier: [Timed], from: Minute, until: Minute) -> List<Booking> {
   var bookings = List<Booking>()
   for _, timed in reverse earlier {
     if timed.quiet_from <= from { break }

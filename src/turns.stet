@@ -67,8 +67,13 @@ pub fn choose_conditions(
   }
 
   chosen = joined.map(group => groups[group].conditions())
+  if keep_field_limits(samples, members, chosen) { chosen } else { none }
+}
+
+// `chosen` has the conditions for each of a cooldown's members.
+pub fn keep_field_limits(samples: [Sample], members: [Size], chosen: [Conditions]) -> Bool {
   reached = fields_reached(samples, members, chosen)
-  if members.all(member => samples[member].tolerates(reached)) { chosen } else { none }
+  members.all(member => samples[member].tolerates(reached))
 }
 
 // All that the field goes through in a cooldown, which begins and ends at 0.

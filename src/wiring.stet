@@ -62,3 +62,33 @@ pub fn connect(fridge: Fridge, choices: [Choices], members: [Size]) -> List<Hook
 
   hookups
 }
+
+// The parts of a sample's earlier hookup that would still do.
+pub data Held { mount: Size? = none, wires: List<Wire>? = none }
+
+// This is like `connect`, but the members keep the mounts that they hold unless there's no way to,
+// and likewise the lines.
+pub fn reconnect(fridge: Fridge, choices: [Choices], held: [Held]) -> List<Hookup>? {
+  members = List<Size>.filled_by(choices.size, at => at)
+  for (keeps_mounts, keeps_lines) in [(true, true), (true, false), (false, true), (false, false)] {
+    var narrowed = copy choices
+    for at, own in held {
+      if keeps_mounts and own.mount is some(mount) { narrowed[at].mounts = [mount] }
+      if keeps_lines and own.wires is some(wires) {
+        for edit need in narrowed[at].needs { need.lines.clear() }
+        for wire in wires { narrowed[at].needs[wire.need].lines.push(wire.line) }
+      }
+    }
+
+    var hookups = connect(fridge, narrowed, members) else continue
+
+    // Their order says which of a need's lines goes to which port.
+    for at, own in held {
+      if keeps_lines and own.wires is some(wires) { hookups[at].wires = wires }
+    }
+
+    return hookups
+  }
+
+  none
+}

@@ -72,7 +72,8 @@ Rules 1 to 9 hold across kept and new cooldowns together.
   free_from to a turn that hasn't begun. Its refrigerator's free_from only holds up later cooldowns.
 - A done cooldown's last opening takes today's open_time.
 - A sample's needs and instruments may be reordered, and its ports renamed. A line stays with its
-  port's name. A new measuring_time, even a shorter one, doesn't fit the old turn.
+  port's name. A different measuring_time or number of instruments, even a smaller one, doesn't fit
+  the old turn.
 - Mounts and lines are dealt again separately, each only if the free ones won't do.
 - A newcomer in a promised cooldown takes a neighbor's conditions if it fits that way, and otherwise
   its own.

@@ -186,8 +186,8 @@ pub proof fn never_badly_timed(
     held.temperature_mk == fridge.temperature_mk.low and held.field_mt == 0
   }
 
-  // No instrument of mine is still busy from before the plan.
-  claim if is_measuring(turn, at) {
+  // No instrument of mine is still busy from before the plan, unless my turn began before it too.
+  claim if is_measuring(turn, at) and home.start <= turn.start {
     every instrument in turn.instruments { home.instruments[instrument].free_from <= at }
   }
 

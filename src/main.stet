@@ -58,7 +58,10 @@ fn run(options: Options) -> Bool {
 
   // This comes first, so that nobody is shown a place that the next run wouldn't know of.
   if options.save is some(file) {
-    io.save(file.path(), saved.of(home, samples, plan).encode()) catch e {
+    io.save(
+      file.path(),
+      saved.of(home, samples, plan, saved.Saved { start: home.start }).encode(),
+    ) catch e {
       fail Failure.write_failed("the plan couldn't be saved: {e.unquoted()}")
     }
   }

@@ -181,7 +181,7 @@ fn has_its_instruments(home: Lab, sample: Sample, turn: Turn) -> Bool {
   given.size == sample.instruments.size and every i in 0..given.size {
     home.instruments.get(given[i]) is some(instrument)
       and instrument.kind == sample.instruments[i]
-      and instrument.free_from <= turn.start
+      and (turn.start < home.start or instrument.free_from <= turn.start)
       and every j in 0..i { given[i] != given[j] }
   }
 }

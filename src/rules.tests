@@ -226,6 +226,14 @@ test "only a cooldown that's under way may have been loaded before it could be n
   expect not passes_replanned(c => c.kept.under_way.truncate(1))
 }
 
+test "an instrument's free_from applies to a turn unless that has begun" {
+  start = each(24 * hour, 24 * hour + 1)
+  expect (start > 24 * hour) == passes_replanned(c => {
+    c.home.start = start
+    c.home.instruments[0].free_from = 30 * hour
+  })
+}
+
 test "working hours apply to the unloading of a cooldown that's under way, but not its loading" {
   holiday = each(0, 2)
   expect (holiday == 0) == passes_replanned(c => {

@@ -1,5 +1,6 @@
 // A plan as it's saved for a later run. It goes by names, since the files may change meanwhile.
 import json { Json }
+import unicode
 import xxh
 import ./clock { Minute }
 import ./lab { Lab, Name, Sample }
@@ -27,11 +28,39 @@ pub data Place {
 pub data Saved {
   start: Minute,
   places: List<Place> = [],  // in the order of the sample files
+
+  // These go by unicode.name_key.
+  done: Set<Text> = Set(),                // every sample that has ever been unloaded
+  emptied_at: Map<Text, Minute> = Map(),  // each refrigerator's last unloading
 }
 
 pub Saved is Json { is_saved = true }
 
-pub fn of(home: Lab, samples: [Sample], plan: Plan) -> Saved {
+// Moves on to a later start. A sample is done if its unloading began before that.
+pub fn Saved.advance(edit self, start: Minute) {
+  claim @start == start and @places == (old @places).filter(place => place.unloaded_at >= start)
+  claim every name in old @done { @done.has(name) }
+  claim every place in old @places {
+    if place.unloaded_at < start { @is_done(place.name) }
+  }
+
+  for place in @places {
+    if place.unloaded_at >= start { continue }
+    @done.add(unicode.name_key(place.name))
+    edit last = @emptied_at.get_or_insert(unicode.name_key(place.fridge), place.unloaded_at)
+    last = max(last, place.unloaded_at)
+  }
+
+  @places.retain(place => place.unloaded_at >= start)
+  @start = start
+}
+
+pub fn Saved.is_done(self, name: Str) -> Bool { @done.has(unicode.name_key(name)) }
+
+// `earlier` is the plan that this one follows, as of the lab's start.
+pub fn of(home: Lab, samples: [Sample], plan: Plan, earlier: Saved) -> Saved {
+  claim result.done == earlier.done
+
   var places = List<Place?>.filled(samples.size, none)
   for cooldown in plan.cooldowns {
     for stay in cooldown.stays {
@@ -39,7 +68,7 @@ pub fn of(home: Lab, samples: [Sample], plan: Plan) -> Saved {
     }
   }
 
-  Saved { start: home.start, places: places.filter_map(place => place) }
+  Saved { ..earlier, places: places.filter_map(place => place) }
 }
 
 fn place_of(home: Lab, sample: Sample, cycle: Cycle, stay: Stay) -> Place {

@@ -8,7 +8,7 @@ fn a_saved_plan() -> Saved {
     Sample { ..a_sample("qubit", 10), owner: "Zoë", instruments: [tag("vna")] },
   ]
 
-  of(a_lab(), samples, search.make_plan(a_lab(), samples))
+  of(a_lab(), samples, search.make_plan(a_lab(), samples), Saved { start: 0 })
 }
 
 test "a planned sample's place is saved by name" {
@@ -55,4 +55,12 @@ test "an entry is edited only if it says something different" {
   expect fingerprint_of(entry.replace("01-02", "01-03")) != first
   added = each(`"max_trapped": "2d"`, `"owner": "Ben"`, `"max_field_mt": 0`)
   expect fingerprint_of(entry.replace(`"lines"`, "{added}, \"lines\"")) != first
+}
+
+test "a sample is done once its unloading has begun" {
+  var plan = a_saved_plan()
+  plan.advance(46 * hour)
+  expect plan.places.size == 1 and not plan.is_done("qubit")
+  plan.advance(46 * hour + 1)
+  expect plan.places.is_empty() and plan.is_done("Qubit") and not plan.is_done("late")
 }

@@ -13,11 +13,12 @@ data Event { at: Minute, kind: Kind, fridge: Size, text: Text }
 
 pub fn render(home: Lab, samples: [Sample], plan: Plan) -> Text {
   var events = List<Event>()
-  for at, opening in openings.list(plan) {
+  for at, opening in openings.list(plan, home.start) {
     events.push(opening_event(samples, plan, opening, at + 1))
   }
 
   for cooldown in plan.cooldowns { events.append(cooldown_events(home, samples, cooldown)) }
+  events.retain(event => event.at >= home.start)
   events.sort_by(event => (event.at, Int(event.kind), event.fridge))
 
   rows: List<List<Text>> =

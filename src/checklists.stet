@@ -8,7 +8,7 @@ import ./words
 
 pub fn render(home: Lab, samples: [Sample], plan: Plan) -> Text {
   var out = "CHECKLISTS\n"
-  for at, opening in openings.list(plan) {
+  for at, opening in openings.list(plan, home.start) {
     out.add("\n{checklist(home, samples, plan, opening, at + 1)}")
   }
 

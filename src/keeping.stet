@@ -191,7 +191,7 @@ fn admit(
   }
 
   key = (cycle.fridge, cycle.loaded_at)
-  var members: List<Member> = standing.get(key)?.members else []
+  var members: List<Member> = copy standing.get(key)?.members else []
   members.push(member)
   hookups = wiring.reconnect(
     home.fridges[cycle.fridge],

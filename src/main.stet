@@ -1,13 +1,16 @@
-// cooldowns [--effort N] [--save FILE] LAB SAMPLES...
+// cooldowns [--effort N] [--keep FILE] [--save FILE] LAB SAMPLES...
 //
 // This is the only module that reads, writes or prints.
 import cli
 import io
 import system
+import ./changes
+import ./clock
 import ./input
-import ./lab { Sample }
+import ./keeping
+import ./lab { Lab, Sample }
 import ./report
-import ./saved
+import ./saved { Saved }
 import ./search
 
 // Groups samples into refrigerator cooldowns, and prints a calendar and a wiring checklist for
@@ -17,7 +20,8 @@ data Options {
   lab_file: cli.File,
   sample_files: Files,
   effort: search.Effort = search.default_effort,  // how long to look for a better plan
-  save: cli.File?,                                // also write the plan to this file
+  keep: cli.File?,  // plan on from the plan that was saved in this file
+  save: cli.File?,  // also write the plan to this file
 }
 
 type Files = List<cli.File> where it.size > 0
@@ -28,6 +32,21 @@ type Failure = bad_input(Text) | write_failed(Text)
 
 fn read_file(file: cli.File) -> List<u8> {
   io.read(file.path()) catch e { fail Failure.bad_input(e.unquoted()) }
+}
+
+// Returns the saved plan as of the lab's start, or an empty one if there's none to keep.
+fn read_earlier(options: Options, home: Lab) -> Saved {
+  file = options.keep else return Saved { start: home.start }
+  var earlier = saved.decode(read_file(file))
+    else fail Failure.bad_input("{file.text()}: this isn't a saved plan, or it's damaged")
+  if home.start < earlier.start {
+    fail Failure.bad_input(
+      "{options.lab_file.text()}: start is before the saved plan's, {clock.text(earlier.start)}"
+    )
+  }
+
+  earlier.advance(home.start)
+  earlier
 }
 
 fn check_not_an_input(target: cli.File, options: Options) {
@@ -46,27 +65,37 @@ fn run(options: Options) -> Bool {
     fail Failure.bad_input("{options.lab_file.text()}: {e.message}")
   }
 
-  var samples = List<Sample>()
+  var listed = List<Sample>()
   for file in options.sample_files {
-    input.add_samples(edit samples, read_file(file), home) catch input.Invalid(e) {
+    input.add_samples(edit listed, read_file(file), home) catch input.Invalid(e) {
       fail Failure.bad_input("{file.text()}: {e.message}")
     }
   }
 
   if options.save is some(file) { check_not_an_input(file, options) }
-  plan = search.make_plan(home, samples, options.effort)
+  earlier = read_earlier(options, home)
+  samples = listed.filter(sample => not earlier.is_done(sample.name))
+  kept = keeping.carry_over(earlier, home, samples) catch input.Invalid(e) {
+    fail Failure.bad_input(e.message)
+  }
+
+  plan = search.make_plan(home, samples, options.effort, kept)
+  latest = saved.of(home, samples, plan, earlier)
 
   // This comes first, so that nobody is shown a place that the next run wouldn't know of.
   if options.save is some(file) {
-    io.save(
-      file.path(),
-      saved.of(home, samples, plan, saved.Saved { start: home.start }).encode(),
-    ) catch e {
+    io.save(file.path(), latest.encode()) catch e {
       fail Failure.write_failed("the plan couldn't be saved: {e.unquoted()}")
     }
   }
 
-  io.with_stdout(add => add(report.render(home, samples, plan))) catch e {
+  changed: List<Text> = if options.keep is none {
+    []
+  } else {
+    changes.list(earlier, latest, listed)
+  }
+
+  io.with_stdout(add => add(report.render(home, samples, plan, kept, changed))) catch e {
     fail Failure.write_failed("the output is incomplete: {e.text()}")
   }
 

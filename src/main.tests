@@ -124,6 +124,46 @@ test "whatever fails, a saved plan is replaced whole or not at all" with scenari
   })
 }
 
+const weekly = "--effort 1 --keep plan --save plan lab.json samples.json"
+
+test "with unchanged files, keeping a plan changes nothing" with scenarios {
+  with_example(() => {
+    first = run_command("--effort 0 --save plan lab.json samples.json")
+    file = scenarios.read_file("plan")
+    expect run_command(weekly) == first and scenarios.read_file("plan") == file
+  })
+}
+
+test "a missing or damaged plan is bad input, and is left as it is" with scenarios {
+  with_example(() => {
+    expect run_command(weekly) == refusal("plan: no such file or folder")
+    damaged = each("", "\{}", lab_file)
+    write_file("plan", damaged)
+    expect run_command(weekly) == refusal("plan: this isn't a saved plan, or it's damaged")
+    expect scenarios.read_file("plan") == damaged
+  })
+}
+
+test "a sample stays done, though it's deleted from the files and put back" with scenarios {
+  with_example(() => {
+    _ = run_command("--effort 0 --save plan lab.json samples.json")
+    write_file("lab.json", lab_file.replace("2027-01-11", "2028-01-11"))
+    write_file("samples.json", "[]")
+    headline = "Planned 0 of 0 samples, in 0 cooldowns.\n"
+    for _ in 0..2 {
+      expect run_command(weekly) == CommandResult { stdout: headline }
+    }
+
+    write_file(
+      "samples.json",
+      samples_file.replace("2027-", "2028-").replace("transmon", "Transmon"),
+    )
+    printed = run_command(weekly).stdout
+    expect printed.starts_with("{headline}\nCHANGES\n\nTransmon-7 (Amara): done\n")
+    expect printed.count(": done\n") == 6
+  })
+}
+
 // In these small labs, a refrigerator is cold 11 hours after it's opened, and has mounts A and B.
 fn fridge_json(name: Str, fields: Str) -> Text {
   """

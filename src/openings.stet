@@ -5,8 +5,8 @@ import ./plan { Plan }
 // `unloads` and `loads` are positions in the plan's cooldowns.
 pub data Opening { fridge: Size, at: Minute, unloads: Size? = none, loads: Size? = none }
 
-// Lists the openings in order of time. One opening may end a cooldown and begin the next.
-pub fn list(plan: Plan) -> List<Opening> {
+// Lists the openings from `start` on, in order. One opening may end a cooldown and begin the next.
+pub fn list(plan: Plan, start: Minute) -> List<Opening> {
   var found = Map<(Minute, Size), Opening>()
   for index, cooldown in plan.cooldowns {
     fridge = cooldown.cycle.fridge
@@ -16,5 +16,6 @@ pub fn list(plan: Plan) -> List<Opening> {
     found.get_or_insert((last, fridge), Opening { fridge, at: last }).unloads = index
   }
 
+  found.retain((_, opening) => opening.at >= start)
   found.values().sorted_by(opening => (opening.at, opening.fridge))
 }

@@ -3,13 +3,19 @@ import ./calendar
 import ./checklists
 import ./clock
 import ./lab { Lab, Sample }
-import ./plan { Cooldown, Plan }
+import ./plan { Cooldown, Kept, Plan }
 import ./reasons
 import ./rules
 import ./words
 
-pub fn render(home: Lab, samples: [Sample], plan: Plan) -> Text {
-  proved require rules.hold(home, samples, plan)
+pub fn render(
+  home: Lab,
+  samples: [Sample],
+  plan: Plan,
+  kept: Kept = Kept {},
+  changes: [Text] = [],
+) -> Text {
+  proved require rules.hold(home, samples, plan, kept)
 
   planned = samples.size - plan.left_out.size
   total = samples.size.with_noun("sample", "samples")
@@ -20,9 +26,13 @@ pub fn render(home: Lab, samples: [Sample], plan: Plan) -> Text {
     for at in plan.left_out { sections.push(refusal(home, samples[at])) }
   }
 
+  if not changes.is_empty() { sections.push("CHANGES\n\n{changes.join("\n")}\n") }
   if not plan.cooldowns.is_empty() {
     sections.push("COOLDOWNS\n")
-    for cooldown in plan.cooldowns { sections.push(summary(home, samples, cooldown)) }
+    for cooldown in plan.cooldowns {
+      sections.push(summary(home, samples, cooldown, kept.under_way.has(cooldown)))
+    }
+
     sections.push(calendar.render(home, samples, plan))
     sections.push(checklists.render(home, samples, plan))
   }
@@ -36,7 +46,7 @@ fn refusal(home: Lab, sample: Sample) -> Text {
   out
 }
 
-fn summary(home: Lab, samples: [Sample], cooldown: Cooldown) -> Text {
+fn summary(home: Lab, samples: [Sample], cooldown: Cooldown, is_under_way: Bool) -> Text {
   cycle = cooldown.cycle
   var rows: List<List<Text>> = [["Sample", "Finishes", "Deadline", "Trapped"]]
   for stay in cooldown.stays {
@@ -51,7 +61,8 @@ fn summary(home: Lab, samples: [Sample], cooldown: Cooldown) -> Text {
   }
 
   name = home.fridges[cycle.fridge].name
-  var out = "{name}, {clock.text(cycle.loaded_at)} to {clock.text(cycle.unloaded_at)}\n"
+  note = if is_under_way { ", under way" } else { "" }
+  var out = "{name}, {clock.text(cycle.loaded_at)} to {clock.text(cycle.unloaded_at)}{note}\n"
   for line in words.columns(rows) { out.add("  {line}\n") }
   out
 }

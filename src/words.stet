@@ -1,6 +1,6 @@
 // How the printed plan words quantities and lays out tables.
 import unicode
-import ./lab { Amount, Range, Sample }
+import ./lab { Amount, Name, Range, Sample }
 import ./plan { Conditions }
 
 pub fn amount(value: Amount, unit: Str) -> Text { "{value.text().without_trailing_zeros()} {unit}" }
@@ -22,8 +22,10 @@ pub fn turn_conditions(sample: Sample, held: Conditions) -> Text {
   "{temperature} and {field}"
 }
 
-pub fn name_and_owner(sample: Sample) -> Text {
-  if sample.owner is some(owner) { "{sample.name} ({owner})" } else { sample.name }
+pub fn name_and_owner(sample: Sample) -> Text { with_owner(sample.name, sample.owner) }
+
+pub fn with_owner(name: Str, owner: Name?) -> Text {
+  if owner is some(given) { "{name} ({given})" } else { name }
 }
 
 // Returns a line for each row, with the columns aligned.

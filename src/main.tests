@@ -563,3 +563,512 @@ test "samples whose ranges overlap may measure one after the other" with scenari
 
   expect_outcome([aurora], [qubit, film], CommandResult { stdout })
 }
+
+// The rest plan on from one saved plan, which has a qubit on Monday, and a film and a dot on
+// Thursday.
+const three_mounts = """
+  \{"name": "Aurora", "open_time": "1h", "cool_time": "10h", "warm_time": "5h",
+    "settle_time": "2h", "temperature_mk": [10, 1000], "field_mt": [-1000, 1000],
+    "mounts": [\{"name": "A", "features": ["a"], "size_mm": [20, 20, 20]},
+               \{"name": "B", "features": ["b"], "size_mm": [20, 20, 20]},
+               \{"name": "C", "features": ["c"], "size_mm": [20, 20, 20]}],
+    "lines": [\{"names": ["L1", "L2"], "kind": "dc"}]}
+  """
+
+const one_mount = """
+  \{"name": "Boreas", "open_time": "1h", "cool_time": "10h", "warm_time": "5h",
+    "settle_time": "2h", "temperature_mk": [10, 1000], "lines": [],
+    "mounts": [\{"name": "C", "features": ["c"], "size_mm": [20, 20, 20]}]}
+  """
+
+const on_thursday = `"ready": "2027-02-04 09:00"`
+
+const saved_qubit = sample_json("qubit", "a", `"instruments": ["vna"]`, deadline: "2027-02-03")
+  .replace(`"lines": []`, `"lines": [{"kind": "dc"}]`)
+
+const saved_film = sample_json("film", "a", on_thursday + `, "owner": "Ben"`)
+const saved_dot = sample_json("dot", "b", on_thursday + `, "field_mt": [500, 600]`)
+const saved_samples: List<Text> = [saved_qubit, saved_film, saved_dot]
+
+const resonator =
+  sample_json("resonator", "c", `"instruments": ["vna"]`, deadline: "2027-02-02 08:00")
+
+fn run_at(start: Str, options: Str, fridges: [Text], samples: [Text]) -> CommandResult {
+  home = """
+    \{"start": "2027-{start}", "max_trapped": "3d", "fridges": [{fridges.join(",")}],
+      "instruments": [\{"name": "VNA", "kind": "vna"}]}
+    """
+  write_file("lab.json", home)
+  write_file("samples.json", "[{samples.join(",")}]")
+  run_command("{options} lab.json samples.json")
+}
+
+fn save_first_plan() -> CommandResult {
+  run_at("02-01 09:00", "--save plan", [three_mounts], saved_samples)
+}
+
+fn with_saved_plan(scene: fn()) {
+  scenarios.run(main, autostart: false, () => {
+    _ = save_first_plan()
+    scene()
+  })
+}
+
+const keep = "--keep plan"
+const keep_and_save = "--keep plan --save plan"
+
+test "the first plan is printed as it's saved" with scenarios {
+  stdout = """
+    Planned 3 of 3 samples, in 2 cooldowns.
+
+    COOLDOWNS
+
+    Aurora, Mon 2027-02-01 09:00 to Tue 2027-02-02 07:00
+      Sample  Finishes              Deadline              Trapped
+      qubit   Tue 2027-02-02 02:00  Wed 2027-02-03 23:59  5h (limit 3d)
+
+    Aurora, Thu 2027-02-04 09:00 to Fri 2027-02-05 15:00
+      Sample      Finishes              Deadline              Trapped
+      film (Ben)  Fri 2027-02-05 02:00  Sat 2027-02-20 23:59  13h (limit 3d)
+      dot         Fri 2027-02-05 10:00  Sat 2027-02-20 23:59  5h (limit 3d)
+
+    CALENDAR
+
+    Mon 2027-02-01
+      09:00  Aurora  Opening 1: put in qubit
+      10:00  Aurora  Start cooling
+      20:00  Aurora  Cold at 10 mK
+      20:00  Aurora  Start qubit at 10 mK and 0 mT, on VNA
+
+    Tue 2027-02-02
+      02:00  Aurora  Finish qubit
+      02:00  Aurora  Start warming
+      07:00  Aurora  Opening 2: take out qubit
+
+    Thu 2027-02-04
+      09:00  Aurora  Opening 3: put in film, dot
+      10:00  Aurora  Start cooling
+      20:00  Aurora  Cold at 10 mK
+      20:00  Aurora  Start film at 10 mK and 0 mT
+
+    Fri 2027-02-05
+      02:00  Aurora  Finish film
+      02:00  Aurora  Go to 10 mK and 500 mT
+      04:00  Aurora  Start dot at 10 mK and 500 mT
+      10:00  Aurora  Finish dot
+      10:00  Aurora  Go to 0 mT, then start warming
+      15:00  Aurora  Opening 4: take out film, dot
+
+    CHECKLISTS
+
+    Opening 1: Aurora, Mon 2027-02-01 09:00
+      [ ] Check that Aurora is warm, and open it
+      Put in qubit
+        [ ] Mount on A
+        [ ] Connect L1 to dc  (dc)
+      [ ] Close Aurora, and start cooling at Mon 2027-02-01 10:00
+
+    Opening 2: Aurora, Tue 2027-02-02 07:00
+      [ ] Check that Aurora is warm, and open it
+      Take out qubit
+        [ ] Disconnect L1 from dc
+        [ ] Remove from A
+      [ ] Close Aurora, and leave it warm
+
+    Opening 3: Aurora, Thu 2027-02-04 09:00
+      [ ] Check that Aurora is warm, and open it
+      Put in film (Ben)
+        [ ] Mount on A
+      Put in dot
+        [ ] Mount on B
+      [ ] Close Aurora, and start cooling at Thu 2027-02-04 10:00
+
+    Opening 4: Aurora, Fri 2027-02-05 15:00
+      [ ] Check that Aurora is warm, and open it
+      Take out film (Ben)
+        [ ] Remove from A
+      Take out dot
+        [ ] Remove from B
+      [ ] Close Aurora, and leave it warm
+
+    """
+
+  scenarios.run(main, autostart: false, () => {
+    expect save_first_plan() == CommandResult { stdout }
+  })
+}
+
+test "files may be reordered, and a newcomer joins a promised cooldown" with scenarios {
+  (a, c) = (`"A", "features": ["a"]`, `"C", "features": ["c"]`)
+  reordered =
+    three_mounts.replace(a, "?").replace(c, a).replace("?", c).replace(`"L1", "L2"`, `"L2", "L1"`)
+  late = sample_json("late", "c", on_thursday, deadline: "2027-02-05 02:00")
+  stdout = """
+    Planned 4 of 4 samples, in 2 cooldowns.
+
+    CHANGES
+
+    late: new
+
+    COOLDOWNS
+
+    Aurora, Mon 2027-02-01 09:00 to Tue 2027-02-02 07:00, under way
+      Sample  Finishes              Deadline              Trapped
+      qubit   Tue 2027-02-02 02:00  Wed 2027-02-03 23:59  5h (limit 3d)
+
+    Aurora, Thu 2027-02-04 09:00 to Fri 2027-02-05 15:00
+      Sample      Finishes              Deadline              Trapped
+      film (Ben)  Fri 2027-02-05 02:00  Sat 2027-02-20 23:59  13h (limit 3d)
+      late        Fri 2027-02-05 02:00  Fri 2027-02-05 02:00  13h (limit 3d)
+      dot         Fri 2027-02-05 10:00  Sat 2027-02-20 23:59  5h (limit 3d)
+
+    CALENDAR
+
+    Tue 2027-02-02
+      02:00  Aurora  Finish qubit
+      02:00  Aurora  Start warming
+      07:00  Aurora  Opening 1: take out qubit
+
+    Thu 2027-02-04
+      09:00  Aurora  Opening 2: put in film, late, dot
+      10:00  Aurora  Start cooling
+      20:00  Aurora  Cold at 10 mK
+      20:00  Aurora  Start film at 10 mK and 0 mT
+      20:00  Aurora  Start late at 10 mK and 0 mT
+
+    Fri 2027-02-05
+      02:00  Aurora  Finish film
+      02:00  Aurora  Finish late
+      02:00  Aurora  Go to 10 mK and 500 mT
+      04:00  Aurora  Start dot at 10 mK and 500 mT
+      10:00  Aurora  Finish dot
+      10:00  Aurora  Go to 0 mT, then start warming
+      15:00  Aurora  Opening 3: take out film, late, dot
+
+    CHECKLISTS
+
+    Opening 1: Aurora, Tue 2027-02-02 07:00
+      [ ] Check that Aurora is warm, and open it
+      Take out qubit
+        [ ] Disconnect L1 from dc
+        [ ] Remove from A
+      [ ] Close Aurora, and leave it warm
+
+    Opening 2: Aurora, Thu 2027-02-04 09:00
+      [ ] Check that Aurora is warm, and open it
+      Put in film (Ben)
+        [ ] Mount on A
+      Put in late
+        [ ] Mount on C
+      Put in dot
+        [ ] Mount on B
+      [ ] Close Aurora, and start cooling at Thu 2027-02-04 10:00
+
+    Opening 3: Aurora, Fri 2027-02-05 15:00
+      [ ] Check that Aurora is warm, and open it
+      Take out film (Ben)
+        [ ] Remove from A
+      Take out late
+        [ ] Remove from C
+      Take out dot
+        [ ] Remove from B
+      [ ] Close Aurora, and leave it warm
+
+    """
+
+  with_saved_plan(() => {
+    expect run_at("02-01 22:00", keep, [reordered], [saved_dot, saved_film, late, saved_qubit])
+      == CommandResult { stdout }
+  })
+}
+
+test "an edit drops its own sample, and a newcomer moves nobody" with scenarios {
+  dot = saved_dot.replace("2027-02-20", "2027-02-05 03:00")
+  rush = sample_json("rush", "a", on_thursday, deadline: "2027-02-05 02:00")
+  stdout = """
+    Planned 1 of 3 samples, in 1 cooldown.
+
+    LEFT OUT
+
+    dot, due Fri 2027-02-05 03:00
+      Aurora couldn't finish it until Fri 2027-02-05 04:00, even with the lab to itself
+
+    rush, due Fri 2027-02-05 02:00
+      Aurora could take it, but no room was found among the other samples before its deadline
+
+    CHANGES
+
+    qubit: done
+    dot: dropped
+
+    COOLDOWNS
+
+    Aurora, Thu 2027-02-04 09:00 to Fri 2027-02-05 15:00
+      Sample      Finishes              Deadline              Trapped
+      film (Ben)  Fri 2027-02-05 02:00  Sat 2027-02-20 23:59  13h (limit 3d)
+
+    CALENDAR
+
+    Thu 2027-02-04
+      09:00  Aurora  Opening 1: put in film
+      10:00  Aurora  Start cooling
+      20:00  Aurora  Cold at 10 mK
+      20:00  Aurora  Start film at 10 mK and 0 mT
+
+    Fri 2027-02-05
+      02:00  Aurora  Finish film
+      02:00  Aurora  Start warming
+      15:00  Aurora  Opening 2: take out film
+
+    CHECKLISTS
+
+    Opening 1: Aurora, Thu 2027-02-04 09:00
+      [ ] Check that Aurora is warm, and open it
+      Put in film (Ben)
+        [ ] Mount on A
+      [ ] Close Aurora, and start cooling at Thu 2027-02-04 10:00
+
+    Opening 2: Aurora, Fri 2027-02-05 15:00
+      [ ] Check that Aurora is warm, and open it
+      Take out film (Ben)
+        [ ] Remove from A
+      [ ] Close Aurora, and leave it warm
+
+    """
+
+  with_saved_plan(() => {
+    expect run_at("02-03 09:00", keep, [three_mounts], [saved_qubit, saved_film, dot, rush])
+      == CommandResult { exit_code: 1, stdout }
+  })
+}
+
+test "an edited sample gives way, though it's earlier in the files" with scenarios {
+  film = saved_film.replace(`"owner"`, `"max_field_mt": 100, "owner"`)
+  stdout = """
+    Planned 2 of 2 samples, in 2 cooldowns.
+
+    CHANGES
+
+    film (Ben): moved
+
+    COOLDOWNS
+
+    Aurora, Thu 2027-02-04 09:00 to Fri 2027-02-05 15:00
+      Sample  Finishes              Deadline              Trapped
+      dot     Fri 2027-02-05 10:00  Sat 2027-02-20 23:59  5h (limit 3d)
+
+    Aurora, Fri 2027-02-05 15:00 to Sat 2027-02-06 13:00
+      Sample      Finishes              Deadline              Trapped
+      film (Ben)  Sat 2027-02-06 08:00  Sat 2027-02-20 23:59  5h (limit 3d)
+
+    CALENDAR
+
+    Thu 2027-02-04
+      09:00  Aurora  Opening 1: put in dot
+      10:00  Aurora  Start cooling
+      20:00  Aurora  Cold at 10 mK
+
+    Fri 2027-02-05
+      02:00  Aurora  Go to 10 mK and 500 mT
+      04:00  Aurora  Start dot at 10 mK and 500 mT
+      10:00  Aurora  Finish dot
+      10:00  Aurora  Go to 0 mT, then start warming
+      15:00  Aurora  Opening 2: take out dot; put in film
+      16:00  Aurora  Start cooling
+
+    Sat 2027-02-06
+      02:00  Aurora  Cold at 10 mK
+      02:00  Aurora  Start film at 10 mK and 0 mT
+      08:00  Aurora  Finish film
+      08:00  Aurora  Start warming
+      13:00  Aurora  Opening 3: take out film
+
+    CHECKLISTS
+
+    Opening 1: Aurora, Thu 2027-02-04 09:00
+      [ ] Check that Aurora is warm, and open it
+      Put in dot
+        [ ] Mount on B
+      [ ] Close Aurora, and start cooling at Thu 2027-02-04 10:00
+
+    Opening 2: Aurora, Fri 2027-02-05 15:00
+      [ ] Check that Aurora is warm, and open it
+      Take out dot
+        [ ] Remove from B
+      Put in film (Ben)
+        [ ] Mount on A
+      [ ] Close Aurora, and start cooling at Fri 2027-02-05 16:00
+
+    Opening 3: Aurora, Sat 2027-02-06 13:00
+      [ ] Check that Aurora is warm, and open it
+      Take out film (Ben)
+        [ ] Remove from A
+      [ ] Close Aurora, and leave it warm
+
+    """
+
+  with_saved_plan(() => {
+    expect run_at("02-04 09:00", keep, [three_mounts], [film, saved_dot])
+      == CommandResult { stdout }
+  })
+}
+
+test "an unloading at start is still to come, and a cooldown left empty goes" with scenarios {
+  stdout = """
+    Planned 1 of 1 sample, in 1 cooldown.
+
+    CHANGES
+
+    film (Ben): withdrawn
+    dot: withdrawn
+
+    COOLDOWNS
+
+    Aurora, Mon 2027-02-01 09:00 to Tue 2027-02-02 07:00, under way
+      Sample  Finishes              Deadline              Trapped
+      qubit   Tue 2027-02-02 02:00  Wed 2027-02-03 23:59  5h (limit 3d)
+
+    CALENDAR
+
+    Tue 2027-02-02
+      07:00  Aurora  Opening 1: take out qubit
+
+    CHECKLISTS
+
+    Opening 1: Aurora, Tue 2027-02-02 07:00
+      [ ] Check that Aurora is warm, and open it
+      Take out qubit
+        [ ] Disconnect L1 from dc
+        [ ] Remove from A
+      [ ] Close Aurora, and leave it warm
+
+    """
+
+  with_saved_plan(() => {
+    expect run_at("02-02 07:00", keep, [three_mounts], [saved_qubit]) == CommandResult { stdout }
+  })
+}
+
+test "a line that's gone from a cooldown under way is bad input, and nothing is saved"
+    with scenarios {
+  with_saved_plan(() => {
+    file = scenarios.read_file("plan")
+    expect run_at("02-01 22:00", keep_and_save, [three_mounts.replace(`"L1", `, "")], saved_samples)
+      == refusal("qubit is inside Aurora, but its lines are gone, or aren't what it asks for")
+    expect scenarios.read_file("plan") == file
+  })
+}
+
+test "a newcomer waits for an instrument that's in use, and start can't then go back"
+    with scenarios {
+  fridges: List<Text> = [one_mount, three_mounts]
+  samples = saved_samples + [resonator]
+  stdout = """
+    Planned 4 of 4 samples, in 3 cooldowns.
+
+    CHANGES
+
+    resonator: new
+
+    COOLDOWNS
+
+    Aurora, Mon 2027-02-01 09:00 to Tue 2027-02-02 07:00, under way
+      Sample  Finishes              Deadline              Trapped
+      qubit   Tue 2027-02-02 02:00  Wed 2027-02-03 23:59  5h (limit 3d)
+
+    Boreas, Mon 2027-02-01 09:30 to Tue 2027-02-02 13:00
+      Sample     Finishes              Deadline              Trapped
+      resonator  Tue 2027-02-02 08:00  Tue 2027-02-02 08:00  5h (limit 3d)
+
+    Aurora, Thu 2027-02-04 09:00 to Fri 2027-02-05 15:00
+      Sample      Finishes              Deadline              Trapped
+      film (Ben)  Fri 2027-02-05 02:00  Sat 2027-02-20 23:59  13h (limit 3d)
+      dot         Fri 2027-02-05 10:00  Sat 2027-02-20 23:59  5h (limit 3d)
+
+    CALENDAR
+
+    Mon 2027-02-01
+      09:30  Boreas  Opening 1: put in resonator
+      10:00  Aurora  Start cooling
+      10:30  Boreas  Start cooling
+      20:00  Aurora  Cold at 10 mK
+      20:00  Aurora  Start qubit at 10 mK and 0 mT, on VNA
+      20:30  Boreas  Cold at 10 mK
+
+    Tue 2027-02-02
+      02:00  Aurora  Finish qubit
+      02:00  Aurora  Start warming
+      02:00  Boreas  Start resonator at 10 mK and 0 mT, on VNA
+      07:00  Aurora  Opening 2: take out qubit
+      08:00  Boreas  Finish resonator
+      08:00  Boreas  Start warming
+      13:00  Boreas  Opening 3: take out resonator
+
+    Thu 2027-02-04
+      09:00  Aurora  Opening 4: put in film, dot
+      10:00  Aurora  Start cooling
+      20:00  Aurora  Cold at 10 mK
+      20:00  Aurora  Start film at 10 mK and 0 mT
+
+    Fri 2027-02-05
+      02:00  Aurora  Finish film
+      02:00  Aurora  Go to 10 mK and 500 mT
+      04:00  Aurora  Start dot at 10 mK and 500 mT
+      10:00  Aurora  Finish dot
+      10:00  Aurora  Go to 0 mT, then start warming
+      15:00  Aurora  Opening 5: take out film, dot
+
+    CHECKLISTS
+
+    Opening 1: Boreas, Mon 2027-02-01 09:30
+      [ ] Check that Boreas is warm, and open it
+      Put in resonator
+        [ ] Mount on C
+      [ ] Close Boreas, and start cooling at Mon 2027-02-01 10:30
+
+    Opening 2: Aurora, Tue 2027-02-02 07:00
+      [ ] Check that Aurora is warm, and open it
+      Take out qubit
+        [ ] Disconnect L1 from dc
+        [ ] Remove from A
+      [ ] Close Aurora, and leave it warm
+
+    Opening 3: Boreas, Tue 2027-02-02 13:00
+      [ ] Check that Boreas is warm, and open it
+      Take out resonator
+        [ ] Remove from C
+      [ ] Close Boreas, and leave it warm
+
+    Opening 4: Aurora, Thu 2027-02-04 09:00
+      [ ] Check that Aurora is warm, and open it
+      Put in film (Ben)
+        [ ] Mount on A
+      Put in dot
+        [ ] Mount on B
+      [ ] Close Aurora, and start cooling at Thu 2027-02-04 10:00
+
+    Opening 5: Aurora, Fri 2027-02-05 15:00
+      [ ] Check that Aurora is warm, and open it
+      Take out film (Ben)
+        [ ] Remove from A
+      Take out dot
+        [ ] Remove from B
+      [ ] Close Aurora, and leave it warm
+
+    """
+
+  with_saved_plan(() => {
+    expect run_at("02-01 09:30", keep_and_save, fridges, samples) == CommandResult { stdout }
+    expect run_at("02-01 09:00", keep, fridges, samples)
+      == refusal("lab.json: start is before the saved plan's, Mon 2027-02-01 09:30")
+  })
+}
+
+test "a done cooldown's unloading holds up its refrigerator, even after another save"
+    with scenarios {
+  with_saved_plan(() => {
+    _ = run_at("02-02 07:01", keep_and_save, [three_mounts], [])
+    expect run_at("02-02 07:02", keep, [three_mounts], [sample_json("next", "a")]).stdout
+      .contains("Aurora, Tue 2027-02-02 08:00 to")
+  })
+}

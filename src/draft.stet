@@ -1,10 +1,10 @@
 // A plan in the making: a sequence of batches, each timed after those before it.
 import ./guests
 import ./lab { Gap, Lab, Sample }
-import ./plan { Cooldown, Kept, Plan, Turn }
+import ./plan { Cooldown, Held, Kept, Plan, Turn }
 import ./room
 import ./timing { Batch, Timed }
-import ./wiring { Choices, Held }
+import ./wiring { Choices }
 
 // The input, with what's worked out from it once.
 pub data Problem {
@@ -353,7 +353,7 @@ fn Draft.gaps(self, problem: Problem, fridge: Size) -> List<Gap> {
 fn with_guests(problem: Problem, promise: Cooldown, added: [Turn]) -> Cooldown {
   fridge = promise.cycle.fridge
   turns = promise.stays.map(stay => stay.turn) + added.sorted_by(turn => turn.sample)
-  var held = promise.stays.map(stay => Held { mount: stay.hookup.mount, wires: stay.hookup.wires })
+  var held = promise.stays.map(stay => problem.kept.rewired.get(stay.turn.sample) else stay.held())
   held.grow_by(added.size, Held {})
   choices = turns.map(turn => problem.choices[fridge][turn.sample])
   hookups = wiring.reconnect(problem.home.fridges[fridge], choices, held)

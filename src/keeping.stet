@@ -4,10 +4,10 @@ import ./clock { Minute }
 import ./input { Invalid }
 import ./lab { Fridge, Lab, Name, Sample }
 import ./matching
-import ./plan { Cooldown, Cycle, Kept, Turn, Unloading, Wire }
+import ./plan { Cooldown, Cycle, Held, Kept, Turn, Unloading, Wire }
 import ./rules
 import ./saved { Connection, Place, Saved }
-import ./wiring { Choices, Held }
+import ./wiring { Choices }
 
 // Where each name is in one of today's lists.
 data Names { positions: Map<Text, Size> }
@@ -77,6 +77,14 @@ pub fn carry_over(earlier: Saved, home: Lab, samples: [Sample]) -> Kept {
       kept.under_way.push(it.cooldown)
     } else {
       kept.promised.push(it.cooldown)
+    }
+
+    for member in it.members {
+      if not it.cooldown.stays.any(
+        stay => stay.turn == member.turn and stay.held() == member.held
+      ) {
+        kept.rewired[member.turn.sample] = member.held
+      }
     }
   }
 

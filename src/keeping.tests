@@ -61,6 +61,24 @@ test "an edit that only needs the mounts dealt again costs nobody a place" {
   expect kept.promised[0].stays.map(stay => stay.hookup.mount) == [0, 1]
 }
 
+test "a newcomer and an edit don't rewire a neighbor if the free lines will do for both" {
+  var files = a_pair()
+  files.home.fridges[0].mounts.push(lab.Mount { name: "third", size_mm: cube(20) })
+  kept = keep(edit files, f => {
+    edit lines = f.home.fridges[0].lines
+    lines[1] = lab.Line { name: "rare", kind: tag("drive"), features: [tag("twpa")] }
+    lines.push(lab.Line { name: "spare", kind: tag("drive") })
+    f.samples.push(Sample {
+      ..a_sample("c", 10),
+      lines: [Need { kind: tag("drive"), features: [tag("twpa")] }],
+    })
+  })
+
+  [cooldown] =
+    search.make_plan(files.home, files.samples, kept: kept).cooldowns else panic("it joins")
+  expect cooldown.stays.map(stay => stay.hookup.wires[0].line) == [3, 0, 1]
+}
+
 test "a longer opening can cost a promise its place, but not a cooldown that's under way" {
   // The second is loaded as soon as the first's unloading is over.
   samples: List<Sample> = [

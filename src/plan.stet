@@ -20,8 +20,13 @@ pub data Wire { need: Size, line: Size }
 
 pub data Hookup { mount: Size, wires: List<Wire> }
 
+// The parts of a sample's earlier hookup that would still do.
+pub data Held { mount: Size? = none, wires: List<Wire>? = none }
+
 // One sample's part in a cooldown.
 pub data Stay { turn: Turn, hookup: Hookup }
+
+pub fn Stay.held(self) -> Held { Held { mount: @hookup.mount, wires: @hookup.wires } }
 
 // The refrigerator is opened at `loaded_at`, and then closed and cooled. It begins to warm at
 // `warming_at`, and is opened again at `unloaded_at`. That opening may load the next cooldown too.
@@ -48,6 +53,10 @@ pub data Kept {
   done: List<Unloading> = [],
   under_way: List<Cooldown> = [],
   promised: List<Cooldown> = [],
+
+  // After an edit, a hookup in `promised` may be just one way to wire the sample. For each such
+  // sample, this has what it really holds.
+  rewired: Map<Size, Held> = Map(),
 }
 
 pub fn Kept.cooldowns(self) -> List<Cooldown> { @under_way + @promised }

@@ -1,7 +1,7 @@
 // Matches the samples of one cooldown to mounts and lines.
 import ./lab { Fridge, LineCount, Sample }
 import ./matching
-import ./plan { Hookup, Wire }
+import ./plan { Held, Hookup, Wire }
 
 // The lines that would do for one need, and how many of them it takes.
 pub data LineChoice { lines: List<Size>, count: LineCount }
@@ -62,9 +62,6 @@ pub fn connect(fridge: Fridge, choices: [Choices], members: [Size]) -> List<Hook
 
   hookups
 }
-
-// The parts of a sample's earlier hookup that would still do.
-pub data Held { mount: Size? = none, wires: List<Wire>? = none }
 
 // This is like `connect`, but the members keep the mounts that they hold unless there's no way to,
 // and likewise the lines.

@@ -12,7 +12,7 @@ import os
 import re
 import subprocess
 import sys
-from datetime import timedelta
+from datetime import datetime, timedelta
 from decimal import Decimal
 from types import SimpleNamespace
 
@@ -47,13 +47,19 @@ def ports(sample):
     return needs
 
 
+def split(printed):
+    """Returns the headline, and each section's paragraphs by its title."""
+    headline, *parts = re.split(r"\n\n([A-Z ]+)\n\n", printed.removesuffix("\n"))
+    return headline, {title: text.split("\n\n") for title, text in zip(parts[::2], parts[1::2])}
+
+
 class Fridge:
     """One refrigerator, as the steps so far have left it."""
 
     def __init__(self, entry, audit):
         self.entry, self.audit = entry, audit
         self.mounted, self.wired, self.measuring = {}, {}, {}
-        self.state, self.state_from = "warm", entry.free_from
+        self.state, self.state_from = "warm", audit.lab.start  # can_open checks free_from.
         self.conditions, self.steady_from = None, None
         self.cooldown = None
 
@@ -158,6 +164,11 @@ class Fridge:
             assert instrument.name not in self.audit.in_use and instrument.free_from <= now
             self.audit.in_use.add(instrument.name)
         self.measuring[name] = (now, instruments)
+        self.audit.places[name] = SimpleNamespace(
+            cooldown=self.cooldown, start=now, end=now + sample.measuring_time,
+            conditions=conditions, instruments=instruments,
+            mounts={mount for mount, owner in self.mounted.items() if owner == name},
+            lines={line: port for line, (owner, port) in self.wired.items() if owner == name})
         if len(self.measuring) > 1:
             assert not any(samples[other].measures_alone for other in self.measuring)
 
@@ -201,17 +212,24 @@ class Audit:
         self.lab, self.samples = lab, samples
         self.in_use, self.finished, self.checklists = set(), {}, []
         self.cooldowns, self.bookings, self.cost = [], [], timedelta()
+        self.fridges = {name: Fridge(entry, self) for name, entry in lab.fridges.items()}
+        self.places = {}
 
-    def follow_calendar(self, days, checklists):
-        self.checklists = list(enumerate(checklists, start=1))
-        fridges = {name: Fridge(entry, self) for name, entry in self.lab.fridges.items()}
+        # weekly.py sets these: the cooldowns that are done, and the samples that mustn't move.
+        self.past, self.kept = [], []
+
+    def follow_calendar(self, sections, until=datetime.max):
+        self.checklists = list(enumerate(sections.get("CHECKLISTS", []), start=1))
+        fridges = self.fridges
         latest = self.lab.start
-        for day in days:
+        for day in sections.get("CALENDAR", []):
             date, *rows = day.splitlines()
             for row in rows:
                 time, fridge, event = row.split(maxsplit=2)
                 now = moment(f"{date[4:]} {time}")
                 assert now >= latest and when(now) == f"{date} {time}"
+                if now >= until:
+                    return
                 latest = now
                 fridges[fridge].follow_event(now, event)
         assert not self.checklists
@@ -219,7 +237,8 @@ class Audit:
 
     def check_summary(self, text, cooldown):
         out = cooldown.unloaded_at
-        rows = [[f"{cooldown.fridge}, {when(cooldown.loaded_at)} to {when(out)}"],
+        note = ", under way" if cooldown.loaded_at < self.lab.start else ""
+        rows = [[f"{cooldown.fridge}, {when(cooldown.loaded_at)} to {when(out)}{note}"],
                 ["Sample", "Finishes", "Deadline", "Trapped"]]
         for name in cooldown.samples:
             sample, end = self.samples[name], self.finished[name]
@@ -233,7 +252,7 @@ class Audit:
         sample = self.samples[re.match("[^ ,]+", heading)[0]]
         assert heading == f"{name_and_owner(sample)}, due {when(sample.deadline)}"
         assert reasons and reasons == true_reasons(self.lab, sample), text
-        room = idle_room(self.lab, sample, self.cooldowns, self.bookings)
+        room = idle_room(self.lab, sample, self.past + self.cooldowns, self.bookings)
         assert not room, room
         return sample.name
 
@@ -247,17 +266,16 @@ class Audit:
         self.cost += paid
         if len(cooldown.samples) == 1:
             paid += price
-        if paid > price:
-            for fridge, end, out in idle_room(self.lab, sample, self.cooldowns, self.bookings,
-                                              before=cooldown.unloaded_at):
+        if paid > price and sample.name not in self.kept:
+            for fridge, end, out in idle_room(self.lab, sample, self.past + self.cooldowns,
+                                              self.bookings, before=cooldown.unloaded_at):
                 saving = paid - price - cost(end, out)
                 assert saving <= timedelta(), f"{sample.name} would save {saving} in {fridge}"
 
     def follow(self, printed):
         """Returns how many samples were left out."""
-        headline, *parts = re.split(r"\n\n([A-Z ]+)\n\n", printed.removesuffix("\n"))
-        sections = {title: text.split("\n\n") for title, text in zip(parts[::2], parts[1::2])}
-        self.follow_calendar(sections.get("CALENDAR", []), sections.get("CHECKLISTS", []))
+        headline, sections = split(printed)
+        self.follow_calendar(sections)
         assert headline == (f"Planned {len(self.finished):,} "
                             f"of {counted(len(self.samples), 'sample')}, "
                             f"in {counted(len(self.cooldowns), 'cooldown')}.")

@@ -38,7 +38,7 @@ pub fn Problem.new(whole_lab: Lab, samples: [Sample], kept: Kept = Kept {}) -> P
     members = kept.promised[host].members()
     if members.size == home.fridges[fridge].mounts.size { continue }
     for sample in newcomers {
-      if guests.time(home, samples, [], kept.promised, host, sample) is not none
+      if guests.time(home, samples, [], kept.promised, host, [sample]) is not none
           and wiring.connect(home.fridges[fridge], choices[fridge], copy members + [sample])
             is not none {
         hosts_for[sample].push(host)
@@ -102,7 +102,7 @@ pub fn Draft.insert(
 ) {
   require first <= last <= @sequence.size
 
-  as_guest = @time_as_guest(problem, sample, edit work).map(timed => timed.batch())
+  guest_moves = @guest_moves(problem, sample, first, last, edit work)
 
   // The batches are put back one by one, so that the sequence is always what precedes a move.
   rest = @sequence.split_off(first)
@@ -110,7 +110,7 @@ pub fn Draft.insert(
   for at in first..=last {
     after = rest[at - first..]
     var moves = moves_at(problem, sample, at, after.first(), edit work)
-    if as_guest is some(batch) { moves.push(Move { at, replaced: 0, batch }) }
+    moves.append(guest_moves.filter(move => move.at == at))
     for move in moves {
       added = @extend(problem, move.batch, after[move.replaced..], edit work)
       @sequence.truncate(at)
@@ -131,6 +131,42 @@ pub fn Draft.insert(
   @sequence.truncate(move.at)
   _ = @extend(problem, move.batch, rest[move.at - first + move.replaced..], edit work)
     else panic("the same move worked a moment ago")
+}
+
+// The ways to put a sample into the best host for it, among those of about the same time as the
+// positions from `first` to `last`. A guest that was far out of order would slow all later timing.
+fn Draft.guest_moves(
+  self,
+  problem: Problem,
+  sample: Size,
+  first: Size,
+  last: Size,
+  edit work: Int,
+) -> List<Move> {
+  if problem.hosts_for[sample].is_empty() { return [] }
+  nearby = @sequence[max(first - 1, 0)..min(last + 1, @sequence.size)]
+  hosts = problem.hosts_for[sample].filter(host => {
+    cycle = problem.kept.promised[host].cycle
+    (first == 0 or nearby.any(timed => timed.cycle.loaded_at <= cycle.unloaded_at))
+      and (last == @sequence.size
+        or nearby.any(timed => cycle.loaded_at <= timed.cycle.unloaded_at))
+  })
+
+  alone = @time_as_guest(problem, sample, hosts, edit work) else return []
+  batch = alone.batch()
+
+  // A host's guests stay in one batch, so that they don't crowd the others out of these positions.
+  if @sequence[first..last].find_last_where(timed => timed.host == batch.host) is some(offset) {
+    members = @sequence[first + offset].batch().members + [sample]
+    return [Move { at: first + offset, replaced: 1, batch: Batch { ..batch, members } }]
+  }
+
+  loaded_at = alone.cycle.loaded_at
+  later = @sequence[first..last].find_where(timed => timed.cycle.loaded_at > loaded_at)
+  [
+    Move { at: first + (later else last - first), replaced: 0, batch },
+    Move { at: last, replaced: 0, batch },
+  ]
 }
 
 // Matching this many pairs of a request and a line takes about as long as timing one turn.
@@ -187,8 +223,8 @@ fn Draft.push(edit self, problem: Problem, batch: Batch, edit work: Int) -> Int?
   work += batch.members.size
   timed = if batch.host is some(host) {
     promised = problem.kept.promised
-    work += promised[host].stays.size
-    try guests.time(problem.home, problem.samples, @sequence, promised, host, batch.members[0])
+    work += batch.members.size + promised[host].stays.size  // Each may try several conditions.
+    try guests.time(problem.home, problem.samples, @sequence, promised, host, batch.members)
   } else {
     try timing.time_batch(problem.home, problem.samples, @sequence, batch)
   }
@@ -198,17 +234,18 @@ fn Draft.push(edit self, problem: Problem, batch: Batch, edit work: Int) -> Int?
   cost
 }
 
-// Returns the cheapest way for a sample to join a promised cooldown, with nothing else moved.
+// Returns the cheapest way for a sample to join one of `hosts`, with nothing else moved.
 fn Draft.time_as_guest(
   self,
   problem: Problem,
   sample: Size,
+  hosts: [Size],
   edit work: Int,
   cost_below: Int = Int.max_value(),
 ) -> Timed? {
   promised = problem.kept.promised
   var best: Timed? = none, least = cost_below
-  for host in problem.hosts_for[sample] {
+  for host in hosts {
     cycle = promised[host].cycle
     if cycle.unloaded_at - problem.samples[sample].ready >= least { break }
     fridge = problem.home.fridges[cycle.fridge]
@@ -217,7 +254,7 @@ fn Draft.time_as_guest(
     work += others.size
     if others.size == fridge.mounts.size or others.has(sample) { continue }
     timed =
-      guests.time(problem.home, problem.samples, @sequence, promised, host, sample) else continue
+      guests.time(problem.home, problem.samples, @sequence, promised, host, [sample]) else continue
     if problem.cost(timed) >= least { continue }
     if not can_wire(problem, cycle.fridge, others + [sample], edit work) { continue }
     least = problem.cost(timed)
@@ -322,7 +359,7 @@ fn Draft.time_alone(
   cost_below: Int = Int.max_value(),
 ) -> Timed? {
   var work = 0
-  var best = @time_as_guest(problem, sample, edit work, cost_below)
+  var best = @time_as_guest(problem, sample, problem.hosts_for[sample], edit work, cost_below)
   var least = best.map(timed => problem.cost(timed)) else cost_below
   for fridge in problem.fridges_for[sample] {
     alone = Batch { fridge, members: [sample] }

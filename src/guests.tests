@@ -67,6 +67,18 @@ test "the last mount goes to the newcomer that has nowhere else to go" {
   expect groups(replan([a_sample("host", 10)], [short, long])) == [[0, 2], [1]]
 }
 
+test "a crowd of guests doesn't keep other newcomers from sharing a cooldown" {
+  var home = a_lab()
+  home.fridges[0].mounts = List.filled_by(20, at => lab.Mount { name: "M{at}", size_mm: cube(20) })
+  plain = Sample { ..a_sample("plain", 10), lines: [] }
+
+  // The first and the last to be due are too long for the host.
+  var samples = List.filled_by(20, at => Sample { ..plain, deadline: (200 + at) * hour })
+  for at in [1, 19] { samples[at].measuring_time = 11 * hour }
+  kept = Kept { promised: search.make_plan(home, samples[..1]).cooldowns }
+  expect groups(search.make_plan(home, samples, effort: 0, kept: kept))[1..] == [[1, 19]]
+}
+
 // The host has been promised the big mount and the wide line, and then the lab's lists are
 // reversed.
 fn hookup_beside(guest: Sample) -> (Text, Text) {

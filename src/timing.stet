@@ -5,7 +5,7 @@ import ./plan { Conditions, Cycle, Turn }
 import ./turns { Booking, Request }
 
 // Samples that go into a refrigerator together. The earlier ones get first pick of the turns.
-// A batch with a host is one sample that joins that promised cooldown, and guests.stet times it.
+// A batch with a host joins that promised cooldown, and guests.stet times it.
 pub data Batch { fridge: Size, members: List<Size>, host: Size? = none }
 
 // A batch with its times. By `quiet_from`, it and all before it have finished measuring.
@@ -151,7 +151,7 @@ pub fn bookings_between(earlier: [Timed], from: Minute, until: Minute) -> List<B
   var bookings = List<Booking>()
   for _, timed in reverse earlier {
     if timed.quiet_from <= from { break }
-    if timed.cycle.loaded_at >= until { continue }
+    if timed.cycle.loaded_at >= until or timed.cycle.unloaded_at <= from { continue }
     for turn in timed.turns {
       if turn.end > from { turns.book(edit bookings, turn) }
     }
@@ -182,6 +182,7 @@ pub fn without_sample(home: Lab, timed: Timed, sample: Size) -> Timed? {
   fridge = home.fridges[timed.cycle.fridge]
   var rest = Timed { ..timed, turns: timed.turns.filter(turn => turn.sample != sample) }
   rest.cycle.warming_at = try rest.turns.map(turn => turn.end).max()
+  if timed.host is not none { return Timed { ..rest, cycle: timed.cycle } }
 
   // The old opening may load the next cooldown, so a new one has to be over by then.
   sooner = home.next_opening(fridge, rest.cycle.warming_at + fridge.warm_time)

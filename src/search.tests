@@ -3,6 +3,7 @@ import ./clock { day }
 import ./fixtures { a_lab, a_sample, cube, hour, tag }
 import ./lab { Need }
 import ./made_up { Sketch, busy_lab, random_samples }
+import ./plan { Cooldown }
 import ./timing { Batch }
 import ./wiring
 
@@ -202,4 +203,32 @@ test "the search goes by the cost that README.md describes" (sketches: Sketches,
   // It doesn't count the samples that every plan leaves out.
   hopeless = problem.fridges_for.count(fridges => fridges.is_empty())
   expect found.score(problem) == (left_out - hopeless, cost)
+}
+
+// Promises each sample of a plan its place, apart from those that are `freed`.
+fn promise_all_but(plan: Plan, freed: [Size]) -> Kept {
+  var kept = Kept {}
+  for cooldown in plan.cooldowns {
+    stays = cooldown.stays.filter(stay => not freed.has(stay.turn.sample))
+    if stays.is_empty() { continue }
+    kept.promised.push(
+      Cooldown.of(cooldown.cycle, stays.map(stay => stay.turn), stays.map(stay => stay.hookup))
+    )
+  }
+
+  kept
+}
+
+test "newcomers are planned when it's known that there's room for them among the promises" {
+  set_time_limit(120s)
+  var rng = random.new(5), missed = List<Int>()
+  for round in 0..300 {
+    home = busy_lab(round % 2 == 0)
+    samples = random_samples(edit rng, 7)
+    whole = make_plan(home, samples, effort: 0)
+    kept = promise_all_but(whole, [0, 1, 2, 3])
+    if make_plan(home, samples, 3, kept).left_out.size > whole.left_out.size { missed.push(round) }
+  }
+
+  expect missed == []
 }

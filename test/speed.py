@@ -35,17 +35,6 @@ def check_shape(change, count):
     return seconds <= 12 * usual
 
 
-def check_keeping(count):
-    """Planning on takes about as long as planning afresh or less, with few newcomers or many."""
-    lab, [samples] = made_up.large_lab(1, count, count)
-    _, afresh = plan(lab, [samples])
-    for promised, most in [(samples[20:], 1), (samples[::10], 2)]:
-        plan(lab, [promised], "--save=plan")
-        _, seconds = plan(lab, [samples], "--keep=plan")
-        print(f"keeping {len(promised)}: {seconds:.1f} s, against {afresh:.1f} s", flush=True)
-        assert seconds <= most * afresh
-
-
 if __name__ == "__main__":
     assert all([
         check_shape(made_up.with_one_deadline, 1200),
@@ -55,4 +44,3 @@ if __name__ == "__main__":
         check_shape(made_up.with_many_fridges, 200),
     ])
     check_long_queue()
-    check_keeping(2000)

@@ -48,6 +48,9 @@ fn fingerprint_of(text: Str, home: Lab = a_lab()) -> Text {
   fingerprint(samples[0])
 }
 
+// If this changed, every sample in a lab's saved plan would count as edited.
+expect fingerprint_of(entry) == "6a167ac91bf4d67c"
+
 test "an entry is edited only if it says something different" {
   first = fingerprint_of(entry)
   expect fingerprint_of(entry, Lab { ..a_lab(), start: 99 * hour, max_trapped: hour }) == first

@@ -70,7 +70,8 @@ Rules 1 to 9 hold across kept and new cooldowns together.
   "24h" and changes to the lab's file don't count.
 - For a cooldown that's under way, working hours still apply to its unloading, and an instrument's
   free_from to a turn that hasn't begun. Its refrigerator's free_from only holds up later cooldowns.
-- A done cooldown's last opening takes today's open_time.
+- A done cooldown's last opening takes today's open_time. In one that's under way, the steps of
+  cooling and settling are timed by today's lab too, and aren't printed if that puts them before start.
 - A sample's needs and instruments may be reordered, and its ports renamed. A line stays with its
   port's name. A different measuring_time or number of instruments, even a smaller one, doesn't fit
   the old turn.

@@ -25,7 +25,34 @@ cooldown. These are pieces of the rest:
         [ ] Connect F1 to Z    (flux, 0 to 1 GHz, up to 5 mA)
 
 It exits with 0 if every sample is planned, 1 if some are left out, 2 for bad input, and 3 if the
-plan couldn't be written.
+plan couldn't be printed or saved.
+
+## The weekly routine
+Save the first plan:
+
+    tmp/cooldowns --save plan lab.json samples.json
+
+Each week, set `start` in the lab's file to now, and add, edit or delete samples. Then plan on:
+
+    tmp/cooldowns --keep plan --save plan lab.json samples.json
+
+Leave out `--save` to try a change without promising anything. Without `--keep`, it plans afresh.
+The saved file is replaced whole or not at all. Don't edit it, and have one person save at a time,
+since the last save wins.
+
+| A saved cooldown | |
+|-|-|
+| **Done,** if its unloading began before `start` | Its samples are never planned again, and may be deleted from the files. **A sample needs a new name to be measured again.** |
+| **Under way,** if only its loading did | It's kept exactly, and nobody joins it. Files that lack something that it uses, or make it break a rule, are bad input. |
+| **Promised,** otherwise | Each sample keeps its refrigerator, openings and turn, unless that would now break a rule. Then it's planned like a newcomer. Of two that clash, the edited one gives way, or the later in the files if both or neither were edited. |
+
+Newcomers use the room that's left, which may be in a promised cooldown, and are left out rather than
+move a promise. A promised cooldown's mounts or lines are dealt again if an edit or a newcomer needs
+that, so **load from the latest checklist.**
+
+The calendar and checklists begin at `start`. A section CHANGES says what has become of each sample
+since the save: it's `new` to the plan, `moved` to another refrigerator or time, `dropped` from the
+plan, `done`, or `withdrawn` from the files.
 
 ## The files
 Both are JSON, and example/ has one of each. A time is `"2027-01-11 09:30"` or just a date. A length
@@ -79,16 +106,24 @@ to share conditions while a third, which overlaps them, has to keep its own.
 
 `--effort 50` searches five times as long as the default. At the default, 100 samples in four
 refrigerators take about 3 seconds, and 5,000 take 10 to 40, or longer with hundreds of lines or
-dozens of refrigerators. The same input gives the same plan.
+dozens of refrigerators. The same input gives the same plan. With `--keep` and a few newcomers it's
+much quicker. If nearly all are newcomers it takes about as long, and up to twice that in some labs.
+
+In a promised cooldown, a newcomer measures at a neighbor's conditions or its own. The search misses
+a plan in which two newcomers there have to share conditions that neither would take alone.
 
 ## What's proved, checked and tested
 **Checked on every run.** The numbered rules in NOTES.md are checked on the finished plan, by
 src/rules.stet, and it's proved that the report is only given a plan that passed. The search itself
-isn't proved to keep the rules: if it broke one, the program would stop with a panic.
+isn't proved to keep the rules: if it broke one, the program would stop with a panic. For rule 10,
+the check is that the plan keeps the saved places that were found to stand. Finding those is only
+tested.
 
 **Proved,** for any plan that passes that check (src/harms.stet):
 - No refrigerator is open at any minute between the start of its cooling and the end of its warm-up,
-  outside working hours, before it's free, or before the lab's start.
+  outside working hours, before it's free, before the lab's start, or before a done cooldown's
+  unloading is over. For a cooldown that's under way, only the first is proved, and that its unloading
+  is within working hours.
 - Two samples that are in a refrigerator together never have the same mount or line.
 - A sample fits its mount, and gets every line and instrument that it asked for. Each line meets its
   need, and no line or instrument is counted twice.
@@ -99,9 +134,13 @@ isn't proved to keep the rules: if it broke one, the program would stop with a p
 - While a sample is inside, no turn in its refrigerator has a field beyond its max_field_mt, and
   no part of a sweep does.
 - A sweep is in a refrigerator that covers all of it, and begins at its low end.
-- No instrument serves two samples at the same minute, or any before it's free.
-- No sample goes in before it's ready, measures past its deadline, or is trapped past its limit.
-- Each sample is either measured once or listed once as left out.
+- No instrument serves two samples at the same minute.
+- From the lab's start on, no turn begins before its instruments are free, and no sample goes in
+  before it's ready.
+- No sample measures past its deadline, or is trapped past its limit.
+- Each sample that isn't done is either measured once or listed once as left out.
+- A cooldown that was found to be under way keeps its times, mounts, lines and turns, and nobody
+  joins it. A promise that was found to stand keeps its refrigerator, openings and turn.
 
 Those proofs begin with the input as it was read, and end with the plan before it's printed. They
 don't say that a plan is good: one that left every sample out would pass.
@@ -112,6 +151,9 @@ don't say that a plan is good: one that left every sample out would pass.
 - The matcher gives each request a different one of the mounts or lines that were offered for it,
   and gives up only if there's no way to. Making those requests from the samples is only tested.
 - At least one reason is found for a sample that's left out. That it's true is only tested.
+- A sample whose unloading began before `start` is marked as done, and no mark is lost in moving to a
+  later start or making the next saved plan. Writing and reading the file is only tested, and so is
+  keeping those samples from the planner.
 
 **Only tested, by test/audit.py.** It runs the built program on 301 small made-up labs that use
 every field, and on 26 larger ones with up to 2,000 samples, and reads their files for itself.
@@ -123,8 +165,16 @@ every field, and on 26 larger ones with up to 2,000 samples, and reads their fil
 - No planned sample could lower the cost by moving to a cooldown of its own in idle time. In three
   labs with room to spare, giving the samples later deadlines adds at most a fifth to the cost.
 
-**Only tested, by test/speed.py.** A long queue, far deadlines, or many lines, mounts or
-refrigerators make a run at most 12 times as long as a usual one with as many samples.
+**Only tested, by test/weekly.py.** It replans 212 made-up labs four times each, while samples come,
+go and are edited, equipment is taken away and the files are shuffled.
+- The rules hold when each printed plan is followed until the next one starts.
+- Every place that should stand is kept, and its wiring changes only when that's needed.
+- CHANGES is right, word for word.
+
+**Only tested, by test/speed.py and test/keeping_speed.py.** A long queue, far deadlines, or many
+lines, mounts or refrigerators make a run at most 12 times as long as a usual one with as many
+samples. With 2,000 samples, `--keep` takes no longer than planning afresh if 20 are new, and at
+most twice as long if 1,800 are.
 
 **Only tested, against an exact model** (src/model.tests), which has none of the planner's wiring or
 timing:

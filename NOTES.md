@@ -66,8 +66,8 @@ Rules 1 to 9 hold across kept and new cooldowns together.
   samples out is saved too. Saving over the lab's file or a sample file is bad input.
 - A saved plan that was changed in any way, even by hand, is damaged.
 - Names are matched apart from case. What begins exactly at start hasn't begun.
-- An entry was edited if it says anything different from when the plan was saved. Layout, "1d" for
-  "24h" and changes to the lab's file don't count.
+- An entry was edited if it says anything different from when the plan was saved. Layout, the
+  order of its lists, "1d" for "24h" and changes to the lab's file don't count.
 - For a cooldown that's under way, working hours still apply to its unloading, and an instrument's
   free_from to a turn that hasn't begun. Its refrigerator's free_from only holds up later cooldowns.
 - A done cooldown's last opening takes today's open_time. In one that's under way, the steps of

@@ -92,9 +92,16 @@ fn place_of(home: Lab, sample: Sample, cycle: Cycle, stay: Stay) -> Place {
   }
 }
 
-// This changes when a sample's entry is edited. It leaves out what the lab's file has a say in.
+// This changes when a sample's entry is edited. It leaves out what the lab's file has a say in, and
+// the order of the entry's lists.
 pub fn fingerprint(sample: Sample) -> Text {
-  checksum(json.encode(Sample { ..sample, ready: 0, max_trapped: 0 }))
+  var entry = Sample { ..sample, ready: 0, max_trapped: 0 }
+  entry.mount_features.sort_by(feature => feature.key)
+  entry.instruments.sort_by(kind => kind.key)
+  entry.sweeps.sort_by(sweep => sweep.name)
+  for edit need in entry.lines { need.features.sort_by(feature => feature.key) }
+  entry.lines.sort_by(need => json.encode(need))
+  checksum(json.encode(entry))
 }
 
 fn checksum(bytes: [u8]) -> Text { xxh.xxh64(bytes).hex(16) }

@@ -60,6 +60,28 @@ test "an entry is edited only if it says something different" {
   expect fingerprint_of(entry.replace(`"lines"`, "{added}, \"lines\"")) != first
 }
 
+test "an entry isn't edited by putting its lists in another order" {
+  features: List<lab.Tag> = [tag("shield"), tag("filter")]
+  first = Sample {
+    ..a_sample("film", 10),
+    mount_features: features,
+    lines: [lab.Need { kind: tag("drive"), features }, lab.Need { kind: tag("dc") }],
+    instruments: [tag("vna"), tag("awg"), tag("vna")],
+    sweeps: [:field, :temperature],
+  }
+
+  var second = copy first
+  second.mount_features.reverse()
+  second.lines[0].features.reverse()
+  second.lines.reverse()
+  second.instruments.swap(0, 1)
+  second.sweeps.reverse()
+  expect fingerprint(second) == fingerprint(first)
+
+  _ = second.instruments.pop()
+  expect fingerprint(second) != fingerprint(first)
+}
+
 test "a sample is done once its unloading has begun" {
   var plan = a_saved_plan()
   plan.advance(46 * hour)

@@ -107,7 +107,7 @@ to share conditions while a third, which overlaps them, has to keep its own.
 `--effort 50` searches five times as long as the default. At the default, 100 samples in four
 refrigerators take about 3 seconds, and 5,000 take 10 to 40, or longer with hundreds of lines or
 dozens of refrigerators. The same input gives the same plan. With `--keep` and a few newcomers it's
-much quicker. If nearly all are newcomers it takes about as long, and up to twice that in some labs.
+much quicker. If nearly all are newcomers it takes about as long.
 
 In a promised cooldown, a newcomer measures at a neighbor's conditions or its own. The search misses
 a plan in which two newcomers there have to share conditions that neither would take alone.
@@ -174,7 +174,8 @@ go and are edited, equipment is taken away and the files are shuffled.
 **Only tested, by test/speed.py and test/keeping_speed.py.** A long queue, far deadlines, or many
 lines, mounts or refrigerators make a run at most 12 times as long as a usual one with as many
 samples. With 2,000 samples, `--keep` takes no longer than planning afresh if 20 are new, and at
-most twice as long if 1,800 are.
+most twice as long if 1,800 are. That bound also holds for 1,350 of 1,500, with 60 mounts
+in each refrigerator.
 
 **Only tested, against an exact model** (src/model.tests), which has none of the planner's wiring or
 timing:

@@ -27,10 +27,24 @@ pub fn time(
   cycle = promised[host].cycle
   if members.any(member => span_for(home, cycle, samples[member]) is none) { return none }
   var inside = promised[host].stays.map(stay => stay.turn) + turns_in(earlier, promised, host)
+
+  // A guest's own field is the weakest that it could have, and a neighbor's is reached anyway. So
+  // the limits are kept or broken alike, whichever of those it gets.
+  own = try turns.choose_conditions(home.fridges[cycle.fridge], samples, members, :own)
+  everyone = inside.map(turn => turn.sample) + members
+  if not turns.keep_field_limits(samples, everyone, inside.map(turn => turn.conditions) + own) {
+    return none
+  }
+
+  var on_offer = List<Conditions>()
+  for turn in inside { offer(edit on_offer, samples, turn) }
   var bookings = timing.bookings_between(earlier, cycle.loaded_at, cycle.unloaded_at)
   var quiet_from = earlier.last()?.quiet_from else cycle.loaded_at
-  for member in members {
-    turn = try turn_for(home, samples, cycle, inside, bookings, member)
+  for at, member in members {
+    shared = on_offer.filter(conditions => can_share(samples[member], conditions))
+    turn = first_turn(home, samples, cycle, inside, bookings, member, shared)
+      else try first_turn(home, samples, cycle, inside, bookings, member, [own[at]])
+    offer(edit on_offer, samples, turn)
     turns.book(edit bookings, turn)
     quiet_from = max(quiet_from, turn.end)
     inside.push(turn)
@@ -49,45 +63,38 @@ fn span_for(home: Lab, cycle: Cycle, guest: Sample) -> Span? {
   Span { start, end }
 }
 
-fn turn_for(
+// Returns the earliest turn that a guest could have at any of `choices`.
+fn first_turn(
   home: Lab,
   samples: [Sample],
   cycle: Cycle,
   neighbors: [Turn],
   bookings: [Booking],
   guest: Size,
+  choices: [Conditions],
 ) -> Turn? {
   fridge = home.fridges[cycle.fridge]
   cold_at = cycle.loaded_at + fridge.open_time + fridge.cool_time
   span = try span_for(home, cycle, samples[guest])
-  own = try turns.choose_conditions(fridge, samples, [guest], :own)
-  members = neighbors.map(turn => turn.sample) + [guest]
-  held = neighbors.map(turn => turn.conditions)
-  for choices in [shareable(samples, neighbors, samples[guest]), own] {
-    possible = choices.filter_map(conditions => {
-      if not turns.keep_field_limits(samples, members, copy held + [conditions]) { return none }
-      earliest = max(span.start, cold_at + timing.settling_time(fridge, conditions))
-      request = Request { sample: guest, conditions, earliest, end_by: span.end }
-      turns.earliest_turn(home, samples, fridge, neighbors, bookings, request)
-    })
-
-    if possible.min_by(it => it.start) is some(turn) { return turn }
+  var best: Turn? = none, end_by = span.end
+  for conditions in choices {
+    earliest = max(span.start, cold_at + timing.settling_time(fridge, conditions))
+    request = Request { sample: guest, conditions, earliest, end_by }
+    turn = turns.earliest_turn(home, samples, fridge, neighbors, bookings, request) else continue
+    end_by = turn.end - 1
+    best = turn
   }
 
-  none
+  best
 }
 
-// The conditions at which a sample could measure together with one of its neighbors.
-fn shareable(samples: [Sample], neighbors: [Turn], sample: Sample) -> List<Conditions> {
-  var found = List<Conditions>()
-  for turn in neighbors {
-    if not sample.is_exclusive()
-        and not samples[turn.sample].is_exclusive()
-        and sample.temperature_mk.has(turn.conditions.temperature_mk)
-        and sample.field_mt.has(turn.conditions.field_mt) {
-      found.push_unique(turn.conditions)
-    }
-  }
+// Adds a turn's conditions to those at which a guest could measure together with a neighbor.
+fn offer(edit on_offer: List<Conditions>, samples: [Sample], turn: Turn) {
+  if not samples[turn.sample].is_exclusive() { on_offer.push_unique(turn.conditions) }
+}
 
-  found
+fn can_share(guest: Sample, conditions: Conditions) -> Bool {
+  not guest.is_exclusive()
+    and guest.temperature_mk.has(conditions.temperature_mk)
+    and guest.field_mt.has(conditions.field_mt)
 }

@@ -7,10 +7,20 @@ sys.dont_write_bytecode = True
 import made_up
 from speed import plan
 
-lab, [samples] = made_up.large_lab(1, 2000, 2000)
-_, afresh = plan(lab, [samples])
-for promised, most in [(samples[20:], 1), (samples[::10], 2)]:
-    plan(lab, [promised], "--save=plan")
-    _, seconds = plan(lab, [samples], "--keep=plan")
-    print(f"keeping {len(promised)}: {seconds:.1f} s, against {afresh:.1f} s", flush=True)
-    assert seconds <= most * afresh
+
+def check(lab, samples, *cases):
+    """A case has the samples that are promised, and how many times as long keeping them may take."""
+    _, afresh = plan(lab, [samples])
+    for promised, most in cases:
+        plan(lab, [promised], "--save=plan")
+        _, seconds = plan(lab, [samples], "--keep=plan")
+        print(f"keeping {len(promised)}: {seconds:.1f} s, against {afresh:.1f} s", flush=True)
+        assert seconds <= most * afresh
+
+
+usual_lab, [queue] = made_up.large_lab(1, 2000, 2000)
+check(usual_lab, queue, (queue[20:], 1), (queue[::10], 2))
+
+# Here each promised cooldown has room for dozens of guests.
+roomy_lab, [queue] = made_up.large_lab(3, 1500, 200, made_up.with_many_mounts)
+check(roomy_lab, queue, (queue[::10], 2))

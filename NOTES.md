@@ -1,13 +1,9 @@
 # Notes
 
 ## Open questions about the spec
-- **Should a harmless edit cost a sample its priority?** Here it does: any change to what its entry
-  says is an edit, even a new owner or a later deadline. If a neighbor that's earlier in the files
-  makes a clashing edit that same week, both were edited, and the later gives way, as the ticket
-  says. That's the one exception to rule 10. The alternative is to count only edits that cause the clash.
-- **What should a lab do when a cooldown that's under way goes wrong?** It can't be cut short,
-  extended or called off, and its samples count as done once its unloading time has passed. For now
-  the lab has to plan afresh, which gives up every promise and forgets which samples are done.
+- **What should `--release` do with a sample that's already inside?** The ticket doesn't say. It can't
+  give up its place without breaking rules 3 and 10, so here that's bad input, and the message gives
+  its name. The alternative is to keep its place and plan on, as if it hadn't been named.
 
 ## Rules that must always hold
 1. Nobody else is on my mount or on any of my lines during my cooldown.
@@ -25,8 +21,10 @@
    meanwhile.
 10. Replanning never takes away or moves my place for somebody else's new or edited sample, and once
     I'm inside, my mount and lines stay as they were loaded.
+11. With unchanged files, releasing my sample moves nobody else's place.
 
-Rules 1 to 9 hold across kept and new cooldowns together.
+Rules 1 to 9 hold across kept and new cooldowns together. Rule 10 has one exception: if my entry was
+edited too, even harmlessly, and the two clash, the later in the files gives way.
 
 ## Other rules
 - There's no limit on a neighbor's heat.
@@ -81,3 +79,11 @@ Rules 1 to 9 hold across kept and new cooldowns together.
 - A sample that was left out is `new` once it's planned, and gets no line if it's deleted. One that
   loses its place and gets the same times back has no line either, whatever its conditions.
 - The reasons for leaving a sample out come from today's files alone, as if the lab were empty.
+
+### Releasing
+- A released sample gives up its place before clashes are settled, so an edited neighbor that clashed
+  only with it keeps its own.
+- Like any newcomer, it may join a promised cooldown and have the mounts or lines there dealt again.
+  Those aren't part of a place under rule 11.
+- Its old place isn't held as a fallback. It can end up later or left out even if nobody takes that.
+- One name that can't be released stops the whole run, and the message is about the first such name.

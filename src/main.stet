@@ -1,4 +1,4 @@
-// cooldowns [--effort N] [--keep FILE] [--save FILE] LAB SAMPLES...
+// cooldowns [--effort N] [--keep FILE [--release NAME]...] [--save FILE] LAB SAMPLES...
 //
 // This is the only module that reads, writes or prints.
 import cli
@@ -9,6 +9,7 @@ import ./clock
 import ./input
 import ./keeping
 import ./lab { Lab, Sample }
+import ./releasing
 import ./report
 import ./saved { Saved }
 import ./search
@@ -21,12 +22,15 @@ data Options {
   sample_files: Files,
   effort: search.Effort = search.default_effort,  // how long to look for a better plan
   keep: cli.File?,  // plan on from the plan that was saved in this file
+  release: List<Text>,  // with --keep, this sample gives up its place and is planned again
   save: cli.File?,  // also write the plan to this file
-}
+} where release.is_empty() or keep is not none, "--release needs --keep"
 
 type Files = List<cli.File> where it.size > 0
 
-Options is cli.Cli { lab_file as "LAB", sample_files as "SAMPLES" }
+Options is cli.Cli {
+  lab_file as "LAB", sample_files as "SAMPLES", release as "--release NAME"
+}
 
 type Failure = bad_input(Text) | write_failed(Text)
 
@@ -75,7 +79,11 @@ fn run(options: Options) -> Bool {
   if options.save is some(file) { check_not_an_input(file, options) }
   earlier = read_earlier(options, home)
   samples = listed.filter(sample => not earlier.is_done(sample.name))
-  kept = keeping.carry_over(earlier, home, samples) catch input.Invalid(e) {
+  remaining = releasing.release(earlier, listed, options.release) catch input.Invalid(e) {
+    fail Failure.bad_input(e.message)
+  }
+
+  kept = keeping.carry_over(remaining, home, samples) catch input.Invalid(e) {
     fail Failure.bad_input(e.message)
   }
 

@@ -1072,3 +1072,48 @@ test "a done cooldown's unloading holds up its refrigerator, even after another 
       .contains("Aurora, Tue 2027-02-02 08:00 to")
   })
 }
+
+test "--release needs --keep" with scenarios {
+  with_saved_plan(() => {
+    expect run_command("--release dot {each("", "--save plan ")}lab.json samples.json")
+      == refusal("--release needs --keep (see --help)")
+  })
+}
+
+test "a name that can't be released is bad input, and nothing is saved" with scenarios {
+  (start, name, reason) = each(
+    ("02-01 09:00", "flim", "it isn't in the sample files"),
+    ("02-01 09:01", "qubit", "its cooldown is under way"),
+    ("02-02 12:00", "qubit", "it's done"),
+  )
+
+  with_saved_plan(() => {
+    file = scenarios.read_file("plan")
+    options = "{keep_and_save} --release dot --release {name}"
+    expect run_at(start, options, [three_mounts], saved_samples)
+      == refusal("{name} can't be released, since {reason}")
+    expect scenarios.read_file("plan") == file
+  })
+}
+
+test "a released sample moves up, and that's a promise only if it's saved" with scenarios {
+  with_example(() => {
+    _ = run_command("--effort 1 --save plan lab.json samples.json")
+    entries = samples_file.trim_chars(ascii_set("[]\n")).split_text("\n  },\n")
+    wanted =
+      entries.filter(entry => not entry.contains("spin-dot") and not entry.contains("kinetic-film"))
+    write_file("samples.json", "[{wanted.join("},")}}]")
+    _ = run_command(weekly)
+    file = scenarios.read_file("plan")
+    keeping = "--effort 1 --keep plan lab.json samples.json"
+    expect run_command(keeping).stdout.contains("\nBoreas, Tue 2027-01-19 ")
+
+    tried = run_command("--release hall-bar {keeping}")
+    changed = "CHANGES\n\nhall-bar (Dana): moved\n\n"
+    expect tried.stdout.contains(changed) and tried.stdout.contains("\nBoreas, Tue 2027-01-12 ")
+    expect scenarios.read_file("plan") == file
+
+    expect run_command("--release hall-bar {weekly}") == tried
+    expect run_command(keeping) == CommandResult { stdout: tried.stdout.replace(changed, "") }
+  })
+}

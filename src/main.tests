@@ -1117,3 +1117,428 @@ test "a released sample moves up, and that's a promise only if it's saved" with 
     expect run_command(keeping) == CommandResult { stdout: tried.stdout.replace(changed, "") }
   })
 }
+
+// In this queue, each sample needs mount A, and so has a cooldown of its own.
+const queued_qubit =
+  sample_json("qubit", "a", `"owner": "Amara"`, deadline: "2027-02-02 04:00").replace("6h", "8h")
+
+const queued_film = sample_json("film", "a", `"owner": "Ben"`, deadline: "2027-02-03 02:00")
+const queued_dot = sample_json("dot", "a").replace("6h", "8h")
+const queue: List<Text> = [queued_qubit, queued_film, queued_dot]
+
+fn run_queue(options: Str, samples: [Text]) -> CommandResult {
+  run_at("02-01 09:00", options, [aurora], samples)
+}
+
+fn with_saved_queue(scene: fn()) {
+  scenarios.run(main, autostart: false, () => {
+    _ = run_queue("--save plan", queue)
+    scene()
+  })
+}
+
+test "a queue is planned by its deadlines" with scenarios {
+  stdout = """
+    Planned 3 of 3 samples, in 3 cooldowns.
+
+    COOLDOWNS
+
+    Aurora, Mon 2027-02-01 09:00 to Tue 2027-02-02 09:00
+      Sample         Finishes              Deadline              Trapped
+      qubit (Amara)  Tue 2027-02-02 04:00  Tue 2027-02-02 04:00  5h (limit 3d)
+
+    Aurora, Tue 2027-02-02 09:00 to Wed 2027-02-03 07:00
+      Sample      Finishes              Deadline              Trapped
+      film (Ben)  Wed 2027-02-03 02:00  Wed 2027-02-03 02:00  5h (limit 3d)
+
+    Aurora, Wed 2027-02-03 07:00 to Thu 2027-02-04 07:00
+      Sample  Finishes              Deadline              Trapped
+      dot     Thu 2027-02-04 02:00  Sat 2027-02-20 23:59  5h (limit 3d)
+
+    CALENDAR
+
+    Mon 2027-02-01
+      09:00  Aurora  Opening 1: put in qubit
+      10:00  Aurora  Start cooling
+      20:00  Aurora  Cold at 10 mK
+      20:00  Aurora  Start qubit at 10 mK and 0 mT
+
+    Tue 2027-02-02
+      04:00  Aurora  Finish qubit
+      04:00  Aurora  Start warming
+      09:00  Aurora  Opening 2: take out qubit; put in film
+      10:00  Aurora  Start cooling
+      20:00  Aurora  Cold at 10 mK
+      20:00  Aurora  Start film at 10 mK and 0 mT
+
+    Wed 2027-02-03
+      02:00  Aurora  Finish film
+      02:00  Aurora  Start warming
+      07:00  Aurora  Opening 3: take out film; put in dot
+      08:00  Aurora  Start cooling
+      18:00  Aurora  Cold at 10 mK
+      18:00  Aurora  Start dot at 10 mK and 0 mT
+
+    Thu 2027-02-04
+      02:00  Aurora  Finish dot
+      02:00  Aurora  Start warming
+      07:00  Aurora  Opening 4: take out dot
+
+    CHECKLISTS
+
+    Opening 1: Aurora, Mon 2027-02-01 09:00
+      [ ] Check that Aurora is warm, and open it
+      Put in qubit (Amara)
+        [ ] Mount on A
+      [ ] Close Aurora, and start cooling at Mon 2027-02-01 10:00
+
+    Opening 2: Aurora, Tue 2027-02-02 09:00
+      [ ] Check that Aurora is warm, and open it
+      Take out qubit (Amara)
+        [ ] Remove from A
+      Put in film (Ben)
+        [ ] Mount on A
+      [ ] Close Aurora, and start cooling at Tue 2027-02-02 10:00
+
+    Opening 3: Aurora, Wed 2027-02-03 07:00
+      [ ] Check that Aurora is warm, and open it
+      Take out film (Ben)
+        [ ] Remove from A
+      Put in dot
+        [ ] Mount on A
+      [ ] Close Aurora, and start cooling at Wed 2027-02-03 08:00
+
+    Opening 4: Aurora, Thu 2027-02-04 07:00
+      [ ] Check that Aurora is warm, and open it
+      Take out dot
+        [ ] Remove from A
+      [ ] Close Aurora, and leave it warm
+
+    """
+
+  scenarios.run(main, autostart: false, () => {
+    expect run_queue("--save plan", queue) == CommandResult { stdout }
+  })
+}
+
+fn move_dot_up() -> CommandResult {
+  run_queue("{keep} --release DOT --save plan2", [queued_film, queued_dot])
+}
+
+test "a released sample takes a withdrawn one's room, and passes one that keeps its place"
+    with scenarios {
+  stdout = """
+    Planned 2 of 2 samples, in 2 cooldowns.
+
+    CHANGES
+
+    dot: moved
+    qubit (Amara): withdrawn
+
+    COOLDOWNS
+
+    Aurora, Mon 2027-02-01 09:00 to Tue 2027-02-02 09:00
+      Sample  Finishes              Deadline              Trapped
+      dot     Tue 2027-02-02 04:00  Sat 2027-02-20 23:59  5h (limit 3d)
+
+    Aurora, Tue 2027-02-02 09:00 to Wed 2027-02-03 07:00
+      Sample      Finishes              Deadline              Trapped
+      film (Ben)  Wed 2027-02-03 02:00  Wed 2027-02-03 02:00  5h (limit 3d)
+
+    CALENDAR
+
+    Mon 2027-02-01
+      09:00  Aurora  Opening 1: put in dot
+      10:00  Aurora  Start cooling
+      20:00  Aurora  Cold at 10 mK
+      20:00  Aurora  Start dot at 10 mK and 0 mT
+
+    Tue 2027-02-02
+      04:00  Aurora  Finish dot
+      04:00  Aurora  Start warming
+      09:00  Aurora  Opening 2: take out dot; put in film
+      10:00  Aurora  Start cooling
+      20:00  Aurora  Cold at 10 mK
+      20:00  Aurora  Start film at 10 mK and 0 mT
+
+    Wed 2027-02-03
+      02:00  Aurora  Finish film
+      02:00  Aurora  Start warming
+      07:00  Aurora  Opening 3: take out film
+
+    CHECKLISTS
+
+    Opening 1: Aurora, Mon 2027-02-01 09:00
+      [ ] Check that Aurora is warm, and open it
+      Put in dot
+        [ ] Mount on A
+      [ ] Close Aurora, and start cooling at Mon 2027-02-01 10:00
+
+    Opening 2: Aurora, Tue 2027-02-02 09:00
+      [ ] Check that Aurora is warm, and open it
+      Take out dot
+        [ ] Remove from A
+      Put in film (Ben)
+        [ ] Mount on A
+      [ ] Close Aurora, and start cooling at Tue 2027-02-02 10:00
+
+    Opening 3: Aurora, Wed 2027-02-03 07:00
+      [ ] Check that Aurora is warm, and open it
+      Take out film (Ben)
+        [ ] Remove from A
+      [ ] Close Aurora, and leave it warm
+
+    """
+
+  with_saved_queue(() => { expect move_dot_up() == CommandResult { stdout } })
+}
+
+test "releasing a sample with no place doesn't win back the room that it gave up" with scenarios {
+  stdout = """
+    Planned 2 of 3 samples, in 2 cooldowns.
+
+    LEFT OUT
+
+    qubit (Amara), due Tue 2027-02-02 04:00
+      Aurora could take it, but no room was found among the other samples before its deadline
+
+    COOLDOWNS
+
+    Aurora, Mon 2027-02-01 09:00 to Tue 2027-02-02 09:00
+      Sample  Finishes              Deadline              Trapped
+      dot     Tue 2027-02-02 04:00  Sat 2027-02-20 23:59  5h (limit 3d)
+
+    Aurora, Tue 2027-02-02 09:00 to Wed 2027-02-03 07:00
+      Sample      Finishes              Deadline              Trapped
+      film (Ben)  Wed 2027-02-03 02:00  Wed 2027-02-03 02:00  5h (limit 3d)
+
+    CALENDAR
+
+    Mon 2027-02-01
+      09:00  Aurora  Opening 1: put in dot
+      10:00  Aurora  Start cooling
+      20:00  Aurora  Cold at 10 mK
+      20:00  Aurora  Start dot at 10 mK and 0 mT
+
+    Tue 2027-02-02
+      04:00  Aurora  Finish dot
+      04:00  Aurora  Start warming
+      09:00  Aurora  Opening 2: take out dot; put in film
+      10:00  Aurora  Start cooling
+      20:00  Aurora  Cold at 10 mK
+      20:00  Aurora  Start film at 10 mK and 0 mT
+
+    Wed 2027-02-03
+      02:00  Aurora  Finish film
+      02:00  Aurora  Start warming
+      07:00  Aurora  Opening 3: take out film
+
+    CHECKLISTS
+
+    Opening 1: Aurora, Mon 2027-02-01 09:00
+      [ ] Check that Aurora is warm, and open it
+      Put in dot
+        [ ] Mount on A
+      [ ] Close Aurora, and start cooling at Mon 2027-02-01 10:00
+
+    Opening 2: Aurora, Tue 2027-02-02 09:00
+      [ ] Check that Aurora is warm, and open it
+      Take out dot
+        [ ] Remove from A
+      Put in film (Ben)
+        [ ] Mount on A
+      [ ] Close Aurora, and start cooling at Tue 2027-02-02 10:00
+
+    Opening 3: Aurora, Wed 2027-02-03 07:00
+      [ ] Check that Aurora is warm, and open it
+      Take out film (Ben)
+        [ ] Remove from A
+      [ ] Close Aurora, and leave it warm
+
+    """
+
+  with_saved_queue(() => {
+    _ = move_dot_up()
+    expect run_queue("--keep plan2 --release qubit", queue)
+      == CommandResult { exit_code: 1, stdout }
+  })
+}
+
+test "several samples may be released, and one may be named twice" with scenarios {
+  stdout = """
+    Planned 2 of 2 samples, in 2 cooldowns.
+
+    CHANGES
+
+    film (Ben): moved
+    dot: moved
+    qubit (Amara): withdrawn
+
+    COOLDOWNS
+
+    Aurora, Mon 2027-02-01 09:00 to Tue 2027-02-02 07:00
+      Sample      Finishes              Deadline              Trapped
+      film (Ben)  Tue 2027-02-02 02:00  Wed 2027-02-03 02:00  5h (limit 3d)
+
+    Aurora, Tue 2027-02-02 07:00 to Wed 2027-02-03 07:00
+      Sample  Finishes              Deadline              Trapped
+      dot     Wed 2027-02-03 02:00  Sat 2027-02-20 23:59  5h (limit 3d)
+
+    CALENDAR
+
+    Mon 2027-02-01
+      09:00  Aurora  Opening 1: put in film
+      10:00  Aurora  Start cooling
+      20:00  Aurora  Cold at 10 mK
+      20:00  Aurora  Start film at 10 mK and 0 mT
+
+    Tue 2027-02-02
+      02:00  Aurora  Finish film
+      02:00  Aurora  Start warming
+      07:00  Aurora  Opening 2: take out film; put in dot
+      08:00  Aurora  Start cooling
+      18:00  Aurora  Cold at 10 mK
+      18:00  Aurora  Start dot at 10 mK and 0 mT
+
+    Wed 2027-02-03
+      02:00  Aurora  Finish dot
+      02:00  Aurora  Start warming
+      07:00  Aurora  Opening 3: take out dot
+
+    CHECKLISTS
+
+    Opening 1: Aurora, Mon 2027-02-01 09:00
+      [ ] Check that Aurora is warm, and open it
+      Put in film (Ben)
+        [ ] Mount on A
+      [ ] Close Aurora, and start cooling at Mon 2027-02-01 10:00
+
+    Opening 2: Aurora, Tue 2027-02-02 07:00
+      [ ] Check that Aurora is warm, and open it
+      Take out film (Ben)
+        [ ] Remove from A
+      Put in dot
+        [ ] Mount on A
+      [ ] Close Aurora, and start cooling at Tue 2027-02-02 08:00
+
+    Opening 3: Aurora, Wed 2027-02-03 07:00
+      [ ] Check that Aurora is warm, and open it
+      Take out dot
+        [ ] Remove from A
+      [ ] Close Aurora, and leave it warm
+
+    """
+
+  with_saved_queue(() => {
+    expect run_queue("{keep} --release dot --release film --release dot", [queued_film, queued_dot])
+      == CommandResult { stdout }
+  })
+}
+
+test "a released sample may lose its place to newcomers, or get the same one back" with scenarios {
+  newcomers: List<Text> = [
+    sample_json("diode", "a", temperature_mk: "[300, 400]", deadline: "2027-02-02 04:00"),
+    sample_json("wire", "b", temperature_mk: "[300, 400]", deadline: "2027-02-02 04:00"),
+  ]
+  stdout = """
+    Planned 4 of 5 samples, in 3 cooldowns.
+
+    LEFT OUT
+
+    qubit (Amara), due Tue 2027-02-02 04:00
+      Aurora could take it, but no room was found among the other samples before its deadline
+
+    CHANGES
+
+    qubit (Amara): dropped
+    diode: new
+    wire: new
+
+    COOLDOWNS
+
+    Aurora, Mon 2027-02-01 09:00 to Tue 2027-02-02 09:00
+      Sample  Finishes              Deadline              Trapped
+      diode   Tue 2027-02-02 04:00  Tue 2027-02-02 04:00  5h (limit 3d)
+      wire    Tue 2027-02-02 04:00  Tue 2027-02-02 04:00  5h (limit 3d)
+
+    Aurora, Tue 2027-02-02 09:00 to Wed 2027-02-03 07:00
+      Sample      Finishes              Deadline              Trapped
+      film (Ben)  Wed 2027-02-03 02:00  Wed 2027-02-03 02:00  5h (limit 3d)
+
+    Aurora, Wed 2027-02-03 07:00 to Thu 2027-02-04 07:00
+      Sample  Finishes              Deadline              Trapped
+      dot     Thu 2027-02-04 02:00  Sat 2027-02-20 23:59  5h (limit 3d)
+
+    CALENDAR
+
+    Mon 2027-02-01
+      09:00  Aurora  Opening 1: put in diode, wire
+      10:00  Aurora  Start cooling
+      20:00  Aurora  Cold at 10 mK
+      20:00  Aurora  Go to 300 mK and 0 mT
+      22:00  Aurora  Start diode at 300 mK and 0 mT
+      22:00  Aurora  Start wire at 300 mK and 0 mT
+
+    Tue 2027-02-02
+      04:00  Aurora  Finish diode
+      04:00  Aurora  Finish wire
+      04:00  Aurora  Start warming
+      09:00  Aurora  Opening 2: take out diode, wire; put in film
+      10:00  Aurora  Start cooling
+      20:00  Aurora  Cold at 10 mK
+      20:00  Aurora  Start film at 10 mK and 0 mT
+
+    Wed 2027-02-03
+      02:00  Aurora  Finish film
+      02:00  Aurora  Start warming
+      07:00  Aurora  Opening 3: take out film; put in dot
+      08:00  Aurora  Start cooling
+      18:00  Aurora  Cold at 10 mK
+      18:00  Aurora  Start dot at 10 mK and 0 mT
+
+    Thu 2027-02-04
+      02:00  Aurora  Finish dot
+      02:00  Aurora  Start warming
+      07:00  Aurora  Opening 4: take out dot
+
+    CHECKLISTS
+
+    Opening 1: Aurora, Mon 2027-02-01 09:00
+      [ ] Check that Aurora is warm, and open it
+      Put in diode
+        [ ] Mount on A
+      Put in wire
+        [ ] Mount on B
+      [ ] Close Aurora, and start cooling at Mon 2027-02-01 10:00
+
+    Opening 2: Aurora, Tue 2027-02-02 09:00
+      [ ] Check that Aurora is warm, and open it
+      Take out diode
+        [ ] Remove from A
+      Take out wire
+        [ ] Remove from B
+      Put in film (Ben)
+        [ ] Mount on A
+      [ ] Close Aurora, and start cooling at Tue 2027-02-02 10:00
+
+    Opening 3: Aurora, Wed 2027-02-03 07:00
+      [ ] Check that Aurora is warm, and open it
+      Take out film (Ben)
+        [ ] Remove from A
+      Put in dot
+        [ ] Mount on A
+      [ ] Close Aurora, and start cooling at Wed 2027-02-03 08:00
+
+    Opening 4: Aurora, Thu 2027-02-04 07:00
+      [ ] Check that Aurora is warm, and open it
+      Take out dot
+        [ ] Remove from A
+      [ ] Close Aurora, and leave it warm
+
+    """
+
+  with_saved_queue(() => {
+    expect run_queue("{keep} --release qubit --release film", queue + newcomers)
+      == CommandResult { exit_code: 1, stdout }
+  })
+}

@@ -128,7 +128,12 @@ def run(options, paths):
     return outcome.stdout
 
 
-def live_through(maker, seed, **size):
+def release_options(names):
+    return [f"--release={name.upper()}" for name in names]
+
+
+def live_through(maker, seed, release_share=0, **size):
+    """Each week, about `release_share` of the samples that could be released are."""
     print(f"{maker.__name__}, seed {seed}", flush=True)
     rng = random.Random(seed)
     lab_entry, files = maker(seed, **size)
@@ -167,11 +172,16 @@ def live_through(maker, seed, **size):
         rng.shuffle(entries)
 
         paths = write_input(lab_entry, [entries[:3], entries[3:]])
-        printed = run(["--keep=plan", "--save=plan"], paths)
+        released = [entry["name"] for entry in entries
+                    if entry["name"] not in done and entry["name"] not in inside
+                    and release_share and rng.random() < release_share]
+        seen["released"] += sum(name in before for name in released)
+        printed = run(["--keep=plan", "--save=plan", *release_options(released)], paths)
         lab = read_lab(paths[0])
         listed, earlier_samples = read_samples(paths[1:], lab), whole.samples
         hand_over(so_far, lab, {name: listed[name] for name in listed if name not in done}, before)
-        so_far.kept = keepers(lab, so_far.samples, before, edited)
+        remaining = {name: place for name, place in before.items() if name not in released}
+        so_far.kept = keepers(lab, so_far.samples, remaining, edited)
         whole = deepcopy(so_far)
         whole.follow(printed)
         check_kept(before, whole)

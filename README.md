@@ -54,6 +54,28 @@ The calendar and checklists begin at `start`. A section CHANGES says what has be
 since the save: it's `new` to the plan, `moved` to another refrigerator or time, `dropped` from the
 plan, `done`, or `withdrawn` from the files.
 
+A promise holds even when a better place comes free. To give it up, release the sample. **Try that
+without `--save` first,** since it may get an earlier place, a later one, the same one or none:
+
+    tmp/cooldowns --keep plan --release hall-bar lab.json samples.json
+
+If you like what CHANGES and the plan say, run it again with `--save`, which promises the new place:
+
+    tmp/cooldowns --keep plan --release hall-bar --save plan lab.json samples.json
+
+A released sample is planned like a newcomer, with no priority, and any newcomer may take the room
+that it leaves. With unchanged files, nobody else's place moves. Repeat `--release` for more samples.
+Case doesn't matter, and naming a sample that has no saved place changes nothing. It's bad input to
+leave out `--keep`, or to name a sample that's done, under way or in none of the files.
+
+Planning on has two limits:
+- **Any change to what an entry says is an edit,** even a new owner or a later deadline. If a neighbor
+  that's earlier in the files makes a clashing edit before the next save, both were edited, and the
+  later gives way, though its own edit was harmless.
+- **A cooldown that's under way can't be cut short, extended or called off,** and its samples count as
+  done once its unloading time has passed. If it goes wrong, plan afresh, which gives up every promise
+  and forgets which samples are done.
+
 ## The files
 Both are JSON, and example/ has one of each. A time is `"2027-01-11 09:30"` or just a date. A length
 is `"90m"`, `"36h"` or `"2d 12h"`. A range is `[low, high]`, and a size is `[width, length, height]`.
@@ -113,11 +135,11 @@ In a promised cooldown, a newcomer measures at a neighbor's conditions or its ow
 a plan in which two newcomers there have to share conditions that neither would take alone.
 
 ## What's proved, checked and tested
-**Checked on every run.** The numbered rules in NOTES.md are checked on the finished plan, by
+**Checked on every run.** Rules 1 to 10 in NOTES.md are checked on the finished plan, by
 src/rules.stet, and it's proved that the report is only given a plan that passed. The search itself
 isn't proved to keep the rules: if it broke one, the program would stop with a panic. For rule 10,
 the check is that the plan keeps the saved places that were found to stand. Finding those is only
-tested.
+tested, and rule 11 rests on it too.
 
 **Proved,** for any plan that passes that check (src/harms.stet):
 - No refrigerator is open at any minute between the start of its cooling and the end of its warm-up,
@@ -154,6 +176,9 @@ don't say that a plan is good: one that left every sample out would pass.
 - A sample whose unloading began before `start` is marked as done, and no mark is lost in moving to a
   later start or making the next saved plan. Writing and reading the file is only tested, and so is
   keeping those samples from the planner.
+- Releasing takes just the named samples' places out of the saved plan, and never one that's under way.
+  It's refused exactly when a name is in none of the files, done or under way. That the other places
+  then still stand is only tested.
 
 **Only tested, by test/audit.py.** It runs the built program on 301 small made-up labs that use
 every field, and on 26 larger ones with up to 2,000 samples, and reads their files for itself.
@@ -170,6 +195,11 @@ go and are edited, equipment is taken away and the files are shuffled.
 - The rules hold when each printed plan is followed until the next one starts.
 - Every place that should stand is kept, and its wiring changes only when that's needed.
 - CHANGES is right, word for word.
+
+**Only tested, by test/releasing.py.** It releases samples in 162 made-up labs with the files unchanged.
+- Nobody else's place moves, the rules hold, and CHANGES is right.
+- The plan is the same as from deleting those samples, saving and putting them back.
+- In 84 more labs, all that weekly.py checks holds with releases each week.
 
 **Only tested, by test/speed.py and test/keeping_speed.py.** A long queue, far deadlines, or many
 lines, mounts or refrigerators make a run at most 12 times as long as a usual one with as many

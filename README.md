@@ -137,15 +137,17 @@ a plan in which two newcomers there have to share conditions that neither would 
 ## What's proved, checked and tested
 **Checked on every run.** Rules 1 to 10 in NOTES.md are checked on the finished plan, by
 src/rules.stet, and it's proved that the report is only given a plan that passed. The search itself
-isn't proved to keep the rules: if it broke one, the program would stop with a panic. For rule 10,
-the check is that the plan keeps the saved places that were found to stand. Finding those is only
-tested, and rule 11 rests on it too.
+isn't proved to keep the rules: if it broke one, the program would stop with a panic.
+
+With `--keep`, the check and the proofs trust what the program takes from the saved plan: which places
+still stand, what times, mounts and lines they had, and when each refrigerator was last unloaded.
+Getting those right is only tested. Rules 10 and 11 depend on it.
 
 **Proved,** for any plan that passes that check (src/harms.stet):
-- No refrigerator is open at any minute between the start of its cooling and the end of its warm-up,
-  outside working hours, before it's free, before the lab's start, or before a done cooldown's
-  unloading is over. For a cooldown that's under way, only the first is proved, and that its unloading
-  is within working hours.
+- No refrigerator is open at any minute between the start of its cooling and the end of its warm-up.
+- Every opening from the lab's start on is within working hours.
+- Unless a cooldown is under way already, it isn't loaded before the lab's start, before its
+  refrigerator is free, or before a done cooldown's unloading is over.
 - Two samples that are in a refrigerator together never have the same mount or line.
 - A sample fits its mount, and gets every line and instrument that it asked for. Each line meets its
   need, and no line or instrument is counted twice.
@@ -160,12 +162,13 @@ tested, and rule 11 rests on it too.
 - From the lab's start on, no turn begins before its instruments are free, and no sample goes in
   before it's ready.
 - No sample measures past its deadline, or is trapped past its limit.
-- Each sample that isn't done is either measured once or listed once as left out.
+- Each sample that isn't marked as done is either measured once or listed once as left out.
 - A cooldown that was found to be under way keeps its times, mounts, lines and turns, and nobody
   joins it. A promise that was found to stand keeps its refrigerator, openings and turn.
 
-Those proofs begin with the input as it was read, and end with the plan before it's printed. They
-don't say that a plan is good: one that left every sample out would pass.
+Those proofs begin with the input as it was read, and end with the plan before it's printed or saved.
+They count every day as 24 hours, even across a clock change. They don't say that a plan is good: one
+that left every newcomer out would pass.
 
 **Also proved:**
 - The planner and the check agree on which mounts and lines suit a sample, and on which times are
@@ -173,9 +176,9 @@ don't say that a plan is good: one that left every sample out would pass.
 - The matcher gives each request a different one of the mounts or lines that were offered for it,
   and gives up only if there's no way to. Making those requests from the samples is only tested.
 - At least one reason is found for a sample that's left out. That it's true is only tested.
-- A sample whose unloading began before `start` is marked as done, and no mark is lost in moving to a
-  later start or making the next saved plan. Writing and reading the file is only tested, and so is
-  keeping those samples from the planner.
+- A sample whose unloading began before `start` is marked as done, and the mark is carried into each
+  later plan. It's only tested that no other sample is marked, that just the marked ones are kept from
+  the planner, and that the saved file is written and read correctly.
 - Releasing takes just the named samples' places out of the saved plan, and never one that's under way.
   It's refused exactly when a name is in none of the files, done or under way. That the other places
   then still stand is only tested.

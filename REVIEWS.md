@@ -73,3 +73,88 @@ user. The dates go with the plan saved from example/.
    and running it again no longer shows who was moved.
 8. **Reordering needs renumbers the ports of a sample that's inside.** With two unlabeled dc needs, one
    of 10 mA, "Connect DC5 to dc 1" is later followed by "Disconnect DC5 from dc 2".
+
+## 2027-01-07, a second review, at cec9285
+One more bug in how good a plan is, which showed only from about 500 samples on. Nothing panicked.
+
+### Tried
+- Twelve ways of loosening or reordering a lab, on 12 labs of 30 to 300 samples, such as one more
+  refrigerator or instrument, wider ranges and later deadlines. None lost more than 6 samples in 251.
+- 36 labs built from a known full plan. All but one had every sample planned, and that one 286 of 288.
+- Independent labs planned apart and together, a slow refrigerator beside a quick one, and a magnet
+  that's away or overbooked. With 32 refrigerators, one lost 12 samples in 350, and one cost
+  a third more.
+- About 5,000 releases of one sample or a whole cooldown, in 600 labs. None was dropped unless another
+  sample came into the plan. Item 11 below is made by hand.
+- Odd names through saving, keeping and releasing, 40 saves at once, a saved plan of 9 MB, 5,000 sample
+  files, and 16 lopsided labs of 1,000 samples. No run took over about 50 seconds at the default effort.
+
+### Bug: in a large lab, later deadlines double the waiting and turn samples away
+The input has 1,000 samples that arrive over 700 days. No equipment is away, unlike in the first
+review's bug, and each deadline is put off to the last of them. From the project's top:
+
+    stet build
+    python3 -B - <<'END'
+    import json, sys
+    sys.path.insert(0, "test")
+    import made_up
+    lab, (own,) = made_up.large_lab(3, 1000, 700)
+    last = max(sample["deadline"] for sample in own)
+    later = [{**sample, "deadline": last} for sample in own]
+    for name, value in [("lab", lab), ("own", own), ("later", later)]:
+        with open(f"tmp/{name}.json", "w") as file: json.dump(value, file)
+    END
+    tmp/main tmp/lab.json tmp/later.json
+
+**The right answer** is about as good as the plan for the earlier deadlines, or better, since that plan
+still keeps every rule. The program accepts it for the same files, and adds 15 samples to it:
+
+    tmp/main --save tmp/plan tmp/lab.json tmp/own.json
+    tmp/main --keep tmp/plan tmp/lab.json tmp/later.json
+
+| | What it did | From the plan for the earlier deadlines |
+|-|-|-|
+| Samples planned | **980** | 990 |
+| Cooldowns | **423** | 377 |
+| Cooldowns with just one sample | 215 | 112 |
+| Mean time from ready to out | **36 days** | 15 days |
+| Cost, as README.md adds it up | 40,862 days | 19,884 days |
+
+`--effort 50` plans 981, in 422 cooldowns. Just adding 90 days to each deadline does harm too:
+`large_lab(1, 1000, 1000)` goes from 990 samples in 503 cooldowns to 1,000 in 590, at over twice the
+cost. It doesn't happen in every lab. With the same samples planned both ways, one of 500 cost 40% more,
+and none of 400 or fewer cost over 20% more.
+
+README.md allows that the search "may miss the best plan", so calling this a bug is my judgment. A lab
+that allows more time shouldn't wait twice as long for it. I don't know whether the two bugs are one, so
+try a cure on both.
+
+### For the owner to decide
+As in the first review, these are as README.md or NOTES.md describes them, or neither rules them out.
+The dates go with the plan saved from example/.
+
+9. **Correcting a refrigerator's times can drop a step that nobody has done yet.** Withdraw kinetic-film
+   and save. Then set `start` to 2027-01-15 06:30, and Boreas's settle_time to 3h. "Go to 25 mK and
+   900 mT" was due at 07:00, and is no longer printed, but spin-dot still starts at 09:00 "at 25 mK and
+   900 mT". Whoever follows the calendar measures it for two days with no field. It exits with 0.
+   Likewise, "Start cooling" is lost with `start` at 2027-01-12 12:30 and Aurora's open_time at 3h.
+10. **A sample that never went in can be marked as done.** Put off hall-bar's ready to 2027-02-15 and its
+    deadline to 2027-03-15, and don't replan until 2027-01-20, a day after its loading. It's taken to
+    be inside, with no warning, and on 2027-01-27 it's `done`. Nor is there a warning if an instrument
+    fails during a turn: with `start` at 2027-01-21 02:00 and the VNA's free_from at 2027-03-01,
+    two-qubit-gate goes on using it for five days.
+11. **Released samples can lose a place that nobody else takes.** Use Boreas alone, with no working
+    hours and a max_trapped of 9d, and three small samples that each measure for 1d. Sample a needs 0
+    to 30 mK, by 2027-01-20. Sample b needs 50 to 100 mK and 0 to 100 mT, and c needs 0 to 100 mK and
+    40 to 100 mT, both by 2027-01-15 08:00. All are planned. Release b and c, and c is dropped and told
+    that "no room was found". With `--save`, its promise is gone.
+12. **One slip in the weekly command gives up promises for good.** With only Amara's samples given to
+    `--keep plan --save plan`, the other four are withdrawn, which CHANGES does say. With `--keep`
+    forgotten on 2027-01-13, the saved plan is replaced with no warning, and both refrigerators are to
+    be opened while they're cooling. Both exit with 0, and no copy of the old plan is left.
+13. **Good news can stop all replanning too,** as bad news does in item 1. With `start` at 2027-01-20,
+    let Aurora reach 9 mK. It exits with 2, since two-qubit-gate's 10 mK now needs time to settle.
+
+Three limits that the owner has settled behave as described. A warm-up across the spring clock change
+is an hour short, a sample sits through a neighbor's 800 mK, and a new owner's name is enough to make a
+sample give way to a neighbor's edit.

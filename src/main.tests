@@ -1542,3 +1542,90 @@ test "a released sample may lose its place to newcomers, or get the same one bac
       == CommandResult { exit_code: 1, stdout }
   })
 }
+
+// Here the dot is loaded on Monday at 09:00. Cooling is due at 10:00, and its field at midnight.
+const waiting_dot =
+  sample_json("dot", "a", `"owner": "Chen", "field_mt": [900, 1000], "instruments": ["lock-in"]`)
+
+fn run_dot(
+  start: Str,
+  options: Str,
+  samples: [Text] = [waiting_dot],
+  open_time: Str = "1h",
+  settle_time: Str = "2h",
+) -> CommandResult {
+  fridge = fridge_json("Aurora", `"temperature_mk": [10, 1000], "field_mt": [-1000, 1000]`)
+    .replace(`"open_time": "1h"`, "\"open_time\": \"{open_time}\"")
+    .replace(`"settle_time": "2h"`, "\"settle_time\": \"{settle_time}\"")
+  home = """
+    \{"start": "2027-{start}", "max_trapped": "3d", "fridges": [{fridge}],
+      "instruments": [\{"name": "Lock-in", "kind": "lock-in", "free_from": "2027-02-02 02:00"}]}
+    """
+  write_file("lab.json", home)
+  write_file("samples.json", "[{samples.join(",")}]")
+  run_command("{options} lab.json samples.json")
+}
+
+fn with_saved_dot(scene: fn()) {
+  scenarios.run(main, autostart: false, () => {
+    expect run_dot("02-01 09:00", "--save plan").stdout
+      .contains("Tue 2027-02-02\n  00:00  Aurora  Go to 10 mK and 900 mT\n")
+    scene()
+  })
+}
+
+fn lost_step(step: Str, due: Str) -> CommandResult {
+  refusal(
+    "Aurora's step \"{step}\" is due at {due}, and these files would move it to before start."
+      + " Make the correction once the step is past"
+  )
+}
+
+const lost_field = lost_step("Go to 10 mK and 900 mT", "Tue 2027-02-02 00:00")
+
+test "a correction that would hide a step still to come is bad input, and nothing is saved"
+    with scenarios {
+  with_saved_dot(() => {
+    file = scenarios.read_file("plan")
+    start = each("02-01 23:01", "02-01 23:30", "02-02 00:00")
+    expect run_dot(start, keep_and_save, settle_time: "3h") == lost_field
+    expect run_dot("02-01 10:00", keep_and_save, open_time: "30m")
+      == lost_step("Start cooling", "Mon 2027-02-01 10:00")
+    expect scenarios.read_file("plan") == file
+  })
+}
+
+test "a step that stays ahead is retimed, and one that's past is no obstacle" with scenarios {
+  retimed = "Mon 2027-02-01\n  23:00  Aurora  Go to 10 mK and 900 mT\n\n"
+  stdout = """
+    Planned 1 of 1 sample, in 1 cooldown.
+
+    COOLDOWNS
+
+    Aurora, Mon 2027-02-01 09:00 to Tue 2027-02-02 13:00, under way
+      Sample      Finishes              Deadline              Trapped
+      dot (Chen)  Tue 2027-02-02 08:00  Sat 2027-02-20 23:59  5h (limit 3d)
+
+    CALENDAR
+
+    {retimed}Tue 2027-02-02
+      02:00  Aurora  Start dot at 10 mK and 900 mT, on Lock-in
+      08:00  Aurora  Finish dot
+      08:00  Aurora  Go to 0 mT, then start warming
+      13:00  Aurora  Opening 1: take out dot
+
+    CHECKLISTS
+
+    Opening 1: Aurora, Tue 2027-02-02 13:00
+      [ ] Check that Aurora is warm, and open it
+      Take out dot (Chen)
+        [ ] Remove from A
+      [ ] Close Aurora, and leave it warm
+
+    """
+  with_saved_dot(() => {
+    expect run_dot("02-01 23:00", keep, settle_time: "3h") == CommandResult { stdout }
+    expect run_dot("02-02 00:01", keep, settle_time: "3h")
+      == CommandResult { stdout: stdout.replace(retimed, "") }
+  })
+}

@@ -22,6 +22,7 @@
 10. Replanning never takes away or moves my place for somebody else's new or edited sample, and once
     I'm inside, my mount and lines stay as they were loaded.
 11. With unchanged files, releasing my sample moves nobody else's place.
+12. Correcting a refrigerator's times never makes a step vanish that I haven't done yet.
 
 Rules 1 to 9 hold across kept and new cooldowns together. Rule 10 has one exception: if my entry was
 edited too, even harmlessly, and the two clash, the later in the files gives way.
@@ -69,7 +70,9 @@ edited too, even harmlessly, and the two clash, the later in the files gives way
 - For a cooldown that's under way, working hours still apply to its unloading, and an instrument's
   free_from to a turn that hasn't begun. Its refrigerator's free_from only holds up later cooldowns.
 - A done cooldown's last opening takes today's open_time. In one that's under way, the steps of
-  cooling and settling are timed by today's lab too, and aren't printed if that puts them before start.
+  cooling and settling are timed by today's lab too. A step counts as done once the saved plan's time
+  for it is before start, but it's printed again if a correction moves it to start or later.
+- "Cold at" is nothing to do, so a correction may move it to before start, where it isn't printed.
 - A sample's needs and instruments may be reordered, and its ports renamed. A line stays with its
   port's name. A different measuring_time or number of instruments, even a smaller one, doesn't fit
   the old turn.

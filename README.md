@@ -54,6 +54,10 @@ The calendar and checklists begin at `start`. A section CHANGES says what has be
 since the save: it's `new` to the plan, `moved` to another refrigerator or time, `dropped` from the
 plan, `done`, or `withdrawn` from the files.
 
+**Correct a refrigerator's times once the step is past.** In a cooldown that's under way, "Start
+cooling" and "Go to" steps are retimed by today's open_time and settle_time. If the saved plan had one
+at `start` or later, and today's files would move it to before `start`, that's bad input.
+
 A promise holds even when a better place comes free. To give it up, release the sample. **Try that
 without `--save` first,** since it may get an earlier place, a later one, the same one or none:
 
@@ -203,6 +207,11 @@ go and are edited, equipment is taken away and the files are shuffled.
 - Nobody else's place moves, the rules hold, and CHANGES is right.
 - The plan is the same as from deleting those samples, saving and putting them back.
 - In 84 more labs, all that weekly.py checks holds with releases each week.
+
+**Only tested, by test/corrections.py.** It corrects the refrigerators' times in 230 made-up labs, up
+to 12 times each, close to a step.
+- Every step that's still to come stays in the calendar, or else the run is refused. It's refused for
+  a step's sake only if that step would be lost, and the message names it.
 
 **Only tested, by test/speed.py and test/keeping_speed.py.** A long queue, far deadlines, or many
 lines, mounts or refrigerators make a run at most 12 times as long as a usual one with as many

@@ -2,7 +2,8 @@
 import ./clock { Minute }
 import ./lab { Lab, Sample }
 import ./openings { Opening }
-import ./plan { Conditions, Cooldown, Plan }
+import ./plan { Cooldown, Plan }
+import ./steps
 import ./words
 
 // Events of the same minute are listed in this order, so that things are given up before they're
@@ -49,20 +50,19 @@ fn names(samples: [Sample], cooldown: Cooldown) -> Text {
 fn cooldown_events(home: Lab, samples: [Sample], cooldown: Cooldown) -> List<Event> {
   cycle = cooldown.cycle
   fridge = home.fridges[cycle.fridge]
-  closed_at = cycle.loaded_at + fridge.open_time
+  cooling = steps.cooling(fridge, cycle)
   var held = plan.base_conditions(fridge), may_have_moved = false
-  var steps: List<(Minute, Kind, Text)> = [
-    (closed_at, :cool, "Start cooling"),
-    (closed_at + fridge.cool_time, :cold, "Cold at {words.amount(held.temperature_mk, "mK")}"),
+  var events: List<(Minute, Kind, Text)> = [
+    (cooling.at, :cool, cooling.text),
+    (cooling.at + fridge.cool_time, :cold, "Cold at {words.amount(held.temperature_mk, "mK")}"),
   ]
+
+  for _, step in steps.adjustments(fridge, samples, cooldown) {
+    events.push((step.at, :adjust, step.text))
+  }
 
   for turn in cooldown.stays.map(stay => stay.turn).sorted_by(turn => turn.start) {
     sample = samples[turn.sample]
-    if turn.conditions != held or may_have_moved {
-      steps.push(
-        (turn.start - fridge.settle_time, :adjust, "Go to {words.conditions(turn.conditions)}")
-      )
-    }
 
     // A sample that measures alone may sweep the temperature or the field.
     held = turn.conditions
@@ -70,13 +70,13 @@ fn cooldown_events(home: Lab, samples: [Sample], cooldown: Cooldown) -> List<Eve
     instruments = turn.instruments.map(at => home.instruments[at].name[..]).join(", ")
     using = if instruments.is_empty() { "" } else { ", on {instruments}" }
     conditions = words.turn_conditions(sample, held)
-    steps.push((turn.start, :start, "Start {sample.name} at {conditions}{using}"))
-    steps.push((turn.end, :finish, "Finish {sample.name}"))
+    events.push((turn.start, :start, "Start {sample.name} at {conditions}{using}"))
+    events.push((turn.end, :finish, "Finish {sample.name}"))
   }
 
   has_magnet = fridge.field_mt.low < fridge.field_mt.high
   may_have_field = has_magnet and (held.field_mt != 0 or may_have_moved)
   warming = if may_have_field { "Go to 0 mT, then start warming" } else { "Start warming" }
-  steps.push((cycle.warming_at, :warm, warming))
-  steps.map(((at, kind, text)) => Event { at, kind, fridge: cycle.fridge, text })
+  events.push((cycle.warming_at, :warm, warming))
+  events.map(((at, kind, text)) => Event { at, kind, fridge: cycle.fridge, text })
 }

@@ -7,6 +7,7 @@ import ./matching
 import ./plan { Cooldown, Cycle, Held, Kept, Turn, Unloading, Wire }
 import ./rules
 import ./saved { Connection, Place, Saved }
+import ./steps { Step }
 import ./wiring { Choices }
 
 // Where each name is in one of today's lists.
@@ -46,8 +47,15 @@ fn refusal(place: Place, obstacle: Obstacle) -> Invalid {
   Invalid { message: "{place.name} is inside {place.fridge}, but {obstacle.text}" }
 }
 
-// A place, by the positions in today's lists.
-data Member { cycle: Cycle, turn: Turn, held: Held, choices: Choices }
+// A place, by the positions in today's lists, with the times that its steps were saved with.
+data Member {
+  cycle: Cycle,
+  turn: Turn,
+  held: Held,
+  choices: Choices,
+  cooling_at: Minute?,
+  adjusting_at: Minute?,
+}
 
 // A saved cooldown, with those that have kept their places in it so far.
 data Standing { members: List<Member>, cooldown: Cooldown }
@@ -74,6 +82,7 @@ pub fn carry_over(earlier: Saved, home: Lab, samples: [Sample]) -> Kept {
 
   for _, it in standing {
     if it.cooldown.cycle.loaded_at < home.start {
+      check_steps(home, samples, it)
       kept.under_way.push(it.cooldown)
     } else {
       kept.promised.push(it.cooldown)
@@ -89,6 +98,29 @@ pub fn carry_over(earlier: Saved, home: Lab, samples: [Sample]) -> Kept {
   }
 
   kept
+}
+
+// The calendar begins at the lab's start. So this fails if a step that nobody has done yet would
+// now come before that.
+fn check_steps(home: Lab, samples: [Sample], under_way: Standing) {
+  cooldown = under_way.cooldown
+  fridge = home.fridges[cooldown.cycle.fridge]
+  adjustments = steps.adjustments(fridge, samples, cooldown)
+  for member in under_way.members.sorted_by(member => member.turn.start) {
+    check_step(home, fridge, steps.cooling(fridge, cooldown.cycle), member.cooling_at)
+    if adjustments.get(member.turn.start) is some(step) {
+      check_step(home, fridge, step, member.adjusting_at)
+    }
+  }
+}
+
+fn check_step(home: Lab, fridge: Fridge, step: Step, saved_at: Minute?) {
+  if saved_at is some(due) and step.at < home.start <= due {
+    fail Invalid {
+      message: "{fridge.name}'s step \"{step.text}\" is due at {clock.text(due)}, and these files"
+        + " would move it to before start. Make the correction once the step is past",
+    }
+  }
 }
 
 // Pairs each place with its sample, unless that's withdrawn. Of two that clash, the second gives
@@ -139,6 +171,8 @@ fn look_up(home: Lab, names: LabNames, samples: [Sample], at: Size, place: Place
     },
     held,
     choices,
+    cooling_at: place.cooling_at,
+    adjusting_at: place.adjusting_at,
   }
 }
 

@@ -1629,3 +1629,20 @@ test "a step that stays ahead is retimed, and one that's past is no obstacle" wi
       == CommandResult { stdout: stdout.replace(retimed, "") }
   })
 }
+
+// The dot's plan, as it was saved before plans had the times of their steps.
+const older_plan = "cooldowns plan ede0aa702c74a202\n"
+  + `{"start":30024540,"places":[{"name":"dot","owner":"Chen","fingerprint":"300aac55ea0ef85d",`
+  + `"fridge":"Aurora","loaded_at":30024540,"unloaded_at":30026220,"start":30025560,`
+  + `"end":30025920,"conditions":{"temperature_mk":10.000,"field_mt":900.000},`
+  + `"instruments":["Lock-in"],"mount":"A","connections":[]}],"done":[],"emptied_at":{}}`
+  + "\n"
+
+test "an older plan still opens, and its steps are guarded once it's saved again" with scenarios {
+  with_saved_dot(() => {
+    write_file("plan", older_plan)
+    expect run_dot("02-01 23:30", keep, settle_time: "3h").exit_code == 0
+    expect run_dot("02-01 23:30", keep_and_save).exit_code == 0
+    expect run_dot("02-01 23:30", keep, settle_time: "3h") == lost_field
+  })
+}

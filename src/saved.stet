@@ -5,6 +5,7 @@ import xxh
 import ./clock { Minute }
 import ./lab { Lab, Name, Sample }
 import ./plan { Conditions, Cycle, Plan, Stay }
+import ./steps { Step }
 
 // A line, and the label of the port that it goes to.
 pub data Connection { line: Name, port: Name? }
@@ -23,6 +24,10 @@ pub data Place {
   instruments: List<Name>,
   mount: Name,
   connections: List<Connection>,
+
+  // When the calendar had "Start cooling", and any "Go to" for this turn. Older plans have neither.
+  cooling_at: Minute? = none,
+  adjusting_at: Minute? = none,
 }
 
 pub data Saved {
@@ -63,15 +68,19 @@ pub fn of(home: Lab, samples: [Sample], plan: Plan, earlier: Saved) -> Saved {
 
   var places = List<Place?>.filled(samples.size, none)
   for cooldown in plan.cooldowns {
+    cycle = cooldown.cycle
+    adjustments = steps.adjustments(home.fridges[cycle.fridge], samples, cooldown)
     for stay in cooldown.stays {
-      places[stay.turn.sample] = place_of(home, samples[stay.turn.sample], cooldown.cycle, stay)
+      turn = stay.turn
+      places[turn.sample] =
+        place_of(home, samples[turn.sample], cycle, stay, adjustments.get(turn.start))
     }
   }
 
   Saved { ..earlier, places: places.filter_map(place => place) }
 }
 
-fn place_of(home: Lab, sample: Sample, cycle: Cycle, stay: Stay) -> Place {
+fn place_of(home: Lab, sample: Sample, cycle: Cycle, stay: Stay, adjustment: read Step?) -> Place {
   fridge = home.fridges[cycle.fridge]
   Place {
     name: sample.name,
@@ -89,6 +98,8 @@ fn place_of(home: Lab, sample: Sample, cycle: Cycle, stay: Stay) -> Place {
       line: fridge.lines[wire.line].name,
       port: sample.lines[wire.need].port,
     }),
+    cooling_at: steps.cooling(fridge, cycle).at,
+    adjusting_at: adjustment?.at,
   }
 }
 

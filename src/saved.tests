@@ -26,6 +26,8 @@ test "a planned sample's place is saved by name" {
     instruments: ["VNA"],
     mount: "big",
     connections: [Connection { line: "wide", port: none }],
+    cooling_at: 4 * hour,
+    adjusting_at: none,
   }
 }
 

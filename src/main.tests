@@ -1646,3 +1646,15 @@ test "an older plan still opens, and its steps are guarded once it's saved again
     expect run_dot("02-01 23:30", keep, settle_time: "3h") == lost_field
   })
 }
+
+fn not_replaced(name: Str) -> CommandResult {
+  refusal("{name}: --save would replace this file, which isn't a saved plan")
+}
+
+test "forgetting the plan's name doesn't destroy a sample file" with scenarios {
+  with_example(() => {
+    write_file("chen.json", "[{waiting_dot}]")
+    expect run_command("lab.json --save samples.json chen.json") == not_replaced("samples.json")
+    expect scenarios.read_file("samples.json") == samples_file
+  })
+}

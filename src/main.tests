@@ -1658,3 +1658,56 @@ test "forgetting the plan's name doesn't destroy a sample file" with scenarios {
     expect scenarios.read_file("samples.json") == samples_file
   })
 }
+
+// Saves the dot's plan over a file. Returns whether that was replaced, or else checks that it was
+// refused and left as it was.
+fn is_replaced(contents: [u8], options: Str = "") -> Bool {
+  write_file("target", contents)
+  outcome = run_dot("02-01 09:00", "{options} --save target")
+  after = scenarios.read_file_bytes("target")
+  if outcome.exit_code == 0 {
+    expect after == scenarios.read_file_bytes("plan")
+    return true
+  }
+
+  expect outcome == not_replaced("target") and after == contents
+  false
+}
+
+// How a file that's no saved plan might begin.
+const beginnings: List<Text> = [
+  "\n",
+  "[]",
+  "\{\"start\":30024540",
+  "Planned 1 of 1 sample",
+  "cooldowns",
+  "cooldowns plans",
+  "cooldowns plan for the spring term",
+  "cooldowns plan 2027\nAurora goes first",
+  " " + older_plan,
+]
+
+test "saving never destroys a file that isn't a saved plan" (rest: List<u8>) with scenarios {
+  with_saved_dot(() => {
+    for beginning in beginnings {
+      expect not is_replaced(concat([beginning, "?", rest]), each("", keep))
+    }
+  })
+}
+
+type Damage = cut_short | changed(u8) | followed_by(List<u8>)
+
+test "saving replaces an empty file, or a plan with any damage after its first words" (
+  offset: u8,
+  damage: Damage,
+) with scenarios {
+  var file = copy older_plan.bytes
+  at = "cooldowns plan ".size + Int(offset)
+  match damage {
+    :cut_short => file.truncate(at)
+    :changed(byte) => file[at] = byte
+    :followed_by(more) => file.extend(more)
+  }
+
+  with_saved_dot(() => { expect is_replaced(file) and is_replaced([]) })
+}

@@ -23,6 +23,7 @@
     I'm inside, my mount and lines stay as they were loaded.
 11. With unchanged files, releasing my sample moves nobody else's place.
 12. Correcting a refrigerator's times never makes a step vanish that I haven't done yet.
+13. Saving never destroys anything but an earlier saved plan.
 
 Rules 1 to 9 hold across kept and new cooldowns together. Rule 10 has one exception: if my entry was
 edited too, even harmlessly, and the two clash, the later in the files gives way.
@@ -62,7 +63,10 @@ edited too, even harmlessly, and the two clash, the later in the files gives way
 
 ### Saving and keeping
 - The plan is saved before it's printed, so nothing is printed if saving fails. A plan that leaves
-  samples out is saved too. Saving over the lab's file or a sample file is bad input.
+  samples out is saved too.
+- A file begins like a saved plan if it has the words "cooldowns plan ", and then the checksum or the
+  line of JSON. So notes that merely have that title are safe, and a plan whose title is damaged has
+  to be deleted by hand. A file that can't be read isn't replaced, and the exit code is 3.
 - A saved plan that was changed in any way, even by hand, is damaged.
 - Names are matched apart from case. What begins exactly at start hasn't begun.
 - An entry was edited if it says anything different from when the plan was saved. Layout, the

@@ -38,7 +38,8 @@ Each week, set `start` in the lab's file to now, and add, edit or delete samples
 
 Leave out `--save` to try a change without promising anything. Without `--keep`, it plans afresh.
 The saved file is replaced whole or not at all. Don't edit it, and have one person save at a time,
-since the last save wins.
+since the last save wins. `--save` only replaces a file that's empty or begins like a saved plan, even
+a damaged one. Any other regular file is bad input, and is left untouched.
 
 | A saved cooldown | |
 |-|-|
@@ -186,6 +187,9 @@ that left every newcomer out would pass.
 - Releasing takes just the named samples' places out of the saved plan, and never one that's under way.
   It's refused exactly when a name is in none of the files, done or under way. That the other places
   then still stand is only tested.
+- No file is written except by saving the plan, and that only after the test of what's there has
+  passed. That the test tells plans from other files is only tested, and it can't see a file that
+  another program puts there during the save.
 
 **Only tested, by test/audit.py.** It runs the built program on 301 small made-up labs that use
 every field, and on 26 larger ones with up to 2,000 samples, and reads their files for itself.

@@ -63,6 +63,34 @@ fn check_not_an_input(target: cli.File, options: Options) {
   }
 }
 
+// Whether saving there would destroy nothing but an earlier plan.
+fn is_replaceable(path: Path) -> Bool {
+  // `io.save` replaces no other kind of file.
+  if io.stat(path)?.kind != :file { return true }
+  var beginning = List<u8>()
+  io.open(path).read_with(max_bytes: saved.beginning_size, chunk => beginning.extend(chunk))
+  beginning.is_empty() or saved.begins_like_a_plan(beginning)
+}
+
+// The only way that any file is written is by a save that has just been found harmless.
+claim never uses files except [files.read, io.save]
+claim before io.save(target, _, _) { last is_replaceable(path: target) returned true }
+
+fn save(file: cli.File, latest: Saved) {
+  path = file.path()
+  {
+    if not is_replaceable(path) {
+      fail Failure.bad_input(
+        "{file.text()}: --save would replace this file, which isn't a saved plan"
+      )
+    }
+
+    io.save(path, latest.encode())
+  } catch io.Error(e) {
+    fail Failure.write_failed("the plan couldn't be saved: {e.unquoted()}")
+  }
+}
+
 // Returns whether every sample was planned.
 fn run(options: Options) -> Bool {
   home = input.read_lab(read_file(options.lab_file)) catch input.Invalid(e) {
@@ -91,11 +119,7 @@ fn run(options: Options) -> Bool {
   latest = saved.of(home, samples, plan, earlier)
 
   // This comes first, so that nobody is shown a place that the next run wouldn't know of.
-  if options.save is some(file) {
-    io.save(file.path(), latest.encode()) catch e {
-      fail Failure.write_failed("the plan couldn't be saved: {e.unquoted()}")
-    }
-  }
+  if options.save is some(file) { save(file, latest) }
 
   changed: List<Text> = if options.keep is none {
     []

@@ -119,7 +119,7 @@ test "bad input saves nothing, and no input is saved over" with scenarios {
 
 test "whatever fails, a saved plan is replaced whole or not at all" with scenarios {
   with_example(() => {
-    write_file("plan", "last week's")
+    write_file("plan", older_plan)
     check_all_or_nothing("--effort 0 --save plan lab.json samples.json")
   })
 }
@@ -1687,11 +1687,14 @@ const beginnings: List<Text> = [
   " " + older_plan,
 ]
 
-test "saving never destroys a file that isn't a saved plan" (rest: List<u8>) with scenarios {
+test "saving never destroys a file that isn't a saved plan" (
+  choice: u8,
+  rest: List<u8>,
+  is_keeping: Bool,
+) with scenarios {
+  file = concat([beginnings[Int(choice) % beginnings.size], "?", rest])
   with_saved_dot(() => {
-    for beginning in beginnings {
-      expect not is_replaced(concat([beginning, "?", rest]), each("", keep))
-    }
+    expect not is_replaced(file, if is_keeping { keep } else { "" })
   })
 }
 

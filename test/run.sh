@@ -29,3 +29,13 @@ for target in nowhere/plan out/plan .; do
   [ "$code" = 3 ]
   grep -q "the plan couldn't be saved" err
 done
+
+# A file that isn't a saved plan is safe behind a link too, and a device is no such file.
+cp "$example/samples.json" theirs.json
+ln -s theirs.json link
+code=0
+"$PROGRAM" --save link "$example/lab.json" "$example/samples.json" 2> err || code=$?
+[ "$code" = 2 ]
+grep -q 'link: --save would replace this file' err
+cmp theirs.json "$example/samples.json"
+"$PROGRAM" --save /dev/null "$example/lab.json" "$example/samples.json" | cmp - out

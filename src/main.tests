@@ -1714,3 +1714,74 @@ test "saving replaces an empty file, or a plan with any damage after its first w
 
   with_saved_dot(() => { expect is_replaced(file) and is_replaced([]) })
 }
+
+fn name_taken(name: Str) -> CommandResult {
+  refusal(
+    "{name} is done, but its entry has changed since it was planned."
+      + " Delete the entry, or give it a new name"
+  )
+}
+
+const bens_film = sample_json("film", "b", `"owner": "Ben"`)
+const eves_dot = sample_json("dot", "a", `"owner": "Eve"`).replace("6h", "2d")
+
+test "a different entry under a done sample's name is bad input, after any number of saves"
+    with scenarios {
+  with_saved_dot(() => {
+    for _ in 0..each(0..3) {
+      expect run_dot("02-03 09:00", keep_and_save, [bens_film]).exit_code == 0
+    }
+
+    file = scenarios.read_file("plan")
+    expect run_dot("02-03 09:00", keep_and_save, [bens_film, eves_dot]) == name_taken("dot")
+    expect scenarios.read_file("plan") == file
+    expect run_dot("02-03 09:00", keep, [waiting_dot]).stdout.contains("\ndot (Chen): done\n")
+  })
+}
+
+test "a done sample may be deleted, and the others are planned on" with scenarios {
+  stdout = """
+    Planned 1 of 1 sample, in 1 cooldown.
+
+    CHANGES
+
+    film (Ben): new
+
+    COOLDOWNS
+
+    Aurora, Wed 2027-02-03 09:00 to Thu 2027-02-04 07:00
+      Sample      Finishes              Deadline              Trapped
+      film (Ben)  Thu 2027-02-04 02:00  Sat 2027-02-20 23:59  5h (limit 3d)
+
+    CALENDAR
+
+    Wed 2027-02-03
+      09:00  Aurora  Opening 1: put in film
+      10:00  Aurora  Start cooling
+      20:00  Aurora  Cold at 10 mK
+      20:00  Aurora  Start film at 10 mK and 0 mT
+
+    Thu 2027-02-04
+      02:00  Aurora  Finish film
+      02:00  Aurora  Start warming
+      07:00  Aurora  Opening 2: take out film
+
+    CHECKLISTS
+
+    Opening 1: Aurora, Wed 2027-02-03 09:00
+      [ ] Check that Aurora is warm, and open it
+      Put in film (Ben)
+        [ ] Mount on B
+      [ ] Close Aurora, and start cooling at Wed 2027-02-03 10:00
+
+    Opening 2: Aurora, Thu 2027-02-04 07:00
+      [ ] Check that Aurora is warm, and open it
+      Take out film (Ben)
+        [ ] Remove from B
+      [ ] Close Aurora, and leave it warm
+
+    """
+  with_saved_dot(() => {
+    expect run_dot("02-03 09:00", keep_and_save, [bens_film]) == CommandResult { stdout }
+  })
+}

@@ -2,7 +2,7 @@
 """Replans made-up labs again and again, while samples come, go and are edited, and equipment fails.
 As in audit.py, a technician follows each plan, but only until the next one starts, and then carries
 on with the refrigerators as they stand. Every place that could be kept has to be, and CHANGES has to
-say what happened.
+say what happened. No entry may pass as done unless it's the one that was measured.
 """
 import os
 import random
@@ -11,18 +11,19 @@ import sys
 from collections import Counter
 from copy import deepcopy
 from datetime import timedelta
+from pathlib import Path
 
 sys.dont_write_bytecode = True
 
 import made_up
 from audit import Audit, split, write_input
-from files import read_lab, read_samples, stamp
+from files import read_lab, read_samples, record, stamp
 from promises import can_match, keepers, line_requests, mount_requests
 from wording import name_and_owner
 
 # If the made-up weeks stopped reaching one of these, a part of the test would check nothing.
 MUST_COME_UP = ["new", "moved", "dropped", "done", "withdrawn", "under way", "guest", "mounts",
-                "lines"]
+                "lines", "put back", "impostor"]
 seen = Counter()
 
 
@@ -120,12 +121,34 @@ def hand_over(audit, lab, samples, places):
         sample.ready = max(sample.ready, lab.start)
 
 
-def run(options, paths):
+def attempt(options, paths):
     command = [os.environ["PROGRAM"], "--effort=1", *options, *paths]
-    outcome = subprocess.run(command, capture_output=True, encoding="utf-8", check=False)
+    return subprocess.run(command, capture_output=True, encoding="utf-8", check=False)
+
+
+def run(options, paths):
+    outcome = attempt(options, paths)
     assert outcome.stderr == "", outcome.stderr
     assert outcome.returncode == ("\nLEFT OUT\n" in outcome.stdout)
     return outcome.stdout
+
+
+def meaning(entry):
+    return record({**entry, "instruments": [kind.lower() for kind in entry.get("instruments", [])]})
+
+
+def turn_away_impostors(lab_entry, entries, measured):
+    """Each entry that differs from the measured one of its name has to be refused, and is undone."""
+    for at, entry in enumerate(entries):
+        name = entry["name"]
+        if name in measured and meaning(entry) != meaning(measured[name]):
+            seen["impostor"] += 1
+            file = Path("plan").read_bytes()
+            outcome = attempt(["--keep=plan", "--save=plan"], write_input(lab_entry, [entries]))
+            assert (outcome.returncode, outcome.stdout) == (2, ""), f"{name} is passed off as done"
+            assert outcome.stderr.startswith(f"cooldowns: {name} is done, but"), outcome.stderr
+            assert Path("plan").read_bytes() == file
+            entries[at] = deepcopy(measured[name])
 
 
 def release_options(names):
@@ -150,7 +173,11 @@ def live_through(maker, seed, release_share=0, **size):
     so_far = Audit(lab, read_samples(paths[1:], lab))
     whole = deepcopy(so_far)
     whole.follow(printed)
+    as_planned = {}
     for week in range(4):
+        as_planned.update({each["name"]: deepcopy(each)
+                           for each in entries if each["name"] in whole.places.keys() - done})
+
         # The new start is often at an opening or a turn's start or end, or a minute after it.
         moments = [at for place in whole.places.values() for at in times(place)[1:]
                    if lab.start <= at < lab.start + timedelta(days=5)]
@@ -163,6 +190,10 @@ def live_through(maker, seed, release_share=0, **size):
         lab_entry["start"] = stamp(start)
         edit_lab(rng, lab_entry, start, inside.values())
         entries = [each for each in entries if each["name"] in inside or rng.random() < 0.9]
+        for name in sorted(done - {each["name"] for each in entries}):
+            if rng.random() < 0.4:
+                seen["put back"] += 1
+                entries.append(deepcopy(as_planned[name]))
         unedited = deepcopy(entries)
         for entry in entries:
             if entry["name"] not in inside and rng.random() < 0.3:
@@ -170,6 +201,7 @@ def live_through(maker, seed, release_share=0, **size):
         edited = {entry["name"] for entry in entries if entry not in unedited}
         entries += to_come[week::4]
         rng.shuffle(entries)
+        turn_away_impostors(lab_entry, entries, {name: as_planned[name] for name in done})
 
         paths = write_input(lab_entry, [entries[:3], entries[3:]])
         released = [entry["name"] for entry in entries

@@ -24,9 +24,12 @@
 11. With unchanged files, releasing my sample moves nobody else's place.
 12. Correcting a refrigerator's times never makes a step vanish that I haven't done yet.
 13. Saving never destroys anything but an earlier saved plan.
+14. A different entry under a done sample's name is never passed off as done.
 
 Rules 1 to 9 hold across kept and new cooldowns together. Rule 10 has one exception: if my entry was
-edited too, even harmlessly, and the two clash, the later in the files gives way.
+edited too, even harmlessly, and the two clash, the later in the files gives way. Rules 12 and 14
+need what older saved plans lack. Rule 12 holds once such a plan has been saved again, and rule 14
+holds for all but the samples that it had already marked as done.
 
 ## Other rules
 - There's no limit on a neighbor's heat.
@@ -70,7 +73,8 @@ edited too, even harmlessly, and the two clash, the later in the files gives way
 - A saved plan that was changed in any way, even by hand, is damaged.
 - Names are matched apart from case. What begins exactly at start hasn't begun.
 - An entry was edited if it says anything different from when the plan was saved. Layout, the
-  order of its lists, "1d" for "24h" and changes to the lab's file don't count.
+  order of its lists, "1d" for "24h" and changes to the lab's file don't count. A name in another
+  case does, so a done sample's entry is refused if that's changed.
 - For a cooldown that's under way, working hours still apply to its unloading, and an instrument's
   free_from to a turn that hasn't begun. Its refrigerator's free_from only holds up later cooldowns.
 - A done cooldown's last opening takes today's open_time. In one that's under way, the steps of

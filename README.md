@@ -43,7 +43,7 @@ a damaged one. Any other regular file is bad input, and is left untouched.
 
 | A saved cooldown | |
 |-|-|
-| **Done,** if its unloading began before `start` | Its samples are never planned again, and may be deleted from the files. **A sample needs a new name to be measured again.** |
+| **Done,** if its unloading began before `start` | Its samples are never planned again, and may be deleted from the files. An entry with such a name is bad input if it's been edited since the last save in which the sample had a place. **A sample needs a new name to be measured again.** |
 | **Under way,** if only its loading did | It's kept exactly, and nobody joins it. Files that lack something that it uses, or make it break a rule, are bad input. |
 | **Promised,** otherwise | Each sample keeps its refrigerator, openings and turn, unless that would now break a rule. Then it's planned like a newcomer. Of two that clash, the edited one gives way, or the later in the files if both or neither were edited. |
 
@@ -182,8 +182,10 @@ that left every newcomer out would pass.
   and gives up only if there's no way to. Making those requests from the samples is only tested.
 - At least one reason is found for a sample that's left out. That it's true is only tested.
 - A sample whose unloading began before `start` is marked as done, and the mark is carried into each
-  later plan. It's only tested that no other sample is marked, that just the marked ones are kept from
-  the planner, and that the saved file is written and read correctly.
+  later plan, with its place's fingerprint, which is a checksum of its entry. Just the marked ones are
+  kept from the planner, and an entry is refused exactly when a done one of its name had another
+  fingerprint. It's only tested that no other sample is marked, that a place has its entry's
+  fingerprint, which an edit changes, and that the saved file is written and read correctly.
 - Releasing takes just the named samples' places out of the saved plan, and never one that's under way.
   It's refused exactly when a name is in none of the files, done or under way. That the other places
   then still stand is only tested.
@@ -206,6 +208,8 @@ go and are edited, equipment is taken away and the files are shuffled.
 - The rules hold when each printed plan is followed until the next one starts.
 - Every place that should stand is kept, and its wiring changes only when that's needed.
 - CHANGES is right, word for word.
+- An entry with a done sample's name is refused just if it was edited, though it may have been deleted
+  and put back meanwhile.
 
 **Only tested, by test/releasing.py.** It releases samples in 162 made-up labs with the files unchanged.
 - Nobody else's place moves, the rules hold, and CHANGES is right.

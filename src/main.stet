@@ -106,7 +106,7 @@ fn run(options: Options) -> Bool {
 
   if options.save is some(file) { check_not_an_input(file, options) }
   earlier = read_earlier(options, home)
-  samples = listed.filter(sample => not earlier.is_done(sample.name))
+  samples = earlier.not_done(listed) catch input.Invalid(e) { fail Failure.bad_input(e.message) }
   remaining = releasing.release(earlier, listed, options.release) catch input.Invalid(e) {
     fail Failure.bad_input(e.message)
   }

@@ -154,13 +154,15 @@ test "a sample stays done, though it's deleted from the files and put back" with
       expect run_command(weekly) == CommandResult { stdout: headline }
     }
 
-    write_file(
-      "samples.json",
-      samples_file.replace("2027-", "2028-").replace("transmon", "Transmon"),
-    )
+    write_file("samples.json", samples_file)
     printed = run_command(weekly).stdout
-    expect printed.starts_with("{headline}\nCHANGES\n\nTransmon-7 (Amara): done\n")
+    expect printed.starts_with("{headline}\nCHANGES\n\ntransmon-7 (Amara): done\n")
     expect printed.count(": done\n") == 6
+
+    write_file("samples.json", samples_file.replace("2027-", "2028-"))
+    expect run_command(weekly) == name_taken("transmon-7")
+    write_file("samples.json", samples_file.replace("transmon", "Transmon"))
+    expect run_command(weekly) == name_taken("Transmon-7")
   })
 }
 
@@ -1783,5 +1785,29 @@ test "a done sample may be deleted, and the others are planned on" with scenario
     """
   with_saved_dot(() => {
     expect run_dot("02-03 09:00", keep_and_save, [bens_film]) == CommandResult { stdout }
+  })
+}
+
+test "a done sample's entry is compared with the last save in which it had a place" with scenarios {
+  edited = waiting_dot.replace("Chen", "Noor")
+  with_saved_dot(() => {
+    expect run_dot("02-01 12:00", keep_and_save, [edited]).exit_code == 0
+    expect run_dot("02-03 09:00", keep, [waiting_dot]) == name_taken("dot")
+    expect run_dot("02-03 09:00", keep, [edited.replace("6h", "360m")]).stdout
+      .ends_with("\ndot (Noor): done\n")
+  })
+}
+
+test "an older plan knows the entries of its places, but not of those that were done already"
+    with scenarios {
+  with_saved_dot(() => {
+    write_file("plan", older_plan)
+    expect run_dot("02-03 09:00", keep, [eves_dot]) == name_taken("dot")
+
+    body = `{"start":30027420,"places":[],"done":["dot"],"emptied_at":{"aurora":30026220}}`
+    write_file("plan", "cooldowns plan fd773b2b930d1b5d\n{body}\n")
+    for entry in [waiting_dot, eves_dot, waiting_dot] {
+      expect run_dot("02-03 09:00", keep_and_save, [entry]).stdout.ends_with("): done\n")
+    }
   })
 }

@@ -3,6 +3,7 @@ import json { Json }
 import unicode
 import xxh
 import ./clock { Minute }
+import ./input { Invalid }
 import ./lab { Lab, Name, Sample }
 import ./plan { Conditions, Cycle, Plan, Stay }
 import ./steps { Step }
@@ -37,6 +38,9 @@ pub data Saved {
   // These go by unicode.name_key.
   done: Set<Text> = Set(),                // every sample that has ever been unloaded
   emptied_at: Map<Text, Minute> = Map(),  // each refrigerator's last unloading
+
+  // The fingerprint that each done sample's place had. It's missing if an older release marked it.
+  done_as: Map<Text, Text> = Map(),
 }
 
 pub Saved is Json { is_saved = true }
@@ -46,12 +50,25 @@ pub fn Saved.advance(edit self, start: Minute) {
   claim @start == start and @places == (old @places).filter(place => place.unloaded_at >= start)
   claim every name in old @done { @done.has(name) }
   claim every place in old @places {
-    if place.unloaded_at < start { @is_done(place.name) }
+    if place.unloaded_at < start {
+      @is_done(place.name) and @done_as.has(unicode.name_key(place.name))
+    }
+  }
+
+  // No fingerprint is forgotten, and each new one is from a done place of that name.
+  claim every name, _ in old @done_as { @done_as.has(name) }
+  claim every name, entry in @done_as {
+    (old @done_as).get(name) == entry or (old @places).any(place => {
+      place.unloaded_at < start
+        and unicode.name_key(place.name) == name
+        and place.fingerprint == entry
+    })
   }
 
   for place in @places {
     if place.unloaded_at >= start { continue }
     @done.add(unicode.name_key(place.name))
+    @done_as[unicode.name_key(place.name)] = place.fingerprint
     edit last = @emptied_at.get_or_insert(unicode.name_key(place.fridge), place.unloaded_at)
     last = max(last, place.unloaded_at)
   }
@@ -62,9 +79,31 @@ pub fn Saved.advance(edit self, start: Minute) {
 
 pub fn Saved.is_done(self, name: Str) -> Bool { @done.has(unicode.name_key(name)) }
 
+// Returns the samples that aren't done. It fails if a done sample's name is on a different entry,
+// which would never be measured.
+pub fn Saved.not_done(self, listed: [Sample]) -> List<Sample> {
+  claim if succeeds { result == listed.filter(sample => not @is_done(sample.name)) }
+  claim succeeds == listed.all(sample => {
+    key = unicode.name_key(sample.name)
+    not @done_as.has(key) or @done_as.get(key) == fingerprint(sample)
+  })
+
+  for sample in listed {
+    measured = @done_as.get(unicode.name_key(sample.name)) else continue
+    if fingerprint(sample) != measured {
+      fail Invalid {
+        message: "{sample.name} is done, but its entry has changed since it was planned."
+          + " Delete the entry, or give it a new name",
+      }
+    }
+  }
+
+  listed.filter(sample => not @is_done(sample.name))
+}
+
 // `earlier` is the plan that this one follows, as of the lab's start.
 pub fn of(home: Lab, samples: [Sample], plan: Plan, earlier: Saved) -> Saved {
-  claim result.done == earlier.done
+  claim result.done == earlier.done and result.done_as == earlier.done_as
 
   var places = List<Place?>.filled(samples.size, none)
   for cooldown in plan.cooldowns {

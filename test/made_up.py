@@ -79,6 +79,13 @@ def with_more_time(_, samples):
         sample["deadline"] = stamp(moment(sample["deadline"]) + timedelta(days=at * 97 % 365))
 
 
+def with_last_deadline(_, samples):
+    """Each deadline is put off to the last of them."""
+    last = max(sample["deadline"] for sample in samples)
+    for sample in samples:
+        sample["deadline"] = last
+
+
 def with_limits_and_sweeps(_, samples):
     """Every other sample allows no stronger field than its own, and every third sweeps."""
     for sample in samples[::2]:

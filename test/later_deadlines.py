@@ -5,7 +5,7 @@ import sys
 sys.dont_write_bytecode = True
 
 import made_up
-from quality import plan
+from quality import check_against_two_runs, plan
 
 
 def check_reviewed_lab():
@@ -14,4 +14,16 @@ def check_reviewed_lab():
     assert found.planned >= 985 and found.mean_days <= 20, found
 
 
+def check_others():
+    """The plan for the earlier deadlines still keeps every rule."""
+    changes = [made_up.with_last_deadline, made_up.with_three_more_months, made_up.with_more_time]
+    for seed in range(11, 17):
+        change = changes[seed % 3]
+        print(f"{change.__name__}, seed {seed}", flush=True)
+        lab, [earlier] = made_up.large_lab(seed, 800, 560)
+        _, [later] = made_up.large_lab(seed, 800, 560, change)
+        check_against_two_runs(lab, earlier, later)
+
+
+check_others()
 check_reviewed_lab()

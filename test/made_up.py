@@ -86,6 +86,11 @@ def with_last_deadline(_, samples):
         sample["deadline"] = last
 
 
+def with_three_more_months(_, samples):
+    for sample in samples:
+        sample["deadline"] = stamp(moment(sample["deadline"]) + timedelta(days=90))
+
+
 def with_limits_and_sweeps(_, samples):
     """Every other sample allows no stronger field than its own, and every third sweeps."""
     for sample in samples[::2]:

@@ -115,7 +115,13 @@ pub fn Draft.insert(
       added = @extend(problem, move.batch, after[move.replaced..], edit work)
       @sequence.truncate(at)
       cost = (added else continue) - after.sum(timed => problem.cost(timed))
-      if best is some((least, _)) and least <= cost { continue }
+      if best is some((least, other)) {
+        // Once the start of the sequence is out of reach, a later position wins a tie. A batch put
+        // further back would soon be out of reach too, for the samples that could have joined it.
+        wins_tie = first > 0 and at > other.at
+        if least < cost or (least == cost and not wins_tie) { continue }
+      }
+
       best = (cost, move)
     }
 

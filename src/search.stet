@@ -40,22 +40,20 @@ pub fn make_plan(
 }
 
 // Which sample a first draft takes next. Going by deadline alone keeps room for the urgent samples,
-// but puts a patient one last, however long the lab stands idle after it's ready.
-type Priority = by_deadline | by_deadline_once_ready
+// but puts a patient one last, however long the lab stands idle after it's ready. So the others
+// take the most urgent of those that are ready by one of the draft's recent loadings. The latest
+// of those suits a crowded lab, but one refrigerator's queue can carry it far ahead of the rest.
+type Priority = by_deadline | by_latest_loading | by_median_loading
 
 fn first_draft(problem: Problem, effort: Effort) -> Draft {
-  urgent_first = draft_by(:by_deadline, problem, effort)
-  ready_times = problem.newcomers.map(sample => problem.samples[sample].ready)
-  if ready_times.min() == ready_times.max() {
-    return urgent_first  // Both priorities give the same order.
-  }
-
-  ready_first = draft_by(:by_deadline_once_ready, problem, effort)
-  if ready_first.score(problem) < urgent_first.score(problem) { ready_first } else { urgent_first }
+  drafts = Priority.all.map(priority => draft_by(priority, problem))
+  var best = copy (drafts.min_by(it => it.score(problem)) else panic("there's a priority"))
+  place_waiting(edit best, problem, effort)
+  best
 }
 
 // Takes the samples one by one, and puts each near the end of the sequence.
-fn draft_by(priority: Priority, problem: Problem, effort: Effort) -> Draft {
+fn draft_by(priority: Priority, problem: Problem) -> Draft {
   samples = problem.samples
   var left = problem.newcomers.filter(sample => problem.has_room_for(sample))
   left.sort_by(sample => (samples[sample].deadline, samples[sample].ready))
@@ -64,20 +62,23 @@ fn draft_by(priority: Priority, problem: Problem, effort: Effort) -> Draft {
   while not left.is_empty() {
     end = current.sequence.size
     first = max(end - window, 0)
-    next = match priority {
-      :by_deadline => 0
-      :by_deadline_once_ready => {
-        loadings = current.sequence[first..].map(timed => timed.cycle.loaded_at)
-        now = loadings.max() else problem.home.start
-        left.find_min_by(sample => max(samples[sample].ready, now)) else panic("some are left")
-      }
-    }
-
+    next = find_next(priority, problem, left, current.sequence[first..])
     current.insert(problem, left.remove(next), first, end, edit work)
   }
 
-  place_waiting(edit current, problem, effort)
   current
+}
+
+// Returns a position in `left`, which has the most urgent first.
+fn find_next(priority: Priority, problem: Problem, left: [Size], recent: [Timed]) -> Size {
+  loadings = recent.map(timed => timed.cycle.loaded_at).sorted()
+  now = match priority {
+    :by_deadline => return 0
+    :by_latest_loading => loadings.last() else problem.home.start
+    :by_median_loading => loadings.get(loadings.size / 2) else problem.home.start
+  }
+
+  left.find_min_by(sample => max(problem.samples[sample].ready, now)) else panic("some are left")
 }
 
 // Takes a few samples out and puts them back, over and over. Early on it accepts a slightly higher

@@ -56,6 +56,9 @@ fn first_draft(problem: Problem, effort: Effort) -> Draft {
 fn draft_by(priority: Priority, problem: Problem) -> Draft {
   samples = problem.samples
   var left = problem.newcomers.filter(sample => problem.has_room_for(sample))
+
+  // A long queue usually gets further with its short measurements first. One draft tries without.
+  if priority is not :by_deadline { left.sort_by(sample => samples[sample].measuring_time) }
   left.sort_by(sample => (samples[sample].deadline, samples[sample].ready))
 
   var current = Draft {}, work = 0

@@ -24,7 +24,7 @@ def plan(lab, sample_files, *options):
 
 def check_long_queue():
     planned, _ = plan(*made_up.large_lab(1, 2000, 1, made_up.with_one_deadline))
-    assert planned >= 1650, planned
+    assert planned >= 1700, planned
 
 
 def check_shape(change, count):

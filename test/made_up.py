@@ -91,6 +91,18 @@ def with_three_more_months(_, samples):
         sample["deadline"] = stamp(moment(sample["deadline"]) + timedelta(days=90))
 
 
+def with_outage(names, until, due):
+    """Returns a change that takes the named equipment away, and gives all samples one deadline."""
+    def change(lab, samples):
+        for each in lab["instruments"] + lab["fridges"]:
+            if each["name"] in names:
+                each["free_from"] = until
+        for sample in samples:
+            sample["deadline"] = due
+
+    return change
+
+
 def with_limits_and_sweeps(_, samples):
     """Every other sample allows no stronger field than its own, and every third sweeps."""
     for sample in samples[::2]:

@@ -5,9 +5,17 @@ import sys
 sys.dont_write_bytecode = True
 
 import made_up
-from quality import plan
+from quality import check_against_two_runs, plan
 
 VNAS = ["vna0", "vna1", "vna2"]
+
+# What's away, and whether a sample can do without it.
+OUTAGES = [
+    (VNAS, lambda sample: "vna" not in sample["instruments"]),
+    (["awg0", "awg1", "awg2"], lambda sample: "awg" not in sample["instruments"]),
+    (["awg0", "awg1"], lambda sample: sample["instruments"].count("awg") < 2),
+    (["F0", "F2"], lambda sample: sample["field_mt"][0] <= 0 <= sample["field_mt"][1]),
+]
 
 
 def check_reviewed_lab():
@@ -17,4 +25,16 @@ def check_reviewed_lab():
     assert found.planned == 400 and found.cooldowns <= 180, found
 
 
+def check_others():
+    """Those that can do without it are planned first, to show what's possible."""
+    for seed in range(11, 19):
+        names, can_do_without = OUTAGES[seed % 4]
+        until = "2027-06-01" if seed < 15 else "2027-09-01"
+        print(f"{names} until {until}, seed {seed}", flush=True)
+        outage = made_up.with_outage(names, until, "2028-04-30")
+        lab, [samples] = made_up.large_lab(seed, 400, 200, outage)
+        check_against_two_runs(lab, list(filter(can_do_without, samples)), samples)
+
+
+check_others()
 check_reviewed_lab()

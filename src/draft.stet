@@ -1,4 +1,5 @@
 // A plan in the making: a sequence of batches, each timed after those before it.
+import ./clock { Minute }
 import ./guests
 import ./lab { Gap, Lab, Sample }
 import ./plan { Cooldown, Held, Kept, Plan, Turn }
@@ -15,6 +16,10 @@ pub data Problem {
   choices: List<List<Choices>>,   // by refrigerator, and then by sample
   fridges_for: List<List<Size>>,  // by sample, the refrigerators that could take it by itself
   hosts_for: List<List<Size>>,    // likewise the promised cooldowns, in the order of unloading
+
+  // By sample, the soonest that it's any use to load it in one of those. That's long after it's
+  // ready if it would only sit cold, waiting for an instrument.
+  loadable_at: List<Minute>,
 }
 
 pub fn Problem.new(whole_lab: Lab, samples: [Sample], kept: Kept = Kept {}) -> Problem {
@@ -23,11 +28,14 @@ pub fn Problem.new(whole_lab: Lab, samples: [Sample], kept: Kept = Kept {}) -> P
   newcomers = List<Size>.filled_by(samples.size, at => at).filter(sample => not placed.has(sample))
   choices = home.fridges.map(fridge => samples.map(sample => wiring.choices_for(fridge, sample)))
   var fridges_for = List.filled(samples.size, List<Size>())
+  var loadable_at = List<Minute>.filled(samples.size, clock.last_minute)
   for at, fridge in home.fridges {
     for sample in newcomers {
       alone = Batch { fridge: at, members: [sample] }
       if wiring.connect(fridge, choices[at], alone.members) is none { continue }
-      if timing.time_batch(home, samples, [], alone) is not none { fridges_for[sample].push(at) }
+      timed = timing.time_batch(home, samples, [], alone) else continue
+      fridges_for[sample].push(at)
+      loadable_at[sample] = min(loadable_at[sample], timing.just_in_time(fridge, timed.turns[0]))
     }
   }
 
@@ -42,11 +50,12 @@ pub fn Problem.new(whole_lab: Lab, samples: [Sample], kept: Kept = Kept {}) -> P
           and wiring.connect(home.fridges[fridge], choices[fridge], copy members + [sample])
             is not none {
         hosts_for[sample].push(host)
+        loadable_at[sample] = min(loadable_at[sample], kept.promised[host].cycle.loaded_at)
       }
     }
   }
 
-  Problem { home, samples, kept, newcomers, choices, fridges_for, hosts_for }
+  Problem { home, samples, kept, newcomers, choices, fridges_for, hosts_for, loadable_at }
 }
 
 // Whether a newcomer would fit if it were the only one.

@@ -94,3 +94,14 @@ test "filling the gaps breaks no rule, and never makes a plan worse" (
   expect rules.hold(problem.home, samples, current.to_plan(problem))
   expect current.score(problem) <= before
 }
+
+test "a sample isn't loadable until it could measure as soon as it's cold" {
+  var home = a_lab()
+  home.instruments[0].free_from = 100 * hour
+  samples = [
+    Sample { ..a_sample("plain", 10), ready: 5 * hour },
+    Sample { ..a_sample("analyzed", 10), ready: 5 * hour, instruments: [tag("vna")] },
+  ]
+
+  expect Problem(home, samples).loadable_at == [5 * hour, 76 * hour]
+}

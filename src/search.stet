@@ -40,8 +40,8 @@ pub fn make_plan(
 }
 
 // Which sample a first draft takes next. Going by deadline alone keeps room for the urgent samples,
-// but puts a patient one last, however long the lab stands idle after it's ready. So the others
-// take the most urgent of those that are ready by one of the draft's recent loadings. The latest
+// but puts a patient one last, however long the lab stands idle after it's loadable. So the others
+// take the most urgent of those that are loadable by one of the draft's recent loadings. The latest
 // of those suits a crowded lab, but one refrigerator's queue can carry it far ahead of the rest.
 type Priority = by_deadline | by_latest_loading | by_median_loading
 
@@ -59,7 +59,7 @@ fn draft_by(priority: Priority, problem: Problem) -> Draft {
 
   // A long queue usually gets further with its short measurements first. One draft tries without.
   if priority is not :by_deadline { left.sort_by(sample => samples[sample].measuring_time) }
-  left.sort_by(sample => (samples[sample].deadline, samples[sample].ready))
+  left.sort_by(sample => (samples[sample].deadline, problem.loadable_at[sample]))
 
   var current = Draft {}, work = 0
   while not left.is_empty() {
@@ -81,7 +81,7 @@ fn find_next(priority: Priority, problem: Problem, left: [Size], recent: [Timed]
     :by_median_loading => loadings.get(loadings.size / 2) else problem.home.start
   }
 
-  left.find_min_by(sample => max(problem.samples[sample].ready, now)) else panic("some are left")
+  left.find_min_by(sample => max(problem.loadable_at[sample], now)) else panic("some are left")
 }
 
 // Takes a few samples out and puts them back, over and over. Early on it accepts a slightly higher

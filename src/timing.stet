@@ -134,6 +134,11 @@ pub fn settling_time(fridge: Fridge, conditions: Conditions) -> clock.Minutes {
   if conditions == plan.base_conditions(fridge) { 0 } else { fridge.settle_time }
 }
 
+// When a refrigerator would have to be loaded, at any hour, to be steady just as a turn begins.
+pub fn just_in_time(fridge: Fridge, turn: Turn) -> Minute {
+  turn.start - settling_time(fridge, turn.conditions) - fridge.cool_time - fridge.open_time
+}
+
 // If the samples are ready by then, they go in as the last ones come out.
 fn earliest_loading(home: Lab, samples: [Sample], batch: Batch, gap: Gap) -> Minute {
   fridge = home.fridges[batch.fridge]

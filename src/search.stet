@@ -1,7 +1,8 @@
 // Looks for the plan that takes the most samples, at the least cost.
 import random
+import ./clock { Minute }
 import ./draft { Draft, Problem }
-import ./lab { Lab, Sample }
+import ./lab { Lab, Sample, Tag }
 import ./plan { Kept, Plan }
 import ./rules
 import ./timing { Timed }
@@ -81,7 +82,38 @@ fn find_next(priority: Priority, problem: Problem, left: [Size], recent: [Timed]
     :by_median_loading => loadings.get(loadings.size / 2) else problem.home.start
   }
 
-  left.find_min_by(sample => max(problem.loadable_at[sample], now)) else panic("some are left")
+  // The queue for an instrument can carry the latest loading ahead too, and hold up those that need
+  // no such instrument. So they go first while it's booked.
+  booked = if priority is :by_latest_loading { queue_ends(problem.home, recent) } else { Map() }
+  left.find_min_by(sample => {
+    var at = max(problem.loadable_at[sample], now)
+    for kind in problem.samples[sample].instruments {
+      if booked.get(kind) is some(until) { at = max(at, until) }
+    }
+
+    at
+  }) else panic("some are left")
+}
+
+// For each kind of instrument, when the slowest refrigerator would have to be loaded to be cold
+// just as the first of them comes free.
+fn queue_ends(home: Lab, recent: [Timed]) -> Map<Tag, Minute> {
+  var free_at = home.instruments.map(instrument => instrument.free_from)
+  for timed in recent {
+    for turn in timed.turns {
+      for at in turn.instruments { free_at[at] = max(free_at[at], turn.end) }
+    }
+  }
+
+  cooling = home.fridges.map(fridge => fridge.open_time + fridge.cool_time).max()
+    else panic("a sample has room in some refrigerator")
+  var ends = Map<Tag, Minute>()
+  for at, instrument in home.instruments {
+    edit end = ends.get_or_insert(instrument.kind, free_at[at] - cooling)
+    end = min(end, free_at[at] - cooling)
+  }
+
+  ends
 }
 
 // Takes a few samples out and puts them back, over and over. Early on it accepts a slightly higher

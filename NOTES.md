@@ -1,9 +1,8 @@
 # Notes
 
 ## Open questions about the spec
-- **What should `--release` do with a sample that's already inside?** The ticket doesn't say. It can't
-  give up its place without breaking rules 3 and 10, so here that's bad input, and the message gives
-  its name. The alternative is to keep its place and plan on, as if it hadn't been named.
+- **Is a done sample's entry edited if only the case of its name has changed?** That has always counted
+  as an edit, so here the entry is refused. The alternative is to call it done.
 
 ## Rules that must always hold
 1. Nobody else is on my mount or on any of my lines during my cooldown.
@@ -73,8 +72,7 @@ holds for all but the samples that it had already marked as done.
 - A saved plan that was changed in any way, even by hand, is damaged.
 - Names are matched apart from case. What begins exactly at start hasn't begun.
 - An entry was edited if it says anything different from when the plan was saved. Layout, the
-  order of its lists, "1d" for "24h" and changes to the lab's file don't count. A name in another
-  case does, so a done sample's entry is refused if that's changed.
+  order of its lists, "1d" for "24h" and changes to the lab's file don't count.
 - For a cooldown that's under way, working hours still apply to its unloading, and an instrument's
   free_from to a turn that hasn't begun. Its refrigerator's free_from only holds up later cooldowns.
 - A done cooldown's last opening takes today's open_time. In one that's under way, the steps of

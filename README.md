@@ -32,8 +32,10 @@ Save the first plan:
 
     tmp/cooldowns --save plan lab.json samples.json
 
-Each week, set `start` in the lab's file to now, and add, edit or delete samples. Then plan on:
+Each week, set `start` in the lab's file to now, and add, edit or delete samples. **Copy the saved plan
+before you replace it,** since a save can't be undone. Then plan on:
 
+    cp plan plan.before
     tmp/cooldowns --keep plan --save plan lab.json samples.json
 
 Leave out `--save` to try a change without promising anything. Without `--keep`, it plans afresh.
@@ -73,13 +75,30 @@ that it leaves. With unchanged files, nobody else's place moves. Repeat `--relea
 Case doesn't matter, and naming a sample that has no saved place changes nothing. It's bad input to
 leave out `--keep`, or to name a sample that's done, under way or in none of the files.
 
-Planning on has two limits:
+Planning on has these limits:
 - **Any change to what an entry says is an edit,** even a new owner or a later deadline. If a neighbor
   that's earlier in the files makes a clashing edit before the next save, both were edited, and the
   later gives way, though its own edit was harmless.
 - **A cooldown that's under way can't be cut short, extended or called off,** and its samples count as
   done once its unloading time has passed. If it goes wrong, plan afresh, which gives up every promise
   and forgets which samples are done.
+- **News that doesn't fit a cooldown under way stops all replanning.** That may be bad news, such as an
+  instrument that's away or a holiday at its unloading, or good news, such as a colder base temperature
+  that a turn then needs time to settle from. The message only says that a rule would break. Hold the
+  change back until the cooldown is over. To plan afresh, first set free_from for each refrigerator
+  that's cold, or it will be opened.
+- **What was planned before `start` is taken to have happened.** A sample that never went in counts as
+  inside, and then as done, so replan before its loading if it's put off. Nor is there a warning if an
+  instrument is taken away during a turn.
+- **A slip with `--save` is for good, unless you have a copy.** A `start` that's far too late marks
+  samples as done, and the right date is then refused. A sample file that's left out withdraws its
+  samples. Leaving out `--keep` replaces the plan, and gives up every promise with no warning.
+- **A released sample can lose a place that nobody else takes,** since the search may miss it.
+- **CHANGES doesn't say when mounts or lines are dealt again.**
+- **CHANGES is lost if printing fails after saving.** The message doesn't say that the plan was saved.
+  To see CHANGES again, plan on from your copy.
+- **Reordering the needs of a sample that's inside can renumber its ports,** if they have the same name
+  or none. Its lines stay the same, so disconnect by the line's name.
 
 ## The files
 Both are JSON, and example/ has one of each. A time is `"2027-01-11 09:30"` or just a date. A length
@@ -120,6 +139,9 @@ hours, so a warm-up across the spring change is really an hour short when the ch
 | *sweeps* | A list of `"temperature"`, `"field"` or both. It needs all of each such range, so its refrigerator has to cover both ends, and none covers 0 mK. It begins at the low end, and always measures alone. A range of one value can't be swept. |
 | measuring_time, deadline | One unbroken turn, which ends by the deadline. |
 | *ready*, *max_trapped* | When it can go in, and a limit in place of the lab's. |
+
+**Mark every sweep with `sweeps`.** One that's written with just measures_alone and a range is planned
+at one steady value, and can go beyond a neighbor's max_field_mt with no warning.
 
 ## How it chooses
 It plans as many samples as it can. Among such plans it looks for the least cost, which adds up each
@@ -220,6 +242,12 @@ go and are edited, equipment is taken away and the files are shuffled.
 to 12 times each, close to a step.
 - Every step that's still to come stays in the calendar, or else the run is refused. It's refused for
   a step's sake only if that step would be lost, and the message names it.
+
+**Only tested, by test/later_deadlines.py and test/outages.py.** In 6 labs of 800 samples with later
+deadlines, and 8 of 400 with instruments or refrigerators away for months, one run does about as well
+as two with `--keep`, the first of which has the earlier deadlines or just the unaffected samples. It
+plans at least 99% as many, at no more than 15% more cost. The two large labs in REVIEWS.md are tested
+too.
 
 **Only tested, by test/speed.py and test/keeping_speed.py.** A long queue, far deadlines, or many
 lines, mounts or refrigerators make a run at most 12 times as long as a usual one with as many

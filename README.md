@@ -154,7 +154,7 @@ other where those differ. A mix isn't tried. So the search can miss a plan in wh
 to share conditions while a third, which overlaps them, has to keep its own.
 
 `--effort 50` searches five times as long as the default. At the default, 100 samples in four
-refrigerators take about 3 seconds, and 5,000 take 10 to 40, or longer with hundreds of lines or
+refrigerators take about 3 seconds, and 5,000 take 10 to 45, or longer with hundreds of lines or
 dozens of refrigerators. The same input gives the same plan. With `--keep` and a few newcomers it's
 much quicker. If nearly all are newcomers it takes about as long.
 

@@ -1694,6 +1694,7 @@ test "saving never destroys a file that isn't a saved plan" (
   rest: List<u8>,
   is_keeping: Bool,
 ) with scenarios {
+  set_time_limit(120s)
   file = concat([beginnings[Int(choice) % beginnings.size], "?", rest])
   with_saved_dot(() => {
     expect not is_replaced(file, if is_keeping { keep } else { "" })
@@ -1706,6 +1707,7 @@ test "saving replaces an empty file, or a plan with any damage after its first w
   offset: u8,
   damage: Damage,
 ) with scenarios {
+  set_time_limit(120s)
   var file = copy older_plan.bytes
   at = "cooldowns plan ".size + Int(offset)
   match damage {

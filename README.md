@@ -101,7 +101,8 @@ Planning on has these limits:
   or none. Its lines stay the same, so disconnect by the line's name.
 
 ## The files
-Both are JSON, and example/ has one of each. A time is `"2027-01-11 09:30"` or just a date. A length
+Both are JSON, and example/ has one of each. A time is `"2027-01-11 09:30"` on the lab's wall clock.
+A date alone means 23:59 on that day for a deadline, and 00:00 for anything else. A length
 is `"90m"`, `"36h"` or `"2d 12h"`. A range is `[low, high]`, and a size is `[width, length, height]`.
 Numbers have up to three decimal places. Kinds and features are any words that you choose. A field
 in *italics* may be left out.
@@ -112,7 +113,7 @@ hours, so a warm-up across the spring change is really an hour short when the ch
 | The lab | |
 |-|-|
 | start | Nothing is planned before this time. |
-| max_trapped | The longest time from the end of a measurement until its refrigerator is opened. |
+| max_trapped | The longest time from the end of a measurement until its refrigerator is opened, which includes the warm-up. |
 | *cooldown_cost* | How much waiting by samples is worth saving one cooldown. It's 7d by default. |
 | *working_hours* | When openings can happen: days, from, until and *holidays*. By default, at any time. |
 | *instruments* | Each has a name, a kind and *free_from*. Any refrigerator can use any of them. |
@@ -137,14 +138,15 @@ hours, so a warm-up across the spring change is really an hour short when the ch
 | *max_field_mt* | For its whole stay, the field may reach this in either direction, but not go beyond it. All of a neighbor's sweep counts, and any other turn counts at its printed field. Both ends of its own field_mt have to be within it. By default there's no limit. |
 | *measures_alone* | If true, nobody else measures in its refrigerator meanwhile. |
 | *sweeps* | A list of `"temperature"`, `"field"` or both. It needs all of each such range, so its refrigerator has to cover both ends, and none covers 0 mK. It begins at the low end, and always measures alone. A range of one value can't be swept. |
-| measuring_time, deadline | One unbroken turn, which ends by the deadline. |
+| measuring_time, deadline | One unbroken turn, which ends by the deadline. The sample may come out later. |
 | *ready*, *max_trapped* | When it can go in, and a limit in place of the lab's. |
 
 **Mark every sweep with `sweeps`.** One that's written with just measures_alone and a range is planned
 at one steady value, and can go beyond a neighbor's max_field_mt with no warning.
 
 ## How it chooses
-It plans as many samples as it can. Among such plans it looks for the least cost, which adds up each
+It plans as many samples as it can, whatever waiting that takes within the deadlines.
+Among such plans it looks for the least cost, which adds up each
 sample's time from being ready to coming out, its time trapped once more, and cooldown_cost for each
 cooldown. The search may miss the best plan, and so may leave out a sample that could have fit.
 
@@ -158,7 +160,8 @@ refrigerators take about 3 seconds, and 5,000 take 10 to 45, or longer with hund
 dozens of refrigerators. The same input gives the same plan. With `--keep` and a few newcomers it's
 much quicker. If nearly all are newcomers it takes about as long.
 
-In a promised cooldown, a newcomer measures at a neighbor's conditions or its own. The search misses
+In a promised cooldown, a newcomer measures at a neighbor's conditions if it fits that way, and
+otherwise at its own. The search misses
 a plan in which two newcomers there have to share conditions that neither would take alone.
 
 ## What's proved, checked and tested
@@ -168,7 +171,7 @@ isn't proved to keep the rules: if it broke one, the program would stop with a p
 
 With `--keep`, the check and the proofs trust what the program takes from the saved plan: which places
 still stand, what times, mounts and lines they had, and when each refrigerator was last unloaded.
-Getting those right is only tested. Rules 10 and 11 depend on it.
+Getting those right is only tested. Rule 10 depends on it.
 
 **Proved,** for any plan that passes that check (src/harms.stet):
 - No refrigerator is open at any minute between the start of its cooling and the end of its warm-up.
@@ -222,7 +225,8 @@ every field, and on 26 larger ones with up to 2,000 samples, and reads their fil
   summary agrees with them.
 - The reasons for leaving a sample out are true, word for word, and no such sample could have had a
   cooldown of its own with nothing else moved.
-- No planned sample could lower the cost by moving to a cooldown of its own in idle time. In three
+- No planned sample could lower the cost by moving to a cooldown of its own in idle time, unless its
+  place is promised. In three
   labs with room to spare, giving the samples later deadlines adds at most a fifth to the cost.
 
 **Only tested, by test/weekly.py.** It replans 212 made-up labs four times each, while samples come,
@@ -246,8 +250,8 @@ to 12 times each, close to a step.
 **Only tested, by test/later_deadlines.py and test/outages.py.** In 6 labs of 800 samples with later
 deadlines, and 8 of 400 with instruments or refrigerators away for months, one run does about as well
 as two with `--keep`, the first of which has the earlier deadlines or just the unaffected samples. It
-plans at least 99% as many, at no more than 15% more cost. The two large labs in REVIEWS.md are tested
-too.
+plans at least 99% as many, at no more than 15% more cost. Two more labs, of 400 and 1,000 samples,
+that were once planned badly are tested too.
 
 **Only tested, by test/speed.py and test/keeping_speed.py.** A long queue, far deadlines, or many
 lines, mounts or refrigerators make a run at most 12 times as long as a usual one with as many

@@ -47,7 +47,7 @@ def release_from_unchanged_files(maker, seed, **size):
     printed = run(["--keep=plan", *release_options(released)], paths)
     assert Path("plan").read_bytes() == file
 
-    # Rule 11: everyone else keeps their place.
+    # Rule 10: everyone else keeps their place.
     second = follow(printed, paths, kept=[name for name in first.places if name not in released])
     check_kept(first.places, second)
     expected = list(changes(first.samples, set(), first.places, second.places, {}))

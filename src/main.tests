@@ -2,13 +2,14 @@
 import server/scenarios {
   CommandResult, check_all_or_nothing, run_command, start_command, write_file,
 }
-
-const lab_file: Str = embed "../example/lab.json"
-const samples_file: Str = embed "../example/samples.json"
-
-fn with_example(scene: fn()) {
-  files = [("lab.json", lab_file), ("samples.json", samples_file)]
-  scenarios.run(main, autostart: false, files: files.map(x => (x.0, x.1.bytes)), scene)
+import json
+import ./command/entries {
+  FridgeEntry, InstrumentEntry, LabEntry, LinesEntry, NeedEntry, SampleEntry, a_mount, a_sample,
+  aurora, lab_of, vna,
+}
+import ./command/runs {
+  example_lab, example_samples, keep, keep_and_save, lab_file, refusal, samples_file, with_example,
+  with_no_files, with_saved,
 }
 
 test "the example is planned" with scenarios {
@@ -19,12 +20,18 @@ test "the example is planned" with scenarios {
 }
 
 test "a sample that's left out is named first, and the exit code is 1" with scenarios {
+  rush = SampleEntry {
+    name: "rush",
+    owner: "Eli",
+    size_mm: [5, 5, 5],
+    lines: [],
+    temperature_mk: [0, 20],
+    measuring_time: "1h",
+    deadline: "2027-01-12",
+  }
+
   with_example(() => {
-    write_file(
-      "late.json",
-      `[{"name": "rush", "owner": "Eli", "size_mm": [5, 5, 5], "lines": [],`
-        + ` "measuring_time": "1h", "deadline": "2027-01-12", "temperature_mk": [0, 20]}]`,
-    )
+    write_file("late.json", json.encode([rush]))
     outcome = run_command("lab.json samples.json late.json")
     expect outcome.exit_code == 1 and outcome.stderr == ""
     expect outcome.stdout.starts_with("""
@@ -49,10 +56,6 @@ test "no samples make an empty plan" with scenarios {
   })
 }
 
-fn refusal(message: Str) -> CommandResult {
-  CommandResult { exit_code: 2, stderr: "cooldowns: {message}\n" }
-}
-
 test "bad input is blamed on its file" with scenarios {
   with_example(() => {
     write_file("more.json", samples_file)
@@ -60,8 +63,9 @@ test "bad input is blamed on its file" with scenarios {
     expect run_command("lab.json samples.json more.json")
       == refusal("more.json: two samples are both named transmon-7")
 
-    write_file("lab.json", lab_file.replace("36h", "0h"))
-    expect run_command("lab.json samples.json")
+    var home = example_lab()
+    home.fridges[0].cool_time = "0h"
+    expect runs.run("", home, example_samples())
       == refusal("lab.json: Aurora: cool_time must be at least a minute")
   })
 }
@@ -82,12 +86,12 @@ test "a reader that goes away ends the tool with 141" with scenarios {
 }
 
 test "dates and lengths at the far end of the calendar are planned or explained" with scenarios {
-  with_example(() => {
-    write_file("samples.json", samples_file.replace("2027-0", "9999-0"))
-    expect run_command("--effort 0 lab.json samples.json").exit_code == 0
+  with_no_files(() => {
+    var home = example_lab()
+    expect runs.run("--effort 0", home, example_samples(year: 9999)).exit_code == 0
 
-    write_file("lab.json", lab_file.replace("36h", "9000y"))
-    expect run_command("--effort 0 lab.json samples.json").stdout
+    home.fridges[0].cool_time = "9000y"
+    expect runs.run("--effort 0", home, example_samples(year: 9999)).stdout
       .contains("Aurora couldn't finish it before the year 10000")
   })
 }
@@ -124,7 +128,7 @@ test "whatever fails, a saved plan is replaced whole or not at all" with scenari
   })
 }
 
-const weekly = "--effort 1 --keep plan --save plan lab.json samples.json"
+const weekly = "--effort 1 {keep_and_save} lab.json samples.json"
 
 test "with unchanged files, keeping a plan changes nothing" with scenarios {
   with_example(() => {
@@ -145,69 +149,36 @@ test "a missing or damaged plan is bad input, and is left as it is" with scenari
 }
 
 test "a sample stays done, though it's deleted from the files and put back" with scenarios {
+  next_year = LabEntry { ..example_lab(), start: "2028-01-11 09:00" }
+  headline = "Planned 0 of 0 samples, in 0 cooldowns.\n"
   with_example(() => {
     _ = run_command("--effort 0 --save plan lab.json samples.json")
-    write_file("lab.json", lab_file.replace("2027-01-11", "2028-01-11"))
-    write_file("samples.json", "[]")
-    headline = "Planned 0 of 0 samples, in 0 cooldowns.\n"
     for _ in 0..2 {
-      expect run_command(weekly) == CommandResult { stdout: headline }
+      expect runs.run(keep_and_save, next_year, []) == CommandResult { stdout: headline }
     }
 
-    write_file("samples.json", samples_file)
-    printed = run_command(weekly).stdout
+    printed = runs.run(keep_and_save, next_year, example_samples()).stdout
     expect printed.starts_with("{headline}\nCHANGES\n\ntransmon-7 (Amara): done\n")
     expect printed.count(": done\n") == 6
 
-    write_file("samples.json", samples_file.replace("2027-", "2028-"))
-    expect run_command(weekly) == name_taken("transmon-7")
-    write_file("samples.json", samples_file.replace("transmon", "Transmon"))
-    expect run_command(weekly) == name_taken("Transmon-7")
+    expect runs.run(keep_and_save, next_year, example_samples(year: 2028))
+      == name_taken("transmon-7")
+    var renamed = example_samples()
+    renamed[0].name = "Transmon-7"
+    expect runs.run(keep_and_save, next_year, renamed) == name_taken("Transmon-7")
   })
 }
 
-// In these small labs, a refrigerator is cold 11 hours after it's opened, and has mounts A and B.
-fn fridge_json(name: Str, fields: Str) -> Text {
-  """
-    \{"name": "{name}", "open_time": "1h", "cool_time": "10h", "warm_time": "5h",
-      "settle_time": "2h", "lines": [], {fields},
-      "mounts": [\{"name": "A", "size_mm": [20, 20, 20], "features": ["a"]},
-                 \{"name": "B", "size_mm": [20, 20, 20], "features": ["b"]}]}
-    """
-}
-
-const aurora = fridge_json("Aurora", `"temperature_mk": [10, 1000]`)
-const boreas = fridge_json("Boreas", `"temperature_mk": [10, 1000], "field_mt": [-6000, 6000]`)
-
-fn sample_json(
-  name: Str,
-  mount: Str,
-  fields: Str = "",
-  temperature_mk: Str = "[0, 100]",
-  deadline: Str = "2027-02-20",
-) -> Text {
-  comma = if fields.is_empty() { "" } else { "," }
-  """
-    \{"name": "{name}", "size_mm": [10, 10, 5], "mount_features": ["{mount}"], "lines": [],
-      "temperature_mk": {temperature_mk}, "measuring_time": "6h", "deadline": "{deadline}"{comma}
-      {fields}}
-    """
-}
-
-fn expect_outcome(fridges: [Text], samples: [Text], expected: CommandResult) {
-  home = """
-    \{"start": "2027-02-01 09:00", "max_trapped": "3d", "fridges": [{fridges.join(",")}]}
-    """
-  scenarios.run(main, autostart: false, () => {
-    write_file("lab.json", home)
-    write_file("samples.json", "[{samples.join(",")}]")
-    expect run_command("lab.json samples.json") == expected
-  })
-}
+const boreas = FridgeEntry { ..aurora, name: "Boreas", field_mt: [-6000, 6000] }
 
 test "a qubit doesn't sit through a neighbor's field that's beyond its limit" with scenarios {
-  qubit = sample_json("qubit", "a", `"max_field_mt": 0`)
-  spin = sample_json("spin", "b", `"field_mt": [5000, 5000]`, deadline: "2027-02-02 04:00")
+  qubit = SampleEntry { ..a_sample("qubit", "a"), max_field_mt: 0 }
+  spin = SampleEntry {
+    ..a_sample("spin", "b"),
+    field_mt: [5000, 5000],
+    deadline: "2027-02-02 04:00",
+  }
+
   stdout = """
     Planned 2 of 2 samples, in 2 cooldowns.
 
@@ -267,12 +238,19 @@ test "a qubit doesn't sit through a neighbor's field that's beyond its limit" wi
 
     """
 
-  expect_outcome([boreas], [qubit, spin], CommandResult { stdout })
+  with_no_files(() => {
+    expect runs.run("", lab_of([boreas]), [qubit, spin]) == CommandResult { stdout }
+  })
 }
 
 test "a neighbor's field may be exactly the limit, and counts as it's printed" with scenarios {
-  qubit = sample_json("qubit", "a", `"max_field_mt": 900`)
-  spin = sample_json("spin", "b", `"field_mt": [-1100, -900]`, deadline: "2027-02-02 04:00")
+  qubit = SampleEntry { ..a_sample("qubit", "a"), max_field_mt: 900 }
+  spin = SampleEntry {
+    ..a_sample("spin", "b"),
+    field_mt: [-1100, -900],
+    deadline: "2027-02-02 04:00",
+  }
+
   stdout = """
     Planned 2 of 2 samples, in 1 cooldown.
 
@@ -320,22 +298,29 @@ test "a neighbor's field may be exactly the limit, and counts as it's printed" w
 
     """
 
-  expect_outcome([boreas], [qubit, spin], CommandResult { stdout })
+  with_no_files(() => {
+    expect runs.run("", lab_of([boreas]), [qubit, spin]) == CommandResult { stdout }
+  })
 }
 
 test "a sample whose own field is beyond its limit is bad input" with scenarios {
-  spin = sample_json("spin", "a", `"field_mt": [-1100, -900], "max_field_mt": 1000`)
+  spin = SampleEntry { ..a_sample("spin", "a"), field_mt: [-1100, -900], max_field_mt: 1000 }
   message = "samples.json: spin: field_mt must not go beyond max_field_mt"
-  expect_outcome([boreas], [spin], refusal(message))
+  with_no_files(() => {
+    expect runs.run("", lab_of([boreas]), [spin]) == refusal(message)
+  })
 }
 
 test "a field sweep waits for a magnet that covers all of it" with scenarios {
-  one_way = fridge_json("Boreas", `"temperature_mk": [10, 1000], "field_mt": [0, 6000]`)
-  cirrus = fridge_json(
-    "Cirrus",
-    `"temperature_mk": [10, 1000], "field_mt": [-5000, 5000], "free_from": "2027-02-02 09:00"`,
-  )
-  hall = sample_json("hall", "a", `"field_mt": [-5000, 5000], "sweeps": ["field"]`)
+  one_way = FridgeEntry { ..boreas, field_mt: [0, 6000] }
+  cirrus = FridgeEntry {
+    ..aurora,
+    name: "Cirrus",
+    field_mt: [-5000, 5000],
+    free_from: "2027-02-02 09:00",
+  }
+
+  hall = SampleEntry { ..a_sample("hall", "a"), field_mt: [-5000, 5000], sweeps: ["field"] }
   stdout = """
     Planned 1 of 1 sample, in 1 cooldown.
 
@@ -375,13 +360,20 @@ test "a field sweep waits for a magnet that covers all of it" with scenarios {
 
     """
 
-  expect_outcome([aurora, one_way, cirrus], [hall], CommandResult { stdout })
+  with_no_files(() => {
+    expect runs.run("", lab_of([aurora, one_way, cirrus]), [hall]) == CommandResult { stdout }
+  })
 }
 
 test "all of a neighbor's sweep counts against a limit, even after the qubit's turn"
     with scenarios {
-  qubit = sample_json("qubit", "a", `"max_field_mt": 899.999`, deadline: "2027-02-02 02:00")
-  hall = sample_json("hall", "b", `"field_mt": [0, 900], "sweeps": ["field"]`)
+  qubit = SampleEntry {
+    ..a_sample("qubit", "a"),
+    max_field_mt: 899.999,
+    deadline: "2027-02-02 02:00",
+  }
+
+  hall = SampleEntry { ..a_sample("hall", "b"), field_mt: [0, 900], sweeps: ["field"] }
   stdout = """
     Planned 2 of 2 samples, in 2 cooldowns.
 
@@ -440,13 +432,20 @@ test "all of a neighbor's sweep counts against a limit, even after the qubit's t
 
     """
 
-  expect_outcome([boreas], [qubit, hall], CommandResult { stdout })
+  with_no_files(() => {
+    expect runs.run("", lab_of([boreas]), [qubit, hall]) == CommandResult { stdout }
+  })
 }
 
 test "each range that a refrigerator can't sweep is named" with scenarios {
-  warmer = fridge_json("Boreas", `"temperature_mk": [25, 1500], "field_mt": [0, 6000]`)
-  fields = `"field_mt": [-5000, 5000], "sweeps": ["field", "temperature"]`
-  hall = sample_json("hall", "a", fields, temperature_mk: "[25, 1200]")
+  warmer = FridgeEntry { ..boreas, temperature_mk: [25, 1500], field_mt: [0, 6000] }
+  hall = SampleEntry {
+    ..a_sample("hall", "a"),
+    field_mt: [-5000, 5000],
+    sweeps: ["field", "temperature"],
+    temperature_mk: [25, 1200],
+  }
+
   stdout = """
     Planned 0 of 1 sample, in 0 cooldowns.
 
@@ -459,12 +458,20 @@ test "each range that a refrigerator can't sweep is named" with scenarios {
 
     """
 
-  expect_outcome([aurora, warmer], [hall], CommandResult { exit_code: 1, stdout })
+  with_no_files(() => {
+    expect runs.run("", lab_of([aurora, warmer]), [hall]) == CommandResult { exit_code: 1, stdout }
+  })
 }
 
 test "a sweep measures alone, whatever measures_alone says" with scenarios {
-  fields = `"sweeps": ["temperature"], "measures_alone": false`
-  film = sample_json("film", "b", fields, temperature_mk: "[10, 500]", deadline: "2027-02-02 02:00")
+  film = SampleEntry {
+    ..a_sample("film", "b"),
+    sweeps: ["temperature"],
+    measures_alone: false,
+    temperature_mk: [10, 500],
+    deadline: "2027-02-02 02:00",
+  }
+
   stdout = """
     Planned 2 of 2 samples, in 1 cooldown.
 
@@ -511,12 +518,20 @@ test "a sweep measures alone, whatever measures_alone says" with scenarios {
 
     """
 
-  expect_outcome([aurora], [sample_json("qubit", "a"), film], CommandResult { stdout })
+  with_no_files(() => {
+    expect runs.run("", lab_of([aurora]), [a_sample("qubit", "a"), film])
+      == CommandResult { stdout }
+  })
 }
 
 test "samples whose ranges overlap may measure one after the other" with scenarios {
-  qubit = sample_json("qubit", "a", deadline: "2027-02-02 02:00")
-  film = sample_json("film", "b", temperature_mk: "[80, 300]", deadline: "2027-02-02 10:00")
+  qubit = SampleEntry { ..a_sample("qubit", "a"), deadline: "2027-02-02 02:00" }
+  film = SampleEntry {
+    ..a_sample("film", "b"),
+    temperature_mk: [80, 300],
+    deadline: "2027-02-02 10:00",
+  }
+
   stdout = """
     Planned 2 of 2 samples, in 1 cooldown.
 
@@ -563,61 +578,32 @@ test "samples whose ranges overlap may measure one after the other" with scenari
 
     """
 
-  expect_outcome([aurora], [qubit, film], CommandResult { stdout })
-}
-
-// The rest plan on from one saved plan, which has a qubit on Monday, and a film and a dot on
-// Thursday.
-const three_mounts = """
-  \{"name": "Aurora", "open_time": "1h", "cool_time": "10h", "warm_time": "5h",
-    "settle_time": "2h", "temperature_mk": [10, 1000], "field_mt": [-1000, 1000],
-    "mounts": [\{"name": "A", "features": ["a"], "size_mm": [20, 20, 20]},
-               \{"name": "B", "features": ["b"], "size_mm": [20, 20, 20]},
-               \{"name": "C", "features": ["c"], "size_mm": [20, 20, 20]}],
-    "lines": [\{"names": ["L1", "L2"], "kind": "dc"}]}
-  """
-
-const one_mount = """
-  \{"name": "Boreas", "open_time": "1h", "cool_time": "10h", "warm_time": "5h",
-    "settle_time": "2h", "temperature_mk": [10, 1000], "lines": [],
-    "mounts": [\{"name": "C", "features": ["c"], "size_mm": [20, 20, 20]}]}
-  """
-
-const on_thursday = `"ready": "2027-02-04 09:00"`
-
-const saved_qubit = sample_json("qubit", "a", `"instruments": ["vna"]`, deadline: "2027-02-03")
-  .replace(`"lines": []`, `"lines": [{"kind": "dc"}]`)
-
-const saved_film = sample_json("film", "a", on_thursday + `, "owner": "Ben"`)
-const saved_dot = sample_json("dot", "b", on_thursday + `, "field_mt": [500, 600]`)
-const saved_samples: List<Text> = [saved_qubit, saved_film, saved_dot]
-
-const resonator =
-  sample_json("resonator", "c", `"instruments": ["vna"]`, deadline: "2027-02-02 08:00")
-
-fn run_at(start: Str, options: Str, fridges: [Text], samples: [Text]) -> CommandResult {
-  home = """
-    \{"start": "2027-{start}", "max_trapped": "3d", "fridges": [{fridges.join(",")}],
-      "instruments": [\{"name": "VNA", "kind": "vna"}]}
-    """
-  write_file("lab.json", home)
-  write_file("samples.json", "[{samples.join(",")}]")
-  run_command("{options} lab.json samples.json")
-}
-
-fn save_first_plan() -> CommandResult {
-  run_at("02-01 09:00", "--save plan", [three_mounts], saved_samples)
-}
-
-fn with_saved_plan(scene: fn()) {
-  scenarios.run(main, autostart: false, () => {
-    _ = save_first_plan()
-    scene()
+  with_no_files(() => {
+    expect runs.run("", lab_of([aurora]), [qubit, film]) == CommandResult { stdout }
   })
 }
 
-const keep = "--keep plan"
-const keep_and_save = "--keep plan --save plan"
+// This lab's plan has a qubit on Monday, and a film and a dot together on Thursday.
+const three_mounts = FridgeEntry {
+  ..aurora,
+  field_mt: [-1000, 1000],
+  mounts: [a_mount("A"), a_mount("B"), a_mount("C")],
+  lines: [LinesEntry { names: ["L1", "L2"], kind: "dc" }],
+}
+
+const week_lab = LabEntry { ..lab_of([three_mounts]), instruments: [vna] }
+const thursday = "2027-02-04 09:00"
+
+const monday_qubit = SampleEntry {
+  ..a_sample("qubit", "a"),
+  lines: [NeedEntry { kind: "dc" }],
+  instruments: ["vna"],
+  deadline: "2027-02-03",
+}
+
+const thursday_film = SampleEntry { ..a_sample("film", "a"), owner: "Ben", ready: thursday }
+const thursday_dot = SampleEntry { ..a_sample("dot", "b"), field_mt: [500, 600], ready: thursday }
+const week: List<SampleEntry> = [monday_qubit, thursday_film, thursday_dot]
 
 test "the first plan is printed as it's saved" with scenarios {
   stdout = """
@@ -695,16 +681,16 @@ test "the first plan is printed as it's saved" with scenarios {
 
     """
 
-  scenarios.run(main, autostart: false, () => {
-    expect save_first_plan() == CommandResult { stdout }
+  with_no_files(() => {
+    expect runs.run("--save plan", week_lab, week) == CommandResult { stdout }
   })
 }
 
 test "files may be reordered, and a newcomer joins a promised cooldown" with scenarios {
-  (a, c) = (`"A", "features": ["a"]`, `"C", "features": ["c"]`)
-  reordered =
-    three_mounts.replace(a, "?").replace(c, a).replace("?", c).replace(`"L1", "L2"`, `"L2", "L1"`)
-  late = sample_json("late", "c", on_thursday, deadline: "2027-02-05 02:00")
+  var reordered = week_lab.at("02-01 22:00")
+  reordered.fridges[0].mounts.reverse()
+  reordered.fridges[0].lines[0].names.reverse()
+  late = SampleEntry { ..a_sample("late", "c"), ready: thursday, deadline: "2027-02-05 02:00" }
   stdout = """
     Planned 4 of 4 samples, in 2 cooldowns.
 
@@ -778,15 +764,15 @@ test "files may be reordered, and a newcomer joins a promised cooldown" with sce
 
     """
 
-  with_saved_plan(() => {
-    expect run_at("02-01 22:00", keep, [reordered], [saved_dot, saved_film, late, saved_qubit])
+  with_saved(week_lab, week, () => {
+    expect runs.run(keep, reordered, [thursday_dot, thursday_film, late, monday_qubit])
       == CommandResult { stdout }
   })
 }
 
 test "an edit drops its own sample, and a newcomer moves nobody" with scenarios {
-  dot = saved_dot.replace("2027-02-20", "2027-02-05 03:00")
-  rush = sample_json("rush", "a", on_thursday, deadline: "2027-02-05 02:00")
+  dot = SampleEntry { ..thursday_dot, deadline: "2027-02-05 03:00" }
+  rush = SampleEntry { ..a_sample("rush", "a"), ready: thursday, deadline: "2027-02-05 02:00" }
   stdout = """
     Planned 1 of 3 samples, in 1 cooldown.
 
@@ -838,14 +824,14 @@ test "an edit drops its own sample, and a newcomer moves nobody" with scenarios 
 
     """
 
-  with_saved_plan(() => {
-    expect run_at("02-03 09:00", keep, [three_mounts], [saved_qubit, saved_film, dot, rush])
+  with_saved(week_lab, week, () => {
+    expect runs.run(keep, week_lab.at("02-03 09:00"), [monday_qubit, thursday_film, dot, rush])
       == CommandResult { exit_code: 1, stdout }
   })
 }
 
 test "an edited sample gives way, though it's earlier in the files" with scenarios {
-  film = saved_film.replace(`"owner"`, `"max_field_mt": 100, "owner"`)
+  film = SampleEntry { ..thursday_film, max_field_mt: 100 }
   stdout = """
     Planned 2 of 2 samples, in 2 cooldowns.
 
@@ -909,8 +895,8 @@ test "an edited sample gives way, though it's earlier in the files" with scenari
 
     """
 
-  with_saved_plan(() => {
-    expect run_at("02-04 09:00", keep, [three_mounts], [film, saved_dot])
+  with_saved(week_lab, week, () => {
+    expect runs.run(keep, week_lab.at("02-04 09:00"), [film, thursday_dot])
       == CommandResult { stdout }
   })
 }
@@ -946,16 +932,18 @@ test "an unloading at start is still to come, and a cooldown left empty goes" wi
 
     """
 
-  with_saved_plan(() => {
-    expect run_at("02-02 07:00", keep, [three_mounts], [saved_qubit]) == CommandResult { stdout }
+  with_saved(week_lab, week, () => {
+    expect runs.run(keep, week_lab.at("02-02 07:00"), [monday_qubit]) == CommandResult { stdout }
   })
 }
 
 test "a line that's gone from a cooldown under way is bad input, and nothing is saved"
     with scenarios {
-  with_saved_plan(() => {
+  var home = week_lab.at("02-01 22:00")
+  home.fridges[0].lines[0].names = ["L2"]
+  with_saved(week_lab, week, () => {
     file = scenarios.read_file("plan")
-    expect run_at("02-01 22:00", keep_and_save, [three_mounts.replace(`"L1", `, "")], saved_samples)
+    expect runs.run(keep_and_save, home, week)
       == refusal("qubit is inside Aurora, but its lines are gone, or aren't what it asks for")
     expect scenarios.read_file("plan") == file
   })
@@ -963,8 +951,15 @@ test "a line that's gone from a cooldown under way is bad input, and nothing is 
 
 test "a newcomer waits for an instrument that's in use, and start can't then go back"
     with scenarios {
-  fridges: List<Text> = [one_mount, three_mounts]
-  samples = saved_samples + [resonator]
+  one_mount = FridgeEntry { ..aurora, name: "Boreas", mounts: [a_mount("C")] }
+  home = LabEntry { ..week_lab, fridges: [one_mount, three_mounts] }
+  resonator = SampleEntry {
+    ..a_sample("resonator", "c"),
+    instruments: ["vna"],
+    deadline: "2027-02-02 08:00",
+  }
+
+  samples = week + [resonator]
   stdout = """
     Planned 4 of 4 samples, in 3 cooldowns.
 
@@ -1059,24 +1054,24 @@ test "a newcomer waits for an instrument that's in use, and start can't then go 
 
     """
 
-  with_saved_plan(() => {
-    expect run_at("02-01 09:30", keep_and_save, fridges, samples) == CommandResult { stdout }
-    expect run_at("02-01 09:00", keep, fridges, samples)
+  with_saved(week_lab, week, () => {
+    expect runs.run(keep_and_save, home.at("02-01 09:30"), samples) == CommandResult { stdout }
+    expect runs.run(keep, home.at("02-01 09:00"), samples)
       == refusal("lab.json: start is before the saved plan's, Mon 2027-02-01 09:30")
   })
 }
 
 test "a done cooldown's unloading holds up its refrigerator, even after another save"
     with scenarios {
-  with_saved_plan(() => {
-    _ = run_at("02-02 07:01", keep_and_save, [three_mounts], [])
-    expect run_at("02-02 07:02", keep, [three_mounts], [sample_json("next", "a")]).stdout
+  with_saved(week_lab, week, () => {
+    _ = runs.run(keep_and_save, week_lab.at("02-02 07:01"), [])
+    expect runs.run(keep, week_lab.at("02-02 07:02"), [a_sample("next", "a")]).stdout
       .contains("Aurora, Tue 2027-02-02 08:00 to")
   })
 }
 
 test "--release needs --keep" with scenarios {
-  with_saved_plan(() => {
+  with_saved(week_lab, week, () => {
     expect run_command("--release dot {each("", "--save plan ")}lab.json samples.json")
       == refusal("--release needs --keep (see --help)")
   })
@@ -1089,55 +1084,53 @@ test "a name that can't be released is bad input, and nothing is saved" with sce
     ("02-02 12:00", "qubit", "it's done"),
   )
 
-  with_saved_plan(() => {
+  with_saved(week_lab, week, () => {
     file = scenarios.read_file("plan")
     options = "{keep_and_save} --release dot --release {name}"
-    expect run_at(start, options, [three_mounts], saved_samples)
+    expect runs.run(options, week_lab.at(start), week)
       == refusal("{name} can't be released, since {reason}")
     expect scenarios.read_file("plan") == file
   })
 }
 
 test "a released sample moves up, and that's a promise only if it's saved" with scenarios {
+  home = example_lab()
+  wanted = example_samples().filter(it => it.name != "spin-dot" and it.name != "kinetic-film")
   with_example(() => {
     _ = run_command("--effort 1 --save plan lab.json samples.json")
-    entries = samples_file.trim_chars(ascii_set("[]\n")).split_text("\n  },\n")
-    wanted =
-      entries.filter(entry => not entry.contains("spin-dot") and not entry.contains("kinetic-film"))
-    write_file("samples.json", "[{wanted.join("},")}}]")
-    _ = run_command(weekly)
+    _ = runs.run("--effort 1 {keep_and_save}", home, wanted)
     file = scenarios.read_file("plan")
-    keeping = "--effort 1 --keep plan lab.json samples.json"
-    expect run_command(keeping).stdout.contains("\nBoreas, Tue 2027-01-19 ")
+    expect runs.run("--effort 1 {keep}", home, wanted).stdout.contains("\nBoreas, Tue 2027-01-19 ")
 
-    tried = run_command("--release hall-bar {keeping}")
+    tried = runs.run("--effort 1 {keep} --release hall-bar", home, wanted)
     changed = "CHANGES\n\nhall-bar (Dana): moved\n\n"
     expect tried.stdout.contains(changed) and tried.stdout.contains("\nBoreas, Tue 2027-01-12 ")
     expect scenarios.read_file("plan") == file
 
-    expect run_command("--release hall-bar {weekly}") == tried
-    expect run_command(keeping) == CommandResult { stdout: tried.stdout.replace(changed, "") }
+    expect runs.run("--effort 1 {keep_and_save} --release hall-bar", home, wanted) == tried
+    expect runs.run("--effort 1 {keep}", home, wanted)
+      == CommandResult { stdout: tried.stdout.replace(changed, "") }
   })
 }
 
 // In this queue, each sample needs mount A, and so has a cooldown of its own.
-const queued_qubit =
-  sample_json("qubit", "a", `"owner": "Amara"`, deadline: "2027-02-02 04:00").replace("6h", "8h")
+const queue_lab = LabEntry { ..lab_of([aurora]), instruments: [vna] }
 
-const queued_film = sample_json("film", "a", `"owner": "Ben"`, deadline: "2027-02-03 02:00")
-const queued_dot = sample_json("dot", "a").replace("6h", "8h")
-const queue: List<Text> = [queued_qubit, queued_film, queued_dot]
-
-fn run_queue(options: Str, samples: [Text]) -> CommandResult {
-  run_at("02-01 09:00", options, [aurora], samples)
+const queued_qubit = SampleEntry {
+  ..a_sample("qubit", "a"),
+  owner: "Amara",
+  measuring_time: "8h",
+  deadline: "2027-02-02 04:00",
 }
 
-fn with_saved_queue(scene: fn()) {
-  scenarios.run(main, autostart: false, () => {
-    _ = run_queue("--save plan", queue)
-    scene()
-  })
+const queued_film = SampleEntry {
+  ..a_sample("film", "a"),
+  owner: "Ben",
+  deadline: "2027-02-03 02:00",
 }
+
+const queued_dot = SampleEntry { ..a_sample("dot", "a"), measuring_time: "8h" }
+const queue: List<SampleEntry> = [queued_qubit, queued_film, queued_dot]
 
 test "a queue is planned by its deadlines" with scenarios {
   stdout = """
@@ -1218,13 +1211,13 @@ test "a queue is planned by its deadlines" with scenarios {
 
     """
 
-  scenarios.run(main, autostart: false, () => {
-    expect run_queue("--save plan", queue) == CommandResult { stdout }
+  with_no_files(() => {
+    expect runs.run("--save plan", queue_lab, queue) == CommandResult { stdout }
   })
 }
 
 fn move_dot_up() -> CommandResult {
-  run_queue("{keep} --release DOT --save plan2", [queued_film, queued_dot])
+  runs.run("{keep} --release DOT --save plan2", queue_lab, [queued_film, queued_dot])
 }
 
 test "a released sample takes a withdrawn one's room, and passes one that keeps its place"
@@ -1292,7 +1285,7 @@ test "a released sample takes a withdrawn one's room, and passes one that keeps 
 
     """
 
-  with_saved_queue(() => { expect move_dot_up() == CommandResult { stdout } })
+  with_saved(queue_lab, queue, () => { expect move_dot_up() == CommandResult { stdout } })
 }
 
 test "releasing a sample with no place doesn't win back the room that it gave up" with scenarios {
@@ -1359,9 +1352,9 @@ test "releasing a sample with no place doesn't win back the room that it gave up
 
     """
 
-  with_saved_queue(() => {
+  with_saved(queue_lab, queue, () => {
     _ = move_dot_up()
-    expect run_queue("--keep plan2 --release qubit", queue)
+    expect runs.run("--keep plan2 --release qubit", queue_lab, queue)
       == CommandResult { exit_code: 1, stdout }
   })
 }
@@ -1431,16 +1424,26 @@ test "several samples may be released, and one may be named twice" with scenario
 
     """
 
-  with_saved_queue(() => {
-    expect run_queue("{keep} --release dot --release film --release dot", [queued_film, queued_dot])
-      == CommandResult { stdout }
+  with_saved(queue_lab, queue, () => {
+    expect runs.run("{keep} --release dot --release film --release dot", queue_lab, [
+      queued_film,
+      queued_dot,
+    ]) == CommandResult { stdout }
   })
 }
 
 test "a released sample may lose its place to newcomers, or get the same one back" with scenarios {
-  newcomers: List<Text> = [
-    sample_json("diode", "a", temperature_mk: "[300, 400]", deadline: "2027-02-02 04:00"),
-    sample_json("wire", "b", temperature_mk: "[300, 400]", deadline: "2027-02-02 04:00"),
+  newcomers: List<SampleEntry> = [
+    SampleEntry {
+      ..a_sample("diode", "a"),
+      temperature_mk: [300, 400],
+      deadline: "2027-02-02 04:00",
+    },
+    SampleEntry {
+      ..a_sample("wire", "b"),
+      temperature_mk: [300, 400],
+      deadline: "2027-02-02 04:00",
+    },
   ]
   stdout = """
     Planned 4 of 5 samples, in 3 cooldowns.
@@ -1539,41 +1542,39 @@ test "a released sample may lose its place to newcomers, or get the same one bac
 
     """
 
-  with_saved_queue(() => {
-    expect run_queue("{keep} --release qubit --release film", queue + newcomers)
+  with_saved(queue_lab, queue, () => {
+    expect runs.run("{keep} --release qubit --release film", queue_lab, queue + newcomers)
       == CommandResult { exit_code: 1, stdout }
   })
 }
 
 // Here the dot is loaded on Monday at 09:00. Cooling is due at 10:00, and its field at midnight.
-const waiting_dot =
-  sample_json("dot", "a", `"owner": "Chen", "field_mt": [900, 1000], "instruments": ["lock-in"]`)
-
-fn run_dot(
-  start: Str,
-  options: Str,
-  samples: [Text] = [waiting_dot],
-  open_time: Str = "1h",
-  settle_time: Str = "2h",
-) -> CommandResult {
-  fridge = fridge_json("Aurora", `"temperature_mk": [10, 1000], "field_mt": [-1000, 1000]`)
-    .replace(`"open_time": "1h"`, "\"open_time\": \"{open_time}\"")
-    .replace(`"settle_time": "2h"`, "\"settle_time\": \"{settle_time}\"")
-  home = """
-    \{"start": "2027-{start}", "max_trapped": "3d", "fridges": [{fridge}],
-      "instruments": [\{"name": "Lock-in", "kind": "lock-in", "free_from": "2027-02-02 02:00"}]}
-    """
-  write_file("lab.json", home)
-  write_file("samples.json", "[{samples.join(",")}]")
-  run_command("{options} lab.json samples.json")
+const dot_lab = LabEntry {
+  ..lab_of([FridgeEntry { ..aurora, field_mt: [-1000, 1000] }]),
+  instruments: [
+    InstrumentEntry { name: "Lock-in", kind: "lock-in", free_from: "2027-02-02 02:00" },
+  ],
 }
 
-fn with_saved_dot(scene: fn()) {
-  scenarios.run(main, autostart: false, () => {
-    expect run_dot("02-01 09:00", "--save plan").stdout
+const waiting_dot = SampleEntry {
+  ..a_sample("dot", "a"),
+  owner: "Chen",
+  field_mt: [900, 1000],
+  instruments: ["lock-in"],
+}
+
+test "a change of conditions is timed to be over as its turn begins" with scenarios {
+  with_no_files(() => {
+    expect runs.run("--save plan", dot_lab, [waiting_dot]).stdout
       .contains("Tue 2027-02-02\n  00:00  Aurora  Go to 10 mK and 900 mT\n")
-    scene()
   })
+}
+
+// The dot's lab, corrected to take an hour longer to settle.
+fn slower_to_settle() -> LabEntry {
+  var home = dot_lab
+  home.fridges[0].settle_time = "3h"
+  home
 }
 
 fn lost_step(step: Str, due: Str) -> CommandResult {
@@ -1587,11 +1588,14 @@ const lost_field = lost_step("Go to 10 mK and 900 mT", "Tue 2027-02-02 00:00")
 
 test "a correction that would hide a step still to come is bad input, and nothing is saved"
     with scenarios {
-  with_saved_dot(() => {
+  with_saved(dot_lab, [waiting_dot], () => {
     file = scenarios.read_file("plan")
     start = each("02-01 23:01", "02-01 23:30", "02-02 00:00")
-    expect run_dot(start, keep_and_save, settle_time: "3h") == lost_field
-    expect run_dot("02-01 10:00", keep_and_save, open_time: "30m")
+    expect runs.run(keep_and_save, slower_to_settle().at(start), [waiting_dot]) == lost_field
+
+    var quicker_to_open = dot_lab.at("02-01 10:00")
+    quicker_to_open.fridges[0].open_time = "30m"
+    expect runs.run(keep_and_save, quicker_to_open, [waiting_dot])
       == lost_step("Start cooling", "Mon 2027-02-01 10:00")
     expect scenarios.read_file("plan") == file
   })
@@ -1625,9 +1629,10 @@ test "a step that stays ahead is retimed, and one that's past is no obstacle" wi
       [ ] Close Aurora, and leave it warm
 
     """
-  with_saved_dot(() => {
-    expect run_dot("02-01 23:00", keep, settle_time: "3h") == CommandResult { stdout }
-    expect run_dot("02-02 00:01", keep, settle_time: "3h")
+  with_saved(dot_lab, [waiting_dot], () => {
+    expect runs.run(keep, slower_to_settle().at("02-01 23:00"), [waiting_dot])
+      == CommandResult { stdout }
+    expect runs.run(keep, slower_to_settle().at("02-02 00:01"), [waiting_dot])
       == CommandResult { stdout: stdout.replace(retimed, "") }
   })
 }
@@ -1641,11 +1646,11 @@ const older_plan = "cooldowns plan ede0aa702c74a202\n"
   + "\n"
 
 test "an older plan still opens, and its steps are guarded once it's saved again" with scenarios {
-  with_saved_dot(() => {
+  with_saved(dot_lab, [waiting_dot], () => {
     write_file("plan", older_plan)
-    expect run_dot("02-01 23:30", keep, settle_time: "3h").exit_code == 0
-    expect run_dot("02-01 23:30", keep_and_save).exit_code == 0
-    expect run_dot("02-01 23:30", keep, settle_time: "3h") == lost_field
+    expect runs.run(keep, slower_to_settle().at("02-01 23:30"), [waiting_dot]).exit_code == 0
+    expect runs.run(keep_and_save, dot_lab.at("02-01 23:30"), [waiting_dot]).exit_code == 0
+    expect runs.run(keep, slower_to_settle().at("02-01 23:30"), [waiting_dot]) == lost_field
   })
 }
 
@@ -1655,7 +1660,7 @@ fn not_replaced(name: Str) -> CommandResult {
 
 test "forgetting the plan's name doesn't destroy a sample file" with scenarios {
   with_example(() => {
-    write_file("chen.json", "[{waiting_dot}]")
+    write_file("chen.json", json.encode([waiting_dot]))
     expect run_command("lab.json --save samples.json chen.json") == not_replaced("samples.json")
     expect scenarios.read_file("samples.json") == samples_file
   })
@@ -1665,7 +1670,7 @@ test "forgetting the plan's name doesn't destroy a sample file" with scenarios {
 // refused and left as it was.
 fn is_replaced(contents: [u8], options: Str = "") -> Bool {
   write_file("target", contents)
-  outcome = run_dot("02-01 09:00", "{options} --save target")
+  outcome = runs.run("{options} --save target", dot_lab, [waiting_dot])
   after = scenarios.read_file_bytes("target")
   if outcome.exit_code == 0 {
     expect after == scenarios.read_file_bytes("plan")
@@ -1696,7 +1701,7 @@ test "saving never destroys a file that isn't a saved plan" (
 ) with scenarios {
   set_time_limit(120s)
   file = concat([beginnings[Int(choice) % beginnings.size], "?", rest])
-  with_saved_dot(() => {
+  with_saved(dot_lab, [waiting_dot], () => {
     expect not is_replaced(file, if is_keeping { keep } else { "" })
   })
 }
@@ -1716,7 +1721,7 @@ test "saving replaces an empty file, or a plan with any damage after its first w
     :followed_by(more) => file.extend(more)
   }
 
-  with_saved_dot(() => { expect is_replaced(file) and is_replaced([]) })
+  with_saved(dot_lab, [waiting_dot], () => { expect is_replaced(file) and is_replaced([]) })
 }
 
 fn name_taken(name: Str) -> CommandResult {
@@ -1726,20 +1731,22 @@ fn name_taken(name: Str) -> CommandResult {
   )
 }
 
-const bens_film = sample_json("film", "b", `"owner": "Ben"`)
-const eves_dot = sample_json("dot", "a", `"owner": "Eve"`).replace("6h", "2d")
+const bens_film = SampleEntry { ..a_sample("film", "b"), owner: "Ben" }
+const eves_dot = SampleEntry { ..a_sample("dot", "a"), owner: "Eve", measuring_time: "2d" }
 
 test "a different entry under a done sample's name is bad input, after any number of saves"
     with scenarios {
-  with_saved_dot(() => {
+  with_saved(dot_lab, [waiting_dot], () => {
     for _ in 0..each(0..3) {
-      expect run_dot("02-03 09:00", keep_and_save, [bens_film]).exit_code == 0
+      expect runs.run(keep_and_save, dot_lab.at("02-03 09:00"), [bens_film]).exit_code == 0
     }
 
     file = scenarios.read_file("plan")
-    expect run_dot("02-03 09:00", keep_and_save, [bens_film, eves_dot]) == name_taken("dot")
+    expect runs.run(keep_and_save, dot_lab.at("02-03 09:00"), [bens_film, eves_dot])
+      == name_taken("dot")
     expect scenarios.read_file("plan") == file
-    expect run_dot("02-03 09:00", keep, [waiting_dot]).stdout.contains("\ndot (Chen): done\n")
+    expect runs.run(keep, dot_lab.at("02-03 09:00"), [waiting_dot]).stdout
+      .contains("\ndot (Chen): done\n")
   })
 }
 
@@ -1785,31 +1792,34 @@ test "a done sample may be deleted, and the others are planned on" with scenario
       [ ] Close Aurora, and leave it warm
 
     """
-  with_saved_dot(() => {
-    expect run_dot("02-03 09:00", keep_and_save, [bens_film]) == CommandResult { stdout }
+  with_saved(dot_lab, [waiting_dot], () => {
+    expect runs.run(keep_and_save, dot_lab.at("02-03 09:00"), [bens_film])
+      == CommandResult { stdout }
   })
 }
 
 test "a done sample's entry is compared with the last save in which it had a place" with scenarios {
-  edited = waiting_dot.replace("Chen", "Noor")
-  with_saved_dot(() => {
-    expect run_dot("02-01 12:00", keep_and_save, [edited]).exit_code == 0
-    expect run_dot("02-03 09:00", keep, [waiting_dot]) == name_taken("dot")
-    expect run_dot("02-03 09:00", keep, [edited.replace("6h", "360m")]).stdout
+  edited = SampleEntry { ..waiting_dot, owner: "Noor" }
+  reworded = SampleEntry { ..edited, measuring_time: "360m" }
+  with_saved(dot_lab, [waiting_dot], () => {
+    expect runs.run(keep_and_save, dot_lab.at("02-01 12:00"), [edited]).exit_code == 0
+    expect runs.run(keep, dot_lab.at("02-03 09:00"), [waiting_dot]) == name_taken("dot")
+    expect runs.run(keep, dot_lab.at("02-03 09:00"), [reworded]).stdout
       .ends_with("\ndot (Noor): done\n")
   })
 }
 
 test "an older plan knows the entries of its places, but not of those that were done already"
     with scenarios {
-  with_saved_dot(() => {
+  with_saved(dot_lab, [waiting_dot], () => {
     write_file("plan", older_plan)
-    expect run_dot("02-03 09:00", keep, [eves_dot]) == name_taken("dot")
+    expect runs.run(keep, dot_lab.at("02-03 09:00"), [eves_dot]) == name_taken("dot")
 
     body = `{"start":30027420,"places":[],"done":["dot"],"emptied_at":{"aurora":30026220}}`
     write_file("plan", "cooldowns plan fd773b2b930d1b5d\n{body}\n")
     for entry in [waiting_dot, eves_dot, waiting_dot] {
-      expect run_dot("02-03 09:00", keep_and_save, [entry]).stdout.ends_with("): done\n")
+      expect runs.run(keep_and_save, dot_lab.at("02-03 09:00"), [entry]).stdout
+        .ends_with("): done\n")
     }
   })
 }

@@ -1,11 +1,12 @@
 // These tests run the real main on a simulated machine.
+import json
 import server/scenarios {
   CommandResult, check_all_or_nothing, run_command, start_command, write_file,
 }
-import json
-import ./command/entries {
-  FridgeEntry, InstrumentEntry, LabEntry, LinesEntry, NeedEntry, SampleEntry, a_mount, a_sample,
-  aurora, lab_of, vna,
+import ./command/entries { FridgeEntry, LabEntry, SampleEntry, a_mount, a_sample, aurora, lab_of }
+import ./command/labs {
+  dot_lab, monday_qubit, older_plan, queue, queue_lab, slower_to_settle, three_mounts, thursday,
+  thursday_dot, thursday_film, waiting_dot, week, week_lab,
 }
 import ./command/runs {
   example_lab, example_samples, keep, keep_and_save, lab_file, refusal, samples_file, with_example,
@@ -583,28 +584,6 @@ test "samples whose ranges overlap may measure one after the other" with scenari
   })
 }
 
-// This lab's plan has a qubit on Monday, and a film and a dot together on Thursday.
-const three_mounts = FridgeEntry {
-  ..aurora,
-  field_mt: [-1000, 1000],
-  mounts: [a_mount("A"), a_mount("B"), a_mount("C")],
-  lines: [LinesEntry { names: ["L1", "L2"], kind: "dc" }],
-}
-
-const week_lab = LabEntry { ..lab_of([three_mounts]), instruments: [vna] }
-const thursday = "2027-02-04 09:00"
-
-const monday_qubit = SampleEntry {
-  ..a_sample("qubit", "a"),
-  lines: [NeedEntry { kind: "dc" }],
-  instruments: ["vna"],
-  deadline: "2027-02-03",
-}
-
-const thursday_film = SampleEntry { ..a_sample("film", "a"), owner: "Ben", ready: thursday }
-const thursday_dot = SampleEntry { ..a_sample("dot", "b"), field_mt: [500, 600], ready: thursday }
-const week: List<SampleEntry> = [monday_qubit, thursday_film, thursday_dot]
-
 test "the first plan is printed as it's saved" with scenarios {
   stdout = """
     Planned 3 of 3 samples, in 2 cooldowns.
@@ -1070,68 +1049,6 @@ test "a done cooldown's unloading holds up its refrigerator, even after another 
   })
 }
 
-test "--release needs --keep" with scenarios {
-  with_saved(week_lab, week, () => {
-    expect run_command("--release dot {each("", "--save plan ")}lab.json samples.json")
-      == refusal("--release needs --keep (see --help)")
-  })
-}
-
-test "a name that can't be released is bad input, and nothing is saved" with scenarios {
-  (start, name, reason) = each(
-    ("02-01 09:00", "flim", "it isn't in the sample files"),
-    ("02-01 09:01", "qubit", "its cooldown is under way"),
-    ("02-02 12:00", "qubit", "it's done"),
-  )
-
-  with_saved(week_lab, week, () => {
-    file = scenarios.read_file("plan")
-    options = "{keep_and_save} --release dot --release {name}"
-    expect runs.run(options, week_lab.at(start), week)
-      == refusal("{name} can't be released, since {reason}")
-    expect scenarios.read_file("plan") == file
-  })
-}
-
-test "a released sample moves up, and that's a promise only if it's saved" with scenarios {
-  home = example_lab()
-  wanted = example_samples().filter(it => it.name != "spin-dot" and it.name != "kinetic-film")
-  with_example(() => {
-    _ = run_command("--effort 1 --save plan lab.json samples.json")
-    _ = runs.run("--effort 1 {keep_and_save}", home, wanted)
-    file = scenarios.read_file("plan")
-    expect runs.run("--effort 1 {keep}", home, wanted).stdout.contains("\nBoreas, Tue 2027-01-19 ")
-
-    tried = runs.run("--effort 1 {keep} --release hall-bar", home, wanted)
-    changed = "CHANGES\n\nhall-bar (Dana): moved\n\n"
-    expect tried.stdout.contains(changed) and tried.stdout.contains("\nBoreas, Tue 2027-01-12 ")
-    expect scenarios.read_file("plan") == file
-
-    expect runs.run("--effort 1 {keep_and_save} --release hall-bar", home, wanted) == tried
-    expect runs.run("--effort 1 {keep}", home, wanted)
-      == CommandResult { stdout: tried.stdout.replace(changed, "") }
-  })
-}
-
-// In this queue, each sample needs mount A, and so has a cooldown of its own.
-const queue_lab = LabEntry { ..lab_of([aurora]), instruments: [vna] }
-
-const queued_qubit = SampleEntry {
-  ..a_sample("qubit", "a"),
-  owner: "Amara",
-  measuring_time: "8h",
-  deadline: "2027-02-02 04:00",
-}
-
-const queued_film = SampleEntry {
-  ..a_sample("film", "a"),
-  owner: "Ben",
-  deadline: "2027-02-03 02:00",
-}
-
-const queued_dot = SampleEntry { ..a_sample("dot", "a"), measuring_time: "8h" }
-const queue: List<SampleEntry> = [queued_qubit, queued_film, queued_dot]
-
 test "a queue is planned by its deadlines" with scenarios {
   stdout = """
     Planned 3 of 3 samples, in 3 cooldowns.
@@ -1216,365 +1133,11 @@ test "a queue is planned by its deadlines" with scenarios {
   })
 }
 
-fn move_dot_up() -> CommandResult {
-  runs.run("{keep} --release DOT --save plan2", queue_lab, [queued_film, queued_dot])
-}
-
-test "a released sample takes a withdrawn one's room, and passes one that keeps its place"
-    with scenarios {
-  stdout = """
-    Planned 2 of 2 samples, in 2 cooldowns.
-
-    CHANGES
-
-    dot: moved
-    qubit (Amara): withdrawn
-
-    COOLDOWNS
-
-    Aurora, Mon 2027-02-01 09:00 to Tue 2027-02-02 09:00
-      Sample  Finishes              Deadline              Trapped
-      dot     Tue 2027-02-02 04:00  Sat 2027-02-20 23:59  5h (limit 3d)
-
-    Aurora, Tue 2027-02-02 09:00 to Wed 2027-02-03 07:00
-      Sample      Finishes              Deadline              Trapped
-      film (Ben)  Wed 2027-02-03 02:00  Wed 2027-02-03 02:00  5h (limit 3d)
-
-    CALENDAR
-
-    Mon 2027-02-01
-      09:00  Aurora  Opening 1: put in dot
-      10:00  Aurora  Start cooling
-      20:00  Aurora  Cold at 10 mK
-      20:00  Aurora  Start dot at 10 mK and 0 mT
-
-    Tue 2027-02-02
-      04:00  Aurora  Finish dot
-      04:00  Aurora  Start warming
-      09:00  Aurora  Opening 2: take out dot; put in film
-      10:00  Aurora  Start cooling
-      20:00  Aurora  Cold at 10 mK
-      20:00  Aurora  Start film at 10 mK and 0 mT
-
-    Wed 2027-02-03
-      02:00  Aurora  Finish film
-      02:00  Aurora  Start warming
-      07:00  Aurora  Opening 3: take out film
-
-    CHECKLISTS
-
-    Opening 1: Aurora, Mon 2027-02-01 09:00
-      [ ] Check that Aurora is warm, and open it
-      Put in dot
-        [ ] Mount on A
-      [ ] Close Aurora, and start cooling at Mon 2027-02-01 10:00
-
-    Opening 2: Aurora, Tue 2027-02-02 09:00
-      [ ] Check that Aurora is warm, and open it
-      Take out dot
-        [ ] Remove from A
-      Put in film (Ben)
-        [ ] Mount on A
-      [ ] Close Aurora, and start cooling at Tue 2027-02-02 10:00
-
-    Opening 3: Aurora, Wed 2027-02-03 07:00
-      [ ] Check that Aurora is warm, and open it
-      Take out film (Ben)
-        [ ] Remove from A
-      [ ] Close Aurora, and leave it warm
-
-    """
-
-  with_saved(queue_lab, queue, () => { expect move_dot_up() == CommandResult { stdout } })
-}
-
-test "releasing a sample with no place doesn't win back the room that it gave up" with scenarios {
-  stdout = """
-    Planned 2 of 3 samples, in 2 cooldowns.
-
-    LEFT OUT
-
-    qubit (Amara), due Tue 2027-02-02 04:00
-      Aurora could take it, but no room was found among the other samples before its deadline
-
-    COOLDOWNS
-
-    Aurora, Mon 2027-02-01 09:00 to Tue 2027-02-02 09:00
-      Sample  Finishes              Deadline              Trapped
-      dot     Tue 2027-02-02 04:00  Sat 2027-02-20 23:59  5h (limit 3d)
-
-    Aurora, Tue 2027-02-02 09:00 to Wed 2027-02-03 07:00
-      Sample      Finishes              Deadline              Trapped
-      film (Ben)  Wed 2027-02-03 02:00  Wed 2027-02-03 02:00  5h (limit 3d)
-
-    CALENDAR
-
-    Mon 2027-02-01
-      09:00  Aurora  Opening 1: put in dot
-      10:00  Aurora  Start cooling
-      20:00  Aurora  Cold at 10 mK
-      20:00  Aurora  Start dot at 10 mK and 0 mT
-
-    Tue 2027-02-02
-      04:00  Aurora  Finish dot
-      04:00  Aurora  Start warming
-      09:00  Aurora  Opening 2: take out dot; put in film
-      10:00  Aurora  Start cooling
-      20:00  Aurora  Cold at 10 mK
-      20:00  Aurora  Start film at 10 mK and 0 mT
-
-    Wed 2027-02-03
-      02:00  Aurora  Finish film
-      02:00  Aurora  Start warming
-      07:00  Aurora  Opening 3: take out film
-
-    CHECKLISTS
-
-    Opening 1: Aurora, Mon 2027-02-01 09:00
-      [ ] Check that Aurora is warm, and open it
-      Put in dot
-        [ ] Mount on A
-      [ ] Close Aurora, and start cooling at Mon 2027-02-01 10:00
-
-    Opening 2: Aurora, Tue 2027-02-02 09:00
-      [ ] Check that Aurora is warm, and open it
-      Take out dot
-        [ ] Remove from A
-      Put in film (Ben)
-        [ ] Mount on A
-      [ ] Close Aurora, and start cooling at Tue 2027-02-02 10:00
-
-    Opening 3: Aurora, Wed 2027-02-03 07:00
-      [ ] Check that Aurora is warm, and open it
-      Take out film (Ben)
-        [ ] Remove from A
-      [ ] Close Aurora, and leave it warm
-
-    """
-
-  with_saved(queue_lab, queue, () => {
-    _ = move_dot_up()
-    expect runs.run("--keep plan2 --release qubit", queue_lab, queue)
-      == CommandResult { exit_code: 1, stdout }
-  })
-}
-
-test "several samples may be released, and one may be named twice" with scenarios {
-  stdout = """
-    Planned 2 of 2 samples, in 2 cooldowns.
-
-    CHANGES
-
-    film (Ben): moved
-    dot: moved
-    qubit (Amara): withdrawn
-
-    COOLDOWNS
-
-    Aurora, Mon 2027-02-01 09:00 to Tue 2027-02-02 07:00
-      Sample      Finishes              Deadline              Trapped
-      film (Ben)  Tue 2027-02-02 02:00  Wed 2027-02-03 02:00  5h (limit 3d)
-
-    Aurora, Tue 2027-02-02 07:00 to Wed 2027-02-03 07:00
-      Sample  Finishes              Deadline              Trapped
-      dot     Wed 2027-02-03 02:00  Sat 2027-02-20 23:59  5h (limit 3d)
-
-    CALENDAR
-
-    Mon 2027-02-01
-      09:00  Aurora  Opening 1: put in film
-      10:00  Aurora  Start cooling
-      20:00  Aurora  Cold at 10 mK
-      20:00  Aurora  Start film at 10 mK and 0 mT
-
-    Tue 2027-02-02
-      02:00  Aurora  Finish film
-      02:00  Aurora  Start warming
-      07:00  Aurora  Opening 2: take out film; put in dot
-      08:00  Aurora  Start cooling
-      18:00  Aurora  Cold at 10 mK
-      18:00  Aurora  Start dot at 10 mK and 0 mT
-
-    Wed 2027-02-03
-      02:00  Aurora  Finish dot
-      02:00  Aurora  Start warming
-      07:00  Aurora  Opening 3: take out dot
-
-    CHECKLISTS
-
-    Opening 1: Aurora, Mon 2027-02-01 09:00
-      [ ] Check that Aurora is warm, and open it
-      Put in film (Ben)
-        [ ] Mount on A
-      [ ] Close Aurora, and start cooling at Mon 2027-02-01 10:00
-
-    Opening 2: Aurora, Tue 2027-02-02 07:00
-      [ ] Check that Aurora is warm, and open it
-      Take out film (Ben)
-        [ ] Remove from A
-      Put in dot
-        [ ] Mount on A
-      [ ] Close Aurora, and start cooling at Tue 2027-02-02 08:00
-
-    Opening 3: Aurora, Wed 2027-02-03 07:00
-      [ ] Check that Aurora is warm, and open it
-      Take out dot
-        [ ] Remove from A
-      [ ] Close Aurora, and leave it warm
-
-    """
-
-  with_saved(queue_lab, queue, () => {
-    expect runs.run("{keep} --release dot --release film --release dot", queue_lab, [
-      queued_film,
-      queued_dot,
-    ]) == CommandResult { stdout }
-  })
-}
-
-test "a released sample may lose its place to newcomers, or get the same one back" with scenarios {
-  newcomers: List<SampleEntry> = [
-    SampleEntry {
-      ..a_sample("diode", "a"),
-      temperature_mk: [300, 400],
-      deadline: "2027-02-02 04:00",
-    },
-    SampleEntry {
-      ..a_sample("wire", "b"),
-      temperature_mk: [300, 400],
-      deadline: "2027-02-02 04:00",
-    },
-  ]
-  stdout = """
-    Planned 4 of 5 samples, in 3 cooldowns.
-
-    LEFT OUT
-
-    qubit (Amara), due Tue 2027-02-02 04:00
-      Aurora could take it, but no room was found among the other samples before its deadline
-
-    CHANGES
-
-    qubit (Amara): dropped
-    diode: new
-    wire: new
-
-    COOLDOWNS
-
-    Aurora, Mon 2027-02-01 09:00 to Tue 2027-02-02 09:00
-      Sample  Finishes              Deadline              Trapped
-      diode   Tue 2027-02-02 04:00  Tue 2027-02-02 04:00  5h (limit 3d)
-      wire    Tue 2027-02-02 04:00  Tue 2027-02-02 04:00  5h (limit 3d)
-
-    Aurora, Tue 2027-02-02 09:00 to Wed 2027-02-03 07:00
-      Sample      Finishes              Deadline              Trapped
-      film (Ben)  Wed 2027-02-03 02:00  Wed 2027-02-03 02:00  5h (limit 3d)
-
-    Aurora, Wed 2027-02-03 07:00 to Thu 2027-02-04 07:00
-      Sample  Finishes              Deadline              Trapped
-      dot     Thu 2027-02-04 02:00  Sat 2027-02-20 23:59  5h (limit 3d)
-
-    CALENDAR
-
-    Mon 2027-02-01
-      09:00  Aurora  Opening 1: put in diode, wire
-      10:00  Aurora  Start cooling
-      20:00  Aurora  Cold at 10 mK
-      20:00  Aurora  Go to 300 mK and 0 mT
-      22:00  Aurora  Start diode at 300 mK and 0 mT
-      22:00  Aurora  Start wire at 300 mK and 0 mT
-
-    Tue 2027-02-02
-      04:00  Aurora  Finish diode
-      04:00  Aurora  Finish wire
-      04:00  Aurora  Start warming
-      09:00  Aurora  Opening 2: take out diode, wire; put in film
-      10:00  Aurora  Start cooling
-      20:00  Aurora  Cold at 10 mK
-      20:00  Aurora  Start film at 10 mK and 0 mT
-
-    Wed 2027-02-03
-      02:00  Aurora  Finish film
-      02:00  Aurora  Start warming
-      07:00  Aurora  Opening 3: take out film; put in dot
-      08:00  Aurora  Start cooling
-      18:00  Aurora  Cold at 10 mK
-      18:00  Aurora  Start dot at 10 mK and 0 mT
-
-    Thu 2027-02-04
-      02:00  Aurora  Finish dot
-      02:00  Aurora  Start warming
-      07:00  Aurora  Opening 4: take out dot
-
-    CHECKLISTS
-
-    Opening 1: Aurora, Mon 2027-02-01 09:00
-      [ ] Check that Aurora is warm, and open it
-      Put in diode
-        [ ] Mount on A
-      Put in wire
-        [ ] Mount on B
-      [ ] Close Aurora, and start cooling at Mon 2027-02-01 10:00
-
-    Opening 2: Aurora, Tue 2027-02-02 09:00
-      [ ] Check that Aurora is warm, and open it
-      Take out diode
-        [ ] Remove from A
-      Take out wire
-        [ ] Remove from B
-      Put in film (Ben)
-        [ ] Mount on A
-      [ ] Close Aurora, and start cooling at Tue 2027-02-02 10:00
-
-    Opening 3: Aurora, Wed 2027-02-03 07:00
-      [ ] Check that Aurora is warm, and open it
-      Take out film (Ben)
-        [ ] Remove from A
-      Put in dot
-        [ ] Mount on A
-      [ ] Close Aurora, and start cooling at Wed 2027-02-03 08:00
-
-    Opening 4: Aurora, Thu 2027-02-04 07:00
-      [ ] Check that Aurora is warm, and open it
-      Take out dot
-        [ ] Remove from A
-      [ ] Close Aurora, and leave it warm
-
-    """
-
-  with_saved(queue_lab, queue, () => {
-    expect runs.run("{keep} --release qubit --release film", queue_lab, queue + newcomers)
-      == CommandResult { exit_code: 1, stdout }
-  })
-}
-
-// Here the dot is loaded on Monday at 09:00. Cooling is due at 10:00, and its field at midnight.
-const dot_lab = LabEntry {
-  ..lab_of([FridgeEntry { ..aurora, field_mt: [-1000, 1000] }]),
-  instruments: [
-    InstrumentEntry { name: "Lock-in", kind: "lock-in", free_from: "2027-02-02 02:00" },
-  ],
-}
-
-const waiting_dot = SampleEntry {
-  ..a_sample("dot", "a"),
-  owner: "Chen",
-  field_mt: [900, 1000],
-  instruments: ["lock-in"],
-}
-
 test "a change of conditions is timed to be over as its turn begins" with scenarios {
   with_no_files(() => {
     expect runs.run("--save plan", dot_lab, [waiting_dot]).stdout
       .contains("Tue 2027-02-02\n  00:00  Aurora  Go to 10 mK and 900 mT\n")
   })
-}
-
-// The dot's lab, corrected to take an hour longer to settle.
-fn slower_to_settle() -> LabEntry {
-  var home = dot_lab
-  home.fridges[0].settle_time = "3h"
-  home
 }
 
 fn lost_step(step: Str, due: Str) -> CommandResult {
@@ -1636,14 +1199,6 @@ test "a step that stays ahead is retimed, and one that's past is no obstacle" wi
       == CommandResult { stdout: stdout.replace(retimed, "") }
   })
 }
-
-// The dot's plan, as it was saved before plans had the times of their steps.
-const older_plan = "cooldowns plan ede0aa702c74a202\n"
-  + `{"start":30024540,"places":[{"name":"dot","owner":"Chen","fingerprint":"300aac55ea0ef85d",`
-  + `"fridge":"Aurora","loaded_at":30024540,"unloaded_at":30026220,"start":30025560,`
-  + `"end":30025920,"conditions":{"temperature_mk":10.000,"field_mt":900.000},`
-  + `"instruments":["Lock-in"],"mount":"A","connections":[]}],"done":[],"emptied_at":{}}`
-  + "\n"
 
 test "an older plan still opens, and its steps are guarded once it's saved again" with scenarios {
   with_saved(dot_lab, [waiting_dot], () => {

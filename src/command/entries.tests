@@ -1,5 +1,5 @@
-// The input files as records, so that a test can vary an entry by its fields. They follow README.md,
-// and share nothing with input.stet. A field that's none is left out of the file.
+// The input files as records, so that a test can vary an entry by its fields. They follow
+// README.md, and share nothing with input.stet. A field that's none is left out of the file.
 import json { Json }
 
 pub type Ends = [F64; 2]

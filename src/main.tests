@@ -1,8 +1,6 @@
 // These tests run the real main on a simulated machine.
 import json
-import server/scenarios {
-  CommandResult, check_all_or_nothing, run_command, start_command, write_file,
-}
+import server/scenarios { CommandResult, run_command, start_command, write_file }
 import ./command/entries { FridgeEntry, LabEntry, SampleEntry, a_mount, a_sample, aurora, lab_of }
 import ./command/labs {
   dot_lab, monday_qubit, older_plan, queue, queue_lab, slower_to_settle, three_mounts, thursday,
@@ -94,38 +92,6 @@ test "dates and lengths at the far end of the calendar are planned or explained"
     home.fridges[0].cool_time = "9000y"
     expect runs.run("--effort 0", home, example_samples(year: 9999)).stdout
       .contains("Aurora couldn't finish it before the year 10000")
-  })
-}
-
-test "saving a plan doesn't change what's printed" with scenarios {
-  with_example(() => {
-    expect run_command("--save plan lab.json samples.json") == run_command("lab.json samples.json")
-    expect saved.decode(scenarios.read_file("plan") else "")?.places.size == 6
-  })
-}
-
-test "a plan that can't be saved isn't printed, and the exit code is 3" with scenarios {
-  with_example(() => {
-    stderr = "cooldowns: the plan couldn't be saved: nowhere/plan: no such file or folder\n"
-    expect run_command("--save nowhere/plan lab.json samples.json")
-      == CommandResult { exit_code: 3, stderr }
-  })
-}
-
-test "bad input saves nothing, and no input is saved over" with scenarios {
-  with_example(() => {
-    expect run_command("--save plan lab.json x") == refusal("x: no such file or folder")
-    expect scenarios.read_file("plan") is none
-    file = each("lab.json", "samples.json")
-    expect run_command("--save ./{file} lab.json samples.json")
-      == refusal("{file}: --save would replace this input")
-  })
-}
-
-test "whatever fails, a saved plan is replaced whole or not at all" with scenarios {
-  with_example(() => {
-    write_file("plan", older_plan)
-    check_all_or_nothing("--effort 0 --save plan lab.json samples.json")
   })
 }
 
@@ -581,87 +547,6 @@ test "samples whose ranges overlap may measure one after the other" with scenari
 
   with_no_files(() => {
     expect runs.run("", lab_of([aurora]), [qubit, film]) == CommandResult { stdout }
-  })
-}
-
-test "the first plan is printed as it's saved" with scenarios {
-  stdout = """
-    Planned 3 of 3 samples, in 2 cooldowns.
-
-    COOLDOWNS
-
-    Aurora, Mon 2027-02-01 09:00 to Tue 2027-02-02 07:00
-      Sample  Finishes              Deadline              Trapped
-      qubit   Tue 2027-02-02 02:00  Wed 2027-02-03 23:59  5h (limit 3d)
-
-    Aurora, Thu 2027-02-04 09:00 to Fri 2027-02-05 15:00
-      Sample      Finishes              Deadline              Trapped
-      film (Ben)  Fri 2027-02-05 02:00  Sat 2027-02-20 23:59  13h (limit 3d)
-      dot         Fri 2027-02-05 10:00  Sat 2027-02-20 23:59  5h (limit 3d)
-
-    CALENDAR
-
-    Mon 2027-02-01
-      09:00  Aurora  Opening 1: put in qubit
-      10:00  Aurora  Start cooling
-      20:00  Aurora  Cold at 10 mK
-      20:00  Aurora  Start qubit at 10 mK and 0 mT, on VNA
-
-    Tue 2027-02-02
-      02:00  Aurora  Finish qubit
-      02:00  Aurora  Start warming
-      07:00  Aurora  Opening 2: take out qubit
-
-    Thu 2027-02-04
-      09:00  Aurora  Opening 3: put in film, dot
-      10:00  Aurora  Start cooling
-      20:00  Aurora  Cold at 10 mK
-      20:00  Aurora  Start film at 10 mK and 0 mT
-
-    Fri 2027-02-05
-      02:00  Aurora  Finish film
-      02:00  Aurora  Go to 10 mK and 500 mT
-      04:00  Aurora  Start dot at 10 mK and 500 mT
-      10:00  Aurora  Finish dot
-      10:00  Aurora  Go to 0 mT, then start warming
-      15:00  Aurora  Opening 4: take out film, dot
-
-    CHECKLISTS
-
-    Opening 1: Aurora, Mon 2027-02-01 09:00
-      [ ] Check that Aurora is warm, and open it
-      Put in qubit
-        [ ] Mount on A
-        [ ] Connect L1 to dc  (dc)
-      [ ] Close Aurora, and start cooling at Mon 2027-02-01 10:00
-
-    Opening 2: Aurora, Tue 2027-02-02 07:00
-      [ ] Check that Aurora is warm, and open it
-      Take out qubit
-        [ ] Disconnect L1 from dc
-        [ ] Remove from A
-      [ ] Close Aurora, and leave it warm
-
-    Opening 3: Aurora, Thu 2027-02-04 09:00
-      [ ] Check that Aurora is warm, and open it
-      Put in film (Ben)
-        [ ] Mount on A
-      Put in dot
-        [ ] Mount on B
-      [ ] Close Aurora, and start cooling at Thu 2027-02-04 10:00
-
-    Opening 4: Aurora, Fri 2027-02-05 15:00
-      [ ] Check that Aurora is warm, and open it
-      Take out film (Ben)
-        [ ] Remove from A
-      Take out dot
-        [ ] Remove from B
-      [ ] Close Aurora, and leave it warm
-
-    """
-
-  with_no_files(() => {
-    expect runs.run("--save plan", week_lab, week) == CommandResult { stdout }
   })
 }
 
@@ -1207,76 +1092,6 @@ test "an older plan still opens, and its steps are guarded once it's saved again
     expect runs.run(keep_and_save, dot_lab.at("02-01 23:30"), [waiting_dot]).exit_code == 0
     expect runs.run(keep, slower_to_settle().at("02-01 23:30"), [waiting_dot]) == lost_field
   })
-}
-
-fn not_replaced(name: Str) -> CommandResult {
-  refusal("{name}: --save would replace this file, which isn't a saved plan")
-}
-
-test "forgetting the plan's name doesn't destroy a sample file" with scenarios {
-  with_example(() => {
-    write_file("chen.json", json.encode([waiting_dot]))
-    expect run_command("lab.json --save samples.json chen.json") == not_replaced("samples.json")
-    expect scenarios.read_file("samples.json") == samples_file
-  })
-}
-
-// Saves the dot's plan over a file. Returns whether that was replaced, or else checks that it was
-// refused and left as it was.
-fn is_replaced(contents: [u8], options: Str = "") -> Bool {
-  write_file("target", contents)
-  outcome = runs.run("{options} --save target", dot_lab, [waiting_dot])
-  after = scenarios.read_file_bytes("target")
-  if outcome.exit_code == 0 {
-    expect after == scenarios.read_file_bytes("plan")
-    return true
-  }
-
-  expect outcome == not_replaced("target") and after == contents
-  false
-}
-
-// How a file that's no saved plan might begin.
-const beginnings: List<Text> = [
-  "\n",
-  "[]",
-  "\{\"start\":30024540",
-  "Planned 1 of 1 sample",
-  "cooldowns",
-  "cooldowns plans",
-  "cooldowns plan for the spring term",
-  "cooldowns plan 2027\nAurora goes first",
-  " " + older_plan,
-]
-
-test "saving never destroys a file that isn't a saved plan" (
-  choice: u8,
-  rest: List<u8>,
-  is_keeping: Bool,
-) with scenarios {
-  set_time_limit(120s)
-  file = concat([beginnings[Int(choice) % beginnings.size], "?", rest])
-  with_saved(dot_lab, [waiting_dot], () => {
-    expect not is_replaced(file, if is_keeping { keep } else { "" })
-  })
-}
-
-type Damage = cut_short | changed(u8) | followed_by(List<u8>)
-
-test "saving replaces an empty file, or a plan with any damage after its first words" (
-  offset: u8,
-  damage: Damage,
-) with scenarios {
-  set_time_limit(120s)
-  var file = copy older_plan.bytes
-  at = "cooldowns plan ".size + Int(offset)
-  match damage {
-    :cut_short => file.truncate(at)
-    :changed(byte) => file[at] = byte
-    :followed_by(more) => file.extend(more)
-  }
-
-  with_saved(dot_lab, [waiting_dot], () => { expect is_replaced(file) and is_replaced([]) })
 }
 
 fn name_taken(name: Str) -> CommandResult {

@@ -1,4 +1,4 @@
-// --release.
+// Tests of --release, by which a sample gives up its place and is planned again.
 import server/scenarios { CommandResult, run_command }
 import ./entries { SampleEntry, a_sample }
 import ./labs { queue, queue_lab, queued_dot, queued_film, week, week_lab }

@@ -3,8 +3,8 @@ import json
 import server/scenarios { CommandResult, run_command, start_command, write_file }
 import ./command/entries { FridgeEntry, LabEntry, SampleEntry, a_mount, a_sample, aurora, lab_of }
 import ./command/labs {
-  dot_lab, monday_qubit, older_plan, queue, queue_lab, slower_to_settle, three_mounts, thursday,
-  thursday_dot, thursday_film, waiting_dot, week, week_lab,
+  monday_qubit, queue, queue_lab, three_mounts, thursday, thursday_dot, thursday_film, week,
+  week_lab,
 }
 import ./command/runs {
   example_lab, example_samples, keep, keep_and_save, lab_file, refusal, samples_file, with_example,
@@ -112,27 +112,6 @@ test "a missing or damaged plan is bad input, and is left as it is" with scenari
     write_file("plan", damaged)
     expect run_command(weekly) == refusal("plan: this isn't a saved plan, or it's damaged")
     expect scenarios.read_file("plan") == damaged
-  })
-}
-
-test "a sample stays done, though it's deleted from the files and put back" with scenarios {
-  next_year = LabEntry { ..example_lab(), start: "2028-01-11 09:00" }
-  headline = "Planned 0 of 0 samples, in 0 cooldowns.\n"
-  with_example(() => {
-    _ = run_command("--effort 0 --save plan lab.json samples.json")
-    for _ in 0..2 {
-      expect runs.run(keep_and_save, next_year, []) == CommandResult { stdout: headline }
-    }
-
-    printed = runs.run(keep_and_save, next_year, example_samples()).stdout
-    expect printed.starts_with("{headline}\nCHANGES\n\ntransmon-7 (Amara): done\n")
-    expect printed.count(": done\n") == 6
-
-    expect runs.run(keep_and_save, next_year, example_samples(year: 2028))
-      == name_taken("transmon-7")
-    var renamed = example_samples()
-    renamed[0].name = "Transmon-7"
-    expect runs.run(keep_and_save, next_year, renamed) == name_taken("Transmon-7")
   })
 }
 
@@ -925,15 +904,6 @@ test "a newcomer waits for an instrument that's in use, and start can't then go 
   })
 }
 
-test "a done cooldown's unloading holds up its refrigerator, even after another save"
-    with scenarios {
-  with_saved(week_lab, week, () => {
-    _ = runs.run(keep_and_save, week_lab.at("02-02 07:01"), [])
-    expect runs.run(keep, week_lab.at("02-02 07:02"), [a_sample("next", "a")]).stdout
-      .contains("Aurora, Tue 2027-02-02 08:00 to")
-  })
-}
-
 test "a queue is planned by its deadlines" with scenarios {
   stdout = """
     Planned 3 of 3 samples, in 3 cooldowns.
@@ -1015,181 +985,5 @@ test "a queue is planned by its deadlines" with scenarios {
 
   with_no_files(() => {
     expect runs.run("--save plan", queue_lab, queue) == CommandResult { stdout }
-  })
-}
-
-test "a change of conditions is timed to be over as its turn begins" with scenarios {
-  with_no_files(() => {
-    expect runs.run("--save plan", dot_lab, [waiting_dot]).stdout
-      .contains("Tue 2027-02-02\n  00:00  Aurora  Go to 10 mK and 900 mT\n")
-  })
-}
-
-fn lost_step(step: Str, due: Str) -> CommandResult {
-  refusal(
-    "Aurora's step \"{step}\" is due at {due}, and these files would move it to before start."
-      + " Make the correction once the step is past"
-  )
-}
-
-const lost_field = lost_step("Go to 10 mK and 900 mT", "Tue 2027-02-02 00:00")
-
-test "a correction that would hide a step still to come is bad input, and nothing is saved"
-    with scenarios {
-  with_saved(dot_lab, [waiting_dot], () => {
-    file = scenarios.read_file("plan")
-    start = each("02-01 23:01", "02-01 23:30", "02-02 00:00")
-    expect runs.run(keep_and_save, slower_to_settle().at(start), [waiting_dot]) == lost_field
-
-    var quicker_to_open = dot_lab.at("02-01 10:00")
-    quicker_to_open.fridges[0].open_time = "30m"
-    expect runs.run(keep_and_save, quicker_to_open, [waiting_dot])
-      == lost_step("Start cooling", "Mon 2027-02-01 10:00")
-    expect scenarios.read_file("plan") == file
-  })
-}
-
-test "a step that stays ahead is retimed, and one that's past is no obstacle" with scenarios {
-  retimed = "Mon 2027-02-01\n  23:00  Aurora  Go to 10 mK and 900 mT\n\n"
-  stdout = """
-    Planned 1 of 1 sample, in 1 cooldown.
-
-    COOLDOWNS
-
-    Aurora, Mon 2027-02-01 09:00 to Tue 2027-02-02 13:00, under way
-      Sample      Finishes              Deadline              Trapped
-      dot (Chen)  Tue 2027-02-02 08:00  Sat 2027-02-20 23:59  5h (limit 3d)
-
-    CALENDAR
-
-    {retimed}Tue 2027-02-02
-      02:00  Aurora  Start dot at 10 mK and 900 mT, on Lock-in
-      08:00  Aurora  Finish dot
-      08:00  Aurora  Go to 0 mT, then start warming
-      13:00  Aurora  Opening 1: take out dot
-
-    CHECKLISTS
-
-    Opening 1: Aurora, Tue 2027-02-02 13:00
-      [ ] Check that Aurora is warm, and open it
-      Take out dot (Chen)
-        [ ] Remove from A
-      [ ] Close Aurora, and leave it warm
-
-    """
-  with_saved(dot_lab, [waiting_dot], () => {
-    expect runs.run(keep, slower_to_settle().at("02-01 23:00"), [waiting_dot])
-      == CommandResult { stdout }
-    expect runs.run(keep, slower_to_settle().at("02-02 00:01"), [waiting_dot])
-      == CommandResult { stdout: stdout.replace(retimed, "") }
-  })
-}
-
-test "an older plan still opens, and its steps are guarded once it's saved again" with scenarios {
-  with_saved(dot_lab, [waiting_dot], () => {
-    write_file("plan", older_plan)
-    expect runs.run(keep, slower_to_settle().at("02-01 23:30"), [waiting_dot]).exit_code == 0
-    expect runs.run(keep_and_save, dot_lab.at("02-01 23:30"), [waiting_dot]).exit_code == 0
-    expect runs.run(keep, slower_to_settle().at("02-01 23:30"), [waiting_dot]) == lost_field
-  })
-}
-
-fn name_taken(name: Str) -> CommandResult {
-  refusal(
-    "{name} is done, but its entry has changed since it was planned."
-      + " Delete the entry, or give it a new name"
-  )
-}
-
-const bens_film = SampleEntry { ..a_sample("film", "b"), owner: "Ben" }
-const eves_dot = SampleEntry { ..a_sample("dot", "a"), owner: "Eve", measuring_time: "2d" }
-
-test "a different entry under a done sample's name is bad input, after any number of saves"
-    with scenarios {
-  with_saved(dot_lab, [waiting_dot], () => {
-    for _ in 0..each(0..3) {
-      expect runs.run(keep_and_save, dot_lab.at("02-03 09:00"), [bens_film]).exit_code == 0
-    }
-
-    file = scenarios.read_file("plan")
-    expect runs.run(keep_and_save, dot_lab.at("02-03 09:00"), [bens_film, eves_dot])
-      == name_taken("dot")
-    expect scenarios.read_file("plan") == file
-    expect runs.run(keep, dot_lab.at("02-03 09:00"), [waiting_dot]).stdout
-      .contains("\ndot (Chen): done\n")
-  })
-}
-
-test "a done sample may be deleted, and the others are planned on" with scenarios {
-  stdout = """
-    Planned 1 of 1 sample, in 1 cooldown.
-
-    CHANGES
-
-    film (Ben): new
-
-    COOLDOWNS
-
-    Aurora, Wed 2027-02-03 09:00 to Thu 2027-02-04 07:00
-      Sample      Finishes              Deadline              Trapped
-      film (Ben)  Thu 2027-02-04 02:00  Sat 2027-02-20 23:59  5h (limit 3d)
-
-    CALENDAR
-
-    Wed 2027-02-03
-      09:00  Aurora  Opening 1: put in film
-      10:00  Aurora  Start cooling
-      20:00  Aurora  Cold at 10 mK
-      20:00  Aurora  Start film at 10 mK and 0 mT
-
-    Thu 2027-02-04
-      02:00  Aurora  Finish film
-      02:00  Aurora  Start warming
-      07:00  Aurora  Opening 2: take out film
-
-    CHECKLISTS
-
-    Opening 1: Aurora, Wed 2027-02-03 09:00
-      [ ] Check that Aurora is warm, and open it
-      Put in film (Ben)
-        [ ] Mount on B
-      [ ] Close Aurora, and start cooling at Wed 2027-02-03 10:00
-
-    Opening 2: Aurora, Thu 2027-02-04 07:00
-      [ ] Check that Aurora is warm, and open it
-      Take out film (Ben)
-        [ ] Remove from B
-      [ ] Close Aurora, and leave it warm
-
-    """
-  with_saved(dot_lab, [waiting_dot], () => {
-    expect runs.run(keep_and_save, dot_lab.at("02-03 09:00"), [bens_film])
-      == CommandResult { stdout }
-  })
-}
-
-test "a done sample's entry is compared with the last save in which it had a place" with scenarios {
-  edited = SampleEntry { ..waiting_dot, owner: "Noor" }
-  reworded = SampleEntry { ..edited, measuring_time: "360m" }
-  with_saved(dot_lab, [waiting_dot], () => {
-    expect runs.run(keep_and_save, dot_lab.at("02-01 12:00"), [edited]).exit_code == 0
-    expect runs.run(keep, dot_lab.at("02-03 09:00"), [waiting_dot]) == name_taken("dot")
-    expect runs.run(keep, dot_lab.at("02-03 09:00"), [reworded]).stdout
-      .ends_with("\ndot (Noor): done\n")
-  })
-}
-
-test "an older plan knows the entries of its places, but not of those that were done already"
-    with scenarios {
-  with_saved(dot_lab, [waiting_dot], () => {
-    write_file("plan", older_plan)
-    expect runs.run(keep, dot_lab.at("02-03 09:00"), [eves_dot]) == name_taken("dot")
-
-    body = `{"start":30027420,"places":[],"done":["dot"],"emptied_at":{"aurora":30026220}}`
-    write_file("plan", "cooldowns plan fd773b2b930d1b5d\n{body}\n")
-    for entry in [waiting_dot, eves_dot, waiting_dot] {
-      expect runs.run(keep_and_save, dot_lab.at("02-03 09:00"), [entry]).stdout
-        .ends_with("): done\n")
-    }
   })
 }

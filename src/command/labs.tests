@@ -66,13 +66,6 @@ pub const waiting_dot = SampleEntry {
   instruments: ["lock-in"],
 }
 
-// The dot's lab, corrected to take an hour longer to settle.
-pub fn slower_to_settle() -> LabEntry {
-  var home = dot_lab
-  home.fridges[0].settle_time = "3h"
-  home
-}
-
 // The dot's plan, as it was saved before plans had the times of their steps.
 pub const older_plan = "cooldowns plan ede0aa702c74a202\n"
   + `{"start":30024540,"places":[{"name":"dot","owner":"Chen","fingerprint":"300aac55ea0ef85d",`

@@ -1,6 +1,7 @@
 // cooldowns [--effort N] [--keep FILE [--release NAME]...] [--save FILE] LAB SAMPLES...
 //
-// This is the only module that reads, writes or prints.
+// This is the only module that reads, writes or prints. Its tests are in command/, which has a file
+// for each behavior.
 import cli
 import io
 import system

@@ -1,11 +1,9 @@
-// These tests run the real main on a simulated machine.
+// Tests of planning afresh: who goes in when, on what wiring, and who is left out.
 import json
-import server/scenarios { CommandResult, run_command, start_command, write_file }
-import ./command/entries { SampleEntry }
-import ./command/labs { queue, queue_lab }
-import ./command/runs {
-  example_lab, example_samples, refusal, samples_file, with_example, with_no_files,
-}
+import server/scenarios { CommandResult, run_command, write_file }
+import ./entries { SampleEntry }
+import ./labs { queue, queue_lab }
+import ./runs { example_lab, example_samples, run, with_example, with_no_files }
 
 test "the example is planned" with scenarios {
   with_example(() => {
@@ -14,80 +12,11 @@ test "the example is planned" with scenarios {
   })
 }
 
-test "a sample that's left out is named first, and the exit code is 1" with scenarios {
-  rush = SampleEntry {
-    name: "rush",
-    owner: "Eli",
-    size_mm: [5, 5, 5],
-    lines: [],
-    temperature_mk: [0, 20],
-    measuring_time: "1h",
-    deadline: "2027-01-12",
-  }
-
-  with_example(() => {
-    write_file("late.json", json.encode([rush]))
-    outcome = run_command("lab.json samples.json late.json")
-    expect outcome.exit_code == 1 and outcome.stderr == ""
-    expect outcome.stdout.starts_with("""
-      Planned 6 of 7 samples, in 4 cooldowns.
-
-      LEFT OUT
-
-      rush (Eli), due Tue 2027-01-12 23:59
-        Aurora couldn't finish it until Wed 2027-01-13 02:00, even with the lab to itself
-        Boreas can't hold 0 to 20 mK
-
-      COOLDOWNS
-      """)
-  })
-}
-
 test "no samples make an empty plan" with scenarios {
   with_example(() => {
     write_file("none.json", "[]")
     expect run_command("lab.json none.json")
       == CommandResult { stdout: "Planned 0 of 0 samples, in 0 cooldowns.\n" }
-  })
-}
-
-test "bad input is blamed on its file" with scenarios {
-  with_example(() => {
-    write_file("more.json", samples_file)
-    expect run_command("lab.json x") == refusal("x: no such file or folder")
-    expect run_command("lab.json samples.json more.json")
-      == refusal("more.json: two samples are both named transmon-7")
-
-    var home = example_lab()
-    home.fridges[0].cool_time = "0h"
-    expect runs.run("", home, example_samples())
-      == refusal("lab.json: Aurora: cool_time must be at least a minute")
-  })
-}
-
-test "both kinds of file are needed" with scenarios {
-  with_example(() => {
-    expect run_command("lab.json").exit_code == 2
-    expect run_command("--help").stdout.contains("LAB SAMPLES")
-  })
-}
-
-test "a reader that goes away ends the tool with 141" with scenarios {
-  with_example(() => {
-    process = start_command("lab.json samples.json")
-    process.close_output()
-    expect process.wait_for_exit(1m) == 141
-  })
-}
-
-test "dates and lengths at the far end of the calendar are planned or explained" with scenarios {
-  with_no_files(() => {
-    var home = example_lab()
-    expect runs.run("--effort 0", home, example_samples(year: 9999)).exit_code == 0
-
-    home.fridges[0].cool_time = "9000y"
-    expect runs.run("--effort 0", home, example_samples(year: 9999)).stdout
-      .contains("Aurora couldn't finish it before the year 10000")
   })
 }
 
@@ -171,6 +100,46 @@ test "a queue is planned by its deadlines" with scenarios {
     """
 
   with_no_files(() => {
-    expect runs.run("--save plan", queue_lab, queue) == CommandResult { stdout }
+    expect run("--save plan", queue_lab, queue) == CommandResult { stdout }
+  })
+}
+
+test "a sample that's left out is named first, and the exit code is 1" with scenarios {
+  rush = SampleEntry {
+    name: "rush",
+    owner: "Eli",
+    size_mm: [5, 5, 5],
+    lines: [],
+    temperature_mk: [0, 20],
+    measuring_time: "1h",
+    deadline: "2027-01-12",
+  }
+
+  with_example(() => {
+    write_file("late.json", json.encode([rush]))
+    outcome = run_command("lab.json samples.json late.json")
+    expect outcome.exit_code == 1 and outcome.stderr == ""
+    expect outcome.stdout.starts_with("""
+      Planned 6 of 7 samples, in 4 cooldowns.
+
+      LEFT OUT
+
+      rush (Eli), due Tue 2027-01-12 23:59
+        Aurora couldn't finish it until Wed 2027-01-13 02:00, even with the lab to itself
+        Boreas can't hold 0 to 20 mK
+
+      COOLDOWNS
+      """)
+  })
+}
+
+test "dates and lengths at the far end of the calendar are planned or explained" with scenarios {
+  with_no_files(() => {
+    var home = example_lab()
+    expect run("--effort 0", home, example_samples(year: 9999)).exit_code == 0
+
+    home.fridges[0].cool_time = "9000y"
+    expect run("--effort 0", home, example_samples(year: 9999)).stdout
+      .contains("Aurora couldn't finish it before the year 10000")
   })
 }

@@ -1,9 +1,12 @@
 // Tests of what --keep remembers of a cooldown that's done, and of its samples.
 import server/scenarios { CommandResult, run_command, write_file }
 import ./entries { LabEntry, SampleEntry, a_sample }
-import ./labs { dot_lab, older_plan, waiting_dot, week, week_lab }
+import ./labs {
+  done_plan, dot_lab, older_plan, two_line_lab, waiting_dot, week, week_lab, wired_qubit,
+}
 import ./runs {
-  example_lab, example_samples, keep, keep_and_save, refusal, run, with_example, with_saved,
+  example_lab, example_samples, keep, keep_and_save, refusal, run, with_example, with_no_files,
+  with_saved,
 }
 
 fn name_taken(name: Str) -> CommandResult {
@@ -129,5 +132,25 @@ test "a done cooldown's unloading holds up its refrigerator, even after another 
     _ = run(keep_and_save, week_lab.at("02-02 07:01"), [])
     expect run(keep, week_lab.at("02-02 07:02"), [a_sample("next", "a")]).stdout
       .contains("Aurora, Tue 2027-02-02 08:00 to")
+  })
+}
+
+test "a done sample's entry may be reworded, but the case of its name may not change"
+    with scenarios {
+  home = two_line_lab.at("02-03 09:00")
+  reworded = SampleEntry { ..wired_qubit, measuring_time: "360m", max_trapped: "48h" }
+  stdout = """
+    Planned 0 of 0 samples, in 0 cooldowns.
+
+    CHANGES
+
+    qubit (Amara): done
+
+    """
+
+  with_no_files(() => {
+    write_file("plan", done_plan)
+    expect run(keep, home, [reworded]) == CommandResult { stdout }
+    expect run(keep, home, [SampleEntry { ..wired_qubit, name: "Qubit" }]) == name_taken("Qubit")
   })
 }

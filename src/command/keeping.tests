@@ -1,8 +1,13 @@
 // Tests of --keep: which places stand, and how newcomers fit in around them.
 import server/scenarios { CommandResult, run_command, write_file }
-import ./entries { FridgeEntry, LabEntry, SampleEntry, a_mount, a_sample, aurora }
-import ./labs { monday_qubit, three_mounts, thursday, thursday_dot, thursday_film, week, week_lab }
-import ./runs { keep, keep_and_save, lab_file, refusal, run, with_example, with_saved }
+import ./entries { FridgeEntry, LabEntry, NeedEntry, SampleEntry, a_mount, a_sample, aurora }
+import ./labs {
+  monday_qubit, promised_plan, three_mounts, thursday, thursday_dot, thursday_film, two_line_lab,
+  week, week_lab, wired_qubit,
+}
+import ./runs {
+  keep, keep_and_save, lab_file, refusal, run, with_example, with_no_files, with_saved,
+}
 
 const weekly = "--effort 1 {keep_and_save} lab.json samples.json"
 
@@ -395,5 +400,113 @@ test "a newcomer waits for an instrument that's in use, and start can't then go 
     expect run(keep_and_save, home.at("02-01 09:30"), samples) == CommandResult { stdout }
     expect run(keep, home.at("02-01 09:00"), samples)
       == refusal("lab.json: start is before the saved plan's, Mon 2027-02-01 09:30")
+  })
+}
+
+test "a promised sample's line is dealt again for a newcomer that needs it" with scenarios {
+  dot = SampleEntry { ..a_sample("dot", "b"), lines: [NeedEntry { kind: "dc", current_ma: 10 }] }
+  stdout = """
+    Planned 2 of 2 samples, in 1 cooldown.
+
+    CHANGES
+
+    dot: new
+
+    COOLDOWNS
+
+    Aurora, Mon 2027-02-01 09:00 to Tue 2027-02-02 07:00
+      Sample         Finishes              Deadline              Trapped
+      qubit (Amara)  Tue 2027-02-02 02:00  Sat 2027-02-20 23:59  5h (limit 2d)
+      dot            Tue 2027-02-02 02:00  Sat 2027-02-20 23:59  5h (limit 3d)
+
+    CALENDAR
+
+    Mon 2027-02-01
+      09:00  Aurora  Opening 1: put in qubit, dot
+      10:00  Aurora  Start cooling
+      20:00  Aurora  Cold at 10 mK
+      20:00  Aurora  Start qubit at 10 mK and 0 mT
+      20:00  Aurora  Start dot at 10 mK and 0 mT
+
+    Tue 2027-02-02
+      02:00  Aurora  Finish qubit
+      02:00  Aurora  Finish dot
+      02:00  Aurora  Start warming
+      07:00  Aurora  Opening 2: take out qubit, dot
+
+    CHECKLISTS
+
+    Opening 1: Aurora, Mon 2027-02-01 09:00
+      [ ] Check that Aurora is warm, and open it
+      Put in qubit (Amara)
+        [ ] Mount on A
+        [ ] Connect C2 to dc  (dc, up to 0.5 mA)
+      Put in dot
+        [ ] Mount on B
+        [ ] Connect C1 to dc  (dc, up to 20 mA)
+      [ ] Close Aurora, and start cooling at Mon 2027-02-01 10:00
+
+    Opening 2: Aurora, Tue 2027-02-02 07:00
+      [ ] Check that Aurora is warm, and open it
+      Take out qubit (Amara)
+        [ ] Disconnect C2 from dc
+        [ ] Remove from A
+      Take out dot
+        [ ] Disconnect C1 from dc
+        [ ] Remove from B
+      [ ] Close Aurora, and leave it warm
+
+    """
+
+  with_no_files(() => {
+    write_file("plan", promised_plan)
+    expect run(keep, two_line_lab, [wired_qubit, dot]) == CommandResult { stdout }
+  })
+}
+
+test "a cooldown that's under way is kept from a plan without the times of its steps"
+    with scenarios {
+  file = "cooldowns plan 4adef35f8b2bfb9b\n"
+    + `{"start":30024540,"places":[{"name":"qubit","owner":"Amara",`
+    + `"fingerprint":"21f450968e430675","fridge":"Aurora","loaded_at":30024540,`
+    + `"unloaded_at":30025860,"start":30025200,"end":30025560,`
+    + `"conditions":{"temperature_mk":10.000,"field_mt":0.000},"instruments":[],"mount":"A",`
+    + `"connections":[{"line":"C1"}]}],"done":[],"emptied_at":{}}`
+    + "\n"
+  stdout = """
+    Planned 1 of 1 sample, in 1 cooldown.
+
+    COOLDOWNS
+
+    Aurora, Mon 2027-02-01 09:00 to Tue 2027-02-02 07:00, under way
+      Sample         Finishes              Deadline              Trapped
+      qubit (Amara)  Tue 2027-02-02 02:00  Sat 2027-02-20 23:59  5h (limit 2d)
+
+    CALENDAR
+
+    Mon 2027-02-01
+      10:00  Aurora  Start cooling
+      20:00  Aurora  Cold at 10 mK
+      20:00  Aurora  Start qubit at 10 mK and 0 mT
+
+    Tue 2027-02-02
+      02:00  Aurora  Finish qubit
+      02:00  Aurora  Start warming
+      07:00  Aurora  Opening 1: take out qubit
+
+    CHECKLISTS
+
+    Opening 1: Aurora, Tue 2027-02-02 07:00
+      [ ] Check that Aurora is warm, and open it
+      Take out qubit (Amara)
+        [ ] Disconnect C1 from dc
+        [ ] Remove from A
+      [ ] Close Aurora, and leave it warm
+
+    """
+
+  with_no_files(() => {
+    write_file("plan", file)
+    expect run(keep, two_line_lab.at("02-01 09:30"), [wired_qubit]) == CommandResult { stdout }
   })
 }

@@ -73,3 +73,37 @@ pub const older_plan = "cooldowns plan ede0aa702c74a202\n"
   + `"end":30025920,"conditions":{"temperature_mk":10.000,"field_mt":900.000},`
   + `"instruments":["Lock-in"],"mount":"A","connections":[]}],"done":[],"emptied_at":{}}`
   + "\n"
+
+// The qubit is alone in this lab, and gets C1, which is the only line that can carry 10 mA.
+pub const two_line_lab = lab_of([
+  FridgeEntry {
+    ..aurora,
+    lines: [
+      LinesEntry { names: ["C1"], kind: "dc", max_current_ma: 20 },
+      LinesEntry { names: ["C2"], kind: "dc", max_current_ma: 0.5 },
+    ],
+  },
+])
+
+pub const wired_qubit = SampleEntry {
+  ..a_sample("qubit", "a"),
+  owner: "Amara",
+  lines: [NeedEntry { kind: "dc" }],
+  ready: "2027-01-25",
+  max_trapped: "2d",
+}
+
+// The qubit's plan as it's first saved, and as it's saved again on Wednesday, when it's done.
+pub const promised_plan = "cooldowns plan 41a7ec00010dcf14\n"
+  + `{"start":30024540,"places":[{"name":"qubit","owner":"Amara",`
+  + `"fingerprint":"21f450968e430675","fridge":"Aurora","loaded_at":30024540,`
+  + `"unloaded_at":30025860,"start":30025200,"end":30025560,`
+  + `"conditions":{"temperature_mk":10.000,"field_mt":0.000},"instruments":[],"mount":"A",`
+  + `"connections":[{"line":"C1"}],"cooling_at":30024600}],"done":[],"emptied_at":{},`
+  + `"done_as":{}}`
+  + "\n"
+
+pub const done_plan = "cooldowns plan 5369aa9312a2bb03\n"
+  + `{"start":30027420,"places":[],"done":["qubit"],"emptied_at":{"aurora":30025860},`
+  + `"done_as":{"qubit":"21f450968e430675"}}`
+  + "\n"

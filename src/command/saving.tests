@@ -2,8 +2,13 @@
 import json
 import server/scenarios { CommandResult, check_all_or_nothing, run_command, write_file }
 import ../saved
-import ./labs { dot_lab, older_plan, waiting_dot, week, week_lab }
-import ./runs { keep, refusal, run, samples_file, with_example, with_no_files, with_saved }
+import ./labs {
+  done_plan, dot_lab, older_plan, promised_plan, two_line_lab, waiting_dot, week, week_lab,
+  wired_qubit,
+}
+import ./runs {
+  keep, keep_and_save, refusal, run, samples_file, with_example, with_no_files, with_saved,
+}
 
 test "saving a plan doesn't change what's printed" with scenarios {
   with_example(() => {
@@ -186,4 +191,13 @@ test "saving replaces an empty file, or a plan with any damage after its first w
   }
 
   with_saved(dot_lab, [waiting_dot], () => { expect is_replaced(file) and is_replaced([]) })
+}
+
+// If these changed, a lab's saved plans might not open, or its samples might all count as edited.
+test "a plan is saved byte for byte as it always was" with scenarios {
+  with_saved(two_line_lab, [wired_qubit], () => {
+    expect scenarios.read_file("plan") == promised_plan
+    _ = run(keep_and_save, two_line_lab.at("02-03 09:00"), [wired_qubit])
+    expect scenarios.read_file("plan") == done_plan
+  })
 }

@@ -2,9 +2,7 @@
 """Corrects refrigerators' times again and again, just before and after the steps of their cooldowns.
 Each step that's still to come has to stay in the calendar, or else the run has to be refused.
 """
-import os
 import random
-import subprocess
 import sys
 from collections import Counter, namedtuple
 from copy import deepcopy
@@ -13,10 +11,11 @@ from pathlib import Path
 
 sys.dont_write_bytecode = True
 
-import made_up
-from audit import split, write_input
-from files import length, moment, stamp
-from wording import when
+from support import made_up
+from support.files import length, moment, stamp
+from support.program import launch, print_plan, write_input
+from support.technician import split
+from support.wording import when
 
 TIMES = ["open_time", "cool_time", "warm_time", "settle_time"]
 MINUTE = timedelta(minutes=1)
@@ -70,17 +69,12 @@ def retimed(step, fridge, longer):
     return step._replace(at=step.at + shift)
 
 
-def run(options, lab, samples):
-    command = [os.environ["PROGRAM"], "--effort=0", *options, *write_input(lab, [samples])]
-    return subprocess.run(command, capture_output=True, encoding="utf-8", check=False)
-
-
 def keep_correcting(maker, seed, **size):
     print(f"{maker.__name__}, seed {seed}", flush=True)
     rng = random.Random(seed)
     saved_lab, files = maker(seed, **size)
     samples = sum(files, [])
-    steps = steps_of(run(["--save=plan"], saved_lab, samples).stdout)
+    steps = steps_of(print_plan(write_input(saved_lab, [samples]), "--effort=0", "--save=plan"))
     for _ in range(12):
         preparations = [step for step in steps if is_preparation(step)]
         if not preparations:
@@ -93,7 +87,7 @@ def keep_correcting(maker, seed, **size):
         rng.shuffle(samples)
 
         file = Path("plan").read_bytes()
-        outcome = run(["--keep=plan", "--save=plan"], lab, samples)
+        outcome = launch(write_input(lab, [samples]), "--effort=0", "--keep=plan", "--save=plan")
         moves = [(step, retimed(step, fridge, longer)) for step in still_to_come(steps, start)]
         lost = [step for step, moved in moves if moved.at < start]
         if "would break a rule" in outcome.stderr:

@@ -4,16 +4,16 @@ import sys
 
 sys.dont_write_bytecode = True
 
-import made_up
-from speed import plan
+from support import made_up
+from support.program import time_plan
 
 
 def check(lab, samples, *cases):
     """A case has the samples that are promised, and how many times as long keeping them may take."""
-    _, afresh = plan(lab, [samples])
+    _, afresh = time_plan(lab, [samples])
     for promised, most in cases:
-        plan(lab, [promised], "--save=plan")
-        _, seconds = plan(lab, [samples], "--keep=plan")
+        time_plan(lab, [promised], "--save=plan")
+        _, seconds = time_plan(lab, [samples], "--keep=plan")
         print(f"keeping {len(promised)}: {seconds:.1f} s, against {afresh:.1f} s", flush=True)
         assert seconds <= most * afresh
 

@@ -4,13 +4,13 @@ import sys
 
 sys.dont_write_bytecode = True
 
-import made_up
-from quality import check_against_two_runs, plan
+from support import made_up
+from support.quality import check_against_two_runs, measure_plan
 
 
 def check_reviewed_lab():
     lab, [samples] = made_up.large_lab(3, 1000, 700, made_up.with_last_deadline)
-    found = plan(lab, samples)
+    found = measure_plan(lab, samples)
     assert found.planned >= 985 and found.mean_days <= 20, found
 
 

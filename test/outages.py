@@ -4,8 +4,8 @@ import sys
 
 sys.dont_write_bytecode = True
 
-import made_up
-from quality import check_against_two_runs, plan
+from support import made_up
+from support.quality import check_against_two_runs, measure_plan
 
 VNAS = ["vna0", "vna1", "vna2"]
 
@@ -21,7 +21,7 @@ OUTAGES = [
 def check_reviewed_lab():
     outage = made_up.with_outage(VNAS, "2027-10-01", "2028-01-31")
     lab, [samples] = made_up.large_lab(1, 400, 200, outage)
-    found = plan(lab, samples)
+    found = measure_plan(lab, samples)
     assert found.planned == 400 and found.cooldowns <= 180, found
 
 

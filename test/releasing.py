@@ -8,22 +8,14 @@ from pathlib import Path
 
 sys.dont_write_bytecode = True
 
-import made_up
-from audit import Audit, split, write_input
-from files import read_lab, read_samples
-from weekly import changes, check_kept, live_through, release_options, run, seen
-from wording import name_and_owner
+from support import made_up
+from support.program import print_plan, write_input
+from support.technician import follow, split
+from support.wording import name_and_owner
+from weekly import changes, check_kept, live_through, release_options, seen
 
 # If the made-up labs stopped reaching one of these, a part of the test would check nothing.
 MUST_COME_UP = ["moved by a release", "dropped by a release", "released", "under way", "guest"]
-
-
-def follow(printed, paths, kept=()):
-    lab = read_lab(paths[0])
-    audit = Audit(lab, read_samples(paths[1:], lab))
-    audit.kept = kept
-    audit.follow(printed)
-    return audit
 
 
 def without_changes(printed):
@@ -38,13 +30,13 @@ def release_from_unchanged_files(maker, seed, **size):
 
     # Half were promised places before the rest came, so a release has something to improve on.
     early = sum(files, [])[::2]
-    run(["--save=plan"], write_input(lab_entry, [early]))
+    print_plan(write_input(lab_entry, [early]), "--effort=1", "--save=plan")
     paths = write_input(lab_entry, files)
-    first = follow(run(["--keep=plan", "--save=plan"], paths), paths,
+    first = follow(print_plan(paths, "--effort=1", "--keep=plan", "--save=plan"), paths,
                    kept=[entry["name"] for entry in early])
     names, file = list(first.samples), Path("plan").read_bytes()
     released = rng.sample(names, min(len(names), rng.choice([1, 1, 2, 5, len(names)])))
-    printed = run(["--keep=plan", *release_options(released)], paths)
+    printed = print_plan(paths, "--effort=1", "--keep=plan", *release_options(released))
     assert Path("plan").read_bytes() == file
 
     # Rule 10: everyone else keeps their place.
@@ -57,8 +49,8 @@ def release_from_unchanged_files(maker, seed, **size):
 
     # They're planned just as newcomers would be, if they had been deleted and put back.
     others = [entry for entry in sum(files, []) if entry["name"] in second.kept]
-    run(["--keep=plan", "--save=plan"], write_input(lab_entry, [others]))
-    put_back = run(["--keep=plan"], write_input(lab_entry, files))
+    print_plan(write_input(lab_entry, [others]), "--effort=1", "--keep=plan", "--save=plan")
+    put_back = print_plan(write_input(lab_entry, files), "--effort=1", "--keep=plan")
     assert without_changes(put_back) == without_changes(printed)
 
 

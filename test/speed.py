@@ -1,36 +1,22 @@
 #!/usr/bin/env python3
 """Checks that large labs are planned in good time, and without giving up on their samples."""
-import os
-import re
-import resource
-import subprocess
 import sys
 
 sys.dont_write_bytecode = True
 
-import made_up
-from audit import write_input
-
-
-def plan(lab, sample_files, *options):
-    """Returns how many samples were planned, and how many seconds of the processor that took."""
-    command = [os.environ["PROGRAM"], "--effort=2", *options, *write_input(lab, sample_files)]
-    before = resource.getrusage(resource.RUSAGE_CHILDREN).ru_utime
-    run = subprocess.run(command, capture_output=True, encoding="utf-8", check=False, timeout=90)
-    seconds = resource.getrusage(resource.RUSAGE_CHILDREN).ru_utime - before
-    assert run.stderr == "", run.stderr
-    return int(re.match(r"Planned (\S+)", run.stdout)[1].replace(",", "")), seconds
+from support import made_up
+from support.program import time_plan
 
 
 def check_long_queue():
-    planned, _ = plan(*made_up.large_lab(1, 2000, 1, made_up.with_one_deadline))
+    planned, _ = time_plan(*made_up.large_lab(1, 2000, 1, made_up.with_one_deadline))
     assert planned >= 1700, planned
 
 
 def check_shape(change, count):
     """No kind of lab takes far longer than a usual one with as many samples."""
-    _, usual = plan(*made_up.large_lab(1, count, count))
-    _, seconds = plan(*made_up.large_lab(1, count, count, change))
+    _, usual = time_plan(*made_up.large_lab(1, count, count))
+    _, seconds = time_plan(*made_up.large_lab(1, count, count, change))
     print(f"{change.__name__}: {seconds:.1f} s, against {usual:.1f} s", flush=True)
     return seconds <= 12 * usual
 

@@ -4,9 +4,7 @@ As in audit.py, a technician follows each plan, but only until the next one star
 on with the refrigerators as they stand. Every place that could be kept has to be, and CHANGES has to
 say what happened. No entry may pass as done unless it's the one that was measured.
 """
-import os
 import random
-import subprocess
 import sys
 from collections import Counter
 from copy import deepcopy
@@ -15,11 +13,12 @@ from pathlib import Path
 
 sys.dont_write_bytecode = True
 
-import made_up
-from audit import Audit, split, write_input
-from files import read_lab, read_samples, record, stamp
-from promises import can_match, keepers, line_requests, mount_requests
-from wording import name_and_owner
+from support import made_up
+from support.files import read_lab, read_samples, record, stamp
+from support.program import launch, print_plan, write_input
+from support.promises import can_match, keepers, line_requests, mount_requests
+from support.technician import Audit, split
+from support.wording import name_and_owner
 
 # If the made-up weeks stopped reaching one of these, a part of the test would check nothing.
 MUST_COME_UP = ["new", "moved", "dropped", "done", "withdrawn", "under way", "guest", "mounts",
@@ -121,18 +120,6 @@ def hand_over(audit, lab, samples, places):
         sample.ready = max(sample.ready, lab.start)
 
 
-def attempt(options, paths):
-    command = [os.environ["PROGRAM"], "--effort=1", *options, *paths]
-    return subprocess.run(command, capture_output=True, encoding="utf-8", check=False)
-
-
-def run(options, paths):
-    outcome = attempt(options, paths)
-    assert outcome.stderr == "", outcome.stderr
-    assert outcome.returncode == ("\nLEFT OUT\n" in outcome.stdout)
-    return outcome.stdout
-
-
 def meaning(entry):
     return record({**entry, "instruments": [kind.lower() for kind in entry.get("instruments", [])]})
 
@@ -144,7 +131,7 @@ def turn_away_impostors(lab_entry, entries, measured):
         if name in measured and meaning(entry) != meaning(measured[name]):
             seen["impostor"] += 1
             file = Path("plan").read_bytes()
-            outcome = attempt(["--keep=plan", "--save=plan"], write_input(lab_entry, [entries]))
+            outcome = launch(write_input(lab_entry, [entries]), "--effort=1", "--keep=plan", "--save=plan")
             assert (outcome.returncode, outcome.stdout) == (2, ""), f"{name} is passed off as done"
             assert outcome.stderr.startswith(f"cooldowns: {name} is done, but"), outcome.stderr
             assert Path("plan").read_bytes() == file
@@ -163,8 +150,8 @@ def live_through(maker, seed, release_share=0, **size):
     to_come = sum(files, [])
     entries, to_come = to_come[::2], to_come[1::2]
     paths = write_input(lab_entry, [entries])
-    printed = run(["--save=plan"], paths)
-    again = run(["--keep=plan"], paths)
+    printed = print_plan(paths, "--effort=1", "--save=plan")
+    again = print_plan(paths, "--effort=1", "--keep=plan")
     assert again == printed or all(line.endswith(": new")
                                    for line in split(again)[1]["CHANGES"][0].splitlines())
 
@@ -208,7 +195,7 @@ def live_through(maker, seed, release_share=0, **size):
                     if entry["name"] not in done and entry["name"] not in inside
                     and release_share and rng.random() < release_share]
         seen["released"] += sum(name in before for name in released)
-        printed = run(["--keep=plan", "--save=plan", *release_options(released)], paths)
+        printed = print_plan(paths, "--effort=1", "--keep=plan", "--save=plan", *release_options(released))
         lab = read_lab(paths[0])
         listed, earlier_samples = read_samples(paths[1:], lab), whole.samples
         hand_over(so_far, lab, {name: listed[name] for name in listed if name not in done}, before)

@@ -1,6 +1,6 @@
 """Works out from the input which places have to be kept, and when their wiring may change."""
-from audit import ports
-from files import can_open, holds, meets, within
+from .files import can_open, holds, meets, within
+from .technician import ports
 
 
 def can_match(requests):

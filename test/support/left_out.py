@@ -4,8 +4,8 @@ from collections import Counter
 from datetime import datetime, timedelta
 from itertools import combinations
 
-from files import can_open, holds, meets, since_midnight, within
-from wording import amount, counted, how_long, listed, when
+from .files import can_open, holds, meets, since_midnight, within
+from .wording import amount, counted, how_long, listed, when
 
 CROWDED_OUT = "could take it, but no room was found among the other samples before its deadline"
 

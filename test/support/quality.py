@@ -1,23 +1,14 @@
 """Measures how good a plan is, by following it as audit.py does."""
-import os
-import subprocess
 from datetime import timedelta
 from types import SimpleNamespace
 
-from audit import write_input
-from releasing import follow
+from .program import print_plan, write_input
+from .technician import follow
 
 
-def run(options, paths):
-    outcome = subprocess.run([os.environ["PROGRAM"], *options, *paths],
-                             capture_output=True, encoding="utf-8", check=False)
-    assert outcome.stderr == "", outcome.stderr
-    return outcome.stdout
-
-
-def plan(lab, samples, *options, kept=()):
+def measure_plan(lab, samples, *options, kept=()):
     paths = write_input(lab, [samples])
-    audit = follow(run(options, paths), paths, kept)
+    audit = follow(print_plan(paths, *options), paths, kept)
     waits = [(place.cooldown.unloaded_at - audit.samples[name].ready) / timedelta(days=1)
              for name, place in audit.places.items()]
     return SimpleNamespace(planned=len(waits), cooldowns=len(audit.cooldowns),
@@ -26,8 +17,9 @@ def plan(lab, samples, *options, kept=()):
 
 def check_against_two_runs(lab, first, samples):
     """One run should do about as well as planning `first`, and then planning on from that."""
-    run(["--effort=0", "--save=plan"], write_input(lab, [first]))
-    known = plan(lab, samples, "--effort=0", "--keep=plan", kept={each["name"] for each in first})
-    found = plan(lab, samples, "--effort=1")
+    print_plan(write_input(lab, [first]), "--effort=0", "--save=plan")
+    known = measure_plan(lab, samples, "--effort=0", "--keep=plan",
+                         kept={each["name"] for each in first})
+    found = measure_plan(lab, samples, "--effort=1")
     assert found.planned >= 0.99 * known.planned, (found, known)
     assert found.cost_days <= 1.15 * known.cost_days, (found, known)

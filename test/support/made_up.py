@@ -2,7 +2,7 @@
 import random
 from datetime import datetime, timedelta
 
-from files import WEEKDAYS, moment, stamp
+from .files import WEEKDAYS, moment, stamp
 
 START = datetime(2027, 1, 11, 9)
 

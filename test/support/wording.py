@@ -2,7 +2,7 @@
 from datetime import timedelta
 from decimal import Decimal
 
-from files import stamp
+from .files import stamp
 
 
 def when(at):

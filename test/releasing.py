@@ -4,15 +4,16 @@ that weekly.py changes. Each plan is followed as in audit.py.
 """
 import random
 import sys
+from collections import Counter
 from pathlib import Path
 
 sys.dont_write_bytecode = True
 
 from support import made_up
-from support.program import print_plan, write_input
+from support.program import print_plan, release_options, write_input
+from support.promises import changes, check_changes, check_kept
 from support.technician import follow, split
-from support.wording import name_and_owner
-from weekly import changes, check_kept, live_through, release_options, seen
+from support.weeks import live_through
 
 # If the made-up labs stopped reaching one of these, a part of the test would check nothing.
 MUST_COME_UP = ["moved by a release", "dropped by a release", "released", "under way", "guest"]
@@ -23,7 +24,7 @@ def without_changes(printed):
     return headline, {title: text for title, text in sections.items() if title != "CHANGES"}
 
 
-def release_from_unchanged_files(maker, seed, **size):
+def release_from_unchanged_files(seen, maker, seed, **size):
     print(f"unchanged {maker.__name__}, seed {seed}", flush=True)
     rng = random.Random(seed)
     lab_entry, files = maker(seed, **size)
@@ -41,11 +42,10 @@ def release_from_unchanged_files(maker, seed, **size):
 
     # Rule 10: everyone else keeps their place.
     second = follow(printed, paths, kept=[name for name in first.places if name not in released])
-    check_kept(first.places, second)
+    check_kept(first.places, second, seen)
     expected = list(changes(first.samples, set(), first.places, second.places, {}))
     seen.update(f"{word} by a release" for sample, word in expected if sample.name in released)
-    lines = "\n".join(f"{name_and_owner(sample)}: {word}" for sample, word in expected)
-    assert split(printed)[1].get("CHANGES") == ([lines] if lines else None)
+    check_changes(printed, expected)
 
     # They're planned just as newcomers would be, if they had been deleted and put back.
     others = [entry for entry in sum(files, []) if entry["name"] in second.kept]
@@ -55,15 +55,17 @@ def release_from_unchanged_files(maker, seed, **size):
 
 
 def main():
+    seen = Counter()
     for seed in range(150):
-        release_from_unchanged_files(made_up.varied_lab, seed)
+        release_from_unchanged_files(seen, made_up.varied_lab, seed)
     for seed in range(12):
-        release_from_unchanged_files(made_up.large_lab, seed, count=60, days=[15, 40, 90][seed % 3],
+        release_from_unchanged_files(seen, made_up.large_lab, seed, count=60,
+                                     days=[15, 40, 90][seed % 3],
                                      change=made_up.with_limits_and_sweeps if seed % 2 else None)
     for seed in range(200, 280):
-        live_through(made_up.varied_lab, seed, release_share=0.3)
+        live_through(seen, made_up.varied_lab, seed, release_share=0.3)
     for seed in range(12, 16):
-        live_through(made_up.large_lab, seed, release_share=0.1, count=100, days=60,
+        live_through(seen, made_up.large_lab, seed, release_share=0.1, count=100, days=60,
                      change=made_up.with_limits_and_sweeps if seed % 2 else None)
     print(seen)
     assert all(seen[word] for word in MUST_COME_UP)

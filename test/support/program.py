@@ -16,6 +16,11 @@ def write_input(lab, sample_files):
     return list(contents)
 
 
+def release_options(names):
+    """The names are in capitals, since case mustn't matter."""
+    return [f"--release={name.upper()}" for name in names]
+
+
 def launch(paths, *options, timeout=None):
     """Returns the finished process, however it ended."""
     return subprocess.run([os.environ["PROGRAM"], *options, *paths],

@@ -1,6 +1,8 @@
-"""Works out from the input which places have to be kept, and when their wiring may change."""
+"""Works out from the input which places have to be kept, when their wiring may change, and what
+CHANGES has to say."""
 from .files import can_open, holds, meets, within
-from .technician import ports
+from .technician import ports, split
+from .wording import name_and_owner
 
 
 def can_match(requests):
@@ -57,7 +59,7 @@ def harms(fridge, mine, my_place, yours, your_place):
 
 
 def keepers(lab, samples, places, edited):
-    """Returns the names of those that keep their places, after edits such as weekly.py makes."""
+    """Returns the names of those that keep their places, after edits such as weeks.py makes."""
     kept = []
     for name in sorted((name for name in samples if name in places), key=edited.__contains__):
         sample, place = samples[name], places[name]
@@ -74,3 +76,49 @@ def keepers(lab, samples, places, edited):
                 continue
         kept.append(name)
     return kept
+
+
+def times(place):
+    cooldown = place.cooldown
+    return cooldown.fridge, cooldown.loaded_at, cooldown.unloaded_at, place.start, place.end
+
+
+def check_kept(before, audit, seen):
+    """Counts the guests, and the mounts and lines that were dealt again, in `seen`."""
+    after = audit.places
+    for name in audit.kept:
+        assert times(after[name]) == times(before[name]), name
+        assert after[name].conditions == before[name].conditions, name
+        assert after[name].instruments == before[name].instruments, name
+    for cooldown in audit.cooldowns:
+        kept = {name: before[name] for name in cooldown.samples if name in audit.kept}
+        seen["guest"] += 0 < len(kept) < len(cooldown.samples)
+        fridge = audit.lab.fridges[cooldown.fridge]
+        for part, ask in [("mounts", mount_requests), ("lines", line_requests)]:
+            suited = [name for name, place in kept.items()
+                       if ask(fridge, audit.samples[name], place)
+                       == [[each] for each in getattr(place, part)]]
+            if any(getattr(after[name], part) != getattr(kept[name], part) for name in suited):
+                seen[part] += 1
+                assert not can_match([one for name in cooldown.samples
+                                      for one in ask(fridge, audit.samples[name], kept.get(name))])
+
+
+def changes(listed, done, before, after, earlier_samples):
+    """Yields each sample that CHANGES should have, with its word."""
+    for name, sample in listed.items():
+        if name in done:
+            yield sample, "done"
+        elif (name in before) != (name in after):
+            yield sample, "new" if name in after else "dropped"
+        elif name in before and times(before[name]) != times(after[name]):
+            yield sample, "moved"
+    for name, sample in earlier_samples.items():
+        if name in before and name not in listed:
+            yield sample, "withdrawn"
+
+
+def check_changes(printed, expected):
+    """`expected` is a list of what `changes` yields."""
+    lines = "\n".join(f"{name_and_owner(sample)}: {word}" for sample, word in expected)
+    assert split(printed)[1].get("CHANGES") == ([lines] if lines else None)

@@ -8,13 +8,14 @@ from support import made_up
 from support.quality import check_against_two_runs, measure_plan
 
 
-def check_reviewed_lab():
+def check_one_late_deadline_keeps_waits_short():
+    """With their own deadlines, these samples are back in about 15 days."""
     lab, [samples] = made_up.large_lab(3, 1000, 700, made_up.with_last_deadline)
     found = measure_plan(lab, samples)
     assert found.planned >= 985 and found.mean_days <= 20, found
 
 
-def check_others():
+def check_each_change_against_two_runs():
     """The plan for the earlier deadlines still keeps every rule."""
     changes = [made_up.with_last_deadline, made_up.with_three_more_months, made_up.with_more_time]
     for seed in range(11, 17):
@@ -25,5 +26,5 @@ def check_others():
         check_against_two_runs(lab, earlier, later)
 
 
-check_others()
-check_reviewed_lab()
+check_each_change_against_two_runs()
+check_one_late_deadline_keeps_waits_short()

@@ -18,14 +18,15 @@ OUTAGES = [
 ]
 
 
-def check_reviewed_lab():
+def check_samples_still_share_cooldowns():
+    """With the VNAs away, those that need none mustn't go in one at a time, or be turned away."""
     outage = made_up.with_outage(VNAS, "2027-10-01", "2028-01-31")
     lab, [samples] = made_up.large_lab(1, 400, 200, outage)
     found = measure_plan(lab, samples)
     assert found.planned == 400 and found.cooldowns <= 180, found
 
 
-def check_others():
+def check_each_outage_against_two_runs():
     """Those that can do without it are planned first, to show what's possible."""
     for seed in range(11, 19):
         names, can_do_without = OUTAGES[seed % 4]
@@ -36,5 +37,5 @@ def check_others():
         check_against_two_runs(lab, list(filter(can_do_without, samples)), samples)
 
 
-check_others()
-check_reviewed_lab()
+check_each_outage_against_two_runs()
+check_samples_still_share_cooldowns()

@@ -3,7 +3,7 @@ import ./clock { Minute }
 import ./lab { Lab, Sample }
 import ./openings { Opening }
 import ./plan { Cooldown, Plan }
-import ./steps
+import ./steps { Step }
 import ./words
 
 // Events of the same minute are listed in this order, so that things are given up before they're
@@ -50,33 +50,23 @@ fn names(samples: [Sample], cooldown: Cooldown) -> Text {
 fn cooldown_events(home: Lab, samples: [Sample], cooldown: Cooldown) -> List<Event> {
   cycle = cooldown.cycle
   fridge = home.fridges[cycle.fridge]
-  cooling = steps.cooling(fridge, cycle)
-  var held = plan.base_conditions(fridge), may_have_moved = false
-  var events: List<(Minute, Kind, Text)> = [
-    (cooling.at, :cool, cooling.text),
-    (cooling.at + fridge.cool_time, :cold, "Cold at {words.amount(held.temperature_mk, "mK")}"),
+  var found: List<(Kind, Step)> = [
+    (:cool, steps.cooling(fridge, cycle)),
+    (:cold, steps.cold(fridge, cycle)),
+    (:warm, steps.warming(fridge, samples, cooldown)),
   ]
 
-  for _, step in steps.adjustments(fridge, samples, cooldown) {
-    events.push((step.at, :adjust, step.text))
-  }
-
-  for turn in cooldown.stays.map(stay => stay.turn).sorted_by(turn => turn.start) {
+  for _, step in steps.adjustments(fridge, samples, cooldown) { found.push((:adjust, step)) }
+  for turn in cooldown.turns() {
     sample = samples[turn.sample]
-
-    // A sample that measures alone may sweep the temperature or the field.
-    held = turn.conditions
-    may_have_moved = sample.is_exclusive()
     instruments = turn.instruments.map(at => home.instruments[at].name[..]).join(", ")
     using = if instruments.is_empty() { "" } else { ", on {instruments}" }
-    conditions = words.turn_conditions(sample, held)
-    events.push((turn.start, :start, "Start {sample.name} at {conditions}{using}"))
-    events.push((turn.end, :finish, "Finish {sample.name}"))
+    conditions = words.turn_conditions(sample, turn.conditions)
+    found.push(
+      (:start, Step { at: turn.start, text: "Start {sample.name} at {conditions}{using}" })
+    )
+    found.push((:finish, Step { at: turn.end, text: "Finish {sample.name}" }))
   }
 
-  has_magnet = fridge.field_mt.low < fridge.field_mt.high
-  may_have_field = has_magnet and (held.field_mt != 0 or may_have_moved)
-  warming = if may_have_field { "Go to 0 mT, then start warming" } else { "Start warming" }
-  events.push((cycle.warming_at, :warm, warming))
-  events.map(((at, kind, text)) => Event { at, kind, fridge: cycle.fridge, text })
+  found.map(((kind, step)) => Event { at: step.at, kind, fridge: cycle.fridge, text: step.text })
 }

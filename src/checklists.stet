@@ -4,6 +4,7 @@ import ./clock
 import ./lab { Fridge, Lab, Line, Sample }
 import ./openings { Opening }
 import ./plan { Hookup, Plan, Stay }
+import ./steps
 import ./words
 
 pub fn render(home: Lab, samples: [Sample], plan: Plan) -> Text {
@@ -17,7 +18,6 @@ pub fn render(home: Lab, samples: [Sample], plan: Plan) -> Text {
 
 fn checklist(home: Lab, samples: [Sample], plan: Plan, opening: Opening, number: Int) -> Text {
   fridge = home.fridges[opening.fridge]
-  closed_at = opening.at + fridge.open_time
   var out = "Opening {number}: {fridge.name}, {clock.text(opening.at)}\n"
   out.add("  [ ] Check that {fridge.name} is warm, and open it\n")
 
@@ -28,7 +28,8 @@ fn checklist(home: Lab, samples: [Sample], plan: Plan, opening: Opening, number:
 
   if opening.loads is some(at) {
     for stay in plan.cooldowns[at].stays { out.add(loading(fridge, samples, stay)) }
-    out.add("  [ ] Close {fridge.name}, and start cooling at {clock.text(closed_at)}\n")
+    cooling = steps.cooling(fridge, plan.cooldowns[at].cycle)
+    out.add("  [ ] Close {fridge.name}, and start cooling at {clock.text(cooling.at)}\n")
   } else {
     out.add("  [ ] Close {fridge.name}, and leave it warm\n")
   }

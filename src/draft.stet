@@ -4,6 +4,7 @@ import ./guests
 import ./lab { Gap, Lab, Sample }
 import ./plan { Cooldown, Held, Kept, Plan, Turn }
 import ./room
+import ./steps
 import ./timing { Batch, Timed }
 import ./wiring { Choices }
 
@@ -35,7 +36,7 @@ pub fn Problem.new(whole_lab: Lab, samples: [Sample], kept: Kept = Kept {}) -> P
       if wiring.connect(fridge, choices[at], alone.members) is none { continue }
       timed = timing.time_batch(home, samples, [], alone) else continue
       fridges_for[sample].push(at)
-      loadable_at[sample] = min(loadable_at[sample], timing.just_in_time(fridge, timed.turns[0]))
+      loadable_at[sample] = min(loadable_at[sample], steps.latest_loading(fridge, timed.turns[0]))
     }
   }
 

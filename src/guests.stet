@@ -1,6 +1,7 @@
 // Times a guest, which is a newcomer that joins a promised cooldown, its host. Nothing there moves.
 import ./lab { Lab, Sample, Span }
 import ./plan { Conditions, Cooldown, Cycle, Turn }
+import ./steps
 import ./timing { Timed }
 import ./turns { Booking, Request }
 
@@ -56,7 +57,7 @@ pub fn time(
 // The times that a guest's turn has to lie within, or none if they're too short for it.
 fn span_for(home: Lab, cycle: Cycle, guest: Sample) -> Span? {
   fridge = home.fridges[cycle.fridge]
-  cold_at = cycle.loaded_at + fridge.open_time + fridge.cool_time
+  cold_at = steps.cold_at(fridge, cycle.loaded_at)
   start = max(cold_at, cycle.unloaded_at - guest.max_trapped - guest.measuring_time)
   end = min(cycle.unloaded_at - fridge.warm_time, guest.deadline)
   if guest.ready > cycle.loaded_at or start + guest.measuring_time > end { return none }
@@ -74,11 +75,10 @@ fn first_turn(
   choices: [Conditions],
 ) -> Turn? {
   fridge = home.fridges[cycle.fridge]
-  cold_at = cycle.loaded_at + fridge.open_time + fridge.cool_time
   span = try span_for(home, cycle, samples[guest])
   var best: Turn? = none, end_by = span.end
   for conditions in choices {
-    earliest = max(span.start, cold_at + timing.settling_time(fridge, conditions))
+    earliest = max(span.start, steps.steady_at(fridge, cycle.loaded_at, conditions))
     request = Request { sample: guest, conditions, earliest, end_by }
     turn = turns.earliest_turn(home, samples, fridge, neighbors, bookings, request) else continue
     end_by = turn.end - 1

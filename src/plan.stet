@@ -46,6 +46,11 @@ pub fn Cooldown.of(cycle: Cycle, turns: [Turn], hookups: [Hookup]) -> Cooldown {
 
 pub fn Cooldown.members(self) -> List<Size> { @stays.map(stay => stay.turn.sample) }
 
+// In the order that they begin.
+pub fn Cooldown.turns(self) -> List<Turn> {
+  @stays.map(stay => stay.turn).sorted_by(turn => turn.start)
+}
+
 pub data Plan { cooldowns: List<Cooldown>, left_out: List<Size> }
 
 // What a new plan has to keep of an earlier one.

@@ -5,6 +5,7 @@ import ./draft { Draft, Problem }
 import ./lab { Lab, Sample, Tag }
 import ./plan { Kept, Plan }
 import ./rules
+import ./steps
 import ./timing { Timed }
 
 // How many neighboring positions in the sequence are tried for a sample at one time.
@@ -105,7 +106,7 @@ fn queue_ends(home: Lab, recent: [Timed]) -> Map<Tag, Minute> {
     }
   }
 
-  cooling = home.fridges.map(fridge => fridge.open_time + fridge.cool_time).max()
+  cooling = home.fridges.map(fridge => steps.time_to_cold(fridge)).max()
     else panic("a sample has room in some refrigerator")
   var ends = Map<Tag, Minute>()
   for at, instrument in home.instruments {

@@ -2,6 +2,7 @@
 import ./clock { Minute, day }
 import ./lab { Fridge, Gap, Lab, Sample }
 import ./plan { Conditions, Cycle, Turn }
+import ./steps
 import ./turns { Booking, Request }
 
 // Samples that go into a refrigerator together. The earlier ones get first pick of the turns.
@@ -49,7 +50,7 @@ pub fn time_batch(home: Lab, samples: [Sample], earlier: [Timed], batch: Batch) 
 // gap couldn't be out again, or none if the gap is too short or too late for it.
 pub fn soonest_out(gap: Gap, fridge: Fridge, sample: Sample) -> Minute? {
   from = max(sample.ready, gap.emptied_at else sample.ready)
-  end = from + fridge.open_time + fridge.cool_time + sample.measuring_time
+  end = steps.cold_at(fridge, from) + sample.measuring_time
   out = end + fridge.warm_time
   if end <= sample.deadline and out <= (gap.refilled_at else out) { out } else { none }
 }
@@ -85,7 +86,7 @@ fn time_at(
 ) -> Timed? {
   fridge = home.fridges[batch.fridge]
   loaded_at = earliest_loading(home, samples, batch, gap)
-  cold_at = loaded_at + fridge.open_time + fridge.cool_time
+  cold_at = steps.cold_at(fridge, loaded_at)
   end_by = gap.refilled_at else clock.last_minute
   var bookings = bookings_between(earlier, cold_at, end_by)
   others_bookings = bookings.size
@@ -100,7 +101,7 @@ fn time_at(
     for at, member in batch.members {
       sample = samples[member]
       earliest = max(
-        cold_at + settling_time(fridge, conditions[at]),
+        steps.steady_at(fridge, loaded_at, conditions[at]),
         unloaded_at - sample.max_trapped - sample.measuring_time,
       )
 
@@ -128,15 +129,6 @@ fn time_at(
   }
 
   none
-}
-
-pub fn settling_time(fridge: Fridge, conditions: Conditions) -> clock.Minutes {
-  if conditions == plan.base_conditions(fridge) { 0 } else { fridge.settle_time }
-}
-
-// When a refrigerator would have to be loaded, at any hour, to be steady just as a turn begins.
-pub fn just_in_time(fridge: Fridge, turn: Turn) -> Minute {
-  turn.start - settling_time(fridge, turn.conditions) - fridge.cool_time - fridge.open_time
 }
 
 // If the samples are ready by then, they go in as the last ones come out.
@@ -172,11 +164,7 @@ pub fn without_idle_days(home: Lab, timed: Timed) -> Cycle {
   var cycle = timed.cycle
   loop {
     later = home.next_opening(fridge, cycle.loaded_at + max(day, fridge.open_time))
-    cold_at = later + fridge.open_time + fridge.cool_time
-    if timed.turns.any(turn => turn.start < cold_at + settling_time(fridge, turn.conditions)) {
-      return cycle
-    }
-
+    if timed.turns.any(turn => steps.latest_loading(fridge, turn) < later) { return cycle }
     cycle.loaded_at = later
   }
 }

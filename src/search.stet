@@ -41,33 +41,49 @@ pub fn make_plan(
   plan
 }
 
-// Which sample a first draft takes next. Going by deadline alone keeps room for the urgent samples,
-// but puts a patient one last, however long the lab stands idle after it's loadable. So the others
-// take the most urgent of those that are loadable by one of the draft's recent loadings. The latest
-// of those suits a crowded lab, but one refrigerator's queue can carry it far ahead of the rest.
-type Priority = by_deadline | by_latest_loading | by_median_loading
+// The time that a first draft takes to be "now", given its recent loadings. It takes the most
+// urgent of the samples that are loadable by then.
+type Horizon =
+  | unlimited  // every sample counts as loadable
+  | latest_loading
+  | median_loading
+
+// No one order of taking the samples suits every lab, so each of these makes a first draft.
+//
+// `short_first` puts short measurements first among equally urgent ones, which usually gets a long
+// queue further. With `heeds_queues`, a sample isn't loadable while its instruments are booked.
+table Strategy      | horizon: Horizon | short_first: Bool | heeds_queues: Bool {
+  // This keeps room for the urgent samples. But it puts a patient one last, however long the lab
+  // stands idle after it's loadable. It's also the one that tries without the short ones first.
+  by_deadline       | :unlimited       | false             | false
+
+  // This suits a crowded lab. The queue for an instrument can carry the latest loading ahead, and
+  // hold up those that need no such instrument, so here they go first.
+  by_latest_loading | :latest_loading  | true              | true
+
+  // One refrigerator's queue can carry the latest loading far ahead too, but not the median.
+  by_median_loading | :median_loading  | true              | false
+}
 
 fn first_draft(problem: Problem, effort: Effort) -> Draft {
-  drafts = Priority.all.map(priority => draft_by(priority, problem))
-  var best = copy (drafts.min_by(it => it.score(problem)) else panic("there's a priority"))
+  drafts = Strategy.all.map(strategy => draft_by(strategy, problem))
+  var best = copy (drafts.min_by(it => it.score(problem)) else panic("there's a strategy"))
   place_waiting(edit best, problem, effort)
   best
 }
 
 // Takes the samples one by one, and puts each near the end of the sequence.
-fn draft_by(priority: Priority, problem: Problem) -> Draft {
+fn draft_by(strategy: Strategy, problem: Problem) -> Draft {
   samples = problem.samples
   var left = problem.newcomers.filter(sample => problem.has_room_for(sample))
-
-  // A long queue usually gets further with its short measurements first. One draft tries without.
-  if priority is not :by_deadline { left.sort_by(sample => samples[sample].measuring_time) }
+  if strategy.short_first { left.sort_by(sample => samples[sample].measuring_time) }
   left.sort_by(sample => (samples[sample].deadline, problem.loadable_at[sample]))
 
   var current = Draft {}, work = 0
   while not left.is_empty() {
     end = current.sequence.size
     first = max(end - window, 0)
-    next = find_next(priority, problem, left, current.sequence[first..])
+    next = find_next(strategy, problem, left, current.sequence[first..])
     current.insert(problem, left.remove(next), first, end, edit work)
   }
 
@@ -75,17 +91,15 @@ fn draft_by(priority: Priority, problem: Problem) -> Draft {
 }
 
 // Returns a position in `left`, which has the most urgent first.
-fn find_next(priority: Priority, problem: Problem, left: [Size], recent: [Timed]) -> Size {
+fn find_next(strategy: Strategy, problem: Problem, left: [Size], recent: [Timed]) -> Size {
   loadings = recent.map(timed => timed.cycle.loaded_at).sorted()
-  now = match priority {
-    :by_deadline => return 0
-    :by_latest_loading => loadings.last() else problem.home.start
-    :by_median_loading => loadings.get(loadings.size / 2) else problem.home.start
+  now = match strategy.horizon {
+    :unlimited => return 0
+    :latest_loading => loadings.last() else problem.home.start
+    :median_loading => loadings.get(loadings.size / 2) else problem.home.start
   }
 
-  // The queue for an instrument can carry the latest loading ahead too, and hold up those that need
-  // no such instrument. So they go first while it's booked.
-  booked = if priority is :by_latest_loading { queue_ends(problem.home, recent) } else { Map() }
+  booked = if strategy.heeds_queues { queue_ends(problem.home, recent) } else { Map() }
   left.find_min_by(sample => {
     var at = max(problem.loadable_at[sample], now)
     for kind in problem.samples[sample].instruments {

@@ -1,18 +1,19 @@
 // A plan in the making: a sequence of batches, each timed after those before it.
 import ./clock { Minute }
 import ./guests
-import ./lab { Gap, Lab, Sample }
+import ./lab { Lab, Sample }
 import ./plan { Cooldown, Held, Kept, Plan, Turn }
-import ./room
+import ./room { Gap, Room }
 import ./steps
 import ./timing { Batch, Timed }
 import ./wiring { Choices }
 
 // The input, with what's worked out from it once.
 pub data Problem {
-  home: Lab,  // with just the room that the kept cooldowns leave
+  home: Lab,
   samples: List<Sample>,
   kept: Kept,
+  room: Room,
   newcomers: List<Size>,          // the samples that have no place yet
   choices: List<List<Choices>>,   // by refrigerator, and then by sample
   fridges_for: List<List<Size>>,  // by sample, the refrigerators that could take it by itself
@@ -23,8 +24,8 @@ pub data Problem {
   loadable_at: List<Minute>,
 }
 
-pub fn Problem.new(whole_lab: Lab, samples: [Sample], kept: Kept = Kept {}) -> Problem {
-  home = room.left_by(kept, whole_lab)
+pub fn Problem.new(home: Lab, samples: [Sample], kept: Kept = Kept {}) -> Problem {
+  room = Room(home, kept)
   placed = Set.of(kept.cooldowns().flat_map(cooldown => cooldown.members()))
   newcomers = List<Size>.filled_by(samples.size, at => at).filter(sample => not placed.has(sample))
   choices = home.fridges.map(fridge => samples.map(sample => wiring.choices_for(fridge, sample)))
@@ -34,7 +35,7 @@ pub fn Problem.new(whole_lab: Lab, samples: [Sample], kept: Kept = Kept {}) -> P
     for sample in newcomers {
       alone = Batch { fridge: at, members: [sample] }
       if wiring.connect(fridge, choices[at], alone.members) is none { continue }
-      timed = timing.time_batch(home, samples, [], alone) else continue
+      timed = timing.time_batch(home, room, samples, [], alone) else continue
       fridges_for[sample].push(at)
       loadable_at[sample] = min(loadable_at[sample], steps.latest_loading(fridge, timed.turns[0]))
     }
@@ -47,7 +48,7 @@ pub fn Problem.new(whole_lab: Lab, samples: [Sample], kept: Kept = Kept {}) -> P
     members = kept.promised[host].members()
     if members.size == home.fridges[fridge].mounts.size { continue }
     for sample in newcomers {
-      if guests.time(home, samples, [], kept.promised, host, [sample]) is not none
+      if guests.time(home, room, samples, [], kept.promised, host, [sample]) is not none
           and wiring.connect(home.fridges[fridge], choices[fridge], copy members + [sample])
             is not none {
         hosts_for[sample].push(host)
@@ -56,7 +57,7 @@ pub fn Problem.new(whole_lab: Lab, samples: [Sample], kept: Kept = Kept {}) -> P
     }
   }
 
-  Problem { home, samples, kept, newcomers, choices, fridges_for, hosts_for, loadable_at }
+  Problem { home, samples, kept, room, newcomers, choices, fridges_for, hosts_for, loadable_at }
 }
 
 // Whether a newcomer would fit if it were the only one.
@@ -240,9 +241,11 @@ fn Draft.push(edit self, problem: Problem, batch: Batch, edit work: Int) -> Int?
   timed = if batch.host is some(host) {
     promised = problem.kept.promised
     work += batch.members.size + promised[host].stays.size  // Each may try several conditions.
-    try guests.time(problem.home, problem.samples, @sequence, promised, host, batch.members)
+    try guests.time(
+      problem.home, problem.room, problem.samples, @sequence, promised, host, batch.members,
+    )
   } else {
-    try timing.time_batch(problem.home, problem.samples, @sequence, batch)
+    try timing.time_batch(problem.home, problem.room, problem.samples, @sequence, batch)
   }
 
   cost = problem.cost(timed)
@@ -269,8 +272,9 @@ fn Draft.time_as_guest(
       promised[host].members() + guests.turns_in(@sequence, promised, host).map(turn => turn.sample)
     work += others.size
     if others.size == fridge.mounts.size or others.has(sample) { continue }
-    timed =
-      guests.time(problem.home, problem.samples, @sequence, promised, host, [sample]) else continue
+    timed = guests.time(problem.home, problem.room, problem.samples, @sequence, promised, host, [
+      sample,
+    ]) else continue
     if problem.cost(timed) >= least { continue }
     if not can_wire(problem, cycle.fridge, others + [sample], edit work) { continue }
     least = problem.cost(timed)
@@ -339,7 +343,8 @@ fn time_joined(problem: Problem, alongside: [Timed], joined: Timed, sample: Size
   }
 
   for batch in ways_to_join(problem, joined.batch(), sample) {
-    timed = timing.time_in_gap(problem.home, problem.samples, alongside, batch, gap) else continue
+    timed = timing.time_in_gap(problem.home, problem.room, problem.samples, alongside, batch, gap)
+      else continue
     _ = try wiring.connect(fridge, problem.choices[cycle.fridge], batch.members)
     return timed
   }
@@ -383,7 +388,8 @@ fn Draft.time_alone(
       out = timing.soonest_out(gap, problem.home.fridges[fridge], problem.samples[sample])
         else continue
       if problem.home.cooldown_cost + out - problem.samples[sample].ready >= least { break }
-      timed = timing.time_in_gap(problem.home, problem.samples, @sequence, alone, gap) else continue
+      timed = timing.time_in_gap(problem.home, problem.room, problem.samples, @sequence, alone, gap)
+        else continue
       if problem.cost(timed) >= least { continue }
       least = problem.cost(timed)
       best = Timed { ..timed, cycle: timing.without_idle_days(problem.home, timed) }
@@ -400,7 +406,7 @@ fn Draft.gaps(self, problem: Problem, fridge: Size) -> List<Gap> {
     none
   })
 
-  room.split(problem.home.fridges[fridge].gaps, cycles)
+  room.split(problem.room.gaps[fridge], cycles)
 }
 
 fn with_guests(problem: Problem, promise: Cooldown, added: [Turn]) -> Cooldown {

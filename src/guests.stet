@@ -1,6 +1,7 @@
 // Times a guest, which is a newcomer that joins a promised cooldown, its host. Nothing there moves.
-import ./lab { Lab, Sample, Span }
+import ./lab { Lab, Sample }
 import ./plan { Conditions, Cooldown, Cycle, Turn }
+import ./room { Room, Span }
 import ./steps
 import ./timing { Timed }
 import ./turns { Booking, Request }
@@ -19,6 +20,7 @@ pub fn turns_in(earlier: [Timed], promised: [Cooldown], host: Size) -> List<Turn
 // Times a batch of guests, around those that joined earlier. This doesn't look at the wiring.
 pub fn time(
   home: Lab,
+  room: Room,
   samples: [Sample],
   earlier: [Timed],
   promised: [Cooldown],
@@ -43,8 +45,8 @@ pub fn time(
   var quiet_from = earlier.last()?.quiet_from else cycle.loaded_at
   for at, member in members {
     shared = on_offer.filter(conditions => can_share(samples[member], conditions))
-    turn = first_turn(home, samples, cycle, inside, bookings, member, shared)
-      else try first_turn(home, samples, cycle, inside, bookings, member, [own[at]])
+    turn = first_turn(home, room, samples, cycle, inside, bookings, member, shared)
+      else try first_turn(home, room, samples, cycle, inside, bookings, member, [own[at]])
     offer(edit on_offer, samples, turn)
     turns.book(edit bookings, turn)
     quiet_from = max(quiet_from, turn.end)
@@ -67,6 +69,7 @@ fn span_for(home: Lab, cycle: Cycle, guest: Sample) -> Span? {
 // Returns the earliest turn that a guest could have at any of `choices`.
 fn first_turn(
   home: Lab,
+  room: Room,
   samples: [Sample],
   cycle: Cycle,
   neighbors: [Turn],
@@ -80,7 +83,8 @@ fn first_turn(
   for conditions in choices {
     earliest = max(span.start, steps.steady_at(fridge, cycle.loaded_at, conditions))
     request = Request { sample: guest, conditions, earliest, end_by }
-    turn = turns.earliest_turn(home, samples, fridge, neighbors, bookings, request) else continue
+    turn =
+      turns.earliest_turn(home, room, samples, fridge, neighbors, bookings, request) else continue
     end_by = turn.end - 1
     best = turn
   }

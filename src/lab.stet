@@ -81,9 +81,6 @@ pub data Need is Json {
   features: List<Tag> = [],
 }
 
-// A time when a refrigerator stands empty, between two openings. Either may be missing.
-pub data Gap { emptied_at: Minute? = none, refilled_at: Minute? = none }
-
 pub data Fridge {
   name: Name,
   free_from: Minute,
@@ -95,17 +92,9 @@ pub data Fridge {
   field_mt: Range,
   mounts: List<Mount>,
   lines: List<Line>,
-  gaps: List<Gap> = [Gap {}],  // what kept cooldowns leave for new ones, in order
 }
 
-pub data Span { start: Minute, end: Minute }
-
-pub data Instrument {
-  name: Name,
-  kind: Tag,
-  free_from: Minute,
-  taken: List<Span> = [],  // by the turns of kept cooldowns, in order
-}
+pub data Instrument { name: Name, kind: Tag, free_from: Minute }
 
 pub data Lab {
   start: Minute,

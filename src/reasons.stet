@@ -1,6 +1,7 @@
 // Tells a researcher why a sample was left out, in terms of what they could change.
 import ./clock
 import ./lab { Fridge, Lab, Need, Sample, Sweep }
+import ./room { Room }
 import ./timing { Batch }
 import ./wiring
 import ./words
@@ -11,9 +12,10 @@ pub fn explain(home: Lab, sample: Sample) -> List<Text> {
 
   var reasons = missing_instruments(home, sample)
   has_instruments = reasons.is_empty()
+  empty = Room(home)
   for at, fridge in home.fridges {
     var found = shortcomings(fridge, sample)
-    if found.is_empty() and has_instruments { found.push(lack_of_time(home, at, sample)) }
+    if found.is_empty() and has_instruments { found.push(lack_of_time(home, empty, at, sample)) }
     for reason in found { reasons.push("{fridge.name} {reason}") }
   }
 
@@ -86,9 +88,9 @@ fn need_text(need: Need) -> Text {
 }
 
 // This is for a refrigerator that suits the sample.
-fn lack_of_time(home: Lab, fridge: Size, sample: Sample) -> Text {
+fn lack_of_time(home: Lab, empty: Room, fridge: Size, sample: Sample) -> Text {
   unhurried = Sample { ..sample, deadline: clock.last_minute }
-  alone = timing.time_batch(home, [unhurried], [], Batch { fridge, members: [0] })
+  alone = timing.time_batch(home, empty, [unhurried], [], Batch { fridge, members: [0] })
     else return "couldn't finish it before the year 10000"
   end = alone.turns[0].end
   if end > sample.deadline {

@@ -1,27 +1,41 @@
 // The room that's left in the lab around the cooldowns that are kept from an earlier plan.
-import ./lab { Gap, Lab, Span }
+import ./clock { Minute }
+import ./lab { Lab }
 import ./plan { Cycle, Kept }
 
-pub fn left_by(kept: Kept, take home: Lab) -> Lab {
+// A time when a refrigerator stands empty, between two openings. Either may be missing.
+pub data Gap { emptied_at: Minute? = none, refilled_at: Minute? = none }
+
+pub data Span { start: Minute, end: Minute }
+
+pub data Room {
+  free_from: List<Minute>,  // by refrigerator, its own free_from or the end of its last unloading
+  gaps: List<List<Gap>>,    // by refrigerator, what's left for new cooldowns, in order
+  taken: List<List<Span>>,  // by instrument, the kept turns that use it, in order
+}
+
+// With nothing kept, this is all the time that the lab has.
+pub fn Room.new(home: Lab, kept: Kept = Kept {}) -> Room {
+  var free_from = home.fridges.map(fridge => fridge.free_from)
   for last in kept.done {
-    edit fridge = home.fridges[last.fridge]
-    fridge.free_from = max(fridge.free_from, last.at + fridge.open_time)
+    over_at = last.at + home.fridges[last.fridge].open_time
+    free_from[last.fridge] = max(free_from[last.fridge], over_at)
   }
 
   cooldowns = kept.cooldowns()
   cycles = cooldowns.map(cooldown => cooldown.cycle)
-  for at in 0..home.fridges.size {
-    home.fridges[at].gaps = split([Gap {}], cycles.filter(cycle => cycle.fridge == at))
-  }
+  gaps = List.filled_by(
+    home.fridges.size,
+    at => split([Gap {}], cycles.filter(cycle => cycle.fridge == at)),
+  )
 
+  var taken = List.filled(home.instruments.size, List<Span>())
   turns = cooldowns.flat_map(cooldown => cooldown.stays.map(stay => stay.turn))
   for turn in turns.sorted_by(turn => turn.start) {
-    for at in turn.instruments {
-      home.instruments[at].taken.push(Span { start: turn.start, end: turn.end })
-    }
+    for at in turn.instruments { taken[at].push(Span { start: turn.start, end: turn.end }) }
   }
 
-  home
+  Room { free_from, gaps, taken }
 }
 
 // Returns what's left of a refrigerator's gaps, given cycles that each lie within one of them.

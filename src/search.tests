@@ -120,7 +120,8 @@ fn most_placed(problem: Problem, done: [Timed], batch: Batch, left: [Size]) -> I
     if wiring.connect(fridge, problem.choices[batch.fridge], grown.members) is none { continue }
     rest = left.filter(other => other != sample)
     most = max(most, most_placed(problem, done, grown, rest))
-    timed = timing.time_batch(problem.home, problem.samples, done, grown) else continue
+    timed =
+      timing.time_batch(problem.home, problem.room, problem.samples, done, grown) else continue
     most = max(most, grown.members.size + most_placed_after(problem, done + [timed], rest))
   }
 

@@ -1,7 +1,8 @@
 // Gives times to a batch of samples, after the cooldowns that have been timed already.
 import ./clock { Minute, day }
-import ./lab { Fridge, Gap, Lab, Sample }
+import ./lab { Fridge, Lab, Sample }
 import ./plan { Conditions, Cycle, Turn }
+import ./room { Gap, Room }
 import ./steps
 import ./turns { Booking, Request }
 
@@ -22,7 +23,13 @@ const max_tries = 4
 
 // Uses the first of the refrigerator's gaps that will do. Returns none if it finds no times that
 // keep the deadlines and the limits on being trapped.
-pub fn time_batch(home: Lab, samples: [Sample], earlier: [Timed], batch: Batch) -> Timed? {
+pub fn time_batch(
+  home: Lab,
+  room: Room,
+  samples: [Sample],
+  earlier: [Timed],
+  batch: Batch,
+) -> Timed? {
   previous = earlier.last_where(timed => timed.cycle.fridge == batch.fridge and timed.host is none)
   fridge = home.fridges[batch.fridge]
   var from = previous?.cycle.unloaded_at else home.start, due = Int.max_value()
@@ -31,8 +38,9 @@ pub fn time_batch(home: Lab, samples: [Sample], earlier: [Timed], batch: Batch) 
     due = min(due, samples[member].deadline)
   }
 
-  first = fridge.gaps.partition_point(gap => gap.refilled_at is some(at) and at <= from)
-  for whole in fridge.gaps[first..] {
+  gaps = room.gaps[batch.fridge]
+  first = gaps.partition_point(gap => gap.refilled_at is some(at) and at <= from)
+  for whole in gaps[first..] {
     if whole.emptied_at is some(at) and at >= due { break }
     var gap = whole
     if previous?.cycle.unloaded_at is some(at) {
@@ -40,7 +48,7 @@ pub fn time_batch(home: Lab, samples: [Sample], earlier: [Timed], batch: Batch) 
     }
 
     if batch.members.any(member => soonest_out(gap, fridge, samples[member]) is none) { continue }
-    if time_in_gap(home, samples, earlier, batch, gap) is some(timed) { return timed }
+    if time_in_gap(home, room, samples, earlier, batch, gap) is some(timed) { return timed }
   }
 
   none
@@ -58,6 +66,7 @@ pub fn soonest_out(gap: Gap, fridge: Fridge, sample: Sample) -> Minute? {
 // Times a batch within a gap, on the instruments that `earlier` leaves free.
 pub fn time_in_gap(
   home: Lab,
+  room: Room,
   samples: [Sample],
   earlier: [Timed],
   batch: Batch,
@@ -68,16 +77,17 @@ pub fn time_in_gap(
   fridge = home.fridges[batch.fridge]
   if batch.members.any(member => samples[member].max_trapped < fridge.warm_time) { return none }
   shared = try turns.choose_conditions(fridge, samples, batch.members, :shared)
-  if time_at(home, samples, earlier, batch, gap, shared) is some(timed) { return timed }
+  if time_at(home, room, samples, earlier, batch, gap, shared) is some(timed) { return timed }
 
   // Sharing can cost a sample time that it doesn't have, such as to settle for a neighbor's sake.
   own = try turns.choose_conditions(fridge, samples, batch.members, :own)
-  if own == shared { none } else { time_at(home, samples, earlier, batch, gap, own) }
+  if own == shared { none } else { time_at(home, room, samples, earlier, batch, gap, own) }
 }
 
 // `conditions` has those for each of the batch's members.
 fn time_at(
   home: Lab,
+  room: Room,
   samples: [Sample],
   earlier: [Timed],
   batch: Batch,
@@ -85,7 +95,7 @@ fn time_at(
   conditions: [Conditions],
 ) -> Timed? {
   fridge = home.fridges[batch.fridge]
-  loaded_at = earliest_loading(home, samples, batch, gap)
+  loaded_at = earliest_loading(home, room, samples, batch, gap)
   cold_at = steps.cold_at(fridge, loaded_at)
   end_by = gap.refilled_at else clock.last_minute
   var bookings = bookings_between(earlier, cold_at, end_by)
@@ -106,7 +116,7 @@ fn time_at(
       )
 
       request = Request { sample: member, conditions: conditions[at], earliest, end_by }
-      turn = try turns.earliest_turn(home, samples, fridge, placed, bookings, request)
+      turn = try turns.earliest_turn(home, room, samples, fridge, placed, bookings, request)
       turns.book(edit bookings, turn)
       warming_at = max(warming_at, turn.end)
       placed.push(turn)
@@ -132,9 +142,9 @@ fn time_at(
 }
 
 // If the samples are ready by then, they go in as the last ones come out.
-fn earliest_loading(home: Lab, samples: [Sample], batch: Batch, gap: Gap) -> Minute {
+fn earliest_loading(home: Lab, room: Room, samples: [Sample], batch: Batch, gap: Gap) -> Minute {
   fridge = home.fridges[batch.fridge]
-  var ready = fridge.free_from
+  var ready = room.free_from[batch.fridge]
   for member in batch.members { ready = max(ready, samples[member].ready) }
   if gap.emptied_at is some(emptied_at) {
     if ready <= emptied_at { return emptied_at }

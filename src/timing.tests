@@ -8,7 +8,10 @@ import ./model
 // starts, and when it's unloaded.
 fn hours_of(home: Lab, samples: [Sample], batches: [Batch]) -> List<Int>? {
   var done = List<Timed>()
-  for batch in batches { done.push(try time_batch(home, samples, done, batch)) }
+  for batch in batches {
+    done.push(try time_batch(home, Room(home), samples, done, batch))
+  }
+
   last = done[done.size - 1]
   cycle = without_idle_days(home, last)
   var minutes: List<Int> = [cycle.loaded_at]
@@ -86,13 +89,13 @@ test "a sample by itself finishes as soon as is possible at all" (sketch: Sketch
   home = busy_lab(has_hours)
   samples = [sketch.sample()]
   alone = Batch { fridge: each(0, 1), members: [0] }
-  expect time_batch(home, samples, [], alone).map(timed => timed.turns[0].end)
+  expect time_batch(home, Room(home), samples, [], alone).map(timed => timed.turns[0].end)
     == model.schedules(home, samples, [alone]).map(schedule => schedule.slots[0].end).min()
 }
 
 fn fits_in_some_order(home: Lab, samples: [Sample], so_far: List<Size> = []) -> Bool {
   if so_far.size == samples.size {
-    return time_batch(home, samples, [], in_ada(so_far)) is not none
+    return time_batch(home, Room(home), samples, [], in_ada(so_far)) is not none
   }
 
   for next in 0..samples.size {

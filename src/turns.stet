@@ -2,6 +2,7 @@
 import ./clock { Minute }
 import ./lab { Amount, Fridge, Lab, Range, Sample }
 import ./plan { Conditions, Turn }
+import ./room { Room }
 
 // Samples that can measure at the same time, and the ranges that suit them all.
 data Group { temperature_mk: Range, field_mt: Range, is_exclusive: Bool }
@@ -99,11 +100,17 @@ pub fn book(edit bookings: List<Booking>, turn: Turn) {
 
 // For each instrument, returns `start` if it's free from then until `end`. Otherwise it returns a
 // later time, before which no turn of that length could begin.
-fn free_times(home: Lab, bookings: [Booking], start: Minute, end: Minute) -> List<Minute> {
-  var times = home.instruments.map(instrument => {
-    taken = instrument.taken
+fn free_times(
+  home: Lab,
+  room: Room,
+  bookings: [Booking],
+  start: Minute,
+  end: Minute,
+) -> List<Minute> {
+  var times = List.filled_by(home.instruments.size, at => {
+    taken = room.taken[at]
     last = taken[..taken.partition_point(span => span.start < end)].last()
-    max(max(start, instrument.free_from), last?.end else start)
+    max(max(start, home.instruments[at].free_from), last?.end else start)
   })
 
   for booking in bookings {
@@ -117,9 +124,15 @@ fn free_times(home: Lab, bookings: [Booking], start: Minute, end: Minute) -> Lis
 
 type Availability = available(List<Size>) | not_before(Minute) | too_few
 
-fn find_instruments(home: Lab, bookings: [Booking], sample: Sample, start: Minute) -> Availability {
+fn find_instruments(
+  home: Lab,
+  room: Room,
+  bookings: [Booking],
+  sample: Sample,
+  start: Minute,
+) -> Availability {
   if sample.instruments.is_empty() { return :available([]) }
-  times = free_times(home, bookings, start, start + sample.measuring_time)
+  times = free_times(home, room, bookings, start, start + sample.measuring_time)
   var chosen = List<Size>()
   for kind in sample.instruments {
     var soonest: (Minute, Size)? = none
@@ -148,6 +161,7 @@ pub data Request {
 // refrigerator, and finds its instruments free. Returns none if it would end too late.
 pub fn earliest_turn(
   home: Lab,
+  room: Room,
   samples: [Sample],
   fridge: Fridge,
   neighbors: [Turn],
@@ -171,7 +185,7 @@ pub fn earliest_turn(
       continue
     }
 
-    match find_instruments(home, bookings, sample, start) {
+    match find_instruments(home, room, bookings, sample, start) {
       :available(instruments) => {
         return Turn {
           sample: request.sample,

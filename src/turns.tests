@@ -36,7 +36,15 @@ const base = Conditions { temperature_mk: 10, field_mt: 0 }
 
 fn turn_for(home: Lab, sample: Sample, neighbors: [Turn], bookings: [Booking]) -> Turn? {
   request = Request { sample: 0, conditions: base, earliest: 0 }
-  earliest_turn(home, [sample, a_sample("other", 5)], a_fridge("Ada"), neighbors, bookings, request)
+  earliest_turn(
+    home,
+    Room(home),
+    [sample, a_sample("other", 5)],
+    a_fridge("Ada"),
+    neighbors,
+    bookings,
+    request,
+  )
 }
 
 test "a turn waits for a neighbor with other conditions, and for the refrigerator to settle" {

@@ -2,7 +2,7 @@
 import ./lab { Lab, Sample }
 import ./model { Cycle, Schedule, Slot }
 import ./plan { Plan }
-import ./timing { Batch }
+import ./sequence { Batch }
 
 // How many samples are left out, and then the cost, as README.md gives it. Less is better.
 pub type Score = (Int, Int)

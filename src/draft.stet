@@ -1,11 +1,12 @@
-// A plan in the making: a sequence of batches, each timed after those before it.
+// A plan in the making: a sequence of groups, each timed after those before it.
 import ./clock { Minute }
 import ./guests
 import ./lab { Lab, Sample }
 import ./plan { Cooldown, Held, Kept, Plan, Turn }
 import ./room { Gap, Room }
+import ./sequence { Batch, Group, Party, Timed, Venue }
 import ./steps
-import ./timing { Batch, Timed }
+import ./timing
 import ./wiring { Choices }
 
 // The input, with what's worked out from it once.
@@ -68,8 +69,11 @@ pub fn Problem.has_room_for(self, sample: Size) -> Bool {
 // The time until each sample is back, with the time that it's trapped counted twice, plus the
 // price of the cooldown itself, unless that's promised already.
 pub fn Problem.cost(self, timed: Timed) -> Int {
-  out = timed.cycle.unloaded_at
-  price = if timed.host is none { @home.cooldown_cost } else { 0 }
+  (out, price) = match timed.venue {
+    :own(cycle) => (cycle.unloaded_at, @home.cooldown_cost)
+    :hosted(cycle, _) => (cycle.unloaded_at, 0)
+  }
+
   price + timed.turns.sum(turn => (out - @samples[turn.sample].ready) + (out - turn.end))
 }
 
@@ -81,25 +85,26 @@ pub fn Draft.score(self, problem: Problem) -> (Int, Int) {
   (@waiting.size, @sequence.sum(timed => problem.cost(timed)))
 }
 
-// Takes samples out of their batches, and returns them. Taking one out can shift a later batch so
-// that it no longer fits, and then that batch's samples are returned too.
+// Takes samples out of their groups, and returns them. Taking one out can shift a later group so
+// that it no longer fits, and then that group's samples are returned too.
 pub fn Draft.remove(edit self, problem: Problem, samples: [Size], edit work: Int) -> List<Size> {
   var removed = List<Size>()
   first = @sequence.find_where(timed => timed.turns.any(turn => samples.has(turn.sample)))
     else return removed
   for timed in @sequence.split_off(first) {
-    var batch = timed.batch()
-    removed.append(batch.members.filter(member => samples.has(member)))
-    batch.members.retain(member => not samples.has(member))
-    if batch.members.is_empty() { continue }
-    if @push(problem, batch, edit work) is none { removed.extend(batch.members) }
+    var members = timed.members()
+    removed.append(members.filter(member => samples.has(member)))
+    members.retain(member => not samples.has(member))
+    if members.is_empty() { continue }
+    group = timed.regrouped(members)
+    if @push(problem, group, edit work) is none { removed.extend(group.members()) }
   }
 
   removed
 }
 
-// A change to the sequence: `batch` goes in at `at`, and replaces `replaced` batches there.
-data Move { at: Size, replaced: Size, batch: Batch }
+// A change to the sequence: `group` goes in at `at`, and replaces `replaced` groups there.
+data Move { at: Size, replaced: Size, group: Group }
 
 // Puts a sample where it adds the least cost, among the positions from `first` to `last` of the
 // sequence, or else among those that are waiting. Adds to `work`, which is counted in turns timed.
@@ -115,7 +120,7 @@ pub fn Draft.insert(
 
   guest_moves = @guest_moves(problem, sample, first, last, edit work)
 
-  // The batches are put back one by one, so that the sequence is always what precedes a move.
+  // The groups are put back one by one, so that the sequence is always what precedes a move.
   rest = @sequence.split_off(first)
   var best: (Int, Move)? = none
   for at in first..=last {
@@ -123,11 +128,11 @@ pub fn Draft.insert(
     var moves = moves_at(problem, sample, at, after.first(), edit work)
     moves.append(guest_moves.filter(move => move.at == at))
     for move in moves {
-      added = @extend(problem, move.batch, after[move.replaced..], edit work)
+      added = @extend(problem, move.group, after[move.replaced..], edit work)
       @sequence.truncate(at)
       cost = (added else continue) - after.sum(timed => problem.cost(timed))
       if best is some((least, other)) {
-        // Once the start of the sequence is out of reach, a later position wins a tie. A batch put
+        // Once the start of the sequence is out of reach, a later position wins a tie. A group put
         // further back would soon be out of reach too, for the samples that could have joined it.
         wins_tie = first > 0 and at > other.at
         if least < cost or (least == cost and not wins_tie) { continue }
@@ -146,7 +151,7 @@ pub fn Draft.insert(
   }
 
   @sequence.truncate(move.at)
-  _ = @extend(problem, move.batch, rest[move.at - first + move.replaced..], edit work)
+  _ = @extend(problem, move.group, rest[move.at - first + move.replaced..], edit work)
     else panic("the same move worked a moment ago")
 }
 
@@ -164,25 +169,26 @@ fn Draft.guest_moves(
   nearby = @sequence[max(first - 1, 0)..min(last + 1, @sequence.size)]
   hosts = problem.hosts_for[sample].filter(host => {
     cycle = problem.kept.promised[host].cycle
-    (first == 0 or nearby.any(timed => timed.cycle.loaded_at <= cycle.unloaded_at))
+    (first == 0 or nearby.any(timed => timed.venue.cycle().loaded_at <= cycle.unloaded_at))
       and (last == @sequence.size
-        or nearby.any(timed => cycle.loaded_at <= timed.cycle.unloaded_at))
+        or nearby.any(timed => cycle.loaded_at <= timed.venue.cycle().unloaded_at))
   })
 
   alone = @time_as_guest(problem, sample, hosts, edit work) else return []
-  batch = alone.batch()
+  :hosted(cycle, host) = alone.venue else panic("a guest has a host")
 
-  // A host's guests stay in one batch, so that they don't crowd the others out of these positions.
-  if @sequence[first..last].find_last_where(timed => timed.host == batch.host) is some(offset) {
-    members = @sequence[first + offset].batch().members + [sample]
-    return [Move { at: first + offset, replaced: 1, batch: Batch { ..batch, members } }]
+  // A host's guests stay in one party, so that they don't crowd the others out of these positions.
+  if @sequence[first..last].find_last_where(timed => timed.is_party_of(host)) is some(offset) {
+    members = @sequence[first + offset].members() + [sample]
+    return [Move { at: first + offset, replaced: 1, group: :party(Party { host, members }) }]
   }
 
-  loaded_at = alone.cycle.loaded_at
-  later = @sequence[first..last].find_where(timed => timed.cycle.loaded_at > loaded_at)
+  group = alone.group()
+  later =
+    @sequence[first..last].find_where(timed => timed.venue.cycle().loaded_at > cycle.loaded_at)
   [
-    Move { at: first + (later else last - first), replaced: 0, batch },
-    Move { at: last, replaced: 0, batch },
+    Move { at: first + (later else last - first), replaced: 0, group },
+    Move { at: last, replaced: 0, group },
   ]
 }
 
@@ -195,7 +201,7 @@ fn can_wire(problem: Problem, fridge: Size, members: [Size], edit work: Int) -> 
   wiring.connect(problem.home.fridges[fridge], choices, members) is not none
 }
 
-// The ways to put a sample just before `next`, or into it.
+// The ways to put a sample into a new cooldown: its own just before `next`, or that one's.
 fn moves_at(
   problem: Problem,
   sample: Size,
@@ -204,13 +210,20 @@ fn moves_at(
   edit work: Int,
 ) -> List<Move> {
   fridges = problem.fridges_for[sample]
-  var moves =
-    fridges.map(fridge => Move { at, replaced: 0, batch: Batch { fridge, members: [sample] } })
-  joined = (next else return moves).batch()
-  if joined.host is not none or not fridges.has(joined.fridge) { return moves }
+  var moves = fridges.map(fridge => Move {
+    at,
+    replaced: 0,
+    group: :batch(Batch { fridge, members: [sample] }),
+  })
+
+  :batch(joined) = (next else return moves).group() else return moves
+  if not fridges.has(joined.fridge) { return moves }
   if not can_wire(problem, joined.fridge, joined.members + [sample], edit work) { return moves }
 
-  for batch in ways_to_join(problem, joined, sample) { moves.push(Move { at, replaced: 1, batch }) }
+  for batch in ways_to_join(problem, joined, sample) {
+    moves.push(Move { at, replaced: 1, group: :batch(batch) })
+  }
+
   moves
 }
 
@@ -227,30 +240,35 @@ fn ways_to_join(problem: Problem, joined: Batch, sample: Size) -> List<Batch> {
   })
 }
 
-// Adds a batch, and then times `after` again behind it. Returns the cost of all that it added, or
+// Adds a group, and then times `after` again behind it. Returns the cost of all that it added, or
 // none, having stopped partway, if one of them no longer fits.
-fn Draft.extend(edit self, problem: Problem, batch: Batch, after: [Timed], edit work: Int) -> Int? {
-  var cost = try @push(problem, batch, edit work)
-  for timed in after { cost += try @push(problem, timed.batch(), edit work) }
+fn Draft.extend(edit self, problem: Problem, group: Group, after: [Timed], edit work: Int) -> Int? {
+  var cost = try @push(problem, group, edit work)
+  for timed in after { cost += try @push(problem, timed.group(), edit work) }
   cost
 }
 
-// Adds a batch at the end, and returns its cost, or none if it doesn't fit.
-fn Draft.push(edit self, problem: Problem, batch: Batch, edit work: Int) -> Int? {
-  work += batch.members.size
-  timed = if batch.host is some(host) {
-    promised = problem.kept.promised
-    work += batch.members.size + promised[host].stays.size  // Each may try several conditions.
-    try guests.time(
-      problem.home, problem.room, problem.samples, @sequence, promised, host, batch.members,
-    )
-  } else {
-    try timing.time_batch(problem.home, problem.room, problem.samples, @sequence, batch)
-  }
-
+// Adds a group at the end, and returns its cost, or none if it doesn't fit.
+fn Draft.push(edit self, problem: Problem, group: Group, edit work: Int) -> Int? {
+  timed = try problem.time(@sequence, group, edit work)
   cost = problem.cost(timed)
   @sequence.push(timed)
   cost
+}
+
+// Times a group after `earlier`, and adds to `work`, which is counted in turns timed.
+fn Problem.time(self, earlier: [Timed], group: Group, edit work: Int) -> Timed? {
+  match group {
+    :batch(batch) => {
+      work += batch.members.size
+      timing.time_batch(@home, @room, @samples, earlier, batch)
+    }
+    :party(party) => {
+      // Each guest may try several conditions.
+      work += 2 * party.members.size + @kept.promised[party.host].stays.size
+      guests.time(@home, @room, @samples, earlier, @kept.promised, party.host, party.members)
+    }
+  }
 }
 
 // Returns the cheapest way for a sample to join one of `hosts`, with nothing else moved.
@@ -290,9 +308,7 @@ fn Draft.time_as_guest(
 // the last change, as a refrigerator's batches are then no longer in order.
 pub fn Draft.finish(edit self, problem: Problem) {
   for at in 0..@sequence.size { @fill_cooldown(problem, at) }
-  for edit timed in @sequence {
-    if timed.host is none { timed.cycle = timing.without_idle_days(problem.home, timed) }
-  }
+  for edit timed in @sequence { skip_idle_days(edit timed, problem.home) }
 
   // A sample that moves may leave room for another. Each move lowers the cost, so this ends.
   loop {
@@ -305,7 +321,7 @@ pub fn Draft.finish(edit self, problem: Problem) {
     }
 
     var has_moved = false
-    for sample in @sequence.flat_map(timed => timed.batch().members) {
+    for sample in @sequence.flat_map(timed => timed.members()) {
       if @move_if_cheaper(problem, sample) { has_moved = true }
     }
 
@@ -313,19 +329,25 @@ pub fn Draft.finish(edit self, problem: Problem) {
   }
 }
 
+fn skip_idle_days(edit timed: Timed, home: Lab) {
+  :own(cycle) = timed.venue else return
+  timed.venue = :own(timing.without_idle_days(home, cycle, timed.turns))
+}
+
 // Lets each waiting sample join a new cooldown, if there's room for it between the two openings.
 fn Draft.fill_cooldown(edit self, problem: Problem, at: Size) {
-  if @waiting.is_empty() or @sequence[at].host is not none { return }
-  cycle = @sequence[at].cycle
-  alongside = @sequence.filter(other => {
-    other.cycle.fridge != cycle.fridge
-      and other.cycle.loaded_at < cycle.unloaded_at
-      and cycle.loaded_at < other.cycle.unloaded_at
+  if @waiting.is_empty() { return }
+  :own(cycle) = @sequence[at].venue else return
+  alongside = @sequence.filter(timed => {
+    other = timed.venue.cycle()
+    other.fridge != cycle.fridge
+      and other.loaded_at < cycle.unloaded_at
+      and cycle.loaded_at < other.unloaded_at
   })
 
   for sample in replace(edit @waiting, []) {
     if time_joined(problem, alongside, @sequence[at], sample) is some(timed) {
-      @set_batch(at, timed)
+      @set_group(at, timed)
     } else {
       @waiting.push(sample)
     }
@@ -333,7 +355,7 @@ fn Draft.fill_cooldown(edit self, problem: Problem, at: Size) {
 }
 
 fn time_joined(problem: Problem, alongside: [Timed], joined: Timed, sample: Size) -> Timed? {
-  cycle = joined.cycle
+  cycle = joined.venue.cycle()
   fridge = problem.home.fridges[cycle.fridge]
   gap = Gap { emptied_at: cycle.loaded_at, refilled_at: cycle.unloaded_at }
   if joined.turns.size == fridge.mounts.size
@@ -342,7 +364,11 @@ fn time_joined(problem: Problem, alongside: [Timed], joined: Timed, sample: Size
     return none
   }
 
-  for batch in ways_to_join(problem, joined.batch(), sample) {
+  for batch in ways_to_join(
+    problem,
+    Batch { fridge: cycle.fridge, members: joined.members() },
+    sample,
+  ) {
     timed = timing.time_in_gap(problem.home, problem.room, problem.samples, alongside, batch, gap)
       else continue
     _ = try wiring.connect(fridge, problem.choices[cycle.fridge], batch.members)
@@ -352,27 +378,39 @@ fn time_joined(problem: Problem, alongside: [Timed], joined: Timed, sample: Size
   none
 }
 
-// Replaces one batch, and keeps `quiet_from` true of it and those after it.
-fn Draft.set_batch(edit self, at: Size, timed: Timed) {
+// Replaces one group, and keeps `quiet_from` true of it and those after it.
+fn Draft.set_group(edit self, at: Size, timed: Timed) {
   @sequence[at] = Timed { ..timed, quiet_from: @sequence[at].quiet_from }
   for edit later in @sequence[at..] {
-    later.quiet_from = max(later.quiet_from, timed.cycle.warming_at)
+    later.quiet_from = max(later.quiet_from, timed.venue.cycle().warming_at)
   }
 }
 
-// Moves a sample to a batch of its own if that lowers the cost, and returns whether it did.
+// Moves a sample to a group of its own if that lowers the cost, and returns whether it did.
 fn Draft.move_if_cheaper(edit self, problem: Problem, sample: Size) -> Bool {
   at = @sequence.find_where(timed => timed.turns.any(turn => turn.sample == sample))
     else panic("the sample is in the sequence")
-  others = timing.without_sample(problem.home, @sequence[at], sample)
+  others = without_sample(problem.home, @sequence[at], sample)
   saving = problem.cost(@sequence[at]) - (others.map(timed => problem.cost(timed)) else 0)
   alone = @time_alone(problem, sample, cost_below: saving) else return false
   @sequence.push(alone)
-  if others is some(timed) { @set_batch(at, timed) } else { _ = @sequence.remove(at) }
+  if others is some(timed) { @set_group(at, timed) } else { _ = @sequence.remove(at) }
   true
 }
 
-// Returns the cheapest batch that a sample could have to itself, as a guest or in a new cooldown.
+// The others' turns don't move. Returns none if there are no others.
+fn without_sample(home: Lab, timed: Timed, sample: Size) -> Timed? {
+  left = timed.turns.filter(turn => turn.sample != sample)
+  if left.is_empty() { return none }
+  venue: Venue = match timed.venue {
+    :own(cycle) => :own(timing.shortened(home, cycle, left))
+    :hosted(_, _) => timed.venue
+  }
+
+  Timed { ..timed, venue, turns: left }
+}
+
+// Returns the cheapest group that a sample could have to itself, as a guest or in a new cooldown.
 fn Draft.time_alone(
   self,
   problem: Problem,
@@ -384,29 +422,21 @@ fn Draft.time_alone(
   var least = best.map(timed => problem.cost(timed)) else cost_below
   for fridge in problem.fridges_for[sample] {
     alone = Batch { fridge, members: [sample] }
-    for gap in @gaps(problem, fridge) {
+    for gap in room.split(problem.room.gaps[fridge], sequence.own_cycles(@sequence, fridge)) {
       out = timing.soonest_out(gap, problem.home.fridges[fridge], problem.samples[sample])
         else continue
       if problem.home.cooldown_cost + out - problem.samples[sample].ready >= least { break }
-      timed = timing.time_in_gap(problem.home, problem.room, problem.samples, @sequence, alone, gap)
-        else continue
+      var timed = timing.time_in_gap(
+        problem.home, problem.room, problem.samples, @sequence, alone, gap,
+      ) else continue
       if problem.cost(timed) >= least { continue }
       least = problem.cost(timed)
-      best = Timed { ..timed, cycle: timing.without_idle_days(problem.home, timed) }
+      skip_idle_days(edit timed, problem.home)
+      best = timed
     }
   }
 
   best
-}
-
-fn Draft.gaps(self, problem: Problem, fridge: Size) -> List<Gap> {
-  cycles = @sequence.filter_map(timed => if timed.cycle.fridge == fridge and timed.host is none {
-    timed.cycle
-  } else {
-    none
-  })
-
-  room.split(problem.room.gaps[fridge], cycles)
 }
 
 fn with_guests(problem: Problem, promise: Cooldown, added: [Turn]) -> Cooldown {
@@ -430,12 +460,11 @@ pub fn Draft.to_plan(self, problem: Problem) -> Plan {
   }
 
   for timed in @sequence {
-    if timed.host is not none { continue }
-    batch = timed.batch()
-    fridge = problem.home.fridges[batch.fridge]
-    hookups = wiring.connect(fridge, problem.choices[batch.fridge], batch.members)
+    :own(cycle) = timed.venue else continue
+    fridge = problem.home.fridges[cycle.fridge]
+    hookups = wiring.connect(fridge, problem.choices[cycle.fridge], timed.members())
       else panic("a sample only joins a batch that can be wired")
-    cooldowns.push(Cooldown.of(timed.cycle, timed.turns, hookups))
+    cooldowns.push(Cooldown.of(cycle, timed.turns, hookups))
   }
 
   left_out = @waiting + problem.newcomers.filter(sample => not problem.has_room_for(sample))

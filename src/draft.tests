@@ -16,7 +16,7 @@ fn unloaded_before(booked_at: Int, max_trapped: Int = 48 * hour) -> Int? {
   current.insert(problem, 0, 0, 0, edit work)
   current.finish(problem)
   expect rules.hold(problem.home, samples, current.to_plan(problem))
-  current.sequence.get(1)?.cycle.unloaded_at
+  current.sequence.get(1)?.venue.cycle().unloaded_at
 }
 
 test "a waiting sample fills a gap, and shares the next opening if there's no time for two" {
@@ -53,7 +53,7 @@ fn hours_after_finishing(cooldown_cost: Int) -> List<(Int, Int)> {
   samples = [a_sample("long", 30), Sample { ..a_sample("short", 10), ready: 100 * hour }]
   problem = Problem(Lab { ..a_lab(), cooldown_cost }, samples)
   var current = Draft {}, work = 0
-  _ = current.push(problem, Batch { fridge: 0, members: [0, 1] }, edit work)
+  _ = current.push(problem, :batch(Batch { fridge: 0, members: [0, 1] }), edit work)
   current.finish(problem)
   plan = current.to_plan(problem)
   expect rules.hold(problem.home, samples, plan)

@@ -2,8 +2,8 @@
 import ./lab { Lab, Sample }
 import ./plan { Conditions, Cooldown, Cycle, Turn }
 import ./room { Room, Span }
+import ./sequence { Timed }
 import ./steps
-import ./timing { Timed }
 import ./turns { Booking, Request }
 
 // The turns of those in `earlier` that joined a host, which is a position in `promised`.
@@ -11,13 +11,13 @@ pub fn turns_in(earlier: [Timed], promised: [Cooldown], host: Size) -> List<Turn
   var found = List<Turn>()
   for _, timed in reverse earlier {
     if timed.quiet_from <= promised[host].cycle.loaded_at { break }
-    if timed.host == host { found.extend(timed.turns) }
+    if timed.is_party_of(host) { found.extend(timed.turns) }
   }
 
   found
 }
 
-// Times a batch of guests, around those that joined earlier. This doesn't look at the wiring.
+// Times a party of guests, around those that joined earlier. This doesn't look at the wiring.
 pub fn time(
   home: Lab,
   room: Room,
@@ -41,7 +41,7 @@ pub fn time(
 
   var on_offer = List<Conditions>()
   for turn in inside { offer(edit on_offer, samples, turn) }
-  var bookings = timing.bookings_between(earlier, cycle.loaded_at, cycle.unloaded_at)
+  var bookings = sequence.bookings_between(earlier, cycle.loaded_at, cycle.unloaded_at)
   var quiet_from = earlier.last()?.quiet_from else cycle.loaded_at
   for at, member in members {
     shared = on_offer.filter(conditions => can_share(samples[member], conditions))
@@ -53,7 +53,11 @@ pub fn time(
     inside.push(turn)
   }
 
-  Timed { cycle, turns: inside.split_off(inside.size - members.size), quiet_from, host }
+  Timed {
+    venue: :hosted(cycle, host),
+    turns: inside.split_off(inside.size - members.size),
+    quiet_from,
+  }
 }
 
 // The times that a guest's turn has to lie within, or none if they're too short for it.

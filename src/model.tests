@@ -3,7 +3,7 @@
 import ./clock { Minute, day }
 import ./lab { Fridge, Lab, Need, Range, Sample }
 import ./rules
-import ./timing { Batch }
+import ./sequence { Batch }
 
 // Tries every slot for the first request, and so on for the rest.
 fn can_serve<R, S: Copy>(requests: [R], slots: [S], suits: fn(S, R) -> Bool) -> Bool {

@@ -2,7 +2,8 @@
 import ./clock
 import ./lab { Fridge, Lab, Need, Sample, Sweep }
 import ./room { Room }
-import ./timing { Batch }
+import ./sequence { Batch }
+import ./timing
 import ./wiring
 import ./words
 

@@ -5,8 +5,8 @@ import ./draft { Draft, Problem }
 import ./lab { Lab, Sample, Tag }
 import ./plan { Kept, Plan }
 import ./rules
+import ./sequence { Timed }
 import ./steps
-import ./timing { Timed }
 
 // How many neighboring positions in the sequence are tried for a sample at one time.
 const window = 12
@@ -92,7 +92,7 @@ fn draft_by(strategy: Strategy, problem: Problem) -> Draft {
 
 // Returns a position in `left`, which has the most urgent first.
 fn find_next(strategy: Strategy, problem: Problem, left: [Size], recent: [Timed]) -> Size {
-  loadings = recent.map(timed => timed.cycle.loaded_at).sorted()
+  loadings = recent.map(timed => timed.venue.cycle().loaded_at).sorted()
   now = match strategy.horizon {
     :unlimited => return 0
     :latest_loading => loadings.last() else problem.home.start
@@ -172,7 +172,7 @@ fn shake(take changed: Draft, problem: Problem, edit rng: random.Rng, edit work:
   var chosen = List<Size>()
   for _ in 0..rng.between(1, 3) {
     at = if rng.chance(0.1) { rng.below(size) } else { first + rng.below(stretch.size) }
-    members = changed.sequence[at].batch().members
+    members = changed.sequence[at].members()
     if rng.chance(0.4) {
       chosen.extend(members)
     } else {
@@ -197,13 +197,13 @@ fn shake(take changed: Draft, problem: Problem, edit rng: random.Rng, edit work:
 fn waiting_during(problem: Problem, waiting: [Size], stretch: [Timed]) -> List<Size> {
   waiting.filter(at => {
     sample = problem.samples[at]
-    stretch.any(timed => sample.ready <= timed.cycle.unloaded_at)
-      and stretch.any(timed => timed.cycle.loaded_at <= sample.deadline)
+    stretch.any(timed => sample.ready <= timed.venue.cycle().unloaded_at)
+      and stretch.any(timed => timed.venue.cycle().loaded_at <= sample.deadline)
   })
 }
 
 // Before a sample is left out, it's tried at every position from when it's ready until it's due.
-// In a full lab each try times all the later batches again, so this has a limit on its work too.
+// In a full lab each try times all the later groups again, so this has a limit on its work too.
 fn place_waiting(edit current: Draft, problem: Problem, effort: Effort) {
   var work = 0
   for at in replace(edit current.waiting, []) {
@@ -214,8 +214,10 @@ fn place_waiting(edit current: Draft, problem: Problem, effort: Effort) {
 
     sample = problem.samples[at]
     end = current.sequence.size
-    first = current.sequence.find_where(timed => sample.ready <= timed.cycle.unloaded_at) else end
-    last = current.sequence.find_last_where(timed => timed.cycle.loaded_at <= sample.deadline)
+    first =
+      current.sequence.find_where(timed => sample.ready <= timed.venue.cycle().unloaded_at) else end
+    last =
+      current.sequence.find_last_where(timed => timed.venue.cycle().loaded_at <= sample.deadline)
     current.insert(problem, at, first, max(first, (last else -1) + 1), edit work)
   }
 }

@@ -4,7 +4,8 @@ import ./fixtures { a_lab, a_sample, cube, hour, tag }
 import ./lab { Need }
 import ./made_up { Sketch, busy_lab, random_samples }
 import ./plan { Cooldown }
-import ./timing { Batch }
+import ./sequence { Batch }
+import ./timing
 import ./wiring
 
 // The samples of each cooldown.

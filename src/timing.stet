@@ -1,21 +1,11 @@
-// Gives times to a batch of samples, after the cooldowns that have been timed already.
+// Gives times to a new cooldown, after the groups that have been timed already.
 import ./clock { Minute, day }
 import ./lab { Fridge, Lab, Sample }
 import ./plan { Conditions, Cycle, Turn }
 import ./room { Gap, Room }
+import ./sequence { Batch, Timed }
 import ./steps
-import ./turns { Booking, Request }
-
-// Samples that go into a refrigerator together. The earlier ones get first pick of the turns.
-// A batch with a host joins that promised cooldown, and guests.stet times it.
-pub data Batch { fridge: Size, members: List<Size>, host: Size? = none }
-
-// A batch with its times. By `quiet_from`, it and all before it have finished measuring.
-pub data Timed { cycle: Cycle, turns: List<Turn>, quiet_from: Minute, host: Size? = none }
-
-pub fn Timed.batch(self) -> Batch {
-  Batch { fridge: @cycle.fridge, members: @turns.map(turn => turn.sample), host: @host }
-}
+import ./turns { Request }
 
 // Putting off one turn can push another back, and the opening with it, without end. So a batch of
 // several samples gets only this many tries.
@@ -30,9 +20,9 @@ pub fn time_batch(
   earlier: [Timed],
   batch: Batch,
 ) -> Timed? {
-  previous = earlier.last_where(timed => timed.cycle.fridge == batch.fridge and timed.host is none)
+  previous = sequence.last_unloading(earlier, batch.fridge)
   fridge = home.fridges[batch.fridge]
-  var from = previous?.cycle.unloaded_at else home.start, due = Int.max_value()
+  var from = previous else home.start, due = Int.max_value()
   for member in batch.members {
     from = max(from, samples[member].ready)
     due = min(due, samples[member].deadline)
@@ -43,9 +33,7 @@ pub fn time_batch(
   for whole in gaps[first..] {
     if whole.emptied_at is some(at) and at >= due { break }
     var gap = whole
-    if previous?.cycle.unloaded_at is some(at) {
-      gap.emptied_at = max(at, whole.emptied_at else at)
-    }
+    if previous is some(at) { gap.emptied_at = max(at, whole.emptied_at else at) }
 
     if batch.members.any(member => soonest_out(gap, fridge, samples[member]) is none) { continue }
     if time_in_gap(home, room, samples, earlier, batch, gap) is some(timed) { return timed }
@@ -98,7 +86,7 @@ fn time_at(
   loaded_at = earliest_loading(home, room, samples, batch, gap)
   cold_at = steps.cold_at(fridge, loaded_at)
   end_by = gap.refilled_at else clock.last_minute
-  var bookings = bookings_between(earlier, cold_at, end_by)
+  var bookings = sequence.bookings_between(earlier, cold_at, end_by)
   others_bookings = bookings.size
 
   // Each try aims at the opening that the last one reached, and puts off any turn that would end
@@ -131,7 +119,7 @@ fn time_at(
     if unloaded_at + fridge.open_time > clock.last_minute { return none }
     if placed.all(turn => unloaded_at - turn.end <= samples[turn.sample].max_trapped) {
       return Timed {
-        cycle: Cycle { fridge: batch.fridge, loaded_at, warming_at, unloaded_at },
+        venue: :own(Cycle { fridge: batch.fridge, loaded_at, warming_at, unloaded_at }),
         turns: placed,
         quiet_from: max(warming_at, earlier.last()?.quiet_from else warming_at),
       }
@@ -154,42 +142,24 @@ fn earliest_loading(home: Lab, room: Room, samples: [Sample], batch: Batch, gap:
   home.next_opening(fridge, ready)
 }
 
-pub fn bookings_between(earlier: [Timed], from: Minute, until: Minute) -> List<Booking> {
-  var bookings = List<Booking>()
-  for _, timed in reverse earlier {
-    if timed.quiet_from <= from { break }
-    if timed.cycle.loaded_at >= until or timed.cycle.unloaded_at <= from { continue }
-    for turn in timed.turns {
-      if turn.end > from { turns.book(edit bookings, turn) }
-    }
-  }
-
-  bookings
-}
-
 // Puts off the loading, a day at a time, while the refrigerator would only wait cold for its first
 // turn. No turn moves, so no other cooldown is affected.
-pub fn without_idle_days(home: Lab, timed: Timed) -> Cycle {
-  fridge = home.fridges[timed.cycle.fridge]
-  var cycle = timed.cycle
+pub fn without_idle_days(home: Lab, take cycle: Cycle, placed: [Turn]) -> Cycle {
+  fridge = home.fridges[cycle.fridge]
   loop {
     later = home.next_opening(fridge, cycle.loaded_at + max(day, fridge.open_time))
-    if timed.turns.any(turn => steps.latest_loading(fridge, turn) < later) { return cycle }
+    if placed.any(turn => steps.latest_loading(fridge, turn) < later) { return cycle }
     cycle.loaded_at = later
   }
 }
 
-// Takes a sample out of a cooldown, and shortens that to suit the others, whose turns don't move.
-// Returns none if there are no others.
-pub fn without_sample(home: Lab, timed: Timed, sample: Size) -> Timed? {
-  fridge = home.fridges[timed.cycle.fridge]
-  var rest = Timed { ..timed, turns: timed.turns.filter(turn => turn.sample != sample) }
-  rest.cycle.warming_at = try rest.turns.map(turn => turn.end).max()
-  if timed.host is not none { return Timed { ..rest, cycle: timed.cycle } }
+// Shortens a cooldown to suit the turns that are left in it, which don't move.
+pub fn shortened(home: Lab, take cycle: Cycle, left: [Turn]) -> Cycle {
+  fridge = home.fridges[cycle.fridge]
+  cycle.warming_at = left.map(turn => turn.end).max() else panic("a cooldown has a turn")
 
   // The old opening may load the next cooldown, so a new one has to be over by then.
-  sooner = home.next_opening(fridge, rest.cycle.warming_at + fridge.warm_time)
-  if sooner + fridge.open_time <= timed.cycle.unloaded_at { rest.cycle.unloaded_at = sooner }
-  rest.cycle = without_idle_days(home, rest)
-  rest
+  sooner = home.next_opening(fridge, cycle.warming_at + fridge.warm_time)
+  if sooner + fridge.open_time <= cycle.unloaded_at { cycle.unloaded_at = sooner }
+  without_idle_days(home, cycle, left)
 }

@@ -13,7 +13,7 @@ fn hours_of(home: Lab, samples: [Sample], batches: [Batch]) -> List<Int>? {
   }
 
   last = done[done.size - 1]
-  cycle = without_idle_days(home, last)
+  cycle = without_idle_days(home, last.venue.cycle(), last.turns)
   var minutes: List<Int> = [cycle.loaded_at]
   minutes.extend(last.turns.map(turn => turn.start))
   minutes.push(cycle.unloaded_at)

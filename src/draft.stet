@@ -2,7 +2,7 @@
 import ./clock { Minute }
 import ./guests
 import ./lab { Lab, Sample }
-import ./plan { Cooldown, Held, Kept, Plan, Turn }
+import ./plan { Kept }
 import ./room { Gap, Room }
 import ./sequence { Batch, Group, Party, Timed, Venue }
 import ./steps
@@ -437,37 +437,4 @@ fn Draft.time_alone(
   }
 
   best
-}
-
-fn with_guests(problem: Problem, promise: Cooldown, added: [Turn]) -> Cooldown {
-  fridge = promise.cycle.fridge
-  turns = promise.stays.map(stay => stay.turn) + added.sorted_by(turn => turn.sample)
-  var held = promise.stays.map(stay => problem.kept.rewired.get(stay.turn.sample) else stay.held())
-  held.grow_by(added.size, Held {})
-  choices = turns.map(turn => problem.choices[fridge][turn.sample])
-  hookups = wiring.reconnect(problem.home.fridges[fridge], choices, held)
-    else panic("a guest only joins a cooldown that can be wired")
-  Cooldown.of(promise.cycle, turns, hookups)
-}
-
-// Wires each batch, and lists the cooldowns in the order that they're loaded.
-pub fn Draft.to_plan(self, problem: Problem) -> Plan {
-  var cooldowns = problem.kept.under_way
-  for host, promise in problem.kept.promised {
-    cooldowns.push(
-      with_guests(problem, promise, guests.turns_in(@sequence, problem.kept.promised, host))
-    )
-  }
-
-  for timed in @sequence {
-    :own(cycle) = timed.venue else continue
-    fridge = problem.home.fridges[cycle.fridge]
-    hookups = wiring.connect(fridge, problem.choices[cycle.fridge], timed.members())
-      else panic("a sample only joins a batch that can be wired")
-    cooldowns.push(Cooldown.of(cycle, timed.turns, hookups))
-  }
-
-  left_out = @waiting + problem.newcomers.filter(sample => not problem.has_room_for(sample))
-  cooldowns.sort_by(cooldown => (cooldown.cycle.loaded_at, cooldown.cycle.fridge))
-  Plan { cooldowns, left_out: left_out.sorted() }
 }

@@ -1,3 +1,4 @@
+import ./assembly
 import ./fixtures { a_lab, a_sample, hour, tag }
 import ./lab { Need }
 import ./made_up { Sketch, busy_lab }
@@ -15,7 +16,11 @@ fn unloaded_before(booked_at: Int, max_trapped: Int = 48 * hour) -> Int? {
   var current = Draft { waiting: [1] }, work = 0
   current.insert(problem, 0, 0, 0, edit work)
   current.finish(problem)
-  expect rules.hold(problem.home, samples, current.to_plan(problem))
+  expect rules.hold(
+    problem.home,
+    samples,
+    assembly.to_plan(problem, current.sequence, current.waiting),
+  )
   current.sequence.get(1)?.venue.cycle().unloaded_at
 }
 
@@ -34,7 +39,11 @@ fn is_taken_along(waiting: Sample) -> Bool {
   var current = Draft { waiting: [1] }, work = 0
   current.insert(problem, 0, 0, 0, edit work)
   current.finish(problem)
-  expect rules.hold(problem.home, samples, current.to_plan(problem))
+  expect rules.hold(
+    problem.home,
+    samples,
+    assembly.to_plan(problem, current.sequence, current.waiting),
+  )
   current.sequence[0].turns.size == 2
 }
 
@@ -55,7 +64,7 @@ fn hours_after_finishing(cooldown_cost: Int) -> List<(Int, Int)> {
   var current = Draft {}, work = 0
   _ = current.push(problem, :batch(Batch { fridge: 0, members: [0, 1] }), edit work)
   current.finish(problem)
-  plan = current.to_plan(problem)
+  plan = assembly.to_plan(problem, current.sequence, current.waiting)
   expect rules.hold(problem.home, samples, plan)
   plan.cooldowns.map(it => (it.cycle.loaded_at / hour, it.cycle.unloaded_at / hour))
 }
@@ -91,7 +100,11 @@ test "filling the gaps breaks no rule, and never makes a plan worse" (
 
   before = current.score(problem)
   current.finish(problem)
-  expect rules.hold(problem.home, samples, current.to_plan(problem))
+  expect rules.hold(
+    problem.home,
+    samples,
+    assembly.to_plan(problem, current.sequence, current.waiting),
+  )
   expect current.score(problem) <= before
 }
 

@@ -1,5 +1,6 @@
 // Looks for the plan that takes the most samples, at the least cost.
 import random
+import ./assembly
 import ./clock { Minute }
 import ./draft { Draft, Problem }
 import ./lab { Lab, Sample, Tag }
@@ -33,7 +34,7 @@ pub fn make_plan(
   problem = Problem(home, samples, kept)
   var best = improve(first_draft(problem, effort), problem, effort)
   best.finish(problem)
-  plan = best.to_plan(problem)
+  plan = assembly.to_plan(problem, best.sequence, best.waiting)
   if not rules.hold(home, samples, plan, kept) {
     panic("the planner made a plan that breaks a rule")
   }

@@ -200,7 +200,8 @@ test "the search goes by the cost that README.md describes" (sketches: Sketches,
   samples = sketches.map(sketch => sketch.sample())
   problem = Problem(home, samples)
   found = improve(first_draft(problem, 1), problem, 1)
-  (left_out, cost) = score_plan(home, samples, found.to_plan(problem))
+  (left_out, cost) =
+    score_plan(home, samples, assembly.to_plan(problem, found.sequence, found.waiting))
 
   // It doesn't count the samples that every plan leaves out.
   hopeless = problem.fridges_for.count(fridges => fridges.is_empty())

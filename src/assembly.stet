@@ -1,7 +1,7 @@
 // Turns timed groups into a plan, by giving each sample its mount and lines.
-import ./draft { Problem }
 import ./guests
 import ./plan { Cooldown, Held, Plan, Turn }
+import ./problem { Problem }
 import ./sequence { Timed }
 import ./wiring
 

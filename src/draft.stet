@@ -1,89 +1,15 @@
 // A plan in the making: a sequence of groups, each timed after those before it.
-import ./clock { Minute }
-import ./guests
-import ./lab { Lab, Sample }
-import ./plan { Kept }
-import ./room { Gap, Room }
+import ./lab { Lab }
+import ./problem { Problem }
+import ./room { Gap }
 import ./sequence { Batch, Group, Party, Timed, Venue }
-import ./steps
 import ./timing
-import ./wiring { Choices }
-
-// The input, with what's worked out from it once.
-pub data Problem {
-  home: Lab,
-  samples: List<Sample>,
-  kept: Kept,
-  room: Room,
-  newcomers: List<Size>,          // the samples that have no place yet
-  choices: List<List<Choices>>,   // by refrigerator, and then by sample
-  fridges_for: List<List<Size>>,  // by sample, the refrigerators that could take it by itself
-  hosts_for: List<List<Size>>,    // likewise the promised cooldowns, in the order of unloading
-
-  // By sample, the soonest that it's any use to load it in one of those. That's long after it's
-  // ready if it would only sit cold, waiting for an instrument.
-  loadable_at: List<Minute>,
-}
-
-pub fn Problem.new(home: Lab, samples: [Sample], kept: Kept = Kept {}) -> Problem {
-  room = Room(home, kept)
-  placed = Set.of(kept.cooldowns().flat_map(cooldown => cooldown.members()))
-  newcomers = List<Size>.filled_by(samples.size, at => at).filter(sample => not placed.has(sample))
-  choices = home.fridges.map(fridge => samples.map(sample => wiring.choices_for(fridge, sample)))
-  var fridges_for = List.filled(samples.size, List<Size>())
-  var loadable_at = List<Minute>.filled(samples.size, clock.last_minute)
-  for at, fridge in home.fridges {
-    for sample in newcomers {
-      alone = Batch { fridge: at, members: [sample] }
-      if wiring.connect(fridge, choices[at], alone.members) is none { continue }
-      timed = timing.time_batch(home, room, samples, [], alone) else continue
-      fridges_for[sample].push(at)
-      loadable_at[sample] = min(loadable_at[sample], steps.latest_loading(fridge, timed.turns[0]))
-    }
-  }
-
-  var hosts_for = List.filled(samples.size, List<Size>())
-  hosts = List<Size>.filled_by(kept.promised.size, at => at)
-  for host in hosts.sorted_by(at => kept.promised[at].cycle.unloaded_at) {
-    fridge = kept.promised[host].cycle.fridge
-    members = kept.promised[host].members()
-    if members.size == home.fridges[fridge].mounts.size { continue }
-    for sample in newcomers {
-      if guests.time(home, room, samples, [], kept.promised, host, [sample]) is not none
-          and wiring.connect(home.fridges[fridge], choices[fridge], copy members + [sample])
-            is not none {
-        hosts_for[sample].push(host)
-        loadable_at[sample] = min(loadable_at[sample], kept.promised[host].cycle.loaded_at)
-      }
-    }
-  }
-
-  Problem { home, samples, kept, room, newcomers, choices, fridges_for, hosts_for, loadable_at }
-}
-
-// Whether a newcomer would fit if it were the only one.
-pub fn Problem.has_room_for(self, sample: Size) -> Bool {
-  not @fridges_for[sample].is_empty() or not @hosts_for[sample].is_empty()
-}
-
-// The time until each sample is back, with the time that it's trapped counted twice, plus the
-// price of the cooldown itself, unless that's promised already.
-pub fn Problem.cost(self, timed: Timed) -> Int {
-  (out, price) = match timed.venue {
-    :own(cycle) => (cycle.unloaded_at, @home.cooldown_cost)
-    :hosted(cycle, _) => (cycle.unloaded_at, 0)
-  }
-
-  price + timed.turns.sum(turn => (out - @samples[turn.sample].ready) + (out - turn.end))
-}
+import ./wiring
 
 // `waiting` has the newcomers that aren't placed, but would fit without the others.
 pub data Draft { sequence: List<Timed> = [], waiting: List<Size> = [] }
 
-// Less is better: first the samples that are left out, and then the cost.
-pub fn Draft.score(self, problem: Problem) -> (Int, Int) {
-  (@waiting.size, @sequence.sum(timed => problem.cost(timed)))
-}
+pub fn Draft.score(self, problem: Problem) -> (Int, Int) { problem.score(@sequence, @waiting) }
 
 // Takes samples out of their groups, and returns them. Taking one out can shift a later group so
 // that it no longer fits, and then that group's samples are returned too.
@@ -174,7 +100,7 @@ fn Draft.guest_moves(
         or nearby.any(timed => cycle.loaded_at <= timed.venue.cycle().unloaded_at))
   })
 
-  alone = @time_as_guest(problem, sample, hosts, edit work) else return []
+  alone = problem.time_as_guest(@sequence, sample, hosts, edit work) else return []
   :hosted(cycle, host) = alone.venue else panic("a guest has a host")
 
   // A host's guests stay in one party, so that they don't crowd the others out of these positions.
@@ -190,15 +116,6 @@ fn Draft.guest_moves(
     Move { at: first + (later else last - first), replaced: 0, group },
     Move { at: last, replaced: 0, group },
   ]
-}
-
-// Matching this many pairs of a request and a line takes about as long as timing one turn.
-const pairs_per_turn = 200
-
-fn can_wire(problem: Problem, fridge: Size, members: [Size], edit work: Int) -> Bool {
-  choices = problem.choices[fridge]
-  work += members.sum(member => choices[member].pairs()) / pairs_per_turn
-  wiring.connect(problem.home.fridges[fridge], choices, members) is not none
 }
 
 // The ways to put a sample into a new cooldown: its own just before `next`, or that one's.
@@ -218,26 +135,13 @@ fn moves_at(
 
   :batch(joined) = (next else return moves).group() else return moves
   if not fridges.has(joined.fridge) { return moves }
-  if not can_wire(problem, joined.fridge, joined.members + [sample], edit work) { return moves }
+  if not problem.can_wire(joined.fridge, joined.members + [sample], edit work) { return moves }
 
-  for batch in ways_to_join(problem, joined, sample) {
+  for batch in problem.ways_to_join(joined, sample) {
     moves.push(Move { at, replaced: 1, group: :batch(batch) })
   }
 
   moves
-}
-
-// Long measurements usually have to go first, or they'd trap the short ones.
-fn ways_to_join(problem: Problem, joined: Batch, sample: Size) -> List<Batch> {
-  length = problem.samples[sample].measuring_time
-  by_length = joined.members.find_where(other => problem.samples[other].measuring_time < length)
-  var places: List<Size> = [0, by_length else joined.members.size, joined.members.size]
-  places.dedup()
-  places.map(place => {
-    var batch = joined
-    batch.members.insert(place, sample)
-    batch
-  })
 }
 
 // Adds a group, and then times `after` again behind it. Returns the cost of all that it added, or
@@ -254,52 +158,6 @@ fn Draft.push(edit self, problem: Problem, group: Group, edit work: Int) -> Int?
   cost = problem.cost(timed)
   @sequence.push(timed)
   cost
-}
-
-// Times a group after `earlier`, and adds to `work`, which is counted in turns timed.
-fn Problem.time(self, earlier: [Timed], group: Group, edit work: Int) -> Timed? {
-  match group {
-    :batch(batch) => {
-      work += batch.members.size
-      timing.time_batch(@home, @room, @samples, earlier, batch)
-    }
-    :party(party) => {
-      // Each guest may try several conditions.
-      work += 2 * party.members.size + @kept.promised[party.host].stays.size
-      guests.time(@home, @room, @samples, earlier, @kept.promised, party.host, party.members)
-    }
-  }
-}
-
-// Returns the cheapest way for a sample to join one of `hosts`, with nothing else moved.
-fn Draft.time_as_guest(
-  self,
-  problem: Problem,
-  sample: Size,
-  hosts: [Size],
-  edit work: Int,
-  cost_below: Int = Int.max_value(),
-) -> Timed? {
-  promised = problem.kept.promised
-  var best: Timed? = none, least = cost_below
-  for host in hosts {
-    cycle = promised[host].cycle
-    if cycle.unloaded_at - problem.samples[sample].ready >= least { break }
-    fridge = problem.home.fridges[cycle.fridge]
-    others =
-      promised[host].members() + guests.turns_in(@sequence, promised, host).map(turn => turn.sample)
-    work += others.size
-    if others.size == fridge.mounts.size or others.has(sample) { continue }
-    timed = guests.time(problem.home, problem.room, problem.samples, @sequence, promised, host, [
-      sample,
-    ]) else continue
-    if problem.cost(timed) >= least { continue }
-    if not can_wire(problem, cycle.fridge, others + [sample], edit work) { continue }
-    least = problem.cost(timed)
-    best = timed
-  }
-
-  best
 }
 
 // Uses the room that's left, with no other cooldown moved. A waiting sample joins a cooldown or
@@ -364,11 +222,8 @@ fn time_joined(problem: Problem, alongside: [Timed], joined: Timed, sample: Size
     return none
   }
 
-  for batch in ways_to_join(
-    problem,
-    Batch { fridge: cycle.fridge, members: joined.members() },
-    sample,
-  ) {
+  before = Batch { fridge: cycle.fridge, members: joined.members() }
+  for batch in problem.ways_to_join(before, sample) {
     timed = timing.time_in_gap(problem.home, problem.room, problem.samples, alongside, batch, gap)
       else continue
     _ = try wiring.connect(fridge, problem.choices[cycle.fridge], batch.members)
@@ -418,7 +273,8 @@ fn Draft.time_alone(
   cost_below: Int = Int.max_value(),
 ) -> Timed? {
   var work = 0
-  var best = @time_as_guest(problem, sample, problem.hosts_for[sample], edit work, cost_below)
+  var best =
+    problem.time_as_guest(@sequence, sample, problem.hosts_for[sample], edit work, cost_below)
   var least = best.map(timed => problem.cost(timed)) else cost_below
   for fridge in problem.fridges_for[sample] {
     alone = Batch { fridge, members: [sample] }

@@ -1,6 +1,6 @@
 import ./assembly
 import ./fixtures { a_lab, a_sample, hour, tag }
-import ./lab { Need }
+import ./lab { Need, Sample }
 import ./made_up { Sketch, busy_lab }
 import ./rules
 
@@ -106,15 +106,4 @@ test "filling the gaps breaks no rule, and never makes a plan worse" (
     assembly.to_plan(problem, current.sequence, current.waiting),
   )
   expect current.score(problem) <= before
-}
-
-test "a sample isn't loadable until it could measure as soon as it's cold" {
-  var home = a_lab()
-  home.instruments[0].free_from = 100 * hour
-  samples = [
-    Sample { ..a_sample("plain", 10), ready: 5 * hour },
-    Sample { ..a_sample("analyzed", 10), ready: 5 * hour, instruments: [tag("vna")] },
-  ]
-
-  expect Problem(home, samples).loadable_at == [5 * hour, 76 * hour]
 }

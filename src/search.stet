@@ -2,9 +2,10 @@
 import random
 import ./assembly
 import ./clock { Minute }
-import ./draft { Draft, Problem }
+import ./draft { Draft }
 import ./lab { Lab, Sample, Tag }
 import ./plan { Kept, Plan }
+import ./problem { Problem }
 import ./rules
 import ./sequence { Timed }
 import ./steps

@@ -1,12 +1,10 @@
-// A plan in the making: a sequence of groups, each timed after those before it.
-import ./lab { Lab }
+// A plan in the making, which the search changes by taking samples out and putting them in. Each
+// change times the later groups again.
 import ./problem { Problem }
-import ./room { Gap }
-import ./sequence { Batch, Group, Party, Timed, Venue }
-import ./timing
-import ./wiring
+import ./sequence { Batch, Group, Party, Timed }
 
-// `waiting` has the newcomers that aren't placed, but would fit without the others.
+// Each refrigerator's batches are in the order of their cooldowns, which timing them again relies
+// on. `waiting` has the newcomers that aren't placed, but would fit without the others.
 pub data Draft { sequence: List<Timed> = [], waiting: List<Size> = [] }
 
 pub fn Draft.score(self, problem: Problem) -> (Int, Int) { problem.score(@sequence, @waiting) }
@@ -158,139 +156,4 @@ fn Draft.push(edit self, problem: Problem, group: Group, edit work: Int) -> Int?
   cost = problem.cost(timed)
   @sequence.push(timed)
   cost
-}
-
-// Uses the room that's left, with no other cooldown moved. A waiting sample joins a cooldown or
-// gets one of its own, and a planned newcomer moves to a promised one or one of its own if that
-// lowers the cost. `insert` can miss those, since it times the later batches again. This has to be
-// the last change, as a refrigerator's batches are then no longer in order.
-pub fn Draft.finish(edit self, problem: Problem) {
-  for at in 0..@sequence.size { @fill_cooldown(problem, at) }
-  for edit timed in @sequence { skip_idle_days(edit timed, problem.home) }
-
-  // A sample that moves may leave room for another. Each move lowers the cost, so this ends.
-  loop {
-    for sample in replace(edit @waiting, []) {
-      if @time_alone(problem, sample) is some(timed) {
-        @sequence.push(timed)
-      } else {
-        @waiting.push(sample)
-      }
-    }
-
-    var has_moved = false
-    for sample in @sequence.flat_map(timed => timed.members()) {
-      if @move_if_cheaper(problem, sample) { has_moved = true }
-    }
-
-    if not has_moved { return }
-  }
-}
-
-fn skip_idle_days(edit timed: Timed, home: Lab) {
-  :own(cycle) = timed.venue else return
-  timed.venue = :own(timing.without_idle_days(home, cycle, timed.turns))
-}
-
-// Lets each waiting sample join a new cooldown, if there's room for it between the two openings.
-fn Draft.fill_cooldown(edit self, problem: Problem, at: Size) {
-  if @waiting.is_empty() { return }
-  :own(cycle) = @sequence[at].venue else return
-  alongside = @sequence.filter(timed => {
-    other = timed.venue.cycle()
-    other.fridge != cycle.fridge
-      and other.loaded_at < cycle.unloaded_at
-      and cycle.loaded_at < other.unloaded_at
-  })
-
-  for sample in replace(edit @waiting, []) {
-    if time_joined(problem, alongside, @sequence[at], sample) is some(timed) {
-      @set_group(at, timed)
-    } else {
-      @waiting.push(sample)
-    }
-  }
-}
-
-fn time_joined(problem: Problem, alongside: [Timed], joined: Timed, sample: Size) -> Timed? {
-  cycle = joined.venue.cycle()
-  fridge = problem.home.fridges[cycle.fridge]
-  gap = Gap { emptied_at: cycle.loaded_at, refilled_at: cycle.unloaded_at }
-  if joined.turns.size == fridge.mounts.size
-      or not problem.fridges_for[sample].has(cycle.fridge)
-      or timing.soonest_out(gap, fridge, problem.samples[sample]) is none {
-    return none
-  }
-
-  before = Batch { fridge: cycle.fridge, members: joined.members() }
-  for batch in problem.ways_to_join(before, sample) {
-    timed = timing.time_in_gap(problem.home, problem.room, problem.samples, alongside, batch, gap)
-      else continue
-    _ = try wiring.connect(fridge, problem.choices[cycle.fridge], batch.members)
-    return timed
-  }
-
-  none
-}
-
-// Replaces one group, and keeps `quiet_from` true of it and those after it.
-fn Draft.set_group(edit self, at: Size, timed: Timed) {
-  @sequence[at] = Timed { ..timed, quiet_from: @sequence[at].quiet_from }
-  for edit later in @sequence[at..] {
-    later.quiet_from = max(later.quiet_from, timed.venue.cycle().warming_at)
-  }
-}
-
-// Moves a sample to a group of its own if that lowers the cost, and returns whether it did.
-fn Draft.move_if_cheaper(edit self, problem: Problem, sample: Size) -> Bool {
-  at = @sequence.find_where(timed => timed.turns.any(turn => turn.sample == sample))
-    else panic("the sample is in the sequence")
-  others = without_sample(problem.home, @sequence[at], sample)
-  saving = problem.cost(@sequence[at]) - (others.map(timed => problem.cost(timed)) else 0)
-  alone = @time_alone(problem, sample, cost_below: saving) else return false
-  @sequence.push(alone)
-  if others is some(timed) { @set_group(at, timed) } else { _ = @sequence.remove(at) }
-  true
-}
-
-// The others' turns don't move. Returns none if there are no others.
-fn without_sample(home: Lab, timed: Timed, sample: Size) -> Timed? {
-  left = timed.turns.filter(turn => turn.sample != sample)
-  if left.is_empty() { return none }
-  venue: Venue = match timed.venue {
-    :own(cycle) => :own(timing.shortened(home, cycle, left))
-    :hosted(_, _) => timed.venue
-  }
-
-  Timed { ..timed, venue, turns: left }
-}
-
-// Returns the cheapest group that a sample could have to itself, as a guest or in a new cooldown.
-fn Draft.time_alone(
-  self,
-  problem: Problem,
-  sample: Size,
-  cost_below: Int = Int.max_value(),
-) -> Timed? {
-  var work = 0
-  var best =
-    problem.time_as_guest(@sequence, sample, problem.hosts_for[sample], edit work, cost_below)
-  var least = best.map(timed => problem.cost(timed)) else cost_below
-  for fridge in problem.fridges_for[sample] {
-    alone = Batch { fridge, members: [sample] }
-    for gap in room.split(problem.room.gaps[fridge], sequence.own_cycles(@sequence, fridge)) {
-      out = timing.soonest_out(gap, problem.home.fridges[fridge], problem.samples[sample])
-        else continue
-      if problem.home.cooldown_cost + out - problem.samples[sample].ready >= least { break }
-      var timed = timing.time_in_gap(
-        problem.home, problem.room, problem.samples, @sequence, alone, gap,
-      ) else continue
-      if problem.cost(timed) >= least { continue }
-      least = problem.cost(timed)
-      skip_idle_days(edit timed, problem.home)
-      best = timed
-    }
-  }
-
-  best
 }

@@ -3,6 +3,7 @@ import random
 import ./assembly
 import ./clock { Minute }
 import ./draft { Draft }
+import ./finishing
 import ./lab { Lab, Sample, Tag }
 import ./plan { Kept, Plan }
 import ./problem { Problem }
@@ -33,9 +34,9 @@ pub fn make_plan(
   claim rules.hold(home, samples, result, kept)
 
   problem = Problem(home, samples, kept)
-  var best = improve(first_draft(problem, effort), problem, effort)
-  best.finish(problem)
-  plan = assembly.to_plan(problem, best.sequence, best.waiting)
+  best = improve(first_draft(problem, effort), problem, effort)
+  finished = finishing.finish(best, problem)
+  plan = assembly.to_plan(problem, finished.groups, finished.waiting)
   if not rules.hold(home, samples, plan, kept) {
     panic("the planner made a plan that breaks a rule")
   }

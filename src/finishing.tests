@@ -2,7 +2,15 @@ import ./assembly
 import ./fixtures { a_lab, a_sample, hour, tag }
 import ./lab { Need, Sample }
 import ./made_up { Sketch, busy_lab }
+import ./plan { Plan }
 import ./rules
+
+// The plan has to keep the rules.
+fn checked_plan(problem: Problem, finished: Finished) -> Plan {
+  plan = assembly.to_plan(problem, finished.groups, finished.waiting)
+  expect rules.hold(problem.home, problem.samples, plan)
+  plan
+}
 
 // Sample 1 is waiting, and would be out again at hour 46. Sample 0 is loaded at `booked_at`, too
 // late for sample 1 to follow it. Returns when sample 1 comes out.
@@ -15,13 +23,9 @@ fn unloaded_before(booked_at: Int, max_trapped: Int = 48 * hour) -> Int? {
   problem = Problem(a_lab(), samples)
   var current = Draft { waiting: [1] }, work = 0
   current.insert(problem, 0, 0, 0, edit work)
-  current.finish(problem)
-  expect rules.hold(
-    problem.home,
-    samples,
-    assembly.to_plan(problem, current.sequence, current.waiting),
-  )
-  current.sequence.get(1)?.venue.cycle().unloaded_at
+  finished = finish(current, problem)
+  _ = checked_plan(problem, finished)
+  finished.groups.get(1)?.venue.cycle().unloaded_at
 }
 
 test "a waiting sample fills a gap, and shares the next opening if there's no time for two" {
@@ -38,13 +42,9 @@ fn is_taken_along(waiting: Sample) -> Bool {
   problem = Problem(a_lab(), samples)
   var current = Draft { waiting: [1] }, work = 0
   current.insert(problem, 0, 0, 0, edit work)
-  current.finish(problem)
-  expect rules.hold(
-    problem.home,
-    samples,
-    assembly.to_plan(problem, current.sequence, current.waiting),
-  )
-  current.sequence[0].turns.size == 2
+  finished = finish(current, problem)
+  _ = checked_plan(problem, finished)
+  finished.groups[0].turns.size == 2
 }
 
 test "a waiting sample joins a cooldown that has the time and the lines for it" {
@@ -61,11 +61,11 @@ test "a waiting sample joins a cooldown that has the time and the lines for it" 
 fn hours_after_finishing(cooldown_cost: Int) -> List<(Int, Int)> {
   samples = [a_sample("long", 30), Sample { ..a_sample("short", 10), ready: 100 * hour }]
   problem = Problem(Lab { ..a_lab(), cooldown_cost }, samples)
-  var current = Draft {}, work = 0
-  _ = current.push(problem, :batch(Batch { fridge: 0, members: [0, 1] }), edit work)
-  current.finish(problem)
-  plan = assembly.to_plan(problem, current.sequence, current.waiting)
-  expect rules.hold(problem.home, samples, plan)
+  both = Batch { fridge: 0, members: [0, 1] }
+  together =
+    timing.time_batch(problem.home, problem.room, samples, [], both) else panic("they fit together")
+  finished = finish(Draft { sequence: [together] }, problem)
+  plan = checked_plan(problem, finished)
   plan.cooldowns.map(it => (it.cycle.loaded_at / hour, it.cycle.unloaded_at / hour))
 }
 
@@ -99,11 +99,7 @@ test "filling the gaps breaks no rule, and never makes a plan worse" (
   }
 
   before = current.score(problem)
-  current.finish(problem)
-  expect rules.hold(
-    problem.home,
-    samples,
-    assembly.to_plan(problem, current.sequence, current.waiting),
-  )
-  expect current.score(problem) <= before
+  finished = finish(current, problem)
+  _ = checked_plan(problem, finished)
+  expect problem.score(finished.groups, finished.waiting) <= before
 }

@@ -1,6 +1,7 @@
 // Decides which places of a saved plan still stand under today's files.
 import unicode
 import ./clock { Minute }
+import ./fingerprints
 import ./input { Invalid }
 import ./lab { Fridge, Lab, Name, Sample }
 import ./matching
@@ -131,7 +132,7 @@ fn by_priority(earlier: Saved, samples: [Sample]) -> List<(Size, Place)> {
   for at, place in earlier.places {
     is_promised = place.loaded_at >= earlier.start
     if names.find(place.name) is some(sample) {
-      is_edited = saved.fingerprint(samples[sample]) != place.fingerprint
+      is_edited = fingerprints.of(samples[sample]) != place.fingerprint
       ranked.push((is_promised, is_edited, sample, at))
     } else if not is_promised {
       fail refusal(place, :no_sample)

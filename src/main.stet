@@ -10,6 +10,7 @@ import ./clock
 import ./input
 import ./keeping
 import ./lab { Lab, Sample }
+import ./plan_file
 import ./releasing
 import ./report
 import ./saved { Saved }
@@ -42,7 +43,7 @@ fn read_file(file: cli.File) -> List<u8> {
 // Returns the saved plan as of the lab's start, or an empty one if there's none to keep.
 fn read_earlier(options: Options, home: Lab) -> Saved {
   file = options.keep else return Saved { start: home.start }
-  var earlier = saved.decode(read_file(file))
+  var earlier = plan_file.decode(read_file(file))
     else fail Failure.bad_input("{file.text()}: this isn't a saved plan, or it's damaged")
   if home.start < earlier.start {
     fail Failure.bad_input(
@@ -69,8 +70,8 @@ fn is_replaceable(path: Path) -> Bool {
   // `io.save` replaces no other kind of file.
   if io.stat(path)?.kind != :file { return true }
   var beginning = List<u8>()
-  io.open(path).read_with(max_bytes: saved.beginning_size, chunk => beginning.extend(chunk))
-  beginning.is_empty() or saved.begins_like_a_plan(beginning)
+  io.open(path).read_with(max_bytes: plan_file.beginning_size, chunk => beginning.extend(chunk))
+  beginning.is_empty() or plan_file.begins_like_a_plan(beginning)
 }
 
 // The only way that any file is written is by a save that has just been found harmless.
@@ -86,7 +87,7 @@ fn save(file: cli.File, latest: Saved) {
       )
     }
 
-    io.save(path, latest.encode())
+    io.save(path, plan_file.encode(latest))
   } catch io.Error(e) {
     fail Failure.write_failed("the plan couldn't be saved: {e.unquoted()}")
   }

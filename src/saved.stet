@@ -1,8 +1,8 @@
 // A plan as it's saved for a later run. It goes by names, since the files may change meanwhile.
 import json { Json }
 import unicode
-import xxh
 import ./clock { Minute }
+import ./fingerprints
 import ./input { Invalid }
 import ./lab { Lab, Name, Sample }
 import ./plan { Conditions, Cycle, Plan, Stay }
@@ -85,12 +85,12 @@ pub fn Saved.not_done(self, listed: [Sample]) -> List<Sample> {
   claim if succeeds { result == listed.filter(sample => not @is_done(sample.name)) }
   claim succeeds == listed.all(sample => {
     key = unicode.name_key(sample.name)
-    not @done_as.has(key) or @done_as.get(key) == fingerprint(sample)
+    not @done_as.has(key) or @done_as.get(key) == fingerprints.of(sample)
   })
 
   for sample in listed {
     measured = @done_as.get(unicode.name_key(sample.name)) else continue
-    if fingerprint(sample) != measured {
+    if fingerprints.of(sample) != measured {
       fail Invalid {
         message: "{sample.name} is done, but its entry has changed since it was planned."
           + " Delete the entry, or give it a new name",
@@ -124,7 +124,7 @@ fn place_of(home: Lab, sample: Sample, cycle: Cycle, stay: Stay, adjustment: rea
   Place {
     name: sample.name,
     owner: sample.owner,
-    fingerprint: fingerprint(sample),
+    fingerprint: fingerprints.of(sample),
     fridge: fridge.name,
     loaded_at: cycle.loaded_at,
     unloaded_at: cycle.unloaded_at,
@@ -140,48 +140,4 @@ fn place_of(home: Lab, sample: Sample, cycle: Cycle, stay: Stay, adjustment: rea
     cooling_at: steps.cooling(fridge, cycle).at,
     adjusting_at: adjustment?.at,
   }
-}
-
-// This changes when a sample's entry is edited. It leaves out what the lab's file has a say in, and
-// the order of the entry's lists.
-pub fn fingerprint(sample: Sample) -> Text {
-  var entry = Sample { ..sample, ready: 0, max_trapped: 0 }
-  entry.mount_features.sort_by(feature => feature.key)
-  entry.instruments.sort_by(kind => kind.key)
-  entry.sweeps.sort_by(sweep => sweep.name)
-  for edit need in entry.lines { need.features.sort_by(feature => feature.key) }
-  entry.lines.sort_by(need => json.encode(need))
-  checksum(json.encode(entry))
-}
-
-const checksum_size = 16
-
-fn checksum(bytes: [u8]) -> Text { xxh.xxh64(bytes).hex(checksum_size) }
-
-const title = "cooldowns plan "
-
-fn heading_for(body: [u8]) -> Text { "{title}{checksum(body)}" }
-
-// The file has a line with a checksum, and then a line of JSON.
-pub fn Saved.encode(self) -> Text {
-  body = "{json.encode(self)}\n"
-  "{heading_for(body)}\n{body}"
-}
-
-// How much of a file it takes to tell whether it begins like a saved plan.
-pub const beginning_size = title.size + checksum_size + 2
-
-// Somebody's notes might have the same title. So that has to be followed by the checksum, as far as
-// the file goes, or by the start of the JSON if the checksum is what's damaged.
-pub fn begins_like_a_plan(source: [u8]) -> Bool {
-  rest = source.first_items(beginning_size).strip_prefix(title) else return false
-  rest.first_items(checksum_size).all(byte => byte.to_digit(16) is not none)
-    or rest.contains("\n\{")
-}
-
-// Returns none if the file is damaged.
-pub fn decode(source: [u8]) -> Saved? {
-  (heading, some(body)) = source.cut('\n') else return none
-  if heading != heading_for(body).bytes { return none }
-  json.decode_saved<Saved>(body) catch _ { return none }
 }

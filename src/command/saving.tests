@@ -1,7 +1,7 @@
 // Tests of --save: what it writes, and what it may write over.
 import json
 import server/scenarios { CommandResult, check_all_or_nothing, run_command, write_file }
-import ../saved
+import ../plan_file
 import ./labs {
   done_plan, dot_lab, older_plan, promised_plan, two_line_lab, waiting_dot, week, week_lab,
   wired_qubit,
@@ -13,7 +13,7 @@ import ./runs {
 test "saving a plan doesn't change what's printed" with scenarios {
   with_example(() => {
     expect run_command("--save plan lab.json samples.json") == run_command("lab.json samples.json")
-    expect saved.decode(scenarios.read_file("plan") else "")?.places.size == 6
+    expect plan_file.decode(scenarios.read_file("plan") else "")?.places.size == 6
   })
 }
 

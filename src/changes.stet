@@ -14,7 +14,7 @@ pub fn list(earlier: Saved, latest: Saved, listed: [Sample]) -> List<Text> {
   var lines = List<Text>(), seen = Set<Text>()
   for sample in listed {
     key = unicode.name_key(sample.name)
-    change: Change? = if earlier.done.has(key) {
+    change: Change? = if earlier.is_done(sample.name) {
       :done
     } else {
       compare(before.get(key), after.get(key))

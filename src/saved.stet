@@ -1,5 +1,5 @@
-// A plan as it's saved for a later run. It goes by names, since the files may change meanwhile.
-import json { Json }
+// What one run remembers for the next: each sample's place, and which samples are done. It goes by
+// names, since the files may change meanwhile.
 import unicode
 import ./clock { Minute }
 import ./fingerprints
@@ -12,6 +12,7 @@ import ./steps { Step }
 pub data Connection { line: Name, port: Name? }
 
 // All that a plan gives one sample. Those with the same refrigerator and loading share a cooldown.
+// plan_file.stet writes it just as it is, so these fields are part of the file's format.
 pub data Place {
   name: Name,
   owner: Name?,
@@ -31,44 +32,41 @@ pub data Place {
   adjusting_at: Minute? = none,
 }
 
+// A sample that has been unloaded, with the fingerprint that its place had. That's unknown if an
+// older release marked it as done.
+pub data Done { fingerprint: Text? }
+
 pub data Saved {
   start: Minute,
   places: List<Place> = [],  // in the order of the sample files
 
   // These go by unicode.name_key.
-  done: Set<Text> = Set(),                // every sample that has ever been unloaded
+  done: Map<Text, Done> = Map(),          // every sample that has ever been unloaded
   emptied_at: Map<Text, Minute> = Map(),  // each refrigerator's last unloading
-
-  // The fingerprint that each done sample's place had. It's missing if an older release marked it.
-  done_as: Map<Text, Text> = Map(),
 }
-
-pub Saved is Json { is_saved = true }
 
 // Moves on to a later start. A sample is done if its unloading began before that.
 pub fn Saved.advance(edit self, start: Minute) {
   claim @start == start and @places == (old @places).filter(place => place.unloaded_at >= start)
-  claim every name in old @done { @done.has(name) }
   claim every place in old @places {
     if place.unloaded_at < start {
-      @is_done(place.name) and @done_as.has(unicode.name_key(place.name))
+      @is_done(place.name) and @done.get(unicode.name_key(place.name))?.fingerprint is not none
     }
   }
 
-  // No fingerprint is forgotten, and each new one is from a done place of that name.
-  claim every name, _ in old @done_as { @done_as.has(name) }
-  claim every name, entry in @done_as {
-    (old @done_as).get(name) == entry or (old @places).any(place => {
+  // No mark is forgotten, and each new or changed one is from a done place of that name.
+  claim every name, _ in old @done { @done.has(name) }
+  claim every name, mark in @done {
+    (old @done).get(name) == mark or (old @places).any(place => {
       place.unloaded_at < start
         and unicode.name_key(place.name) == name
-        and place.fingerprint == entry
+        and mark.fingerprint == place.fingerprint
     })
   }
 
   for place in @places {
     if place.unloaded_at >= start { continue }
-    @done.add(unicode.name_key(place.name))
-    @done_as[unicode.name_key(place.name)] = place.fingerprint
+    @done[unicode.name_key(place.name)] = Done { fingerprint: place.fingerprint }
     edit last = @emptied_at.get_or_insert(unicode.name_key(place.fridge), place.unloaded_at)
     last = max(last, place.unloaded_at)
   }
@@ -84,12 +82,12 @@ pub fn Saved.is_done(self, name: Str) -> Bool { @done.has(unicode.name_key(name)
 pub fn Saved.not_done(self, listed: [Sample]) -> List<Sample> {
   claim if succeeds { result == listed.filter(sample => not @is_done(sample.name)) }
   claim succeeds == listed.all(sample => {
-    key = unicode.name_key(sample.name)
-    not @done_as.has(key) or @done_as.get(key) == fingerprints.of(sample)
+    known = @done.get(unicode.name_key(sample.name))?.fingerprint
+    known is none or known == fingerprints.of(sample)
   })
 
   for sample in listed {
-    measured = @done_as.get(unicode.name_key(sample.name)) else continue
+    measured = @done.get(unicode.name_key(sample.name))?.fingerprint else continue
     if fingerprints.of(sample) != measured {
       fail Invalid {
         message: "{sample.name} is done, but its entry has changed since it was planned."
@@ -103,7 +101,7 @@ pub fn Saved.not_done(self, listed: [Sample]) -> List<Sample> {
 
 // `earlier` is the plan that this one follows, as of the lab's start.
 pub fn of(home: Lab, samples: [Sample], plan: Plan, earlier: Saved) -> Saved {
-  claim result.done == earlier.done and result.done_as == earlier.done_as
+  claim result.done == earlier.done
 
   var places = List<Place?>.filled(samples.size, none)
   for cooldown in plan.cooldowns {

@@ -134,7 +134,8 @@ fn Finished.time_alone(
   var least = best.map(timed => problem.cost(timed)) else cost_below
   for fridge in problem.fridges_for[sample] {
     alone = Batch { fridge, members: [sample] }
-    for gap in room.split(problem.room.gaps[fridge], sequence.own_cycles(@groups, fridge)) {
+    cycles = sequence.own_cycles(@groups, fridge)
+    for gap in room.split(problem.room.fridges[fridge].gaps, cycles) {
       out = timing.soonest_out(gap, problem.home.fridges[fridge], problem.samples[sample])
         else continue
       if problem.home.cooldown_cost + out - problem.samples[sample].ready >= least { break }

@@ -8,34 +8,38 @@ pub data Gap { emptied_at: Minute? = none, refilled_at: Minute? = none }
 
 pub data Span { start: Minute, end: Minute }
 
-pub data Room {
-  free_from: List<Minute>,  // by refrigerator, its own free_from or the end of its last unloading
-  gaps: List<List<Gap>>,    // by refrigerator, what's left for new cooldowns, in order
-  taken: List<List<Span>>,  // by instrument, the kept turns that use it, in order
-}
+// `free_from` allows for the last done cooldown's unloading. The gaps are in order.
+pub data FridgeRoom { free_from: Minute, gaps: List<Gap> }
+
+// `taken` has the kept turns that use it, in order.
+pub data InstrumentRoom { free_from: Minute, taken: List<Span> = [] }
+
+// These are in the same order as the lab's.
+pub data Room { fridges: List<FridgeRoom>, instruments: List<InstrumentRoom> }
 
 // With nothing kept, this is all the time that the lab has.
 pub fn Room.new(home: Lab, kept: Kept = Kept {}) -> Room {
-  var free_from = home.fridges.map(fridge => fridge.free_from)
-  for last in kept.done {
-    over_at = last.at + home.fridges[last.fridge].open_time
-    free_from[last.fridge] = max(free_from[last.fridge], over_at)
-  }
-
   cooldowns = kept.cooldowns()
   cycles = cooldowns.map(cooldown => cooldown.cycle)
-  gaps = List.filled_by(
-    home.fridges.size,
-    at => split([Gap {}], cycles.filter(cycle => cycle.fridge == at)),
-  )
+  var fridges = List.filled_by(home.fridges.size, at => FridgeRoom {
+    free_from: home.fridges[at].free_from,
+    gaps: split([Gap {}], cycles.filter(cycle => cycle.fridge == at)),
+  })
 
-  var taken = List.filled(home.instruments.size, List<Span>())
-  turns = cooldowns.flat_map(cooldown => cooldown.stays.map(stay => stay.turn))
-  for turn in turns.sorted_by(turn => turn.start) {
-    for at in turn.instruments { taken[at].push(Span { start: turn.start, end: turn.end }) }
+  for last in kept.done {
+    edit fridge = fridges[last.fridge]
+    fridge.free_from = max(fridge.free_from, last.at + home.fridges[last.fridge].open_time)
   }
 
-  Room { free_from, gaps, taken }
+  var instruments = home.instruments.map(it => InstrumentRoom { free_from: it.free_from })
+  turns = cooldowns.flat_map(cooldown => cooldown.stays.map(stay => stay.turn))
+  for turn in turns.sorted_by(turn => turn.start) {
+    for at in turn.instruments {
+      instruments[at].taken.push(Span { start: turn.start, end: turn.end })
+    }
+  }
+
+  Room { fridges, instruments }
 }
 
 // Returns what's left of a refrigerator's gaps, given cycles that each lie within one of them.

@@ -28,7 +28,7 @@ pub fn time_batch(
     due = min(due, samples[member].deadline)
   }
 
-  gaps = room.gaps[batch.fridge]
+  gaps = room.fridges[batch.fridge].gaps
   first = gaps.partition_point(gap => gap.refilled_at is some(at) and at <= from)
   for whole in gaps[first..] {
     if whole.emptied_at is some(at) and at >= due { break }
@@ -132,7 +132,7 @@ fn time_at(
 // If the samples are ready by then, they go in as the last ones come out.
 fn earliest_loading(home: Lab, room: Room, samples: [Sample], batch: Batch, gap: Gap) -> Minute {
   fridge = home.fridges[batch.fridge]
-  var ready = room.free_from[batch.fridge]
+  var ready = room.fridges[batch.fridge].free_from
   for member in batch.members { ready = max(ready, samples[member].ready) }
   if gap.emptied_at is some(emptied_at) {
     if ready <= emptied_at { return emptied_at }

@@ -100,17 +100,11 @@ pub fn book(edit bookings: List<Booking>, turn: Turn) {
 
 // For each instrument, returns `start` if it's free from then until `end`. Otherwise it returns a
 // later time, before which no turn of that length could begin.
-fn free_times(
-  home: Lab,
-  room: Room,
-  bookings: [Booking],
-  start: Minute,
-  end: Minute,
-) -> List<Minute> {
-  var times = List.filled_by(home.instruments.size, at => {
-    taken = room.taken[at]
+fn free_times(room: Room, bookings: [Booking], start: Minute, end: Minute) -> List<Minute> {
+  var times = room.instruments.map(instrument => {
+    taken = instrument.taken
     last = taken[..taken.partition_point(span => span.start < end)].last()
-    max(max(start, home.instruments[at].free_from), last?.end else start)
+    max(max(start, instrument.free_from), last?.end else start)
   })
 
   for booking in bookings {
@@ -132,7 +126,7 @@ fn find_instruments(
   start: Minute,
 ) -> Availability {
   if sample.instruments.is_empty() { return :available([]) }
-  times = free_times(home, room, bookings, start, start + sample.measuring_time)
+  times = free_times(room, bookings, start, start + sample.measuring_time)
   var chosen = List<Size>()
   for kind in sample.instruments {
     var soonest: (Minute, Size)? = none

@@ -96,6 +96,7 @@ fn time_at(
     tries += 1
     bookings.truncate(others_bookings)
     var placed = List<Turn>(), warming_at = cold_at
+    placed.reserve(batch.members.size)
     for at, member in batch.members {
       sample = samples[member]
       earliest = max(

@@ -63,6 +63,7 @@ pub fn choose_conditions(
   sharing: Sharing,
 ) -> List<Conditions>? {
   var groups = List<Group>(), joined = List<Size>()
+  joined.reserve(members.size)
   for member in members {
     joined.push(try join(edit groups, fridge, samples[member], sharing))
   }
@@ -132,7 +133,9 @@ fn find_instruments(
     var soonest: (Minute, Size)? = none
     for at, free in times {
       if soonest is some((best, _)) and best <= free { continue }
-      if home.instruments[at].kind == kind and not chosen.has(at) { soonest = (free, at) }
+      if home.instruments[at].kind != kind or chosen.has(at) { continue }
+      soonest = (free, at)
+      if free == start { break }
     }
 
     (free, at) = soonest else return :too_few

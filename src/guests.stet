@@ -29,7 +29,8 @@ pub fn time(
 ) -> Timed? {
   cycle = promised[host].cycle
   if members.any(member => span_for(home, cycle, samples[member]) is none) { return none }
-  var inside = promised[host].stays.map(stay => stay.turn) + turns_in(earlier, promised, host)
+  var inside = promised[host].stays.map(stay => stay.turn)
+  inside.append(turns_in(earlier, promised, host))
 
   // A guest's own field is the weakest that it could have, and a neighbor's is reached anyway. So
   // the limits are kept or broken alike, whichever of those it gets.
@@ -47,8 +48,13 @@ pub fn time(
     shared = on_offer.filter(conditions => can_share(samples[member], conditions))
     turn = first_turn(home, room, samples, cycle, inside, bookings, member, shared)
       else try first_turn(home, room, samples, cycle, inside, bookings, member, [own[at]])
-    offer(edit on_offer, samples, turn)
-    turns.book(edit bookings, turn)
+
+    // These are just for the guests that follow.
+    if at + 1 < members.size {
+      offer(edit on_offer, samples, turn)
+      turns.book(edit bookings, turn)
+    }
+
     quiet_from = max(quiet_from, turn.end)
     inside.push(turn)
   }

@@ -106,7 +106,9 @@ fn time_at(
 
       request = Request { sample: member, conditions: conditions[at], earliest, end_by }
       turn = try turns.earliest_turn(home, room, samples, fridge, placed, bookings, request)
-      turns.book(edit bookings, turn)
+
+      // The booking is just for the members that follow.
+      if at + 1 < batch.members.size { turns.book(edit bookings, turn) }
       warming_at = max(warming_at, turn.end)
       placed.push(turn)
     }

@@ -1,5 +1,5 @@
-// A slow, exact answer to whether some cooldowns are possible. It's written from NOTES.md, and
-// calls none of the planner's wiring or timing.
+// A slow, exact answer to whether some cooldowns are possible. It's written from README.md and
+// NOTES.md, and calls none of the planner's wiring or timing.
 import ./clock { Minute, day }
 import ./lab { Fridge, Lab, Need, Range, Sample }
 import ./rules
